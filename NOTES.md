@@ -1,0 +1,18 @@
+# Notes
+
+## Open questions about the spec
+- **How far does a finding reach?** The spec only says that it blocks a request. Here it's against a release, at every level, and outweighs any pass. No chain may go through that release either, so a later release needs a chain around it, even if its difference removes the fault.
+- **Whose size counts when two teams disagree?** The first one supplied. A request that gives another size for the same link is refused, until a reviewer or the admin corrects the recorded one. The service never sees the code, so it can't check a size.
+- **Does a difference count in both directions?** No. Reading the change from 1.0 to 1.1 says nothing for 1.0.
+- **Do a reviewer's past reviews fall with their qualification?** No. They stand until they're withdrawn, which the admin can do.
+
+## What must always hold
+1. A release is trusted only through an unbroken chain from a full review, with every link passed at the required level or higher.
+2. Each proposed chain has the fewest unread lines available.
+3. Withdrawing a review reopens exactly the requests left without a chain.
+4. Nobody is told to trust a release that has a finding against it, or one whose chain goes through such a release.
+5. Only someone who is qualified for a level can give a review at that level.
+6. A review is never lost or rewritten. It can only be withdrawn, by its reviewer or the admin.
+7. Every link that an open request is missing is offered, and just once however many requests need it.
+
+## Other rules
