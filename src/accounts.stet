@@ -1,0 +1,50 @@
+// Joining and logging in, and the roles that the admin gives to those who have joined.
+import error
+import json { Json }
+import server/http { Anyone, NoLimit, Request, Response, SignedIn, Staff }
+import server/members
+import server/verbs { Verbs }
+import ./levels { Level }
+import ./names { Name }
+import ./state { database, Role }
+
+pub fn add_routes(edit router: http.Router<Text>) {
+  router.write("POST /logout", log_out)
+  router.write("PUT /people/:id/role", set_role)
+
+  // These hash a password, so they get a longer time limit.
+  router.with(members.slow, group => {
+    group.write("POST /join", join)
+    group.write("POST /login", log_in)
+  })
+}
+
+// server/members limits the rate of these two itself.
+fn join(_: Anyone<NoLimit>, request: Request) -> Response {
+  members.sign_up_by_name(request, database)
+}
+
+fn log_in(_: Anyone<NoLimit>, request: Request) -> Response {
+  members.log_in_by_name(request, database)
+}
+
+fn log_out(caller: SignedIn<Text>, request: Request) -> Response {
+  members.log_out(request, caller, database)
+}
+
+data NewRole is Json { team: Name?, reviews_up_to: Level? }
+
+fn set_role(admin: Staff<Text>, request: Request, id: Str, new: NewRole) -> Response {
+  role: Role = match (new.team, new.reviews_up_to) {
+    (some(team), none) => :requester(team)
+    (none, some(level)) => :reviewer(level)
+    else => fail error.bad_request("give either team or reviews_up_to")
+  }
+
+  database.write(request, admin, (state, tx) => {
+    _ = error.found(tx.members.get(id))
+    state.roles.put(id, role)
+    tx.withhold_stored_responses(id)
+    http.empty(204)
+  })
+}
