@@ -1,0 +1,188 @@
+// Finds the cheapest chain of links to each release of one package.
+part proofs/chains
+
+import ./names { Name }
+
+pub type Lines = Int where 0 <= it <= 1_000_000_000
+
+// One piece of reading: the difference between two releases, or with no `from`, a whole release.
+pub data Link { from: Name?, to: Name }
+
+// What's left to do for a link. Even one of no lines is missing until a reviewer has passed it.
+pub type Effort = passed | missing(Lines)
+
+// True if `chain` starts with a whole release, and goes to `release` without a break.
+pub spec fn is_chain(chain: [Link], release: Name) -> Bool {
+  chain.size > 0
+    and chain[0].from is none
+    and chain[chain.size - 1].to == release
+    and every i in 1..chain.size { chain[i].from == some(chain[i - 1].to) }
+}
+
+pub spec fn is_available(efforts: Map<Link, Effort>, chain: [Link]) -> Bool {
+  every link in chain { efforts.has(link) }
+}
+
+spec fn lines_of(effort: Effort) -> Int {
+  if effort is :missing(lines) { lines } else { 0 }
+}
+
+spec fn missing_of(effort: Effort) -> Int {
+  if effort is :missing(_) { 1 } else { 0 }
+}
+
+pub spec fn unread_lines(efforts: Map<Link, Effort>, chain: [Link]) -> Int {
+  chain.sum(link => lines_of(efforts.get(link) else :passed))
+}
+
+pub spec fn missing_links(efforts: Map<Link, Effort>, chain: [Link]) -> Int {
+  chain.sum(link => missing_of(efforts.get(link) else :passed))
+}
+
+// True if `chain` has fewer unread lines than `other`, or as many in no more missing links.
+pub spec fn is_as_cheap(efforts: Map<Link, Effort>, chain: [Link], other: [Link]) -> Bool {
+  unread_lines(efforts, chain) < unread_lines(efforts, other)
+    or (unread_lines(efforts, chain) == unread_lines(efforts, other)
+      and missing_links(efforts, chain) <= missing_links(efforts, other))
+}
+
+// What a chain costs. Lines count first. Missing links come next, so that a chain that's been
+// passed beats one that's missing only empty links. The length comes last, to keep evidence short.
+pub data Cost { lines: Size = 0, missing: Size = 0, length: Size = 0 }
+
+fn Cost.after(self, effort: Effort) -> Cost {
+  match effort {
+    :passed => Cost { lines: @lines, missing: @missing, length: @length + 1 }
+    :missing(lines) => Cost { lines: @lines + lines, missing: @missing + 1, length: @length + 1 }
+  }
+}
+
+fn Cost.is_below(self, other: Cost) -> Bool {
+  (@lines, @missing, @length) < (other.lines, other.missing, other.length)
+}
+
+// The cheapest way to one release: where its last link starts, and the cost of the whole chain.
+data Best { from: Name?, cost: Cost }
+
+// The cheapest chains to all the releases that have one. They form a tree, so chains that meet at a
+// release share every link before it, even if there was a tie.
+pub type Chains { pub readonly efforts: Map<Link, Effort>, best: Map<Name, Best> }
+  claim every link, effort in @efforts { is_no_shortcut(@best, link, effort) }
+  claim every release, way in @best { is_real(@efforts, @best, release, way) }
+
+// Dijkstra's search. It starts from none, as the link of a whole release does.
+pub fn Chains.new(take efforts: Map<Link, Effort>) -> Chains {
+  claim identical(result.efforts, old efforts)
+
+  leaving = efforts.keys().group_by(link => link.from)
+  var best = Map<Name, Best>(), frontier = Frontier {}
+  frontier.add(none, Cost {})
+  while frontier.take_cheapest() is some(from) {
+    invariant every link, effort in efforts {
+      frontier.places.has(link.from) or is_no_shortcut(best, link, effort)
+    }
+
+    invariant every release, way in best { is_real(efforts, best, release, way) }
+
+    cost = cost_at(best, from) else panic("a place joins the frontier when it's reached")
+    links = leaving.get(from) else continue
+    for done, link in links {
+      invariant every other, effort in efforts {
+        frontier.places.has(other.from)
+          or is_no_shortcut(best, other, effort)
+          or (other.from == from and not links[..done].has(other))
+      }
+
+      invariant every release, way in best { is_real(efforts, best, release, way) }
+      invariant cost_at(best, from) == some(cost)
+
+      onward = cost.after(efforts[link])
+      if best.get(link.to) is some(known) and not onward.is_below(known.cost) { continue }
+      best[link.to] = Best { from, cost: onward }
+      frontier.add(link.to, onward)
+    }
+  }
+
+  Chains { efforts, best }
+}
+
+fn cost_at(best: Map<Name, Best>, place: Name?) -> Cost? {
+  release = place else return Cost {}
+  best.get(release)?.cost
+}
+
+// The places whose links have yet to be followed. `by_cost` also keeps the entries that a cheaper
+// way to the same place has made stale.
+type Frontier { places: Set<Name?> = Set(), by_cost: Heap<(Cost, Name?)> = Heap() }
+
+fn Frontier.add(edit self, place: Name?, cost: Cost) {
+  claim every other: Name? {
+    @places.has(other) == (other == place or (old @places).has(other))
+  }
+
+  @places.add(place)
+  @by_cost.push((cost, place), is_cheaper)
+}
+
+fn Frontier.take_cheapest(edit self) -> Name?? {
+  claim every place: Name? {
+    (old @places).has(place) == (@places.has(place) or result == some(place))
+  }
+
+  claim if result is none { @places.is_empty() }
+
+  while not @places.is_empty() {
+    (_, place) = @by_cost.pop(is_cheaper) else panic("every place is in the heap")
+    if @places.swap_remove(place) { return some(place) }
+  }
+
+  none
+}
+
+fn is_cheaper(a: (Cost, Name?), b: (Cost, Name?)) -> Bool { a.0.is_below(b.0) }
+
+// Returns none only if no chain leads to the release.
+pub fn Chains.cheapest(self, release: Name) -> List<Link>? {
+  claim if result is some(found) { is_chain(found, release) and is_available(@efforts, found) }
+  claim every other: List<Link> {
+    if is_chain(other, release) and is_available(@efforts, other) {
+      result is some(found) and is_as_cheap(@efforts, found, other)
+    }
+  }
+
+  prove every other: List<Link> {
+    if is_chain(other, release) and is_available(@efforts, other) {
+      @best.get(release) is some(way)
+        and is_at_most(
+          way.cost.lines,
+          way.cost.missing,
+          unread_lines(@efforts, other),
+          missing_links(@efforts, other),
+        )
+    }
+  } by {
+    costs_at_least_the_best(self, other, release)
+  }
+
+  if not @best.has(release) { return none }
+  spec last = @best[release]
+  var backward = List<Link>(), place: Name? = release
+  while place is some(to) {
+    invariant is_available(@efforts, backward)
+    invariant place == if backward.last() is some(link) { link.from } else { some(release) }
+    invariant backward.is_empty() or backward[0].to == release
+    invariant every i in 1..backward.size { backward[i - 1].from == some(backward[i].to) }
+    invariant cost_at(@best, place) is some(rest)
+      and is_at_most(
+        rest.lines + unread_lines(@efforts, backward),
+        rest.missing + missing_links(@efforts, backward),
+        last.cost.lines,
+        last.cost.missing,
+      )
+
+    backward.push(Link { from: @best[to].from, to })
+    place = @best[to].from
+  }
+
+  backward.reversed()
+}
