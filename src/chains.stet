@@ -23,6 +23,10 @@ pub spec fn is_available(efforts: Map<Link, Effort>, chain: [Link]) -> Bool {
   every link in chain { efforts.has(link) }
 }
 
+pub spec fn is_passed(efforts: Map<Link, Effort>, chain: [Link]) -> Bool {
+  every link in chain { efforts.get(link) == some(:passed) }
+}
+
 spec fn lines_of(effort: Effort) -> Int {
   if effort is :missing(lines) { lines } else { 0 }
 }
@@ -48,7 +52,7 @@ pub spec fn is_as_cheap(efforts: Map<Link, Effort>, chain: [Link], other: [Link]
 
 // What a chain costs. Lines count first. Missing links come next, so that a chain that's been
 // passed beats one that's missing only empty links. The length comes last, to keep evidence short.
-pub data Cost { lines: Size = 0, missing: Size = 0, length: Size = 0 }
+pub data Cost { lines: Size = 0, missing: Size = 0, length: u32 = 0 }
 
 fn Cost.after(self, effort: Effort) -> Cost {
   match effort {
@@ -144,26 +148,22 @@ fn is_cheaper(a: (Cost, Name?), b: (Cost, Name?)) -> Bool { a.0.is_below(b.0) }
 // Returns none only if no chain leads to the release.
 pub fn Chains.cheapest(self, release: Name) -> List<Link>? {
   claim if result is some(found) { is_chain(found, release) and is_available(@efforts, found) }
-  claim every other: List<Link> {
+  claim every other: [Link] {
     if is_chain(other, release) and is_available(@efforts, other) {
       result is some(found) and is_as_cheap(@efforts, found, other)
     }
   }
 
-  prove every other: List<Link> {
-    if is_chain(other, release) and is_available(@efforts, other) {
-      @best.get(release) is some(way)
-        and is_at_most(
-          way.cost.lines,
-          way.cost.missing,
-          unread_lines(@efforts, other),
-          missing_links(@efforts, other),
-        )
+  claim every other: [Link] {
+    if is_chain(other, release) and is_passed(@efforts, other) {
+      result is some(found) and is_passed(@efforts, found)
     }
   } by {
-    costs_at_least_the_best(self, other, release)
+    complete_means_nothing_is_missing(@efforts, other)
+    if result is some(found) { complete_means_nothing_is_missing(@efforts, found) }
   }
 
+  proof no_chain_beats_the_best(self, release)
   if not @best.has(release) { return none }
   spec last = @best[release]
   var backward = List<Link>(), place: Name? = release
@@ -173,16 +173,23 @@ pub fn Chains.cheapest(self, release: Name) -> List<Link>? {
     invariant backward.is_empty() or backward[0].to == release
     invariant every i in 1..backward.size { backward[i - 1].from == some(backward[i].to) }
     invariant cost_at(@best, place) is some(rest)
-      and is_at_most(
+      and (
         rest.lines + unread_lines(@efforts, backward),
         rest.missing + missing_links(@efforts, backward),
-        last.cost.lines,
-        last.cost.missing,
-      )
+      ) <= (last.cost.lines, last.cost.missing)
 
     backward.push(Link { from: @best[to].from, to })
     place = @best[to].from
   }
 
   backward.reversed()
+}
+
+// Whether some chain to the release has no missing link. This doesn't walk the chain, so it can be
+// asked of every release.
+pub fn Chains.is_complete(self, release: Name) -> Bool {
+  claim result == any chain: [Link] { is_chain(chain, release) and is_passed(@efforts, chain) }
+
+  proof complete_if_none_is_missing(self, release)
+  @best.get(release) is some(way) and way.cost.missing == 0
 }

@@ -1,0 +1,189 @@
+// Decides whether a release is trusted, from what's known about its package.
+part proofs/dossier
+
+import json { Json }
+import ./chains { Chains, Effort, Lines, Link, is_chain }
+import ./levels { Level }
+import ./names { Name }
+
+pub type Verdict = pass | finding
+pub Verdict is Json
+
+// What a review says. A finding is against the release that its link leads to.
+pub data Judgment { link: Link, level: Level, verdict: Verdict }
+
+// One package's links, and its reviews that haven't been withdrawn, by id and oldest first.
+pub data Dossier { sizes: Map<Link, Lines> = Map(), reviews: Map<Text, Judgment> = Map() }
+
+pub type Status = open | trusted | blocked
+pub Status is Json
+
+// ## The rules, as the claims state them
+
+pub spec fn is_finding_against(review: Judgment, release: Name) -> Bool {
+  review.verdict is :finding and review.link.to == release
+}
+
+pub spec fn is_pass_of(review: Judgment, link: Link, level: Level) -> Bool {
+  review.verdict is :pass and review.link == link and review.level.meets(level)
+}
+
+pub spec fn Dossier.has_finding(self, release: Name) -> Bool {
+  any _, review in @reviews { is_finding_against(review, release) }
+}
+
+pub spec fn Dossier.has_pass(self, link: Link, level: Level) -> Bool {
+  any _, review in @reviews { is_pass_of(review, link, level) }
+}
+
+// A chain that could be proposed: its sizes are known, and no release on it has a finding.
+pub spec fn Dossier.allows(self, chain: [Link], release: Name) -> Bool {
+  is_chain(chain, release)
+    and every link in chain { @sizes.has(link) and not @has_finding(link.to) }
+}
+
+pub spec fn Dossier.unread(self, chain: [Link], level: Level) -> Int {
+  chain.sum(link => if @has_pass(link, level) { 0 } else { @sizes.get(link) else 0 })
+}
+
+pub spec fn Dossier.is_evidence(self, chain: [Link], release: Name, level: Level) -> Bool {
+  @allows(chain, release) and every link in chain { @has_pass(link, level) }
+}
+
+pub spec fn Dossier.has_evidence(self, release: Name, level: Level) -> Bool {
+  any chain: [Link] { @is_evidence(chain, release, level) }
+}
+
+pub spec fn Dossier.status(self, release: Name, level: Level) -> Status {
+  if @has_finding(release) { return :blocked }
+  if @has_evidence(release, level) { :trusted } else { :open }
+}
+
+// ## Working them out
+
+// The id of the oldest finding against each release.
+fn Dossier.findings(self) -> Map<Name, Text> {
+  claim lists_findings(self, result)
+
+  var findings = Map<Name, Text>()
+  for id, review in @reviews {
+    if review.verdict is :finding and not findings.has(review.link.to) {
+      findings[review.link.to] = id
+    }
+  }
+
+  findings
+}
+
+// The id of each link's oldest pass at this level or higher.
+fn Dossier.passes(self, level: Level) -> Map<Link, Text> {
+  claim lists_passes(self, level, result)
+
+  var passes = Map<Link, Text>()
+  for id, review in @reviews {
+    if review.verdict is :pass and review.level.meets(level) and not passes.has(review.link) {
+      passes[review.link] = id
+    }
+  }
+
+  passes
+}
+
+// Where all of a package's releases stand at one level.
+pub type Survey {
+  pub readonly dossier: Frozen<Dossier>,
+  pub readonly level: Level,
+  findings: Map<Name, Text>,
+  passes: Map<Link, Text>,
+  chains: Chains,
+}
+  claim lists_findings(@dossier, @findings) and lists_passes(@dossier, @level, @passes)
+  claim lists_efforts(@dossier, @level, @chains.efforts)
+
+pub fn Survey.new(take dossier: Frozen<Dossier>, level: Level) -> Survey {
+  claim identical(result.dossier, old dossier) and result.level == level
+
+  (findings, passes) = (dossier.findings(), dossier.passes(level))
+  var efforts = Map<Link, Effort>()
+  for link, lines in dossier.sizes {
+    if findings.has(link.to) { continue }
+    efforts[link] = if passes.has(link) { :passed } else { :missing(lines) }
+  }
+
+  Survey { dossier, level, findings, passes, chains: Chains(efforts) }
+}
+
+pub fn Survey.status(self, release: Name) -> Status {
+  claim result == @dossier.status(release, @level)
+
+  proof efforts_follow_the_dossier(self, release)
+  if @findings.has(release) { return :blocked }
+  if @chains.is_complete(release) { :trusted } else { :open }
+}
+
+// The release's evidence if it has any, and otherwise the chain to propose.
+pub fn Survey.chain(self, release: Name) -> List<Link>? {
+  claim if result is some(found) { @dossier.allows(found, release) }
+  claim every other: [Link] {
+    if @dossier.allows(other, release) {
+      result is some(found) and @dossier.unread(found, @level) <= @dossier.unread(other, @level)
+    }
+  }
+
+  claim if @dossier.has_evidence(release, @level) {
+    result is some(found) and @dossier.is_evidence(found, release, @level)
+  }
+
+  proof efforts_follow_the_dossier(self, release)
+  @chains.cheapest(release)
+}
+
+// The id of a finding that blocks the release.
+pub fn Survey.finding(self, release: Name) -> Text? {
+  claim (result is not none) == @dossier.has_finding(release)
+  claim if result is some(id) {
+    @dossier.reviews.get(id) is some(review) and is_finding_against(review, release)
+  }
+
+  @findings.get(release)
+}
+
+// The id of a review that passed the link at this level or higher.
+pub fn Survey.pass(self, link: Link) -> Text? {
+  claim (result is not none) == @dossier.has_pass(link, @level)
+  claim if result is some(id) {
+    @dossier.reviews.get(id) is some(review) and is_pass_of(review, link, @level)
+  }
+
+  @passes.get(link)
+}
+
+// Taking a review away can't make a release trusted, unless that review was a finding.
+pub proof fn withdrawing_a_pass_grants_nothing(
+  before: Dossier,
+  after: Dossier,
+  id: Text,
+  release: Name,
+  level: Level,
+) {
+  require before.reviews.get(id)?.verdict == some(:pass) and not after.reviews.has(id)
+  require every other: Text {
+    other == id or after.reviews.get(other) == before.reviews.get(other)
+  }
+
+  require identical(after.sizes, before.sizes)
+  claim if after.status(release, level) is :trusted { before.status(release, level) is :trusted }
+}
+
+// Whatever sizes teams supply, a release is only trusted once a reviewer has passed a link to it,
+// and has passed some release in full.
+pub proof fn trust_takes_a_reviewer(dossier: Dossier, release: Name, level: Level) {
+  require dossier.status(release, level) is :trusted
+  claim any _, review in dossier.reviews {
+    review.verdict is :pass and review.link.to == release and review.level.meets(level)
+  }
+
+  claim any _, review in dossier.reviews {
+    review.verdict is :pass and review.link.from is none and review.level.meets(level)
+  }
+}

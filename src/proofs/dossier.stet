@@ -1,0 +1,61 @@
+// Ties what a Survey keeps, and the search's costs, to the dossier that they came from.
+part of dossier
+
+spec fn lists_findings(dossier: Dossier, findings: Map<Name, Text>) -> Bool {
+  (every release, id in findings {
+    dossier.reviews.get(id) is some(review) and is_finding_against(review, release)
+  })
+    and every _, review in dossier.reviews {
+      if review.verdict is :finding { findings.has(review.link.to) }
+    }
+}
+
+spec fn lists_passes(dossier: Dossier, level: Level, passes: Map<Link, Text>) -> Bool {
+  (every link, id in passes {
+    dossier.reviews.get(id) is some(review) and is_pass_of(review, link, level)
+  })
+    and every _, review in dossier.reviews {
+      if is_pass_of(review, review.link, level) { passes.has(review.link) }
+    }
+}
+
+spec fn effort_of(dossier: Dossier, link: Link, level: Level) -> Effort? {
+  lines = try dossier.sizes.get(link)
+  if dossier.has_finding(link.to) { return none }
+  if dossier.has_pass(link, level) { :passed } else { :missing(lines) }
+}
+
+spec fn lists_efforts(dossier: Dossier, level: Level, efforts: Map<Link, Effort>) -> Bool {
+  every link: Link { efforts.get(link) == effort_of(dossier, link, level) }
+}
+
+proof fn one_chain_follows_the_dossier(
+  dossier: Dossier,
+  level: Level,
+  efforts: Map<Link, Effort>,
+  chain: [Link],
+  release: Name,
+) {
+  require lists_efforts(dossier, level, efforts), is_chain(chain, release)
+  claim dossier.allows(chain, release) == chains.is_available(efforts, chain)
+  claim dossier.is_evidence(chain, release, level) == chains.is_passed(efforts, chain)
+  claim if dossier.allows(chain, release) {
+    dossier.unread(chain, level) == chains.unread_lines(efforts, chain)
+  }
+}
+
+proof fn efforts_follow_the_dossier(survey: Survey, release: Name) {
+  spec efforts = survey.chains.efforts
+  claim every chain: [Link] {
+    if is_chain(chain, release) {
+      survey.dossier.allows(chain, release) == chains.is_available(efforts, chain)
+        and survey.dossier.is_evidence(chain, release, survey.level)
+          == chains.is_passed(efforts, chain)
+        and if chains.is_available(efforts, chain) {
+          survey.dossier.unread(chain, survey.level) == chains.unread_lines(efforts, chain)
+        }
+    }
+  } by {
+    one_chain_follows_the_dossier(survey.dossier, survey.level, efforts, chain, release)
+  }
+}
