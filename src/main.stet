@@ -9,10 +9,12 @@ import server/http
 import server/members
 import server/saved_state
 import ./accounts
+import ./requests
 import ./state { admin_role, database }
 
 fn add_routes(edit router: http.Router<Text>) {
   accounts.add_routes(edit router)
+  requests.add_routes(edit router)
   router.health("/healthz", () => true)
 }
 

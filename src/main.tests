@@ -1,5 +1,6 @@
 // These tests run the real server on a simulated network, disk and clock.
-import server/scenarios { TestClient, anonymous, as_user }
+import json
+import server/scenarios { Reply, TestClient, anonymous, as_user, kill, start }
 
 fn with_server(scenario: fn()) {
   scenarios.run(main, settings: ["ADMIN_NAME=boss", "ADMIN_PASSWORD=boss password"], scenario)
@@ -34,5 +35,101 @@ test "only the admin gives a role, and only to someone who has joined" with scen
     }
 
     expect boss.put("/people/{ann.id}/role", role).status() == 204
+  })
+}
+
+fn appoint(boss: TestClient, name: Str, role: Str) -> Person {
+  person = join(name)
+  expect boss.put("/people/{person.id}/role", role).status() == 204
+  person
+}
+
+// Two teams, and a reviewer for the lightest level and one for the deepest.
+data Bank {
+  boss: TestClient,
+  cards: TestClient,
+  loans: TestClient,
+  junior: TestClient,
+  senior: TestClient,
+}
+
+fn open_bank() -> Bank {
+  boss = admin()
+  Bank {
+    boss,
+    cards: appoint(boss, "cat", `{"team":"cards"}`).client,
+    loans: appoint(boss, "lou", `{"team":"loans"}`).client,
+    junior: appoint(boss, "jun", `{"reviews_up_to":"light"}`).client,
+    senior: appoint(boss, "sen", `{"reviews_up_to":"deep"}`).client,
+  }
+}
+
+// ## Requests
+
+data Difference is json.Json { from: Text, lines: Int }
+
+// Requests a release of zlib, each of which is 1,000 lines.
+fn ask(team: TestClient, release: Str, level: Str, differences: [(Text, Int)] = []) -> Reply {
+  body = json.object()
+    .put("package", "zlib")
+    .put("release", release)
+    .put("level", level)
+    .put("lines", 1000)
+    .put("differences", differences.map(((from, lines)) => Difference { from, lines }))
+  team.post("/requests", body.finish())
+}
+
+test "a first request is for a full review, and survives a crash" with scenarios {
+  with_server(() => {
+    bank = open_bank()
+    asked = ask(bank.cards, "1", "deep")
+    expect asked.status() == 201 and asked.text_at("status") == "open"
+    expect asked.text_at("team") == "cards" and asked.int_at("unread_lines") == 1000
+    expect asked.int_at("chain.size") == 1 and asked.json_at("chain.0.from") == "null"
+
+    kill()
+    start([])
+    expect bank.loans.get("/requests/{asked.text_at("id")}").body == asked.body
+    expect bank.loans.get("/requests/none").status() == 404
+  })
+}
+
+test "only a team requests, and only someone with a role reads" with scenarios {
+  with_server(() => {
+    (bank, stranger) = (open_bank(), join("eve").client)
+    for other in [bank.boss, bank.senior, stranger] {
+      expect ask(other, "1", "deep").status() == 403
+    }
+
+    path = "/requests/{ask(bank.cards, "1", "deep").text_at("id")}"
+    expect bank.boss.get(path).status() == 200 and bank.junior.get(path).status() == 200
+    expect stranger.get(path).status() == 403 and anonymous().get(path).status() == 401
+  })
+}
+
+test "asking again keeps the team's request" with scenarios {
+  with_server(() => {
+    bank = open_bank()
+    id = ask(bank.cards, "2", "deep").text_at("id")
+    again = ask(bank.cards, "2", "deep", [("1", 10)])
+    expect again.status() == 200 and again.text_at("id") == id
+    expect ask(bank.cards, "2", "light").status() == 201
+    expect ask(bank.loans, "2", "deep").status() == 201
+  })
+}
+
+test "a request with a bad or a conflicting size is refused whole" with scenarios {
+  with_server(() => {
+    bank = open_bank()
+    expect ask(bank.cards, "2", "deep", [("1", -1)]).status() == 400
+    expect ask(bank.cards, "2", "deep", [("2", 5)]).status() == 400
+    expect ask(bank.cards, "2", "deep", [("", 5)]).status() == 400
+    expect ask(bank.cards, "2", "deep", [("1", 5), ("1", 6)]).status() == 409
+    expect ask(bank.cards, "2", "deep", [("1", 10)]).status() == 201
+
+    refused = ask(bank.loans, "2", "deep", [("0", 7), ("1", 11)])
+    expect refused.status() == 409 and refused.text_at("error") == "size_differs"
+    expect refused.text_at("message").contains("recorded as 10 lines")
+    expect ask(bank.loans, "2", "deep", [("0", 8), ("1", 10)]).status() == 201
   })
 }

@@ -1,6 +1,11 @@
 // The stored data, and the rules that every change to it follows.
+part audit
+
+import error
 import server/saved_state { Tx }
 import server/store
+import ./chains { Lines, Link }
+import ./dossier { Dossier }
 import ./levels { Level }
 import ./names { Name }
 
@@ -10,22 +15,68 @@ pub const admin_role = 1
 // A person has one role at a time, so nobody both asks for reviews and gives them.
 pub type Role = requester(team: Name) | reviewer(up_to: Level)
 
+// A link's package, the release that it leads to, and the one that it's from. A key can't hold an
+// optional, so a whole release is from "", which is no release's name.
+pub type LinkKey = (Name, Name, Text)
+
+pub fn link_key(package: Name, link: Link) -> LinkKey { (package, link.to, link.from else "") }
+
+pub fn link_at(key: LinkKey) -> Link { Link { from: Name.of(key.2), to: key.1 } }
+
+// What a team asks for.
+pub data Wanted { team: Name, package: Name, release: Name, level: Level }
+
+fn Wanted.key(self) -> (Text, Text, Text, Text) { (@team, @package, @release, @level.name) }
+
+pub data AuditRequest { wanted: Wanted, at: Moment }
+
+pub data RequestIndexes { wanted: store.Index<(Text, Text, Text, Text)> }
+
+pub RequestIndexes is store.Indexes<Text, AuditRequest> {
+  fn add_keys(edit self, _id: Text, request: AuditRequest) {
+    @wanted.add_unique(request.wanted.key())
+  }
+}
+
 pub type State {
   pub roles: store.Table<Text, Role> = store.Table(),  // by member id
+  pub readonly links: store.Table<LinkKey, Lines> = store.Table(),
+  pub readonly requests: store.Table<Text, AuditRequest, store.InMemory, RequestIndexes> =
+    store.Table(),
 }
 
 pub State is store.Tables
 
 pub const database = saved_state.Database<State>.new()
 
+pub fn State.team_of(self, member: Str) -> Name? {
+  if @roles.get(member) is some(:requester(team)) { team } else { none }
+}
+
+// The id of the request for this, if the team has made one.
+pub fn State.request_for(self, wanted: Wanted) -> Text? {
+  @requests.find(it => it.wanted, wanted.key())?.0
+}
+
 pub State is saved_state.Stored {
   keeps_members = true
 
   // This runs after every change. If a rule is broken, nothing is saved.
   fn rules(before: State, after: State, edit tx: Tx) {
-    State { roles } = after  // A new table won't compile until it's listed here.
+    State { roles, links, requests } = after  // A new table won't compile until it's listed here.
 
     by_admin = roles.all_changes(before.roles, (_, _, _) => tx.role >= admin_role)
     tx.guard_rule("only the admin changes a role", by_admin)
+
+    links_stay = links.all_changes(before.links, (_, _, lines) => lines is not none)
+    tx.guard_rule("a link is never removed", links_stay)
+
+    team = before.team_of(tx.user_id)
+    by_its_team = requests.all_new_values(
+      before.requests,
+      request => request.wanted,
+      wanted => team == wanted.team,
+    )
+    tx.guard_rule("a request is made by its own team", by_its_team)
   }
 }

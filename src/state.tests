@@ -15,3 +15,36 @@ test "only the admin changes a role" {
   expect is_allowed(State {}, "boss", state => state.roles.put("ann", role))
   expect not is_allowed(State {}, "ann", state => state.roles.put("ann", role))
 }
+
+const whole = Link { from: none, to: "1" }
+const wanted = Wanted { team: "cards", package: "zlib", release: "1", level: :light }
+
+// Cat is on the team that has requested zlib 1, and Lou is on another. Jun and Sen review.
+fn bank() -> State {
+  var state = State {}
+  state.roles.put("cat", :requester("cards"))
+  state.roles.put("lou", :requester("loans"))
+  state.roles.put("jun", :reviewer(:light))
+  state.roles.put("sen", :reviewer(:deep))
+  state.links.put(link_key("zlib", whole), 1000)
+  state.requests.put("first", AuditRequest { wanted, at: Moment.epoch() })
+  state
+}
+
+test "a link reads back from its key" (package: Name, link: Link) {
+  expect link_at(link_key(package, link)) == link
+}
+
+test "a link is never removed" {
+  expect not is_allowed(bank(), "boss", state => state.links.remove(link_key("zlib", whole)))
+}
+
+test "a request is made by its own team" {
+  request = AuditRequest { wanted: Wanted { ..wanted, level: :deep }, at: Moment.epoch() }
+  expect is_allowed(bank(), "cat", state => state.requests.put("second", request))
+  expect not is_allowed(
+    bank(),
+    each("lou", "sen", "boss"),
+    state => state.requests.put("second", request),
+  )
+}

@@ -1,0 +1,93 @@
+// The routes by which a team requests a release, and learns where it stands.
+import error
+import json { Json }
+import server/http { Created, Reply, Request, Response, SignedIn }
+import server/verbs { Verbs }
+import ./access
+import ./chains { Lines, Link }
+import ./dossier { Status, Survey }
+import ./levels { Level }
+import ./names { Name }
+import ./state { database, State, Wanted }
+
+pub fn add_routes(edit router: http.Router<Text>) {
+  router.read("GET /requests/:id", show)
+  router.with(http.Options { max_body: 512 << 10 }, group => group.write("POST /requests", submit))
+}
+
+data Difference is Json { from: Name, lines: Lines }
+type Differences = List<Difference> where it.size <= 1000
+
+// `lines` is the size of the whole release. It's required, so that there's always a chain to
+// propose.
+data NewRequest is Json {
+  package: Name,
+  release: Name,
+  level: Level,
+  lines: Lines,
+  differences: Differences = [],
+}
+
+fn NewRequest.sizes(self) -> List<(Link, Lines)> {
+  var sizes: List<(Link, Lines)> = [(Link { from: none, to: @release }, @lines)]
+  for difference in @differences {
+    error.check(difference.from != @release, "a difference has to be from another release")
+    sizes.push((Link { from: difference.from, to: @release }, difference.lines))
+  }
+
+  sizes
+}
+
+fn submit(caller: SignedIn<Text>, request: Request, new: NewRequest) -> Response {
+  database.write(request, caller, (state, tx) => {
+    team = access.team(state, tx)
+    wanted = Wanted { team, package: new.package, release: new.release, level: new.level }
+    is_new = state.request_for(wanted) is none
+    id = state.submit(edit tx, wanted, new.sizes())
+    http.json_of(if is_new { 201 } else { 200 }, answer(state, id))
+  })
+}
+
+fn show(caller: SignedIn<Text>, request: Request, id: Str) -> Answer {
+  database.read(request, state => {
+    access.permit_reading(state, caller)
+    answer(state, id)
+  })
+}
+
+data Step { from: Name?, to: Name, lines: Lines }
+
+data Answer {
+  id: Text,
+  team: Name,
+  package: Name,
+  release: Name,
+  level: Level,
+  requested_at: Moment,
+  status: Status,
+  unread_lines: Int,
+  chain: List<Step>,
+}
+
+Step is Json { writes_null = true }
+Answer is Json { writes_null = true }
+
+fn answer(state: State, id: Str) -> Answer {
+  found = error.found(state.requests.get(id))
+  Wanted { team, package, release, level } = found.wanted
+  survey = Survey(Frozen.of(state.dossier(package)), level)
+  links = survey.chain(release) else panic("a request's release can be read in full")
+  chain =
+    links.map(link => Step { from: link.from, to: link.to, lines: survey.dossier.sizes[link] })
+  Answer {
+    id,
+    team,
+    package,
+    release,
+    level,
+    requested_at: found.at,
+    status: survey.status(release),
+    unread_lines: chain.sum(step => step.lines),
+    chain,
+  }
+}
