@@ -5,8 +5,9 @@
 import error
 import server/http { SignedIn }
 import server/saved_state { Tx }
+import ./levels { Level }
 import ./names { Name }
-import ./state { admin_role, State }
+import ./state { admin_role, Signature, State }
 
 pub fn permit_reading(state: State, caller: SignedIn<Text>) {
   if caller.role < admin_role and not state.roles.has(caller.id) {
@@ -17,4 +18,15 @@ pub fn permit_reading(state: State, caller: SignedIn<Text>) {
 // The team that this change's caller requests releases for.
 pub fn team(state: State, tx: Tx) -> Name {
   state.team_of(tx.user_id) else fail error.forbidden("you aren't on a team", code: "not_requester")
+}
+
+pub fn permit_review(state: State, tx: Tx, level: Level) {
+  if not state.is_qualified(tx.user_id, level) {
+    fail error.forbidden("you aren't qualified to review at this level", code: "not_qualified")
+  }
+}
+
+pub fn signature(tx: Tx) -> Signature {
+  member = tx.members.get(tx.user_id) else panic("a signed-in caller has an account")
+  Signature { member: tx.user_id, name: member.name, at: tx.now }
 }

@@ -1,10 +1,14 @@
-// The changes to links and requests, which no other module can edit.
+// The changes to links, requests and reviews, which no other module can edit.
 part of state
 
 // Everything that decides which of a package's releases are trusted.
 pub fn State.dossier(self, package: Name) -> Dossier {
   var dossier = Dossier {}
   for row in @links.all().under(package) { dossier.sizes[link_at(row.key())] = row.value() }
+  for row in @reviews.all_with_key(it => it.package, package) {
+    dossier.reviews[row.key()] = row.value().judgment
+  }
+
   dossier
 }
 
@@ -30,4 +34,14 @@ fn State.add_request(edit self, edit tx: Tx, wanted: Wanted) -> Text {
   id = tx.new_id()
   @requests.insert(id, AuditRequest { wanted, at: tx.now })
   id
+}
+
+// Any known link may be reviewed, and not only one that a request is missing. The cheapest chain
+// can change while someone reads, and a fault can turn up in a release that's already trusted.
+pub fn State.add_review(edit self, id: Text, take review: Review) {
+  if not @links.has(link_key(review.package, review.judgment.link)) {
+    fail error.conflict("no team has supplied this link", code: "unknown_link")
+  }
+
+  @reviews.insert(id, review)
 }

@@ -10,11 +10,13 @@ import server/members
 import server/saved_state
 import ./accounts
 import ./requests
+import ./reviews
 import ./state { admin_role, database }
 
 fn add_routes(edit router: http.Router<Text>) {
   accounts.add_routes(edit router)
   requests.add_routes(edit router)
+  reviews.add_routes(edit router)
   router.health("/healthz", () => true)
 }
 

@@ -133,3 +133,92 @@ test "a request with a bad or a conflicting size is refused whole" with scenario
     expect ask(bank.loans, "2", "deep", [("0", 8), ("1", 10)]).status() == 201
   })
 }
+
+// ## Reviews
+
+// `from` is "" for a full review.
+fn review(reviewer: TestClient, from: Str, to: Str, level: Str, verdict: Str = "pass") -> Reply {
+  origin = if from.is_empty() { "null" } else { json.quote(from) }
+  rest = json.object()
+    .put("to", to)
+    .put("level", level)
+    .put("verdict", verdict)
+    .put("note", "a {verdict}")
+  reviewer.post("/reviews", `{"package":"zlib","from":` + origin + "," + rest.finish()[1..])
+}
+
+fn look_up(bank: Bank, asked: Reply) -> Reply { bank.boss.get("/requests/{asked.text_at("id")}") }
+
+test "a release is trusted through a difference from one that was read in full" with scenarios {
+  with_server(() => {
+    bank = open_bank()
+    _ = ask(bank.cards, "1", "deep")
+    full = review(bank.senior, "", "1", "deep")
+    expect full.status() == 201 and full.text_at("reviewer") == "sen"
+    expect bank.cards.get("/reviews/{full.text_at("id")}").body == full.body
+
+    asked = ask(bank.loans, "2", "standard", [("1", 30)])
+    expect asked.text_at("status") == "open" and asked.int_at("unread_lines") == 30
+    expect asked.json_at("chain.0.review") == full.body
+      and asked.json_at("chain.1.review") == "null"
+
+    expect review(bank.junior, "1", "2", "light").status() == 201
+    expect look_up(bank, asked).text_at("status") == "open"
+
+    last = review(bank.senior, "1", "2", "standard")
+    answer = look_up(bank, asked)
+    expect answer.text_at("status") == "trusted" and answer.int_at("unread_lines") == 0
+    expect answer.int_at("chain.size") == 2 and answer.json_at("chain.1.review") == last.body
+  })
+}
+
+test "a difference of no lines still needs a reviewer" with scenarios {
+  with_server(() => {
+    bank = open_bank()
+    _ = ask(bank.cards, "1", "deep")
+    _ = review(bank.senior, "", "1", "deep")
+    expect ask(bank.cards, "2", "deep", [("1", 0)]).text_at("status") == "open"
+  })
+}
+
+test "a finding blocks its release, and reopens one that was trusted through it" with scenarios {
+  with_server(() => {
+    bank = open_bank()
+    (first, second) = (ask(bank.cards, "1", "deep"), ask(bank.loans, "2", "deep", [("1", 30)]))
+    _ = review(bank.senior, "", "1", "deep")
+    _ = review(bank.senior, "1", "2", "deep")
+    finding = review(bank.junior, "", "1", "light", "finding")
+
+    blocked = look_up(bank, first)
+    expect blocked.text_at("status") == "blocked" and blocked.json_at("finding") == finding.body
+    expect blocked.json_at("chain") == "null"
+    reopened = look_up(bank, second)
+    expect reopened.text_at("status") == "open" and reopened.int_at("unread_lines") == 1000
+  })
+}
+
+test "one package's reviews say nothing about another's" with scenarios {
+  with_server(() => {
+    bank = open_bank()
+    _ = ask(bank.cards, "1", "deep")
+    _ = review(bank.senior, "", "1", "deep", each("pass", "finding"))
+    other = bank.cards.post("/requests", `{"package":"zli","release":"1","level":"deep","lines":5}`)
+    expect other.text_at("status") == "open" and other.int_at("unread_lines") == 5
+  })
+}
+
+test "a review needs a qualified reviewer, a known link and all its facts" with scenarios {
+  with_server(() => {
+    bank = open_bank()
+    asked = ask(bank.cards, "1", "standard")
+    for other in [bank.junior, bank.cards, bank.boss] {
+      expect review(other, "", "1", "standard").status() == 403
+    }
+
+    expect review(bank.senior, "0", "1", "deep").text_at("error") == "unknown_link"
+    no_from = `{"package":"zlib","to":"1","level":"deep","verdict":"pass"}`
+    no_note = `{"package":"zlib","from":null,"to":"1","level":"deep","verdict":"finding"}`
+    for body in [no_from, no_note] { expect bank.senior.post("/reviews", body).status() == 400 }
+    expect look_up(bank, asked).body == asked.body
+  })
+}

@@ -8,6 +8,7 @@ import ./chains { Lines, Link }
 import ./dossier { Status, Survey }
 import ./levels { Level }
 import ./names { Name }
+import ./reviews { ReviewView }
 import ./state { database, State, Wanted }
 
 pub fn add_routes(edit router: http.Router<Text>) {
@@ -55,8 +56,11 @@ fn show(caller: SignedIn<Text>, request: Request, id: Str) -> Answer {
   })
 }
 
-data Step { from: Name?, to: Name, lines: Lines }
+// `review` is the pass that covers the link, and is null while the link is missing.
+data Step { from: Name?, to: Name, lines: Lines, review: ReviewView? }
 
+// A blocked request has its finding and no chain. Any other has a chain, which is its evidence once
+// no link is missing.
 data Answer {
   id: Text,
   team: Name,
@@ -65,8 +69,9 @@ data Answer {
   level: Level,
   requested_at: Moment,
   status: Status,
-  unread_lines: Int,
-  chain: List<Step>,
+  unread_lines: Int?,
+  chain: List<Step>?,
+  finding: ReviewView?,
 }
 
 Step is Json { writes_null = true }
@@ -76,9 +81,7 @@ fn answer(state: State, id: Str) -> Answer {
   found = error.found(state.requests.get(id))
   Wanted { team, package, release, level } = found.wanted
   survey = Survey(Frozen.of(state.dossier(package)), level)
-  links = survey.chain(release) else panic("a request's release can be read in full")
-  chain =
-    links.map(link => Step { from: link.from, to: link.to, lines: survey.dossier.sizes[link] })
+  chain = survey.chain(release).map(links => links.map(link => step(state, survey, link)))
   Answer {
     id,
     team,
@@ -87,7 +90,17 @@ fn answer(state: State, id: Str) -> Answer {
     level,
     requested_at: found.at,
     status: survey.status(release),
-    unread_lines: chain.sum(step => step.lines),
+    unread_lines: chain.map(steps => steps.sum(each => if each.review is none {
+      Int(each.lines)
+    } else {
+      0
+    })),
     chain,
+    finding: survey.finding(release).map(finding => reviews.view(state, finding)),
   }
+}
+
+fn step(state: State, survey: Survey, link: Link) -> Step {
+  review = survey.pass(link).map(id => reviews.view(state, id))
+  Step { from: link.from, to: link.to, lines: survey.dossier.sizes[link], review }
 }

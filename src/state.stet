@@ -5,7 +5,7 @@ import error
 import server/saved_state { Tx }
 import server/store
 import ./chains { Lines, Link }
-import ./dossier { Dossier }
+import ./dossier { Dossier, Judgment }
 import ./levels { Level }
 import ./names { Name }
 
@@ -38,11 +38,25 @@ pub RequestIndexes is store.Indexes<Text, AuditRequest> {
   }
 }
 
+pub type Note = Text where it.size <= 4000
+
+// Who did something, and when.
+pub data Signature { member: Text, name: Text, at: Moment }
+
+pub data Review { package: Name, judgment: Judgment, note: Note, signed: Signature }
+
+pub data ReviewIndexes { package: store.Index<Text> }
+
+pub ReviewIndexes is store.Indexes<Text, Review> {
+  fn add_keys(edit self, _id: Text, review: Review) { @package.add(review.package) }
+}
+
 pub type State {
   pub roles: store.Table<Text, Role> = store.Table(),  // by member id
   pub readonly links: store.Table<LinkKey, Lines> = store.Table(),
   pub readonly requests: store.Table<Text, AuditRequest, store.InMemory, RequestIndexes> =
     store.Table(),
+  pub readonly reviews: store.Table<Text, Review, store.InMemory, ReviewIndexes> = store.Table(),
 }
 
 pub State is store.Tables
@@ -51,6 +65,10 @@ pub const database = saved_state.Database<State>.new()
 
 pub fn State.team_of(self, member: Str) -> Name? {
   if @roles.get(member) is some(:requester(team)) { team } else { none }
+}
+
+pub fn State.is_qualified(self, member: Str, level: Level) -> Bool {
+  @roles.get(member) is some(:reviewer(up_to)) and up_to.meets(level)
 }
 
 // The id of the request for this, if the team has made one.
@@ -63,7 +81,8 @@ pub State is saved_state.Stored {
 
   // This runs after every change. If a rule is broken, nothing is saved.
   fn rules(before: State, after: State, edit tx: Tx) {
-    State { roles, links, requests } = after  // A new table won't compile until it's listed here.
+    // A new table won't compile until it's listed here.
+    State { roles, links, requests, reviews } = after
 
     by_admin = roles.all_changes(before.roles, (_, _, _) => tx.role >= admin_role)
     tx.guard_rule("only the admin changes a role", by_admin)
@@ -78,5 +97,21 @@ pub State is saved_state.Stored {
       wanted => team == wanted.team,
     )
     tx.guard_rule("a request is made by its own team", by_its_team)
+
+    by_qualified = reviews.all_changes(before.reviews, (_, was, now) => match (was, now) {
+      (none, some(added)) =>
+        added.signed.member == tx.user_id and before.is_qualified(tx.user_id, added.judgment.level)
+      else => true
+    })
+
+    kept_by_qualified = tx.keeps_rule(
+      "a review is added by its reviewer, who is qualified for its level",
+      by_qualified,
+    )
+    proved require kept_by_qualified
+
+    reviews_stay = reviews.all_old_rows(before.reviews, _ => false)
+    kept_reviews_stay = tx.keeps_rule("a review is never removed or rewritten", reviews_stay)
+    proved require kept_reviews_stay
   }
 }

@@ -28,7 +28,15 @@ fn bank() -> State {
   state.roles.put("sen", :reviewer(:deep))
   state.links.put(link_key("zlib", whole), 1000)
   state.requests.put("first", AuditRequest { wanted, at: Moment.epoch() })
+  state.reviews.put("old", pass_by("jun", :light))
   state
+}
+
+fn signed_by(member: Str) -> Signature { Signature { member, name: member, at: Moment.epoch() } }
+
+fn pass_by(member: Str, level: Level) -> Review {
+  judgment = Judgment { link: whole, level, verdict: :pass }
+  Review { package: "zlib", judgment, note: "", signed: signed_by(member) }
 }
 
 test "a link reads back from its key" (package: Name, link: Link) {
@@ -47,4 +55,17 @@ test "a request is made by its own team" {
     each("lou", "sen", "boss"),
     state => state.requests.put("second", request),
   )
+}
+
+test "a review is added by its reviewer, who is qualified for its level" {
+  expect is_allowed(bank(), "jun", state => state.reviews.put("new", pass_by("jun", :light)))
+  expect not is_allowed(bank(), "jun", state => state.reviews.put("new", pass_by("jun", :standard)))
+  expect not is_allowed(bank(), "jun", state => state.reviews.put("new", pass_by("sen", :light)))
+  expect not is_allowed(bank(), "cat", state => state.reviews.put("new", pass_by("cat", :light)))
+}
+
+test "a review is never removed or rewritten" {
+  member = each("jun", "boss")
+  expect not is_allowed(bank(), member, state => state.reviews.remove("old"))
+  expect not is_allowed(bank(), member, state => state.reviews.put("old", pass_by("jun", :deep)))
 }

@@ -1,0 +1,77 @@
+// The routes by which reviewers report what they've read.
+import error
+import json { Json }
+import server/http { Created, Reply, Request, Response, SignedIn }
+import server/verbs { Verbs }
+import ./access
+import ./chains { Link }
+import ./dossier { Judgment, Verdict }
+import ./levels { Level }
+import ./names { Name }
+import ./state { database, Note, Review, State }
+
+pub fn add_routes(edit router: http.Router<Text>) {
+  router.write("POST /reviews", add)
+  router.read("GET /reviews/:id", show)
+}
+
+pub data ReviewView {
+  id: Text,
+  package: Name,
+  from: Name?,
+  to: Name,
+  level: Level,
+  verdict: Verdict,
+  note: Text,
+  reviewer: Text,
+  reviewed_at: Moment,
+}
+
+pub ReviewView is Json { writes_null = true }
+
+pub fn view(state: State, id: Str) -> ReviewView {
+  review = error.found(state.reviews.get(id))
+  Judgment { link, level, verdict } = review.judgment
+  ReviewView {
+    id,
+    package: review.package,
+    from: link.from,
+    to: link.to,
+    level,
+    verdict,
+    note: review.note,
+    reviewer: review.signed.name,
+    reviewed_at: review.signed.at,
+  }
+}
+
+// `from` is null for a full review. It has to be sent, or a client that forgot it would vouch for
+// a whole release after reading only a difference.
+data NewReview is Json {
+  package: Name,
+  from: Name??,
+  to: Name,
+  level: Level,
+  verdict: Verdict,
+  note: Note = "",
+}
+
+fn add(caller: SignedIn<Text>, request: Request, new: NewReview) -> Response {
+  from = error.check_field("from", new.from, "is needed, and is null for a full review")
+  error.check(new.verdict is :pass or not new.note.is_blank(), "a finding needs a note")
+  judgment = Judgment { link: Link { from, to: new.to }, level: new.level, verdict: new.verdict }
+  database.write(request, caller, (state, tx) => {
+    access.permit_review(state, tx, judgment.level)
+    review = Review { package: new.package, judgment, note: new.note, signed: access.signature(tx) }
+    id = tx.new_id()
+    state.add_review(id, review)
+    Created(view(state, id)).respond()
+  })
+}
+
+fn show(caller: SignedIn<Text>, request: Request, id: Str) -> ReviewView {
+  database.read(request, state => {
+    access.permit_reading(state, caller)
+    view(state, id)
+  })
+}
