@@ -1,4 +1,5 @@
-// The changes to links, requests and reviews, which no other module can edit.
+// The changes to links, requests and reviews, which no other module can edit. Each one ends by
+// settling its package.
 part of state
 
 // Everything that decides which of a package's releases are trusted.
@@ -10,6 +11,21 @@ pub fn State.dossier(self, package: Name) -> Dossier {
   }
 
   dossier
+}
+
+// Brings the status of each of the package's requests up to date.
+fn State.settle(edit self, package: Name) {
+  dossier = Frozen.of(@dossier(package))
+  requests = @requests.all_with_key(it => it.package, package).to_list()
+  for level in Level.all {
+    at_level = requests.filter(((_, request)) => request.wanted.level == level)
+    if at_level.is_empty() { continue }
+    survey = Survey(dossier, level)
+    for (id, request) in at_level {
+      status = survey.status(request.wanted.release)
+      if status != request.status { @requests.put(id, AuditRequest { ..request, status }) }
+    }
+  }
 }
 
 // Records the sizes that came with a request, and returns the request's id. A team that asks for
@@ -27,7 +43,9 @@ pub fn State.submit(edit self, edit tx: Tx, wanted: Wanted, sizes: [(Link, Lines
     }
   }
 
-  @request_for(wanted) else @add_request(edit tx, wanted)
+  id = @request_for(wanted) else @add_request(edit tx, wanted)
+  @settle(wanted.package)
+  id
 }
 
 fn State.add_request(edit self, edit tx: Tx, wanted: Wanted) -> Text {
@@ -38,10 +56,11 @@ fn State.add_request(edit self, edit tx: Tx, wanted: Wanted) -> Text {
 
 // Any known link may be reviewed, and not only one that a request is missing. The cheapest chain
 // can change while someone reads, and a fault can turn up in a release that's already trusted.
-pub fn State.add_review(edit self, id: Text, take review: Review) {
+pub fn State.add_review(edit self, id: Text, review: Review) {
   if not @links.has(link_key(review.package, review.judgment.link)) {
     fail error.conflict("no team has supplied this link", code: "unknown_link")
   }
 
   @reviews.insert(id, review)
+  @settle(review.package)
 }

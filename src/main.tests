@@ -222,3 +222,30 @@ test "a review needs a qualified reviewer, a known link and all its facts" with 
     expect look_up(bank, asked).body == asked.body
   })
 }
+
+// ## Lists
+
+test "requests are listed by team and by status, in pages" with scenarios {
+  with_server(() => {
+    bank = open_bank()
+    for release in ["1", "2", "3"] { _ = ask(bank.cards, release, "deep") }
+    _ = ask(bank.loans, "1", "light")
+    _ = review(bank.senior, "", "1", "deep")
+    _ = review(bank.senior, "", "2", "deep", "finding")
+    for (query, count) in [
+      ("", 4),
+      ("team=cards", 3),
+      ("status=trusted", 2),
+      ("team=cards&status=blocked", 1),
+      ("team=loans&status=open", 0),
+    ] {
+      expect bank.loans.get("/requests?{query}").int_at("items.size") == count
+    }
+
+    first = bank.loans.get("/requests?limit=3")
+    rest = bank.loans.get("/requests?limit=3&cursor={first.text_at("next")}")
+    expect rest.int_at("items.size") == 1 and rest.text_at("items.0.team") == "loans"
+    expect rest.json_at("next") == "null"
+    expect join("eve").client.get("/requests").status() == 403
+  })
+}

@@ -1,5 +1,6 @@
 // The routes by which a team requests a release, and learns where it stands.
 import error
+import format
 import json { Json }
 import server/http { Created, Reply, Request, Response, SignedIn }
 import server/verbs { Verbs }
@@ -8,10 +9,12 @@ import ./chains { Lines, Link }
 import ./dossier { Status, Survey }
 import ./levels { Level }
 import ./names { Name }
+import ./pages { Listed, PageSize }
 import ./reviews { ReviewView }
-import ./state { database, State, Wanted }
+import ./state { AuditRequest, database, State, Wanted }
 
 pub fn add_routes(edit router: http.Router<Text>) {
+  router.read("GET /requests", list)
   router.read("GET /requests/:id", show)
   router.with(http.Options { max_body: 512 << 10 }, group => group.write("POST /requests", submit))
 }
@@ -49,6 +52,32 @@ fn submit(caller: SignedIn<Text>, request: Request, new: NewRequest) -> Response
   })
 }
 
+data Filter is http.Query { team: Name?, status: Status?, cursor: Text = "", limit: PageSize = 50 }
+
+data Summary is Json {
+  id: Text,
+  team: Name,
+  package: Name,
+  release: Name,
+  level: Level,
+  requested_at: Moment,
+  status: Status,
+}
+
+fn summary(id: Text, request: AuditRequest) -> Summary {
+  Wanted { team, package, release, level } = request.wanted
+  Summary { id, team, package, release, level, requested_at: request.at, status: request.status }
+}
+
+fn list(caller: SignedIn<Text>, request: Request, filter: Filter) -> Listed<Summary> {
+  database.read(request, state => {
+    access.permit_reading(state, caller)
+    key: (Text, Text) = (filter.team else "", filter.status?.name else "")
+    rows = state.requests.all_with_key(it => it.listing, key)
+    Listed.of(rows.page(filter.cursor, filter.limit, (id, found) => summary(id, found)))
+  })
+}
+
 fn show(caller: SignedIn<Text>, request: Request, id: Str) -> Answer {
   database.read(request, state => {
     access.permit_reading(state, caller)
@@ -62,13 +91,7 @@ data Step { from: Name?, to: Name, lines: Lines, review: ReviewView? }
 // A blocked request has its finding and no chain. Any other has a chain, which is its evidence once
 // no link is missing.
 data Answer {
-  id: Text,
-  team: Name,
-  package: Name,
-  release: Name,
-  level: Level,
-  requested_at: Moment,
-  status: Status,
+  request: format.Flat<Summary>,
   unread_lines: Int?,
   chain: List<Step>?,
   finding: ReviewView?,
@@ -79,17 +102,11 @@ Answer is Json { writes_null = true }
 
 fn answer(state: State, id: Str) -> Answer {
   found = error.found(state.requests.get(id))
-  Wanted { team, package, release, level } = found.wanted
+  Wanted { package, release, level, .. } = found.wanted
   survey = Survey(Frozen.of(state.dossier(package)), level)
   chain = survey.chain(release).map(links => links.map(link => step(state, survey, link)))
   Answer {
-    id,
-    team,
-    package,
-    release,
-    level,
-    requested_at: found.at,
-    status: survey.status(release),
+    request: format.Flat(summary(id, found)),
     unread_lines: chain.map(steps => steps.sum(each => if each.review is none {
       Int(each.lines)
     } else {

@@ -5,7 +5,7 @@ import error
 import server/saved_state { Tx }
 import server/store
 import ./chains { Lines, Link }
-import ./dossier { Dossier, Judgment }
+import ./dossier { Dossier, Judgment, Status, Survey }
 import ./levels { Level }
 import ./names { Name }
 
@@ -28,13 +28,24 @@ pub data Wanted { team: Name, package: Name, release: Name, level: Level }
 
 fn Wanted.key(self) -> (Text, Text, Text, Text) { (@team, @package, @release, @level.name) }
 
-pub data AuditRequest { wanted: Wanted, at: Moment }
+// `status` follows from the package's links and reviews. It's kept so that requests can be listed
+// by it, and `settle` brings it up to date in the same change as whatever it follows from.
+pub data AuditRequest { wanted: Wanted, at: Moment, status: Status = :open }
 
-pub data RequestIndexes { wanted: store.Index<(Text, Text, Text, Text)> }
+pub data RequestIndexes {
+  wanted: store.Index<(Text, Text, Text, Text)>,
+  package: store.Index<Text>,
+  listing: store.Index<(Text, Text)>,  // by team and status, where "" stands for any
+}
 
 pub RequestIndexes is store.Indexes<Text, AuditRequest> {
   fn add_keys(edit self, _id: Text, request: AuditRequest) {
     @wanted.add_unique(request.wanted.key())
+    @package.add(request.wanted.package)
+    @listing.add(("", ""))
+    @listing.add(("", request.status.name))
+    @listing.add((request.wanted.team, ""))
+    @listing.add((request.wanted.team, request.status.name))
   }
 }
 

@@ -1,0 +1,13 @@
+// The shape of every list that the server sends.
+import json { Json }
+import server/store
+
+pub type PageSize = Int where 1 <= it <= 200
+
+// `next` is the cursor of the following page, and is null on the last one.
+pub data Listed<T> { items: List<T>, next: Text? }
+pub Listed<T: Json> is Json { writes_null = true }
+
+pub fn Listed.of<T: Owned>(take page: store.Page<T>) -> Listed<T> {
+  Listed { items: page.items, next: page.next }
+}
