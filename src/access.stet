@@ -7,7 +7,7 @@ import server/http { SignedIn }
 import server/saved_state { Tx }
 import ./levels { Level }
 import ./names { Name }
-import ./state { admin_role, Signature, State }
+import ./state { admin_role, Review, Signature, State }
 
 pub fn permit_reading(state: State, caller: SignedIn<Text>) {
   if caller.role < admin_role and not state.roles.has(caller.id) {
@@ -23,6 +23,14 @@ pub fn team(state: State, tx: Tx) -> Name {
 pub fn permit_review(state: State, tx: Tx, level: Level) {
   if not state.is_qualified(tx.user_id, level) {
     fail error.forbidden("you aren't qualified to review at this level", code: "not_qualified")
+  }
+}
+
+// Someone who has lost their role, or joined a team, can't touch the reviews that they once gave.
+pub fn permit_withdrawal(state: State, tx: Tx, review: Review) {
+  is_its_reviewer = review.signed.member == tx.user_id and state.is_qualified(tx.user_id, :light)
+  if not is_its_reviewer and tx.role < admin_role {
+    fail error.forbidden("only its reviewer or the admin can withdraw a review", code: "not_yours")
   }
 }
 

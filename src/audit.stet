@@ -6,7 +6,7 @@ part of state
 pub fn State.dossier(self, package: Name) -> Dossier {
   var dossier = Dossier {}
   for row in @links.all().under(package) { dossier.sizes[link_at(row.key())] = row.value() }
-  for row in @reviews.all_with_key(it => it.package, package) {
+  for row in @reviews.all_with_key(it => it.standing, package) {
     dossier.reviews[row.key()] = row.value().judgment
   }
 
@@ -64,3 +64,19 @@ pub fn State.add_review(edit self, id: Text, review: Review) {
   @reviews.insert(id, review)
   @settle(review.package)
 }
+
+// Returns the ids of the requests that this reopened.
+pub fn State.withdraw_review(edit self, id: Text, take withdrawal: Withdrawal) -> List<Text> {
+  review = error.found(@reviews.get(id))
+  if review.withdrawal is not none {
+    fail error.conflict("this review has already been withdrawn", code: "already_withdrawn")
+  }
+
+  before = copy @requests
+  @reviews.put(id, Review { ..review, withdrawal })
+  @settle(review.package)
+  ids = before.all_with_key(it => it.package, review.package).keys()
+  ids.filter(request => not is_open(before.get(request)) and is_open(@requests.get(request)))
+}
+
+fn is_open(request: AuditRequest?) -> Bool { request?.status is some(:open) }

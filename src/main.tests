@@ -249,3 +249,64 @@ test "requests are listed by team and by status, in pages" with scenarios {
     expect join("eve").client.get("/requests").status() == 403
   })
 }
+
+// ## Withdrawals
+
+fn withdraw(client: TestClient, given: Reply) -> Reply {
+  client.post("/reviews/{given.text_at("id")}/withdrawal", `{"reason":"a mistake"}`)
+}
+
+fn ids_of(replies: [Reply]) -> Text { json.encode(replies.map(reply => reply.text_at("id"))) }
+
+test "a withdrawal reopens just the requests that are left without a chain" with scenarios {
+  with_server(() => {
+    bank = open_bank()
+    one = ask(bank.cards, "1", "deep")
+    two = ask(bank.cards, "2", "deep", [("1", 10)])
+    two_lightly = ask(bank.loans, "2", "light")
+    three = ask(bank.loans, "3", "deep", [("2", 10)])
+    _ = ask(bank.loans, "4", "deep", [("3", 10)])  // This stays open, so it isn't reopened.
+    _ = review(bank.senior, "", "1", "deep")
+    middle = review(bank.senior, "1", "2", "deep")
+    spare = review(bank.junior, "", "2", "light")
+    _ = review(bank.senior, "2", "3", "deep")
+
+    withdrawn = withdraw(bank.senior, middle)
+    expect withdrawn.json_at("reopened") == ids_of([two, three])
+    expect withdrawn.text_at("review.withdrawal.reason") == "a mistake"
+    expect look_up(bank, one).text_at("status") == "trusted"
+    expect look_up(bank, two_lightly).json_at("chain.0.review") == spare.body
+    expect look_up(bank, three).int_at("unread_lines") == 10
+    expect withdraw(bank.senior, middle).text_at("error") == "already_withdrawn"
+  })
+}
+
+test "a release is blocked until its last finding is withdrawn" with scenarios {
+  with_server(() => {
+    bank = open_bank()
+    (light, deep) = (ask(bank.cards, "1", "light"), ask(bank.cards, "1", "deep"))
+    _ = review(bank.junior, "", "1", "light")
+    first = review(bank.senior, "", "1", "deep", "finding")
+    second = review(bank.senior, "", "1", "deep", "finding")
+
+    expect withdraw(bank.senior, first).json_at("reopened") == "[]"
+    expect look_up(bank, light).json_at("finding") == second.body
+    expect withdraw(bank.senior, second).json_at("reopened") == ids_of([deep])
+    expect look_up(bank, light).text_at("status") == "trusted"
+  })
+}
+
+test "only its reviewer or the admin withdraws a review" with scenarios {
+  with_server(() => {
+    bank = open_bank()
+    mover = appoint(bank.boss, "max", `{"reviews_up_to":"deep"}`)
+    _ = ask(bank.cards, "1", "deep")
+    finding = review(mover.client, "", "1", "deep", "finding")
+    _ = bank.boss.put("/people/{mover.id}/role", `{"team":"cards"}`)
+    for other in [bank.senior, bank.cards, mover.client] {
+      expect withdraw(other, finding).status() == 403
+    }
+
+    expect withdraw(bank.boss, finding).text_at("review.withdrawal.by") == "boss"
+  })
+}

@@ -8,12 +8,15 @@ import ./chains { Link }
 import ./dossier { Judgment, Verdict }
 import ./levels { Level }
 import ./names { Name }
-import ./state { database, Note, Review, State }
+import ./state { database, Note, Review, State, Withdrawal }
 
 pub fn add_routes(edit router: http.Router<Text>) {
   router.write("POST /reviews", add)
   router.read("GET /reviews/:id", show)
+  router.write("POST /reviews/:id/withdrawal", withdraw)
 }
+
+data WithdrawalView is Json { reason: Text, by: Text, at: Moment }
 
 pub data ReviewView {
   id: Text,
@@ -25,6 +28,7 @@ pub data ReviewView {
   note: Text,
   reviewer: Text,
   reviewed_at: Moment,
+  withdrawal: WithdrawalView?,
 }
 
 pub ReviewView is Json { writes_null = true }
@@ -42,6 +46,11 @@ pub fn view(state: State, id: Str) -> ReviewView {
     note: review.note,
     reviewer: review.signed.name,
     reviewed_at: review.signed.at,
+    withdrawal: review.withdrawal.map(each => WithdrawalView {
+      reason: each.reason,
+      by: each.signed.name,
+      at: each.signed.at,
+    }),
   }
 }
 
@@ -73,5 +82,18 @@ fn show(caller: SignedIn<Text>, request: Request, id: Str) -> ReviewView {
   database.read(request, state => {
     access.permit_reading(state, caller)
     view(state, id)
+  })
+}
+
+data NewWithdrawal is Json { reason: Note }
+data Withdrawn is Json { review: ReviewView, reopened: List<Text> }
+
+fn withdraw(caller: SignedIn<Text>, request: Request, id: Str, new: NewWithdrawal) -> Response {
+  error.check(not new.reason.is_blank(), "a withdrawal needs a reason")
+  database.write(request, caller, (state, tx) => {
+    access.permit_withdrawal(state, tx, error.found(state.reviews.get(id)))
+    withdrawal = Withdrawal { reason: new.reason, signed: access.signature(tx) }
+    reopened = state.withdraw_review(id, withdrawal)
+    http.json_of(200, Withdrawn { review: view(state, id), reopened })
   })
 }

@@ -54,12 +54,23 @@ pub type Note = Text where it.size <= 4000
 // Who did something, and when.
 pub data Signature { member: Text, name: Text, at: Moment }
 
-pub data Review { package: Name, judgment: Judgment, note: Note, signed: Signature }
+pub data Withdrawal { reason: Note, signed: Signature }
 
-pub data ReviewIndexes { package: store.Index<Text> }
+// A withdrawn review counts for nothing, but stays on record.
+pub data Review {
+  package: Name,
+  judgment: Judgment,
+  note: Note,
+  signed: Signature,
+  withdrawal: Withdrawal? = none,
+}
+
+pub data ReviewIndexes { standing: store.Index<Text> }  // by package
 
 pub ReviewIndexes is store.Indexes<Text, Review> {
-  fn add_keys(edit self, _id: Text, review: Review) { @package.add(review.package) }
+  fn add_keys(edit self, _id: Text, review: Review) {
+    if review.withdrawal is none { @standing.add(review.package) }
+  }
 }
 
 pub type State {
@@ -121,8 +132,23 @@ pub State is saved_state.Stored {
     )
     proved require kept_by_qualified
 
-    reviews_stay = reviews.all_old_rows(before.reviews, _ => false)
-    kept_reviews_stay = tx.keeps_rule("a review is never removed or rewritten", reviews_stay)
-    proved require kept_reviews_stay
+    only_withdrawn = reviews.all_changes(before.reviews, (_, was, now) => match (was, now) {
+      (none, _) => true
+      (some(_), none) => false
+      (some(standing), some(withdrawn)) => standing.withdrawal is none
+        and standing == Review { ..withdrawn, withdrawal: none }
+    })
+
+    kept_only_withdrawn =
+      tx.keeps_rule("a review is never removed or rewritten, but only withdrawn", only_withdrawn)
+    proved require kept_only_withdrawn
+
+    by_its_reviewer = reviews.all_old_rows(
+      before.reviews,
+      review => review.signed.member == tx.user_id or tx.role >= admin_role,
+    )
+    kept_by_its_reviewer =
+      tx.keeps_rule("a review is withdrawn by its reviewer or the admin", by_its_reviewer)
+    proved require kept_by_its_reviewer
   }
 }

@@ -64,8 +64,23 @@ test "a review is added by its reviewer, who is qualified for its level" {
   expect not is_allowed(bank(), "cat", state => state.reviews.put("new", pass_by("cat", :light)))
 }
 
-test "a review is never removed or rewritten" {
+test "a review is never removed or rewritten, but only withdrawn" {
   member = each("jun", "boss")
   expect not is_allowed(bank(), member, state => state.reviews.remove("old"))
   expect not is_allowed(bank(), member, state => state.reviews.put("old", pass_by("jun", :deep)))
+
+  var later = bank()
+  withdraw(edit later, "first")
+  expect not is_allowed(later, member, state => state.reviews.put("old", pass_by("jun", :light)))
+  expect not is_allowed(later, member, state => withdraw(edit state, "second"))
+}
+
+fn withdraw(edit state: State, reason: Note) {
+  withdrawal = Withdrawal { reason, signed: signed_by("jun") }
+  state.reviews.put("old", Review { ..pass_by("jun", :light), withdrawal })
+}
+
+test "a review is withdrawn by its reviewer or the admin" {
+  expect is_allowed(bank(), each("jun", "boss"), state => withdraw(edit state, "why"))
+  expect not is_allowed(bank(), each("sen", "cat"), state => withdraw(edit state, "why"))
 }
