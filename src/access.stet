@@ -20,6 +20,12 @@ pub fn team(state: State, tx: Tx) -> Name {
   state.team_of(tx.user_id) else fail error.forbidden("you aren't on a team", code: "not_requester")
 }
 
+// The closest scrutiny that the caller is qualified for.
+pub fn qualification(state: State, caller: SignedIn<Text>) -> Level {
+  if state.roles.get(caller.id) is some(:reviewer(up_to)) { return up_to }
+  fail error.forbidden("you aren't a reviewer", code: "not_qualified")
+}
+
 pub fn permit_review(state: State, tx: Tx, level: Level) {
   if not state.is_qualified(tx.user_id, level) {
     fail error.forbidden("you aren't qualified to review at this level", code: "not_qualified")

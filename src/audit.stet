@@ -1,5 +1,5 @@
-// The changes to links, requests and reviews, which no other module can edit. Each one ends by
-// settling its package.
+// The changes to links, requests, reviews and offers, which no other module can edit. Each one ends
+// by settling its package.
 part of state
 
 // Everything that decides which of a package's releases are trusted.
@@ -13,18 +13,46 @@ pub fn State.dossier(self, package: Name) -> Dossier {
   dossier
 }
 
-// Brings the status of each of the package's requests up to date.
+// Brings the package's statuses and offers up to date.
 fn State.settle(edit self, package: Name) {
   dossier = Frozen.of(@dossier(package))
-  requests = @requests.all_with_key(it => it.package, package).to_list()
+  var offers = Map<LinkKey, Offer>()
   for level in Level.all {
-    at_level = requests.filter(((_, request)) => request.wanted.level == level)
-    if at_level.is_empty() { continue }
+    ids = @requests.all_with_key(it => it.level, (package, level.name)).keys()
+    if ids.is_empty() { continue }
     survey = Survey(dossier, level)
-    for (id, request) in at_level {
-      status = survey.status(request.wanted.release)
-      if status != request.status { @requests.put(id, AuditRequest { ..request, status }) }
+    open_releases = @update_statuses(ids, survey)
+    for link, requests in survey.demand(open_releases) {
+      edit offer =
+        offers.get_or_insert(link_key(package, link), Offer { lines: dossier.sizes[link] })
+      offer.needs.push(Need { level, requests })
     }
+  }
+
+  @replace_offers(package, offers)
+}
+
+// Returns the release of each request that's now open.
+fn State.update_statuses(edit self, ids: [Text], survey: Survey) -> List<Name> {
+  var open_releases = List<Name>()
+  for id in ids {
+    request = @requests.get(id) else panic("these ids came from the table")
+    status = survey.status(request.wanted.release)
+    if status != request.status { @requests.put(id, AuditRequest { ..request, status }) }
+    if status is :open { open_releases.push(request.wanted.release) }
+  }
+
+  open_releases
+}
+
+// Most offers stay as they were, and those aren't written again.
+fn State.replace_offers(edit self, package: Name, offers: Map<LinkKey, Offer>) {
+  for key in @offers.all().under(package).keys() {
+    if not offers.has(key) { @offers.remove(key) }
+  }
+
+  for key, offer in offers {
+    if @offers.get(key) != offer { @offers.put(key, offer) }
   }
 }
 

@@ -193,3 +193,19 @@ pub fn Chains.is_complete(self, release: Name) -> Bool {
   proof complete_if_none_is_missing(self, release)
   @best.get(release) is some(way) and way.cost.missing == 0
 }
+
+// Each link that's missing from the cheapest chain to one of `releases`, with the number of those
+// chains that it's on. Counts are handed from the ends of the tree toward its start, so a link that
+// many chains share is only visited once.
+pub fn Chains.demand(self, releases: [Name]) -> Map<Link, Int> {
+  var chains_through = Map<Name, Int>(), demand = Map<Link, Int>()
+  for release in releases { chains_through.increment(release) }
+  for entry in @best.entry_list().sorted_by(entry => -Int(entry.value.cost.length)) {
+    count = chains_through.get(entry.key) else continue
+    link = Link { from: entry.value.from, to: entry.key }
+    if @efforts[link] is :missing(_) { demand[link] = count }
+    if link.from is some(previous) { chains_through.get_or_insert(previous, 0) += count }
+  }
+
+  demand
+}

@@ -32,3 +32,29 @@ test "differences that go round in a circle lead nowhere" {
 test "a difference only counts in its own direction" {
   expect cheapest([(whole("2"), :passed), (difference("1", "2"), :passed)], "1") is none
 }
+
+// So few releases and sizes that there are many ties and circles.
+type Release = a | b | c | d | e
+type Small = Int where 0 <= it <= 3
+
+fn Release.text(self) -> Name { Name.of(@name) else panic("a case's name is a word") }
+
+test "demand counts the missing links of each cheapest chain" (
+  links: [(Release?, Release, Small?)],
+  wanted: [Release],
+) {
+  var efforts = Map<Link, Effort>(), expected = Map<Link, Int>()
+  for (from, to, lines) in links {
+    link = Link { from: from.map(release => release.text()), to: to.text() }
+    efforts[link] = if lines is some(unread) { :missing(unread) } else { :passed }
+  }
+
+  chains = Chains(efforts)
+  for release in wanted {
+    for link in chains.cheapest(release.text()) else continue {
+      if efforts[link] is not :passed { expected.increment(link) }
+    }
+  }
+
+  expect chains.demand(wanted.map(release => release.text())) == expected
+}

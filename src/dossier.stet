@@ -138,6 +138,9 @@ pub fn Survey.chain(self, release: Name) -> List<Link>? {
   @chains.cheapest(release)
 }
 
+// The links that are missing for these releases, and how many of them need each.
+pub fn Survey.demand(self, releases: [Name]) -> Map<Link, Int> { @chains.demand(releases) }
+
 // The id of a finding that blocks the release.
 pub fn Survey.finding(self, release: Name) -> Text? {
   claim (result is not none) == @dossier.has_finding(release)

@@ -35,6 +35,7 @@ pub data AuditRequest { wanted: Wanted, at: Moment, status: Status = :open }
 pub data RequestIndexes {
   wanted: store.Index<(Text, Text, Text, Text)>,
   package: store.Index<Text>,
+  level: store.Index<(Text, Text)>,    // by package and level
   listing: store.Index<(Text, Text)>,  // by team and status, where "" stands for any
 }
 
@@ -42,6 +43,7 @@ pub RequestIndexes is store.Indexes<Text, AuditRequest> {
   fn add_keys(edit self, _id: Text, request: AuditRequest) {
     @wanted.add_unique(request.wanted.key())
     @package.add(request.wanted.package)
+    @level.add((request.wanted.package, request.wanted.level.name))
     @listing.add(("", ""))
     @listing.add(("", request.status.name))
     @listing.add((request.wanted.team, ""))
@@ -73,12 +75,29 @@ pub ReviewIndexes is store.Indexes<Text, Review> {
   }
 }
 
+// How many open requests at one level are missing a link.
+pub data Need { level: Level, requests: Int }
+
+// A missing link, with its needs from the lightest level up. `settle` keeps these up to date too.
+pub data Offer { lines: Lines, needs: List<Need> = [] }
+
+pub data OfferIndexes { qualification: store.Index<Text> }  // each that's enough for some need
+
+pub OfferIndexes is store.Indexes<LinkKey, Offer> {
+  fn add_keys(edit self, _key: LinkKey, offer: Offer) {
+    for level in Level.all {
+      if offer.needs.any(need => level.meets(need.level)) { @qualification.add(level.name) }
+    }
+  }
+}
+
 pub type State {
   pub roles: store.Table<Text, Role> = store.Table(),  // by member id
   pub readonly links: store.Table<LinkKey, Lines> = store.Table(),
   pub readonly requests: store.Table<Text, AuditRequest, store.InMemory, RequestIndexes> =
     store.Table(),
   pub readonly reviews: store.Table<Text, Review, store.InMemory, ReviewIndexes> = store.Table(),
+  pub readonly offers: store.Table<LinkKey, Offer, store.InMemory, OfferIndexes> = store.Table(),
 }
 
 pub State is store.Tables
@@ -104,7 +123,7 @@ pub State is saved_state.Stored {
   // This runs after every change. If a rule is broken, nothing is saved.
   fn rules(before: State, after: State, edit tx: Tx) {
     // A new table won't compile until it's listed here.
-    State { roles, links, requests, reviews } = after
+    State { roles, links, requests, reviews, offers: _ } = after
 
     by_admin = roles.all_changes(before.roles, (_, _, _) => tx.role >= admin_role)
     tx.guard_rule("only the admin changes a role", by_admin)
