@@ -7,7 +7,7 @@ import server/http { SignedIn }
 import server/saved_state { Tx }
 import ./levels { Level }
 import ./names { Name }
-import ./state { admin_role, Review, Signature, State }
+import ./state { admin_role, AuditRequest, Review, Signature, State }
 
 pub fn permit_reading(state: State, caller: SignedIn<Text>) {
   if caller.role < admin_role and not state.roles.has(caller.id) {
@@ -18,6 +18,12 @@ pub fn permit_reading(state: State, caller: SignedIn<Text>) {
 // The team that this change's caller requests releases for.
 pub fn team(state: State, tx: Tx) -> Name {
   state.team_of(tx.user_id) else fail error.forbidden("you aren't on a team", code: "not_requester")
+}
+
+pub fn permit_canceling(state: State, tx: Tx, request: AuditRequest) {
+  if state.team_of(tx.user_id) != request.wanted.team and tx.role < admin_role {
+    fail error.forbidden("only its team or the admin can cancel a request", code: "not_yours")
+  }
 }
 
 // The closest scrutiny that the caller is qualified for.

@@ -82,6 +82,13 @@ fn State.add_request(edit self, edit tx: Tx, wanted: Wanted) -> Text {
   id
 }
 
+// The sizes that came with the request stay, since other requests may use them.
+pub fn State.cancel(edit self, id: Text) {
+  package = error.found(@requests.get(id)).wanted.package
+  @requests.remove(id)
+  @settle(package)
+}
+
 // Any known link may be reviewed, and not only one that a request is missing. The cheapest chain
 // can change while someone reads, and a fault can turn up in a release that's already trusted.
 pub fn State.add_review(edit self, id: Text, review: Review) {

@@ -357,3 +357,17 @@ test "the queue follows new sizes, findings and withdrawals" with scenarios {
     expect offers(bank.senior) == [">1 1000 deep x1", ">2 1000 deep x2"]
   })
 }
+
+test "a shared link is offered until its last request is canceled" with scenarios {
+  with_server(() => {
+    bank = open_bank()
+    by_cards = "/requests/{ask(bank.cards, "1", "deep").text_at("id")}"
+    by_loans = "/requests/{ask(bank.loans, "1", "light").text_at("id")}"
+    for other in [bank.loans, bank.senior] { expect other.delete(by_cards).status() == 403 }
+
+    expect bank.cards.delete(by_cards).status() == 204 and bank.cards.get(by_cards).status() == 404
+    expect offers(bank.senior) == [">1 1000 light x1"]
+    expect bank.boss.delete(by_loans).status() == 204
+    expect offers(bank.senior).is_empty()
+  })
+}

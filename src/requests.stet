@@ -16,6 +16,7 @@ import ./state { AuditRequest, database, State, Wanted }
 pub fn add_routes(edit router: http.Router<Text>) {
   router.read("GET /requests", list)
   router.read("GET /requests/:id", show)
+  router.write("DELETE /requests/:id", cancel)
   router.with(http.Options { max_body: 512 << 10 }, group => group.write("POST /requests", submit))
 }
 
@@ -49,6 +50,14 @@ fn submit(caller: SignedIn<Text>, request: Request, new: NewRequest) -> Response
     is_new = state.request_for(wanted) is none
     id = state.submit(edit tx, wanted, new.sizes())
     http.json_of(if is_new { 201 } else { 200 }, answer(state, id))
+  })
+}
+
+fn cancel(caller: SignedIn<Text>, request: Request, id: Str) -> Response {
+  database.write(request, caller, (state, tx) => {
+    access.permit_canceling(state, tx, error.found(state.requests.get(id)))
+    state.cancel(id)
+    http.empty(204)
   })
 }
 

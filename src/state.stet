@@ -139,6 +139,12 @@ pub State is saved_state.Stored {
     )
     tx.guard_rule("a request is made by its own team", by_its_team)
 
+    canceled_by_its_team = requests.all_changes(before.requests, (_, was, now) => {
+      now is not none or was?.wanted.team == team or tx.role >= admin_role
+    })
+
+    tx.guard_rule("a request is canceled by its own team or the admin", canceled_by_its_team)
+
     by_qualified = reviews.all_changes(before.reviews, (_, was, now) => match (was, now) {
       (none, some(added)) =>
         added.signed.member == tx.user_id and before.is_qualified(tx.user_id, added.judgment.level)

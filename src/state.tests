@@ -57,6 +57,11 @@ test "a request is made by its own team" {
   )
 }
 
+test "a request is canceled by its own team or the admin" {
+  expect is_allowed(bank(), each("cat", "boss"), state => state.requests.remove("first"))
+  expect not is_allowed(bank(), each("lou", "sen"), state => state.requests.remove("first"))
+}
+
 test "a review is added by its reviewer, who is qualified for its level" {
   expect is_allowed(bank(), "jun", state => state.reviews.put("new", pass_by("jun", :light)))
   expect not is_allowed(bank(), "jun", state => state.reviews.put("new", pass_by("jun", :standard)))
