@@ -46,6 +46,12 @@ pub fn permit_withdrawal(state: State, tx: Tx, review: Review) {
   }
 }
 
+pub fn permit_correcting(state: State, tx: Tx) {
+  if not state.is_qualified(tx.user_id, :light) and tx.role < admin_role {
+    fail error.forbidden("only a reviewer or the admin can correct a size", code: "not_qualified")
+  }
+}
+
 pub fn signature(tx: Tx) -> Signature {
   member = tx.members.get(tx.user_id) else panic("a signed-in caller has an account")
   Signature { member: tx.user_id, name: member.name, at: tx.now }

@@ -89,13 +89,22 @@ pub fn State.cancel(edit self, id: Text) {
   @settle(package)
 }
 
+pub fn State.correct_size(edit self, package: Name, link: Link, lines: Lines) {
+  @check_known(package, link)
+  @links.put(link_key(package, link), lines)
+  @settle(package)
+}
+
+fn State.check_known(self, package: Name, link: Link) {
+  if not @links.has(link_key(package, link)) {
+    fail error.conflict("no team has supplied this link", code: "unknown_link")
+  }
+}
+
 // Any known link may be reviewed, and not only one that a request is missing. The cheapest chain
 // can change while someone reads, and a fault can turn up in a release that's already trusted.
 pub fn State.add_review(edit self, id: Text, review: Review) {
-  if not @links.has(link_key(review.package, review.judgment.link)) {
-    fail error.conflict("no team has supplied this link", code: "unknown_link")
-  }
-
+  @check_known(review.package, review.judgment.link)
   @reviews.insert(id, review)
   @settle(review.package)
 }

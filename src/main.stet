@@ -9,6 +9,7 @@ import server/http
 import server/members
 import server/saved_state
 import ./accounts
+import ./links
 import ./queue
 import ./requests
 import ./reviews
@@ -17,6 +18,7 @@ import ./state { admin_role, database }
 fn add_routes(edit router: http.Router<Text>) {
   accounts.add_routes(edit router)
   requests.add_routes(edit router)
+  links.add_routes(edit router)
   queue.add_routes(edit router)
   reviews.add_routes(edit router)
   router.health("/healthz", () => true)

@@ -371,3 +371,24 @@ test "a shared link is offered until its last request is canceled" with scenario
     expect offers(bank.senior).is_empty()
   })
 }
+
+// ## Sizes
+
+test "correcting a size that was understated moves the chain" with scenarios {
+  with_server(() => {
+    bank = open_bank()
+    _ = ask(bank.cards, "1", "deep")
+    _ = review(bank.senior, "", "1", "deep")
+    _ = ask(bank.cards, "2", "deep", [("1", 10)])
+    correction = `{"package":"zlib","from":"1","to":"2","lines":1001}`
+    expect bank.cards.put("/links", correction).status() == 403
+    expect bank.junior.put("/links", correction.replace("zlib", "other")).status() == 409
+    expect bank.junior.put("/links", correction).status() == 204
+
+    expect offers(bank.senior) == [">2 1000 deep x1"]
+    listed = bank.cards.get("/links?package=zlib")
+    expect listed.int_at("items.size") == 3
+    expect listed.json_at("items.2") == `{"from":"1","to":"2","lines":1001}`
+    expect bank.cards.get("/links?package=zli").int_at("items.size") == 0
+  })
+}

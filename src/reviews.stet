@@ -4,9 +4,9 @@ import json { Json }
 import server/http { Created, Reply, Request, Response, SignedIn }
 import server/verbs { Verbs }
 import ./access
-import ./chains { Link }
 import ./dossier { Judgment, Verdict }
 import ./levels { Level }
+import ./links
 import ./names { Name }
 import ./state { database, Note, Review, State, Withdrawal }
 
@@ -54,8 +54,6 @@ pub fn view(state: State, id: Str) -> ReviewView {
   }
 }
 
-// `from` is null for a full review. It has to be sent, or a client that forgot it would vouch for
-// a whole release after reading only a difference.
 data NewReview is Json {
   package: Name,
   from: Name??,
@@ -66,9 +64,9 @@ data NewReview is Json {
 }
 
 fn add(caller: SignedIn<Text>, request: Request, new: NewReview) -> Response {
-  from = error.check_field("from", new.from, "is needed, and is null for a full review")
+  link = links.sent_link(new.from, new.to)
   error.check(new.verdict is :pass or not new.note.is_blank(), "a finding needs a note")
-  judgment = Judgment { link: Link { from, to: new.to }, level: new.level, verdict: new.verdict }
+  judgment = Judgment { link, level: new.level, verdict: new.verdict }
   database.write(request, caller, (state, tx) => {
     access.permit_review(state, tx, judgment.level)
     review = Review { package: new.package, judgment, note: new.note, signed: access.signature(tx) }

@@ -131,6 +131,12 @@ pub State is saved_state.Stored {
     links_stay = links.all_changes(before.links, (_, _, lines) => lines is not none)
     tx.guard_rule("a link is never removed", links_stay)
 
+    may_correct = before.is_qualified(tx.user_id, :light) or tx.role >= admin_role
+    tx.guard_rule(
+      "only a reviewer or the admin changes a size",
+      links.all_old_rows(before.links, _ => may_correct),
+    )
+
     team = before.team_of(tx.user_id)
     by_its_team = requests.all_new_values(
       before.requests,

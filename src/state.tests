@@ -47,6 +47,12 @@ test "a link is never removed" {
   expect not is_allowed(bank(), "boss", state => state.links.remove(link_key("zlib", whole)))
 }
 
+test "only a reviewer or the admin changes a size" {
+  key = link_key("zlib", whole)
+  expect is_allowed(bank(), each("jun", "boss"), state => state.links.put(key, 5))
+  expect not is_allowed(bank(), "cat", state => state.links.put(key, 5))
+}
+
 test "a request is made by its own team" {
   request = AuditRequest { wanted: Wanted { ..wanted, level: :deep }, at: Moment.epoch() }
   expect is_allowed(bank(), "cat", state => state.requests.put("second", request))

@@ -1,0 +1,48 @@
+// The sizes that teams have supplied, and how a wrong one is corrected.
+import error
+import json { Json }
+import server/http { Request, Response, SignedIn }
+import server/verbs { Verbs }
+import ./access
+import ./chains { Lines, Link }
+import ./names { Name }
+import ./pages { Listed, PageSize }
+import ./state { database, link_at }
+
+pub fn add_routes(edit router: http.Router<Text>) {
+  router.read("GET /links", list)
+  router.write("PUT /links", correct)
+}
+
+// Reads a link from a body, where `from` is null for a whole release. It has to be sent, or a
+// reviewer who forgot it would vouch for a whole release after reading only a difference.
+pub fn sent_link(from: Name??, to: Name) -> Link {
+  Link { from: error.check_field("from", from, "is needed, and is null for a whole release"), to }
+}
+
+data LinkView { from: Name?, to: Name, lines: Lines }
+LinkView is Json { writes_null = true }
+
+data Filter is http.Query { package: Name, cursor: Text = "", limit: PageSize = 50 }
+
+fn list(caller: SignedIn<Text>, request: Request, filter: Filter) -> Listed<LinkView> {
+  database.read(request, state => {
+    access.permit_reading(state, caller)
+    rows = state.links.all().under(filter.package)
+    Listed.of(rows.page(filter.cursor, filter.limit, (key, lines) => {
+      Link { from, to } = link_at(key)
+      LinkView { from, to, lines }
+    }))
+  })
+}
+
+data Correction is Json { package: Name, from: Name??, to: Name, lines: Lines }
+
+fn correct(caller: SignedIn<Text>, request: Request, new: Correction) -> Response {
+  link = sent_link(new.from, new.to)
+  database.write(request, caller, (state, tx) => {
+    access.permit_correcting(state, tx)
+    state.correct_size(new.package, link, new.lines)
+    http.empty(204)
+  })
+}
