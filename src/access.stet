@@ -26,10 +26,9 @@ pub fn permit_canceling(state: State, tx: Tx, request: AuditRequest) {
   }
 }
 
-// The closest scrutiny that the caller is qualified for.
 pub fn qualification(state: State, caller: SignedIn<Text>) -> Level {
-  if state.roles.get(caller.id) is some(:reviewer(up_to)) { return up_to }
-  fail error.forbidden("you aren't a reviewer", code: "not_qualified")
+  state.qualification_of(caller.id)
+    else fail error.forbidden("you aren't a reviewer", code: "not_qualified")
 }
 
 pub fn permit_review(state: State, tx: Tx, level: Level) {

@@ -6,11 +6,14 @@ import server/members
 import server/verbs { Verbs }
 import ./levels { Level }
 import ./names { Name }
+import ./pages { Listed, Paging }
 import ./state { database, Role }
 
 pub fn add_routes(edit router: http.Router<Text>) {
   router.write("POST /logout", log_out)
+  router.read("GET /people", list_people)
   router.write("PUT /people/:id/role", set_role)
+  router.write("DELETE /people/:id/role", remove_role)
 
   // These hash a password, so they get a longer time limit.
   router.with(members.slow, group => {
@@ -32,6 +35,21 @@ fn log_out(caller: SignedIn<Text>, request: Request) -> Response {
   members.log_out(request, caller, database)
 }
 
+data PersonView { id: Text, name: Text, team: Name?, reviews_up_to: Level? }
+PersonView is Json { writes_null = true }
+
+fn list_people(_: Staff<Text>, paging: Paging) -> Listed<PersonView> {
+  (state, page) = (database.state(), database.members().list(paging.cursor, paging.limit))
+  people = page.items.map(member => PersonView {
+    id: member.id,
+    name: member.name,
+    team: state.team_of(member.id),
+    reviews_up_to: state.qualification_of(member.id),
+  })
+
+  Listed { items: people, next: page.next }
+}
+
 data NewRole is Json { team: Name?, reviews_up_to: Level? }
 
 fn set_role(admin: Staff<Text>, request: Request, id: Str, new: NewRole) -> Response {
@@ -44,6 +62,15 @@ fn set_role(admin: Staff<Text>, request: Request, id: Str, new: NewRole) -> Resp
   database.write(request, admin, (state, tx) => {
     _ = error.found(tx.members.get(id))
     state.roles.put(id, role)
+    tx.withhold_stored_responses(id)
+    http.empty(204)
+  })
+}
+
+fn remove_role(admin: Staff<Text>, request: Request, id: Str) -> Response {
+  database.write(request, admin, (state, tx) => {
+    _ = error.found(tx.members.get(id))
+    state.roles.remove(id)
     tx.withhold_stored_responses(id)
     http.empty(204)
   })

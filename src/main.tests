@@ -392,3 +392,43 @@ test "correcting a size that was understated moves the chain" with scenarios {
     expect bank.cards.get("/links?package=zli").int_at("items.size") == 0
   })
 }
+
+// ## A reviewer who leaves
+
+test "a reviewer who loses their role is shut out, and their reviews can be found" with scenarios {
+  with_server(() => {
+    bank = open_bank()
+    leaver = appoint(bank.boss, "max", `{"reviews_up_to":"deep"}`)
+    asked = ask(bank.cards, "1", "deep")
+    _ = review(bank.junior, "", "1", "light")
+    given = review(leaver.client, "", "1", "deep")
+    person = json.object().put("id", leaver.id).put("name", "max").finish().trim_suffix("}")
+    expect bank.boss.get("/people").body.contains(person + `,"team":null,"reviews_up_to":"deep"}`)
+    expect bank.senior.get("/people").status() == 403
+
+    expect bank.boss.delete("/people/{leaver.id}/role").status() == 204
+    expect review(leaver.client, "", "1", "light").status() == 403
+    expect leaver.client.get("/reviews").status() == 403
+    expect look_up(bank, asked).text_at("status") == "trusted"
+
+    expect bank.boss.get("/reviews?reviewer=max").json_at("items") == "[{given.body}]"
+    _ = withdraw(bank.boss, given)
+    for (query, count) in [
+      ("", 2),
+      ("package=zlib", 2),
+      ("package=zlib&reviewer=max", 1),
+      ("package=z", 0),
+    ] {
+      expect bank.cards.get("/reviews?{query}").int_at("items.size") == count
+    }
+  })
+}
+
+test "people are listed in pages" with scenarios {
+  with_server(() => {
+    boss = open_bank().boss
+    first = boss.get("/people?limit=3")
+    rest = boss.get("/people?limit=3&cursor={first.text_at("next")}")
+    expect first.int_at("items.size") == 3 and rest.int_at("items.size") == 2
+  })
+}

@@ -1,8 +1,12 @@
 // The shape of every list that the server sends.
 import json { Json }
+import server/http
 import server/store
 
 pub type PageSize = Int where 1 <= it <= 200
+
+pub data Paging { cursor: Text = "", limit: PageSize = 50 }
+pub Paging is http.Query
 
 // `next` is the cursor of the following page, and is null on the last one.
 pub data Listed<T> { items: List<T>, next: Text? }

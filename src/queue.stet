@@ -6,7 +6,7 @@ import ./access
 import ./chains { Lines }
 import ./levels { Level }
 import ./names { Name }
-import ./pages { Listed, PageSize }
+import ./pages { Listed, Paging }
 import ./state { database, link_at, LinkKey, Offer }
 
 pub fn add_routes(edit router: http.Router<Text>) { router.read("GET /queue", list) }
@@ -29,8 +29,6 @@ fn view(key: LinkKey, offer: Offer, qualification: Level) -> OfferView {
     requests,
   }
 }
-
-data Paging is http.Query { cursor: Text = "", limit: PageSize = 50 }
 
 fn list(caller: SignedIn<Text>, request: Request, paging: Paging) -> Listed<OfferView> {
   database.read(request, state => {

@@ -8,10 +8,12 @@ import ./dossier { Judgment, Verdict }
 import ./levels { Level }
 import ./links
 import ./names { Name }
+import ./pages { Listed, PageSize }
 import ./state { database, Note, Review, State, Withdrawal }
 
 pub fn add_routes(edit router: http.Router<Text>) {
   router.write("POST /reviews", add)
+  router.read("GET /reviews", list)
   router.read("GET /reviews/:id", show)
   router.write("POST /reviews/:id/withdrawal", withdraw)
 }
@@ -73,6 +75,22 @@ fn add(caller: SignedIn<Text>, request: Request, new: NewReview) -> Response {
     id = tx.new_id()
     state.add_review(id, review)
     Created(view(state, id)).respond()
+  })
+}
+
+data Filter is http.Query {
+  package: Name?,
+  reviewer: Text = "",
+  cursor: Text = "",
+  limit: PageSize = 50,
+}
+
+fn list(caller: SignedIn<Text>, request: Request, filter: Filter) -> Listed<ReviewView> {
+  database.read(request, state => {
+    access.permit_reading(state, caller)
+    key: (Text, Text) = (filter.package else "", filter.reviewer)
+    rows = state.reviews.all_with_key(it => it.listing, key)
+    Listed.of(rows.page(filter.cursor, filter.limit, (id, _) => view(state, id)))
   })
 }
 

@@ -67,11 +67,18 @@ pub data Review {
   withdrawal: Withdrawal? = none,
 }
 
-pub data ReviewIndexes { standing: store.Index<Text> }  // by package
+pub data ReviewIndexes {
+  standing: store.Index<Text>,         // by package
+  listing: store.Index<(Text, Text)>,  // by package and reviewer's name, where "" stands for any
+}
 
 pub ReviewIndexes is store.Indexes<Text, Review> {
   fn add_keys(edit self, _id: Text, review: Review) {
     if review.withdrawal is none { @standing.add(review.package) }
+    @listing.add(("", ""))
+    @listing.add(("", review.signed.name))
+    @listing.add((review.package, ""))
+    @listing.add((review.package, review.signed.name))
   }
 }
 
@@ -108,8 +115,13 @@ pub fn State.team_of(self, member: Str) -> Name? {
   if @roles.get(member) is some(:requester(team)) { team } else { none }
 }
 
+// The closest scrutiny that the member is qualified for, if they're a reviewer.
+pub fn State.qualification_of(self, member: Str) -> Level? {
+  if @roles.get(member) is some(:reviewer(up_to)) { up_to } else { none }
+}
+
 pub fn State.is_qualified(self, member: Str, level: Level) -> Bool {
-  @roles.get(member) is some(:reviewer(up_to)) and up_to.meets(level)
+  @qualification_of(member) is some(up_to) and up_to.meets(level)
 }
 
 // The id of the request for this, if the team has made one.
