@@ -111,6 +111,8 @@ pub State is store.Tables
 
 pub const database = saved_state.Database<State>.new()
 
+pub fn State.new() -> State { State {} }
+
 pub fn State.team_of(self, member: Str) -> Name? {
   if @roles.get(member) is some(:requester(team)) { team } else { none }
 }
