@@ -1,5 +1,8 @@
 // These tests run the real server on a simulated network, disk and clock.
 import json
+import tasks
+import server/access_test { Customer }
+import server/request_search
 import server/scenarios { Reply, TestClient, anonymous, as_user, kill, start }
 
 fn with_server(scenario: fn()) {
@@ -431,4 +434,107 @@ test "people are listed in pages" with scenarios {
     rest = boss.get("/people?limit=3&cursor={first.text_at("next")}")
     expect first.int_at("items.size") == 3 and rest.int_at("items.size") == 2
   })
+}
+
+// ## Races, failures and hostile requests
+
+// `simulate` runs these many times. With `only: []`, just the order of the server's tasks changes.
+test "of two passes that are withdrawn at once, exactly one reopens the request" with scenarios {
+  with_server(() => {
+    bank = open_bank()
+    asked = ask(bank.cards, "1", "deep")
+    passes = [review(bank.senior, "", "1", "deep"), review(bank.senior, "", "1", "deep")]
+    reopened = simulate(
+      only: [],
+      () => tasks.map_index(2, i => withdraw(bank.senior, passes[i]).json_at("reopened")),
+    )
+    expect reopened.has("[]") and reopened.has(ids_of([asked]))
+    expect offers(bank.senior) == [">1 1000 deep x1"]
+  })
+}
+
+test "a pass, a finding and two requests that race leave the release blocked" with scenarios {
+  with_server(() => {
+    bank = open_bank()
+    _ = ask(bank.cards, "1", "deep")
+    statuses = simulate(only: [], () => tasks.map_index(4, i => match i {
+      0 => review(bank.senior, "", "1", "deep").status()
+      1 => review(bank.junior, "", "1", "light", "finding").status()
+      else => ask(bank.loans, "1", "light").status()
+    }))
+
+    expect statuses.sorted() == [200, 201, 201, 201]
+    expect bank.boss.get("/requests?status=blocked").int_at("items.size") == 2
+    expect offers(bank.senior).is_empty()
+  })
+}
+
+fn pass_with_key(bank: Bank, release: Int) -> Reply {
+  review(bank.senior.with_header("idempotency-key", "key-{release}"), "", "{release}", "deep")
+}
+
+// Each run has a different fault: a crash, a power loss, a full disk or a failed sync.
+test "whatever fails, a review is saved with all that follows from it, and only once"
+    with scenarios {
+  with_server(() => {
+    bank = open_bank()
+    for release in 0..2 { _ = ask(bank.cards, "{release}", "deep") }
+    replies = simulate(() => tasks.map_index(2, release => pass_with_key(bank, release)))
+
+    saved = bank.boss.get("/reviews")
+    for reply in replies {
+      if reply.end is :status(201) { expect saved.contains(reply.text_at("id")) }
+    }
+
+    trusted = bank.boss.get("/requests?status=trusted").int_at("items.size")
+    expect trusted == saved.int_at("items.size") and offers(bank.senior).size == 2 - trusted
+
+    for release in 0..2 { expect pass_with_key(bank, release).status() == 201 }
+    expect bank.boss.get("/reviews").int_at("items.size") == 2
+  })
+}
+
+// One team and its reviewers, with a request in each status.
+fn set_up_customer(name: Str) -> Customer {
+  boss = admin()
+  team = appoint(boss, "{name}_team", json.object().put("team", name).finish()).client
+  senior = appoint(boss, "{name}_senior", `{"reviews_up_to":"deep"}`).client
+  junior = appoint(boss, "{name}_junior", `{"reviews_up_to":"light"}`).client
+  leaver = appoint(boss, "{name}_leaver", `{"reviews_up_to":"deep"}`)
+  _ = boss.delete("/people/{leaver.id}/role")
+
+  (first, second, third) = ("{name}1", "{name}2", "{name}3")
+  _ = ask(team, first, "deep")
+  _ = ask(team, second, "light", [(first, 10)])
+  _ = ask(team, third, "standard", [(second, 10)])
+  _ = team.delete("/requests/{ask(team, third, "deep").text_at("id")}")
+  for level in ["standard", "deep"] { _ = review(senior, "", first, level) }
+  _ = withdraw(junior, review(junior, first, second, "light"))
+  _ = review(senior, second, third, "deep", "finding")
+  _ = senior.put("/links", `{"package":"zlib","from":null,"lines":1000,"to":"` + first + `"}`)
+  _ = senior.get("/links?package=zlib")
+  Customer {
+    people: [senior, junior, team],
+    staff: [boss],
+    staff_only: ["/people/*"],
+    refused: [
+      (leaver.client, "/* except /join /login /logout /healthz"),
+      (join("{name}_stranger").client, "/* except /join /login /logout /healthz"),
+      (team, "/queue"),
+      (team, "POST PUT /reviews/*"),
+      (team, "PUT /links"),
+      (senior, "POST DELETE /requests/*"),
+    ],
+  }
+}
+
+// This finds every route by itself, including any that's added later.
+test "each route refuses those whose role doesn't allow it" with scenarios {
+  set_time_limit(5m)
+  access_test.run(with_server, set_up_customer, [:shared("/*")])
+}
+
+// This sends thousands of generated requests, and fails if one breaks a rule, panics or gets a 500.
+test "no sequence of requests breaks a rule" (seed: request_search.Seed) with scenarios {
+  request_search.run(with_server, seed, set_up_customer)
 }
