@@ -12,6 +12,11 @@ import ./names { Name }
 // The member role that the server's settings give to the admin.
 pub const admin_role = 1
 
+// Every change reads its whole package while other writers wait, so a package's size is limited.
+const max_links = 50_000
+const max_requests = 10_000
+const max_reviews = 10_000  // of each verdict, so that passes never use up the room for a finding
+
 // A person has one role at a time, so nobody both asks for reviews and gives them.
 pub type Role = requester(team: Name) | reviewer(up_to: Level)
 
@@ -67,14 +72,21 @@ pub data Review {
   withdrawal: Withdrawal? = none,
 }
 
+fn Review.verdict_key(self) -> (Text, Text) { (@package, @judgment.verdict.name) }
+
 pub data ReviewIndexes {
-  standing: store.Index<Text>,         // by package
+  standing: store.Index<Text>,  // by package
+  standing_verdict: store.Index<(Text, Text)>,  // by package and verdict
   listing: store.Index<(Text, Text)>,  // by package and reviewer's name, where "" stands for any
 }
 
 pub ReviewIndexes is store.Indexes<Text, Review> {
   fn add_keys(edit self, _id: Text, review: Review) {
-    if review.withdrawal is none { @standing.add(review.package) }
+    if review.withdrawal is none {
+      @standing.add(review.package)
+      @standing_verdict.add(review.verdict_key())
+    }
+
     @listing.add(("", ""))
     @listing.add(("", review.signed.name))
     @listing.add((review.package, ""))
@@ -195,5 +207,44 @@ pub State is saved_state.Stored {
     kept_by_its_reviewer =
       tx.keeps_rule("a review is withdrawn by its reviewer or the admin", by_its_reviewer)
     proved require kept_by_its_reviewer
+
+    guard_limits(before, after, edit tx)
   }
+}
+
+// A request may break these, so each has a message, which is sent with a 409.
+fn guard_limits(before: State, after: State, edit tx: Tx) {
+  State { links, requests, reviews, .. } = after
+
+  links_fit = links.all_changes(
+    before.links,
+    ((package, _, _), _, _) => links.count_under(package) <= max_links,
+  )
+  tx.guard_rule(
+    "a package's links are limited",
+    links_fit,
+    message: "This package has too many links.",
+  )
+
+  requests_fit = requests.all_new_values(
+    before.requests,
+    request => request.wanted.package,
+    package => requests.count_by(it => it.package, package) <= max_requests,
+  )
+  tx.guard_rule(
+    "a package's requests are limited",
+    requests_fit,
+    message: "This package has too many requests. Cancel one that's no longer needed.",
+  )
+
+  reviews_fit = reviews.all_new_values(
+    before.reviews,
+    review => review.verdict_key(),
+    key => reviews.count_by(it => it.standing_verdict, key) <= max_reviews,
+  )
+  tx.guard_rule(
+    "a package's reviews are limited",
+    reviews_fit,
+    message: "This package has too many reviews. Withdraw one that's no longer needed.",
+  )
 }

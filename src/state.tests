@@ -95,3 +95,46 @@ test "a review is withdrawn by its reviewer or the admin" {
   expect is_allowed(bank(), each("jun", "boss"), state => withdraw(edit state, "why"))
   expect not is_allowed(bank(), each("sen", "cat"), state => withdraw(edit state, "why"))
 }
+
+fn numbered(number: Int) -> Name { Name.of("n{number}") else panic("it's a word") }
+
+// In these three, the bank starts with one row.
+test "a package has at most 50,000 links" {
+  set_time_limit(120s)
+  total = each(50_000, 50_001)
+  is_kept = is_allowed(
+    bank(),
+    "cat",
+    state => for i in 1..total {
+      state.links.put(link_key("zlib", Link { from: numbered(i), to: "1" }), 1)
+    },
+  )
+  expect is_kept == (total == 50_000)
+}
+
+test "a package has at most 10,000 requests" {
+  set_time_limit(120s)
+  total = each(10_000, 10_001)
+  is_kept = is_allowed(
+    bank(),
+    "cat",
+    state => for i in 1..total {
+      state.requests.put("{i}", AuditRequest {
+        wanted: Wanted { ..wanted, release: numbered(i) },
+        at: Moment.epoch(),
+      })
+    },
+  )
+  expect is_kept == (total == 10_000)
+}
+
+test "a package that has 10,000 passes takes a finding, but no more passes until one is withdrawn" {
+  set_time_limit(120s)
+  var full = bank(), finding = pass_by("jun", :light)
+  finding.judgment.verdict = :finding
+  for i in 1..10_000 { full.reviews.put("{i}", pass_by("jun", :light)) }
+  expect is_allowed(full, "jun", state => state.reviews.put("new", finding))
+  expect not is_allowed(full, "jun", state => state.reviews.put("new", pass_by("jun", :light)))
+  withdraw(edit full, "why")
+  expect is_allowed(full, "jun", state => state.reviews.put("new", pass_by("jun", :light)))
+}
