@@ -3,21 +3,91 @@
 part of state
 
 // Everything that decides which of a package's releases are trusted.
-pub fn State.dossier(self, package: Name) -> Dossier {
-  var dossier = Dossier {}
-  for row in @links.all().under(package) { dossier.sizes[link_at(row.key())] = row.value() }
-  for row in @reviews.all_with_key(it => it.standing, package) {
-    dossier.reviews[row.key()] = row.value().judgment
+pub fn dossier_of(links: Links, reviews: Reviews, package: Name) -> Dossier {
+  Dossier { sizes: sizes_of(links, package), reviews: standing_reviews(reviews, package) }
+}
+
+fn sizes_of(links: Links, package: Name) -> Map<Link, Lines> {
+  claim every link: Link { result.get(link) == links.row(link_key(package, link)) }
+
+  var sizes = Map<Link, Lines>()
+  rows = links.all().under(package).to_list()
+  for done, (key, lines) in rows {
+    invariant every link, size in sizes { links.row(link_key(package, link)) == some(size) }
+    invariant every i in 0..done { sizes.has(link_at(rows[i].0)) }
+
+    prove link_key(package, link_at(key)) == key
+    sizes[link_at(key)] = lines
   }
 
-  dossier
+  prove every link: Link { link_at(link_key(package, link)) == link }
+  sizes
+}
+
+fn standing_reviews(reviews: Reviews, package: Name) -> Map<Text, Judgment> {
+  claim every id: Text {
+    result.get(id) == match reviews.row(id) {
+      some(review) if review.package == package and review.withdrawal is none =>
+        some(review.judgment)
+      else => none
+    }
+  }
+
+  var standing = Map<Text, Judgment>()
+  for row in reviews.all_with_key(it => it.standing, package) {
+    invariant every id: Text {
+      standing.get(id) == match reviews.row(id) {
+        some(review)
+          if review.package == package
+            and review.withdrawal is none
+            and _rest.rows_left().get(id) is none => some(review.judgment)
+        else => none
+      }
+    }
+
+    standing[row.key()] = row.value().judgment
+  }
+
+  standing
+}
+
+// True if each of the package's requests has the status that the dossier gives it.
+spec fn is_settled(requests: Requests, dossier: Dossier, package: Name) -> Bool {
+  every id: Text {
+    if requests.row(id) is some(request) and request.wanted.package == package {
+      request.status == dossier.status(request.wanted.release, request.wanted.level)
+    }
+  }
+}
+
+// True if nothing has changed but the statuses of this package's requests.
+spec fn only_statuses_differ(after: Requests, before: Requests, package: Name) -> Bool {
+  every id: Text {
+    match (after.row(id), before.row(id)) {
+      (some(now), some(was)) => now == was
+        or (now.wanted == was.wanted and now.at == was.at and was.wanted.package == package)
+      (now, was) => now is none and was is none
+    }
+  }
 }
 
 // Brings the package's statuses and offers up to date.
 fn State.settle(edit self, package: Name) {
-  dossier = Frozen.of(@dossier(package))
+  claim is_settled(@requests, dossier_of(@links, @reviews, package), package)
+  claim only_statuses_differ(@requests, old @requests, package)
+
+  dossier = Frozen.of(dossier_of(@links, @reviews, package))
   var offers = Map<LinkKey, Offer>()
-  for level in Level.all {
+  for done, level in Level.all {
+    invariant only_statuses_differ(@requests, old @requests, package)
+    invariant every id: Text {
+      if @requests.row(id) is some(request)
+          and request.wanted.package == package
+          and Int(request.wanted.level) < done {
+        request.status == dossier.status(request.wanted.release, request.wanted.level)
+      }
+    }
+
     ids = @requests.all_with_key(it => it.level, (package, level.name)).keys()
     if ids.is_empty() { continue }
     survey = Survey(dossier, level)
@@ -34,8 +104,28 @@ fn State.settle(edit self, package: Name) {
 
 // Returns the release of each request that's now open.
 fn State.update_statuses(edit self, ids: [Text], survey: Survey) -> List<Name> {
+  claim every id: Text {
+    @requests.row(id) == match (old @requests).row(id) {
+      some(was) if ids.has(id) => some(AuditRequest {
+        ..was,
+        status: survey.dossier.status(was.wanted.release, survey.level),
+      })
+      other => other
+    }
+  }
+
   var open_releases = List<Name>()
-  for id in ids {
+  for done, id in ids {
+    invariant every key: Text {
+      @requests.row(key) == match (old @requests).row(key) {
+        some(was) if ids[..done].has(key) => some(AuditRequest {
+          ..was,
+          status: survey.dossier.status(was.wanted.release, survey.level),
+        })
+        other => other
+      }
+    }
+
     request = @requests.get(id) else panic("these ids came from the table")
     status = survey.status(request.wanted.release)
     if status != request.status { @requests.put(id, AuditRequest { ..request, status }) }
@@ -59,6 +149,10 @@ fn State.replace_offers(edit self, package: Name, offers: Map<LinkKey, Offer>) {
 // Records the sizes that came with a request, and returns the request's id. A team that asks for
 // the same thing again keeps its request, and only adds sizes.
 pub fn State.submit(edit self, edit tx: Tx, wanted: Wanted, sizes: [(Link, Lines)]) -> Text {
+  claim if succeeds {
+    is_settled(@requests, dossier_of(@links, @reviews, wanted.package), wanted.package)
+  }
+
   for (link, lines) in sizes {
     match @links.get(link_key(wanted.package, link)) {
       some(known) => if known != lines {
@@ -84,12 +178,20 @@ fn State.add_request(edit self, edit tx: Tx, wanted: Wanted) -> Text {
 
 // The sizes that came with the request stay, since other requests may use them.
 pub fn State.cancel(edit self, id: Text) {
+  claim if succeeds and (old @requests).row(id)?.wanted.package is some(its_package) {
+    is_settled(@requests, dossier_of(@links, @reviews, its_package), its_package)
+  }
+
   package = error.found(@requests.get(id)).wanted.package
   @requests.remove(id)
   @settle(package)
 }
 
 pub fn State.correct_size(edit self, package: Name, link: Link, lines: Lines) {
+  claim if succeeds {
+    is_settled(@requests, dossier_of(@links, @reviews, package), package)
+  }
+
   @check_known(package, link)
   @links.put(link_key(package, link), lines)
   @settle(package)
@@ -104,6 +206,10 @@ fn State.check_known(self, package: Name, link: Link) {
 // Any known link may be reviewed, and not only one that a request is missing. The cheapest chain
 // can change while someone reads, and a fault can turn up in a release that's already trusted.
 pub fn State.add_review(edit self, id: Text, review: Review) {
+  claim if succeeds {
+    is_settled(@requests, dossier_of(@links, @reviews, review.package), review.package)
+  }
+
   @check_known(review.package, review.judgment.link)
   @reviews.insert(id, review)
   @settle(review.package)
@@ -111,6 +217,21 @@ pub fn State.add_review(edit self, id: Text, review: Review) {
 
 // Returns the ids of the requests that this reopened.
 pub fn State.withdraw_review(edit self, id: Text, take withdrawal: Withdrawal) -> List<Text> {
+  claim succeeds == ((old @reviews).row(id) is some(was) and was.withdrawal is none)
+  claim if succeeds and (old @reviews).row(id) is some(was) {
+    not dossier_of(@links, @reviews, was.package).reviews.has(id)
+      and is_settled(@requests, dossier_of(@links, @reviews, was.package), was.package)
+      and only_statuses_differ(@requests, old @requests, was.package)
+      and @reviews.differs_only_at(old @reviews, id)
+  }
+
+  claim if succeeds {
+    every request: Text {
+      result.has(request)
+        == (not is_open((old @requests).row(request)) and is_open(@requests.row(request)))
+    }
+  }
+
   review = error.found(@reviews.get(id))
   if review.withdrawal is not none {
     fail error.conflict("this review has already been withdrawn", code: "already_withdrawn")

@@ -1,5 +1,8 @@
-// The name of a team, a package or a release. Names are compared exactly, so they're kept to
-// characters that can't be mistaken for each other or hide at the end.
+// The name of a team, a package or a release. Names are compared exactly, so they have no spaces or
+// other characters that can't be seen.
 pub type Name = Text
-  where 1 <= it.size <= 200 and it.bytes.all(byte => byte is '!'..='~'),
-    "must be 1 to 200 printable ASCII characters, with no spaces"
+  where is_name(it), "must be 1 to 200 printable ASCII characters, with no spaces"
+
+pub fn is_name(text: Str) -> Bool {
+  1 <= text.size <= 200 and text.bytes.all(byte => byte is '!'..='~')
+}

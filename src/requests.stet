@@ -11,7 +11,7 @@ import ./levels { Level }
 import ./names { Name }
 import ./pages { Listed, PageSize }
 import ./reviews { ReviewView }
-import ./state { AuditRequest, database, State, Wanted }
+import ./state { AuditRequest, database, dossier_of, State, Wanted }
 
 pub fn add_routes(edit router: http.Router<Text>) {
   router.read("GET /requests", list)
@@ -112,7 +112,7 @@ Answer is Json { writes_null = true }
 fn answer(state: State, id: Str) -> Answer {
   found = error.found(state.requests.get(id))
   Wanted { package, release, level, .. } = found.wanted
-  survey = Survey(Frozen.of(state.dossier(package)), level)
+  survey = Survey(Frozen.of(dossier_of(state.links, state.reviews, package)), level)
   chain = survey.chain(release).map(links => links.map(link => step(state, survey, link)))
   Answer {
     request: format.Flat(summary(id, found)),

@@ -22,7 +22,8 @@ pub type Role = requester(team: Name) | reviewer(up_to: Level)
 
 // A link's package, the release that it leads to, and the one that it's from. A key can't hold an
 // optional, so a whole release is from "", which is no release's name.
-pub type LinkKey = (Name, Name, Text)
+pub type LinkKey = (Name, Name, Origin)
+pub type Origin = Text where it.is_empty() or names.is_name(it)
 
 pub fn link_key(package: Name, link: Link) -> LinkKey { (package, link.to, link.from else "") }
 
@@ -110,12 +111,15 @@ pub OfferIndexes is store.Indexes<LinkKey, Offer> {
   }
 }
 
+pub type Links = store.Table<LinkKey, Lines>
+pub type Requests = store.Table<Text, AuditRequest, store.InMemory, RequestIndexes>
+pub type Reviews = store.Table<Text, Review, store.InMemory, ReviewIndexes>
+
 pub type State {
   pub roles: store.Table<Text, Role> = store.Table(),  // by member id
-  pub readonly links: store.Table<LinkKey, Lines> = store.Table(),
-  pub readonly requests: store.Table<Text, AuditRequest, store.InMemory, RequestIndexes> =
-    store.Table(),
-  pub readonly reviews: store.Table<Text, Review, store.InMemory, ReviewIndexes> = store.Table(),
+  pub readonly links: Links = store.Table(),
+  pub readonly requests: Requests = store.Table(),
+  pub readonly reviews: Reviews = store.Table(),
   pub readonly offers: store.Table<LinkKey, Offer, store.InMemory, OfferIndexes> = store.Table(),
 }
 
