@@ -197,6 +197,22 @@ pub fn State.correct_size(edit self, package: Name, link: Link, lines: Lines) {
   @settle(package)
 }
 
+// This is how a package that has reached its limit gets room for new releases.
+pub fn State.remove_difference(edit self, package: Name, from: Name, to: Name) {
+  claim if succeeds {
+    is_settled(@requests, dossier_of(@links, @reviews, package), package)
+  }
+
+  link = Link { from, to }
+  @check_known(package, link)
+  if @is_reviewed(link_key(package, link)) {
+    fail error.conflict("this difference has a review", code: "reviewed")
+  }
+
+  @links.remove(link_key(package, link))
+  @settle(package)
+}
+
 fn State.check_known(self, package: Name, link: Link) {
   if not @links.has(link_key(package, link)) {
     fail error.conflict("no team has supplied this link", code: "unknown_link")

@@ -1,4 +1,4 @@
-// The sizes that teams have supplied, and how a wrong one is corrected.
+// The sizes that teams have supplied, and how a wrong one is corrected or removed.
 import error
 import json { Json }
 import server/http { Request, Response, SignedIn }
@@ -12,6 +12,7 @@ import ./state { database, link_at }
 pub fn add_routes(edit router: http.Router<Text>) {
   router.read("GET /links", list)
   router.write("PUT /links", correct)
+  router.write("DELETE /links", remove)
 }
 
 // Reads a link from a body, where `from` is null for a whole release. It has to be sent, or a
@@ -43,6 +44,16 @@ fn correct(caller: SignedIn<Text>, request: Request, new: Correction) -> Respons
   database.write(request, caller, (state, tx) => {
     access.permit_correcting(state, tx)
     state.correct_size(new.package, link, new.lines)
+    http.empty(204)
+  })
+}
+
+data Difference is http.Query { package: Name, from: Name, to: Name }
+
+fn remove(caller: SignedIn<Text>, request: Request, difference: Difference) -> Response {
+  database.write(request, caller, (state, tx) => {
+    access.permit_correcting(state, tx)
+    state.remove_difference(difference.package, difference.from, difference.to)
     http.empty(204)
   })
 }

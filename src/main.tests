@@ -396,6 +396,23 @@ test "correcting a size that was understated moves the chain" with scenarios {
   })
 }
 
+test "a difference can be removed, unless it has a review" with scenarios {
+  with_server(() => {
+    bank = open_bank()
+    _ = ask(bank.cards, "1", "deep")
+    _ = review(bank.senior, "", "1", "deep")
+    _ = ask(bank.cards, "2", "deep", [("1", 10)])
+    given = review(bank.junior, "1", "2", "light")
+    path = "/links?package=zlib&from=1&to=2"
+    expect bank.senior.delete(path).text_at("error") == "reviewed"
+
+    _ = withdraw(bank.junior, given)
+    expect bank.cards.delete(path).status() == 403 and bank.senior.delete(path).status() == 204
+    expect offers(bank.senior) == [">2 1000 deep x1"]
+    expect bank.senior.delete(path).text_at("error") == "unknown_link"
+  })
+}
+
 // ## A reviewer who leaves
 
 test "a reviewer who loses their role is shut out, and their reviews can be found" with scenarios {
@@ -506,7 +523,8 @@ fn set_up_customer(name: Str) -> Customer {
   (first, second, third) = ("{name}1", "{name}2", "{name}3")
   _ = ask(team, first, "deep")
   _ = ask(team, second, "light", [(first, 10)])
-  _ = ask(team, third, "standard", [(second, 10)])
+  _ = ask(team, third, "standard", [(first, 30), (second, 10)])
+  _ = senior.delete("/links?package=zlib&from={first}&to={third}")
   _ = team.delete("/requests/{ask(team, third, "deep").text_at("id")}")
   for level in ["standard", "deep"] { _ = review(senior, "", first, level) }
   _ = withdraw(junior, review(junior, first, second, "light"))
@@ -522,7 +540,7 @@ fn set_up_customer(name: Str) -> Customer {
       (join("{name}_stranger").client, "/* except /join /login /logout /healthz"),
       (team, "/queue"),
       (team, "POST PUT /reviews/*"),
-      (team, "PUT /links"),
+      (team, "PUT DELETE /links"),
       (senior, "POST DELETE /requests/*"),
     ],
   }

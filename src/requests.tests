@@ -18,6 +18,7 @@ type Action =
   | take_back(u8)
   | give_up(u8)
   | resize(u8, Small)
+  | forget(u8)
 
 data ModelReview { id: Text, link: Link, level: Level, is_finding: Bool }
 data ModelRequest { id: Text, wanted: Wanted }
@@ -116,6 +117,15 @@ fn Pair.act(edit self, edit tx: saved_state.Tx, action: Action) {
     :resize(choice, lines) => if pick(@model.sizes.keys(), choice) is some(link) {
       @model.sizes[link] = lines
       @real.correct_size("zlib", link, lines)
+    }
+    :forget(choice) => if pick(@model.sizes.keys(), choice) is some(link)
+        and link.from is some(from) {
+      if @model.reviews.any(review => review.link == link) {
+        expect @real.remove_difference("zlib", from, link.to) fails error.Error { status: 409, .. }
+      } else {
+        @model.sizes.retain((other, _) => other != link)
+        @real.remove_difference("zlib", from, link.to)
+      }
     }
   }
 }

@@ -77,6 +77,7 @@ fn Review.verdict_key(self) -> (Text, Text) { (@package, @judgment.verdict.name)
 
 pub data ReviewIndexes {
   standing: store.Index<Text>,  // by package
+  standing_link: store.Index<LinkKey>,
   standing_verdict: store.Index<(Text, Text)>,  // by package and verdict
   listing: store.Index<(Text, Text)>,  // by package and reviewer's name, where "" stands for any
 }
@@ -85,6 +86,7 @@ pub ReviewIndexes is store.Indexes<Text, Review> {
   fn add_keys(edit self, _id: Text, review: Review) {
     if review.withdrawal is none {
       @standing.add(review.package)
+      @standing_link.add(link_key(review.package, review.judgment.link))
       @standing_verdict.add(review.verdict_key())
     }
 
@@ -142,6 +144,10 @@ pub fn State.is_qualified(self, member: Str, level: Level) -> Bool {
   @qualification_of(member) is some(up_to) and up_to.meets(level)
 }
 
+fn State.is_reviewed(self, key: LinkKey) -> Bool {
+  @reviews.count_by(it => it.standing_link, key) > 0
+}
+
 // The id of the request for this, if the team has made one.
 pub fn State.request_for(self, wanted: Wanted) -> Text? {
   @requests.find(it => it.wanted, wanted.key())?.0
@@ -158,8 +164,11 @@ pub State is saved_state.Stored {
     by_admin = roles.all_changes(before.roles, (_, _, _) => tx.role >= admin_role)
     tx.guard_rule("only the admin changes a role", by_admin)
 
-    links_stay = links.all_changes(before.links, (_, _, lines) => lines is not none)
-    tx.guard_rule("a link is never removed", links_stay)
+    needed_links_stay = links.all_changes(before.links, (key, _, lines) => {
+      lines is not none or (link_at(key).from is not none and not after.is_reviewed(key))
+    })
+
+    tx.guard_rule("only a difference that has no review is removed", needed_links_stay)
 
     may_correct = before.is_qualified(tx.user_id, :light) or tx.role >= admin_role
     tx.guard_rule(
@@ -227,7 +236,7 @@ fn guard_limits(before: State, after: State, edit tx: Tx) {
   tx.guard_rule(
     "a package's links are limited",
     links_fit,
-    message: "This package has too many links.",
+    message: "This package has too many links. Remove differences that are no longer needed.",
   )
 
   requests_fit = requests.all_new_values(

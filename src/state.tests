@@ -43,7 +43,17 @@ test "a link reads back from its key" (package: Name, link: Link) {
   expect link_at(link_key(package, link)) == link
 }
 
-test "a link is never removed" {
+test "only a difference that has no review is removed" {
+  var start = bank(), review = pass_by("jun", :light)
+  review.judgment.link.from = "0"
+  key = link_key("zlib", review.judgment.link)
+  start.links.put(key, 10)
+  expect is_allowed(start, "boss", state => state.links.remove(key))
+  expect not is_allowed(start, "cat", state => state.links.remove(key))
+
+  start.reviews.put("old", review)
+  expect not is_allowed(start, "boss", state => state.links.remove(key))
+  expect not is_allowed(start, "boss", state => state.links.remove(link_key("zlib", whole)))
   expect not is_allowed(bank(), "boss", state => state.links.remove(link_key("zlib", whole)))
 }
 

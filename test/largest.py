@@ -112,6 +112,8 @@ def exercise(server):
     assert len(withdraw(full, "withdrawing the full review")["reopened"]) >= 3 * length
     correction = {"package": PACKAGE, "from": None, "to": release(0), "lines": 7}
     call(reviewer, "PUT", "/links", correction, 204, "a correction")
+    unread = f"/links?package={PACKAGE}&from={release(0)}&to={release(length - 1)}"
+    call(reviewer, "DELETE", unread, None, 204, "removing a difference")
     call(team, "DELETE", "/requests/" + spare["id"], None, 204, "a cancellation")
     for listing in ["/requests?status=open", "/reviews?", f"/links?package={PACKAGE}", "/queue?"]:
         call(reviewer, "GET", listing + "&limit=200", label="GET " + listing.split("?")[0])
