@@ -16,3 +16,12 @@
 7. Every link that an open request is missing is offered, and just once however many requests need it.
 
 ## Other rules
+- A request has to give the size of the whole release, so one that isn't blocked always has a chain to propose.
+- A size belongs to its package and not to the request that brought it. It serves every team, and stays when that request is canceled.
+- A link of 0 lines is missing until a reviewer passes it.
+- Of chains with equally few unread lines, the one with the fewest missing links is proposed, and then the shortest. A link that's offered for another request still counts as unread.
+- Of several passes of a link, or findings against a release, an answer shows the oldest.
+- A new finding reopens the requests whose only chains went through that release. Withdrawing the last one leaves each request that it blocked either trusted or open, and only the open ones count as reopened.
+- A reviewer may review any link that a team has supplied, whether or not it's in the queue. Nobody reserves a link, so two reviewers can read the same one.
+- A review can't be withdrawn twice, or restored. A reviewer who is no longer one can't withdraw their own.
+- Names are compared exactly, so `zlib` and `Zlib` are two packages, and `1.0` and `v1.0` two releases.

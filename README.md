@@ -1,3 +1,71 @@
 # Review Only the Difference
 
-A software audit queue, as SPEC.md describes. So far it has accounts and roles.
+A software audit queue, as an HTTP service. A team requests a release at a level of scrutiny (`light`, `standard` or `deep`), and gives its size and the sizes of its differences from other releases. The service finds the chain from a full review that has the fewest unread lines, and offers the missing links to qualified reviewers. The team gets its chain of evidence, or the finding that blocks it. NOTES.md has the rules, and the choices made where SPEC.md is silent.
+
+## Running it
+
+    stet build
+    ADMIN_NAME=boss ADMIN_PASSWORD='a long password' tmp/main
+
+It listens on http://127.0.0.1:8080 and saves in data/. `HOST`, `PORT` and `DATA` change those. Anyone can join, but can do nothing until the admin puts them on a team or qualifies them to review. In another shell:
+
+    api() { curl -s -X "$2" "127.0.0.1:8080$3" ${1:+-H "Authorization: Bearer $1"} ${4:+--json "$4"}; echo; }
+    field() { echo "$2" | python3 -c "import json, sys; print(json.load(sys.stdin)['$1'])"; }
+
+    boss=$(field token "$(api '' POST /login '{"name":"boss","password":"a long password"}')")
+    ann=$(api '' POST /join '{"name":"ann","password":"a long password"}')
+    bo=$(api '' POST /join '{"name":"bo","password":"a long password"}')
+    api $boss PUT /people/$(field id "$ann")/role '{"team":"cards"}'
+    api $boss PUT /people/$(field id "$bo")/role '{"reviews_up_to":"deep"}'
+    team=$(field token "$ann") reviewer=$(field token "$bo")
+
+    # The first release has to be read in full.
+    api $team POST /requests '{"package":"zlib","release":"1.2","level":"deep","lines":30000}'
+    full=$(api $reviewer POST /reviews '{"package":"zlib","from":null,"to":"1.2","level":"deep","verdict":"pass"}')
+
+    # The next takes 400 lines.
+    next=$(api $team POST /requests '{"package":"zlib","release":"1.3","level":"standard","lines":30200,
+      "differences":[{"from":"1.2","lines":400}]}')
+    api $reviewer GET /queue
+    api $reviewer POST /reviews '{"package":"zlib","from":"1.2","to":"1.3","level":"standard","verdict":"pass"}'
+    api $team GET /requests/$(field id "$next")
+
+    # Both requests rest on the full review, so this reopens both.
+    api $reviewer POST /reviews/$(field id "$full")/withdrawal '{"reason":"I read the wrong archive"}'
+
+## Routes
+
+| Route | Who | What it does |
+|-|-|-|
+| `POST /join`, `/login`, `/logout` | anyone | The first two take `name` and `password`, and return an `id` and a bearer `token` |
+| `GET /people` | admin | Lists accounts and their roles |
+| `PUT /people/:id/role` | admin | Takes `team` or `reviews_up_to`, in place of any earlier role. `DELETE` takes the role away |
+| `POST /requests` | a team | Takes `package`, `release`, `level`, `lines` and optional `differences`. Asking again adds sizes to the same request, and gets 200 and not 201 |
+| `GET /requests/:id` | any role | Its `status` is `open` or `trusted`, with a `chain` and its `unread_lines`, or `blocked`, with a `finding`. Each link has its `review`, or null if it's missing |
+| `GET /requests?team=&status=` | any role | Lists requests, oldest first |
+| `DELETE /requests/:id` | its team, admin | Cancels it |
+| `GET /queue` | a reviewer | Lists each missing link once, with the highest `level` needed that the caller can give, and how many `requests` that would serve |
+| `POST /reviews` | a reviewer, up to their level | Takes `package`, `from` (null for a full review), `to`, `level`, `verdict` (`pass` or `finding`) and a `note`, which a finding needs |
+| `GET /reviews/:id`, `GET /reviews?package=&reviewer=` | any role | Shows reviews, including withdrawn ones |
+| `POST /reviews/:id/withdrawal` | its reviewer, admin | Takes a `reason`, and returns the ids of the requests that it `reopened` |
+| `GET /links?package=` | any role | Lists a package's recorded sizes |
+| `PUT /links` | a reviewer, admin | Corrects a size. Takes `package`, `from`, `to` and `lines` |
+| `DELETE /links?package=&from=&to=` | a reviewer, admin | Removes a difference that has no standing review |
+
+The admin may read whatever any role may. A list returns `items` and `next`, and takes `limit` (up to 200) and `cursor` (the last page's `next`). A refusal has an `error` code and a `message`. A write that repeats an `Idempotency-Key` header isn't done again.
+
+A name is up to 200 printable ASCII characters with no spaces, a note 4,000 bytes, and a size a billion lines. A request may give 1,000 differences. A package may have 50,000 links, 10,000 requests, and 10,000 each of standing passes and findings.
+
+## What's proved, and what's tested
+
+Proved, for calls that return, and taking the store's word for its tables:
+- A release counts as trusted exactly when it has an unbroken chain from a full review, with a standing pass of every link at the required level or higher, and no finding against any release on it. It counts as blocked exactly when it has a standing finding.
+- The chain that's found is unbroken and avoids findings, and no other such chain over the package's recorded sizes has fewer unread lines. One is found whenever there is one, and for a trusted release it has no missing link.
+- Each of today's changes to a package leaves all of its requests with the status above. A withdrawal reports exactly the requests that weren't open and now are, and withdrawing a pass never makes a release trusted.
+- No route can add a review for someone else or above the caller's qualification, or remove or rewrite one. Only its reviewer or the admin can withdraw it.
+
+Checked on every change: only the admin changes a role, a request is made by its own team and canceled by it or the admin, only a reviewer or the admin changes a size, and the limits on a package.
+
+Only tested: the queue and its counts, how ties are broken, that the search ends, turning requests into changes and results into JSON, who may read, and races, crashes and disk failures. src/requests.tests compares answers, reopenings and offers with a model that tries every chain. test/largest.py runs the built server on a large package, and slow/largest.sh on one that's at every limit.
+
+To read the code, start with src/dossier.stet, which states the rules, and src/chains.stet, the search. src/state.stet has the stored data, src/audit.stet the changes to it, and src/access.stet who may make them.
