@@ -2,6 +2,8 @@
 // is written from SPEC.md and NOTES.md, and calls nothing of the code's.
 import server/saved_state
 import ./dossier { Judgment }
+import ./pages { Paging }
+import ./queue { OfferView }
 import ./state { link_key, Need, Offer, Review, Signature, Withdrawal }
 
 // So few releases and sizes that there are many ties, circles and shared links.
@@ -23,7 +25,9 @@ type Action =
 data ModelReview { id: Text, link: Link, level: Level, is_finding: Bool }
 data ModelRequest { id: Text, wanted: Wanted }
 
+// One package.
 data Model {
+  package: Name,
   sizes: Map<Link, Lines> = Map(),
   reviews: List<ModelReview> = [],
   requests: List<ModelRequest> = [],
@@ -77,10 +81,8 @@ fn pick<T: Copy>(items: [T], choice: u8) -> T? { items.get(Int(choice) % max(ite
 
 const signed = Signature { member: "sen", name: "sen", at: Moment.epoch() }
 
-// The real state and the model, which take each action together.
-type Pair { real: State = State(), model: Model = Model {} }
-
-fn Pair.act(edit self, edit tx: saved_state.Tx, action: Action) {
+// Takes the action in both the model and the real state.
+fn Model.act(edit self, edit real: State, edit tx: saved_state.Tx, action: Action) {
   match action {
     :ask(team, release, level, lines, differences) => {
       var sizes: List<(Link, Lines)> = [(Link { from: none, to: name(release) }, 2 * lines)]
@@ -91,99 +93,157 @@ fn Pair.act(edit self, edit tx: saved_state.Tx, action: Action) {
       }
 
       // A team that's been refused for another size sends the recorded one.
-      for edit size in sizes { size.1 = @model.sizes.get_or_insert(size.0, size.1) }
-      wanted = Wanted { team: name(Int(team)), package: "zlib", release: name(release), level }
-      id = @real.submit(edit tx, wanted, sizes)
-      @model.requests.push_unique(ModelRequest { id, wanted })
+      for edit size in sizes { size.1 = @sizes.get_or_insert(size.0, size.1) }
+      wanted = Wanted { team: name(Int(team)), package: @package, release: name(release), level }
+      id = real.submit(edit tx, wanted, sizes)
+      @requests.push_unique(ModelRequest { id, wanted })
     }
-    :pass(choice, level) => @review(tx.new_id(), pick(@model.sizes.keys(), choice), level, false)
+    :pass(choice, level) =>
+      @review(edit real, tx.new_id(), pick(@sizes.keys(), choice), level, false)
     :pass_missing(choice, level) => {
-      link = pick(@real.offers.all().keys(), choice).map(key => state.link_at(key))
-      @review(tx.new_id(), link, level, false)
+      link = pick(real.offers.all().under(@package).keys(), choice).map(key => state.link_at(key))
+      @review(edit real, tx.new_id(), link, level, false)
     }
     :find_fault(choice, level) =>
-      @review(tx.new_id(), pick(@model.sizes.keys(), choice), level, true)
-    :take_back(choice) => if pick(@model.reviews, choice) is some(review) {
-      closed = @model.requests.filter(request => @model.status(request.wanted) != :open)
-      @model.reviews.retain(other => other != review)
-      reopened = closed.filter(request => @model.status(request.wanted) == :open)
-      expect @real.withdraw_review(review.id, Withdrawal { reason: "", signed })
+      @review(edit real, tx.new_id(), pick(@sizes.keys(), choice), level, true)
+    :take_back(choice) => if pick(@reviews, choice) is some(review) {
+      closed = @requests.filter(request => @status(request.wanted) != :open)
+      @reviews.retain(other => other != review)
+      reopened = closed.filter(request => @status(request.wanted) == :open)
+      expect real.withdraw_review(review.id, Withdrawal { reason: "", signed })
         == reopened.map(request => request.id)
     }
-    :give_up(choice) => if pick(@model.requests, choice) is some(request) {
-      @model.requests.retain(other => other != request)
-      @real.cancel(request.id)
+    :give_up(choice) => if pick(@requests, choice) is some(request) {
+      @requests.retain(other => other != request)
+      real.cancel(request.id)
     }
-    :resize(choice, lines) => if pick(@model.sizes.keys(), choice) is some(link) {
-      @model.sizes[link] = lines
-      @real.correct_size("zlib", link, lines)
+    :resize(choice, lines) => if pick(@sizes.keys(), choice) is some(link) {
+      @sizes[link] = lines
+      real.correct_size(@package, link, lines)
     }
-    :forget(choice) => if pick(@model.sizes.keys(), choice) is some(link)
-        and link.from is some(from) {
-      if @model.reviews.any(review => review.link == link) {
-        expect @real.remove_difference("zlib", from, link.to) fails error.Error { status: 409, .. }
+    :forget(choice) => if pick(@sizes.keys(), choice) is some(link) and link.from is some(from) {
+      if @reviews.any(review => review.link == link) {
+        expect real.remove_difference(@package, from, link.to) fails error.Error { status: 409, .. }
       } else {
-        @model.sizes.retain((other, _) => other != link)
-        @real.remove_difference("zlib", from, link.to)
+        @sizes.retain((other, _) => other != link)
+        real.remove_difference(@package, from, link.to)
       }
     }
   }
 }
 
-fn Pair.review(edit self, id: Text, picked: Link?, level: Level, is_finding: Bool) {
+fn Model.review(
+  edit self,
+  edit real: State,
+  id: Text,
+  picked: Link?,
+  level: Level,
+  is_finding: Bool,
+) {
   link = picked else return
   judgment = Judgment { link, level, verdict: if is_finding { :finding } else { :pass } }
-  @real.add_review(id, Review { package: "zlib", judgment, note: "", signed })
-  @model.reviews.push(ModelReview { id, link, level, is_finding })
+  real.add_review(id, Review { package: @package, judgment, note: "", signed })
+  @reviews.push(ModelReview { id, link, level, is_finding })
 }
 
 // Checks one request's answer, and returns the links that it's missing.
-fn Pair.check_answer(self, request: ModelRequest) -> List<Link> {
+fn Model.check_answer(self, real: State, request: ModelRequest) -> List<Link> {
   Wanted { release, level, .. } = request.wanted
-  told = answer(@real, request.id)
-  expect told.request.value.status == @model.status(request.wanted)
-  expect told.finding?.id == @model.findings(release).first()
+  told = answer(real, request.id)
+  expect told.request.value.status == @status(request.wanted)
+  expect told.finding?.id == @findings(release).first()
   expect (told.chain is none) == (told.finding is not none)
   steps = told.chain else return []
 
   chain = steps.map(step => Link { from: step.from, to: step.to })
-  possible = @model.chains_to(release)
+  possible = @chains_to(release)
   expect possible.has(chain)
-  expect told.unread_lines == @model.unread(chain, level)
-  expect told.unread_lines == possible.map(other => @model.unread(other, level)).min()
+  expect told.unread_lines == @unread(chain, level)
+  expect told.unread_lines == possible.map(other => @unread(other, level)).min()
   for at, link in chain {
-    expect steps[at].lines == @model.sizes[link]
-    expect steps[at].review?.id == @model.passes(link, level).first()
+    expect steps[at].lines == @sizes[link]
+    expect steps[at].review?.id == @passes(link, level).first()
   }
 
-  missing = @model.missing(chain, level)
+  missing = @missing(chain, level)
   expect missing.is_empty() == (told.request.value.status == :trusted)
   missing
 }
 
-fn Pair.check(self) {
-  var offers = Map<state.LinkKey, Offer>()
-  for level in Level.all {
-    var counts = Map<Link, Int>()
-    for request in @model.requests.filter(request => request.wanted.level == level) {
-      for link in @check_answer(request) { counts.increment(link) }
-    }
+// Checks every answer, and returns a link and a level for each request that's missing that link.
+fn Model.check_answers(self, real: State) -> List<(Link, Level)> {
+  @requests.flat_map(
+    request => @check_answer(real, request).map(link => (link, request.wanted.level))
+  )
+}
 
-    for link, requests in counts {
-      offer = Offer { lines: @model.sizes[link] }
-      offers.get_or_insert(link_key("zlib", link), offer).needs.push(Need { level, requests })
-    }
+fn Model.stored_offers(self, missing: [(Link, Level)]) -> Map<state.LinkKey, Offer> {
+  Map.of(missing, ((link, _)) => {
+    needs =
+      Level.all.map(level => Need { level, requests: missing.count(each => each == (link, level)) })
+    offer = Offer { lines: @sizes[link], needs: needs.filter(need => need.requests > 0) }
+    (link_key(@package, link), offer)
+  })
+}
+
+fn Model.queue_for(self, qualification: Level, missing: [(Link, Level)]) -> List<OfferView> {
+  var offered = List<OfferView>()
+  for link, lines in @sizes {
+    served = missing.filter(each => each.0 == link and Int(each.1) <= Int(qualification))
+    (_, level) = served.max_by(each => Int(each.1)) else continue
+    Link { from, to } = link
+    offered.push(OfferView { package: @package, from, to, lines, level, requests: served.size })
   }
 
-  expect Map.of_pairs(@real.offers.all().to_list()) == offers
-  expect @real.requests.size() == @model.requests.size
+  offered
+}
+
+// All that a reviewer is sent, in pages so small that there are often several.
+fn whole_queue(real: State, qualification: Level) -> List<OfferView> {
+  var sent = List<OfferView>(), paging = Paging { limit: 2 }
+  loop {
+    page = queue.page(real, qualification, paging)
+    sent.extend(page.items)
+    paging.cursor = page.next else return sent
+  }
+}
+
+fn check_all(real: State, models: [Model]) {
+  missing = models.map(model => model.check_answers(real))
+  expect real.requests.size() == models.sum(model => model.requests.size)
+
+  var offers = Map<state.LinkKey, Offer>()
+  for at, model in models {
+    for key, offer in model.stored_offers(missing[at]) { offers[key] = offer }
+  }
+
+  expect Map.of_pairs(real.offers.all().to_list()) == offers
+
+  for qualification in Level.all {
+    var due = List<OfferView>()
+    for at, model in models { due.append(model.queue_for(qualification, missing[at])) }
+    sent = whole_queue(real, qualification)
+    expect sent.size == due.size and due.all(offer => sent.has(offer))
+  }
 }
 
 test "answers, reopenings and offers agree with trying every chain" (actions: [Action; 40]) {
   set_time_limit(120s)
-  var pair = Pair {}, tx = saved_state.fake_tx("sen", Moment.epoch())
+  var real = State(), tx = saved_state.fake_tx("sen", Moment.epoch())
+  var model = Model { package: "zlib" }
   for action in actions {
-    pair.act(edit tx, action)
-    pair.check()
+    model.act(edit real, edit tx, action)
+    check_all(real, [model])
+  }
+}
+
+// The two have the same releases, and one's name begins with the other's.
+test "two packages agree with a model of each" (actions: [(Bool, Action); 50]) {
+  set_time_limit(120s)
+  var real = State(), tx = saved_state.fake_tx("sen", Moment.epoch())
+  var models = [Model { package: "zlib" }, Model { package: "zlib-ng" }]
+  for (is_first, action) in actions {
+    models[if is_first { 0 } else { 1 }].act(edit real, edit tx, action)
+    check_all(real, models)
   }
 }
