@@ -19,7 +19,7 @@
 - A request has to give the size of the whole release, so one that isn't blocked always has a chain to propose.
 - A size belongs to its package and not to the request that brought it. It serves every team, and stays when that request is canceled.
 - A link of 0 lines is missing until a reviewer passes it.
-- Of chains with equally few unread lines, the one with the fewest missing links is proposed, and then the shortest. A link that's offered for another request still counts as unread.
+- Of chains with equally few unread lines, the one with the fewest missing links is proposed, and then the shortest. If they still tie, their releases are compared from the last one back, and the name that sorts first wins. A link that's offered for another request still counts as unread.
 - Of several passes of a link, or findings against a release, an answer shows the oldest.
 - A new finding reopens the requests whose only chains went through that release. Withdrawing the last one leaves each request that it blocked either trusted or open, and only the open ones count as reopened.
 - A reviewer may review any link that a team has supplied, whether or not it's in the queue. Nobody reserves a link, so two reviewers can read the same one.

@@ -68,6 +68,11 @@ fn Cost.is_below(self, other: Cost) -> Bool {
 // The cheapest way to one release: where its last link starts, and the cost of the whole chain.
 data Best { from: Name?, cost: Cost }
 
+// Names settle a tie, so that the chain doesn't depend on the order in which the search finds it.
+fn Best.loses_to(self, from: Name?, cost: Cost) -> Bool {
+  if cost == @cost { (from else "") < (@from else "") } else { cost.is_below(@cost) }
+}
+
 // The cheapest chains to all the releases that have one. They form a tree, so chains that meet at a
 // release share every link before it, even if there was a tie.
 pub type Chains { pub readonly efforts: Map<Link, Effort>, best: Map<Name, Best> }
@@ -101,7 +106,7 @@ pub fn Chains.new(take efforts: Map<Link, Effort>) -> Chains {
       invariant cost_at(best, from) == some(cost)
 
       onward = cost.after(efforts[link])
-      if best.get(link.to) is some(known) and not onward.is_below(known.cost) { continue }
+      if best.get(link.to) is some(known) and not known.loses_to(from, onward) { continue }
       best[link.to] = Best { from, cost: onward }
       frontier.add(link.to, onward)
     }

@@ -25,6 +25,18 @@ test "a chain that's been passed beats a shorter one that's missing an empty lin
   expect cheapest(efforts, "2") == some([whole("1"), difference("1", "2")])
 }
 
+// If they did, a request for something else could take a link out of the queue as it's being read.
+test "unrelated releases don't decide between chains that cost the same" {
+  var efforts = List<(Link, Effort)>()
+  unrelated: List<Name> = ["01", "02", "03"]
+  for release in unrelated[..each(0..=3)] { efforts.push((whole(release), :passed)) }
+  for from in ["1", "2", "3"] {
+    efforts.extend([(whole(from), :passed), (difference(from, "4"), :missing(10))])
+  }
+
+  expect cheapest(efforts, "4") == some([whole("1"), difference("1", "4")])
+}
+
 test "differences that go round in a circle lead nowhere" {
   expect cheapest([(difference("1", "2"), :passed), (difference("2", "1"), :passed)], "1") is none
 }

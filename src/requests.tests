@@ -70,6 +70,18 @@ fn Model.unread(self, chain: [Link], level: Level) -> Int {
   @missing(chain, level).sum(link => Int(@sizes[link]))
 }
 
+// The order of NOTES.md: unread lines, missing links, length, and then names from the end.
+fn Model.chain_to_propose(self, release: Name, level: Level) -> List<Link>? {
+  @chains_to(release).min_by(
+    chain => (
+      @unread(chain, level),
+      @missing(chain, level).size,
+      chain.size,
+      chain.reversed().map(link => link.to),
+    )
+  )
+}
+
 fn Model.status(self, wanted: Wanted) -> Status {
   if not @findings(wanted.release).is_empty() { return :blocked }
   is_trusted = @chains_to(wanted.release).any(chain => @missing(chain, wanted.level).is_empty())
@@ -157,7 +169,7 @@ fn Model.check_answer(self, real: State, request: ModelRequest) -> List<Link> {
 
   chain = steps.map(step => Link { from: step.from, to: step.to })
   possible = @chains_to(release)
-  expect possible.has(chain)
+  expect some(chain) == @chain_to_propose(release, level)
   expect told.unread_lines == @unread(chain, level)
   expect told.unread_lines == possible.map(other => @unread(other, level)).min()
   for at, link in chain {
