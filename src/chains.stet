@@ -43,11 +43,26 @@ pub spec fn missing_links(efforts: Map<Link, Effort>, chain: [Link]) -> Int {
   chain.sum(link => missing_of(efforts.get(link) else :passed))
 }
 
-// True if `chain` has fewer unread lines than `other`, or as many in no more missing links.
-pub spec fn is_as_cheap(efforts: Map<Link, Effort>, chain: [Link], other: [Link]) -> Bool {
-  unread_lines(efforts, chain) < unread_lines(efforts, other)
-    or (unread_lines(efforts, chain) == unread_lines(efforts, other)
-      and missing_links(efforts, chain) <= missing_links(efforts, other))
+// Of two chains to a release, the one with the lower rank is better.
+pub spec fn rank(efforts: Map<Link, Effort>, chain: [Link]) -> (Int, Int, Int, Text) {
+  (unread_lines(efforts, chain), missing_links(efforts, chain), chain.size, last_start(chain))
+}
+
+// The release that the chain's last link is from, or "".
+pub spec fn last_start(chain: [Link]) -> Text { chain.last()?.from else "" }
+
+pub spec fn is_best(efforts: Map<Link, Effort>, chain: [Link], release: Name) -> Bool {
+  is_chain(chain, release) and is_available(efforts, chain) and every other: [Link] {
+    if is_chain(other, release) and is_available(efforts, other) {
+      rank(efforts, chain) <= rank(efforts, other)
+    }
+  }
+}
+
+// True if the chain takes a best way to every release on it. No two chains to a release do.
+pub spec fn is_preferred(efforts: Map<Link, Effort>, chain: [Link], release: Name) -> Bool {
+  is_chain(chain, release)
+    and every at, link in chain { is_best(efforts, chain[..at + 1], link.to) }
 }
 
 // What a chain costs. Lines count first. Missing links come next, so that a chain that's been
@@ -152,11 +167,13 @@ fn is_cheaper(a: (Cost, Name?), b: (Cost, Name?)) -> Bool { a.0.is_below(b.0) }
 
 // Returns none only if no chain leads to the release.
 pub fn Chains.cheapest(self, release: Name) -> List<Link>? {
-  claim if result is some(found) { is_chain(found, release) and is_available(@efforts, found) }
+  claim every chain: [Link] {
+    is_preferred(@efforts, chain, release) == (result is some(found) and found == chain)
+  }
+
+  claim if result is some(found) { is_best(@efforts, found, release) }
   claim every other: [Link] {
-    if is_chain(other, release) and is_available(@efforts, other) {
-      result is some(found) and is_as_cheap(@efforts, found, other)
-    }
+    if is_chain(other, release) and is_available(@efforts, other) { result is not none }
   }
 
   claim every other: [Link] {
@@ -168,21 +185,15 @@ pub fn Chains.cheapest(self, release: Name) -> List<Link>? {
     if result is some(found) { complete_means_nothing_is_missing(@efforts, found) }
   }
 
-  proof no_chain_beats_the_best(self, release)
+  proof only_the_recorded_chain_is_preferred(self, release)
+  proof every_chain_ends_in_the_tree(self, release)
   if not @best.has(release) { return none }
-  spec last = @best[release]
+  proof recorded_chain_is_best(self, release)
   var backward = List<Link>(), place: Name? = release
   while place is some(to) {
-    invariant is_available(@efforts, backward)
-    invariant place == if backward.last() is some(link) { link.from } else { some(release) }
-    invariant backward.is_empty() or backward[0].to == release
-    invariant every i in 1..backward.size { backward[i - 1].from == some(backward[i].to) }
-    invariant cost_at(@best, place) is some(rest)
-      and (
-        rest.lines + unread_lines(@efforts, backward),
-        rest.missing + missing_links(@efforts, backward),
-      ) <= (last.cost.lines, last.cost.missing)
+    invariant @recorded_chain(release) == @recorded_chain(place) + backward.reversed()
 
+    proof recorded_chain_ends_with_its_way(self, to)
     backward.push(Link { from: @best[to].from, to })
     place = @best[to].from
   }

@@ -46,6 +46,26 @@ pub spec fn Dossier.unread(self, chain: [Link], level: Level) -> Int {
   chain.sum(link => if @has_pass(link, level) { 0 } else { @sizes.get(link) else 0 })
 }
 
+pub spec fn Dossier.missing(self, chain: [Link], level: Level) -> Int {
+  chain.sum(link => if @has_pass(link, level) { 0 } else { 1 })
+}
+
+// Chains are compared by unread lines, missing links, length, and where their last link starts.
+pub spec fn Dossier.rank(self, chain: [Link], level: Level) -> (Int, Int, Int, Text) {
+  (@unread(chain, level), @missing(chain, level), chain.size, chains.last_start(chain))
+}
+
+pub spec fn Dossier.is_best(self, chain: [Link], release: Name, level: Level) -> Bool {
+  @allows(chain, release) and every other: [Link] {
+    if @allows(other, release) { @rank(chain, level) <= @rank(other, level) }
+  }
+}
+
+// The one chain that a team is shown, which takes a best way to every release on it.
+pub spec fn Dossier.proposes(self, chain: [Link], release: Name, level: Level) -> Bool {
+  is_chain(chain, release) and every at, link in chain { @is_best(chain[..at + 1], link.to, level) }
+}
+
 pub spec fn Dossier.is_evidence(self, chain: [Link], release: Name, level: Level) -> Bool {
   @allows(chain, release) and every link in chain { @has_pass(link, level) }
 }
@@ -123,7 +143,16 @@ pub fn Survey.status(self, release: Name) -> Status {
 
 // The release's evidence if it has any, and otherwise the chain to propose.
 pub fn Survey.chain(self, release: Name) -> List<Link>? {
-  claim if result is some(found) { @dossier.allows(found, release) }
+  claim every chain: [Link] {
+    @dossier.proposes(chain, release, @level) == (result is some(found) and found == chain)
+  } by {
+    proposed_means_preferred(self, chain, release)
+  }
+
+  claim if result is some(found) { @dossier.is_best(found, release, @level) } by {
+    if result is some(found) { best_means_the_same(self, found, release) }
+  }
+
   claim every other: [Link] {
     if @dossier.allows(other, release) {
       result is some(found) and @dossier.unread(found, @level) <= @dossier.unread(other, @level)

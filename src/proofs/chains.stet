@@ -16,7 +16,9 @@ spec fn costs_at_least(start: Cost, effort: Effort, end: Cost) -> Bool {
 // True if taking this link can't beat the best known way to where it leads.
 spec fn is_no_shortcut(best: Map<Name, Best>, link: Link, effort: Effort) -> Bool {
   start = cost_at(best, link.from) else return true
-  best.get(link.to) is some(way) and costs_at_least(start, effort, way.cost)
+  way = best.get(link.to) else return false
+  costs_at_least(start, effort, way.cost)
+    and if costs_at_most(start, effort, way.cost) { (way.from else "") <= (link.from else "") }
 }
 
 // True if the way's last link exists, and reaches the release for no more than the way's cost.
@@ -30,37 +32,55 @@ spec fn is_real(
   cost_at(best, way.from) is some(start) and costs_at_most(start, effort, way.cost)
 }
 
-// The chain that the tree holds for a release. `length` is the one in its cost.
-spec fn recorded_chain(best: Map<Name, Best>, release: Name, length: Int) -> [Link] {
-  way = best.get(release) else return []
-  last = Link { from: way.from, to: release }
-  if length > 1 and way.from is some(previous) {
-    recorded_chain(best, previous, length - 1) + [last]
-  } else {
-    [last]
-  }
+// The chain that the tree holds for a place, which is empty if it has none.
+spec fn Chains.recorded_chain(self, place: Name?) -> [Link] {
+  decreases length_at(@best, place)
+
+  to = place else return []
+  way = @best.get(to) else return []
+  prove is_real(@efforts, @best, to, way)
+  @recorded_chain(way.from) + [Link { from: way.from, to }]
 }
 
-proof fn recorded_chain_meets_its_cost(chains: Chains, release: Name, length: Int) {
-  require chains.best.get(release) is some(known) and known.cost.length == length
-  decreases length
+spec fn length_at(best: Map<Name, Best>, place: Name?) -> Int {
+  cost_at(best, place)?.length else 0
+}
 
-  spec chain = recorded_chain(chains.best, release, length)
-  claim is_chain(chain, release) and is_available(chains.efforts, chain) and chain.size == length
-  claim missing_links(chains.efforts, chain) == chains.best[release].cost.missing
+spec fn Best.rank(self) -> (Int, Int, Int, Text) {
+  (@cost.lines, @cost.missing, @cost.length, @from else "")
+}
 
-  way = chains.best[release]
-  last = Link { from: way.from, to: release }
+proof fn recorded_chain_ends_with_its_way(chains: Chains, release: Name) {
+  require chains.best.has(release)
+
+  spec way = chains.best[release]
+  spec last = Link { from: way.from, to: release }
+  claim chains.recorded_chain(release) == chains.recorded_chain(way.from) + [last]
+  claim chains.efforts.get(last) is some(effort)
+    and cost_at(chains.best, way.from) is some(start)
+    and way.cost.lines == start.lines + lines_of(effort)
+    and way.cost.missing == start.missing + missing_of(effort)
+    and way.cost.length == start.length + 1
+
   prove is_real(chains.efforts, chains.best, release, way)
   prove is_no_shortcut(chains.best, last, chains.efforts[last])
-  if way.from is some(previous) { recorded_chain_meets_its_cost(chains, previous, length - 1) }
+}
+
+proof fn recorded_chain_meets_its_cost(chains: Chains, release: Name) {
+  require chains.best.has(release)
+  decreases length_at(chains.best, release)
+
+  spec chain = chains.recorded_chain(release)
+  claim is_chain(chain, release) and is_available(chains.efforts, chain)
+  claim rank(chains.efforts, chain) == chains.best[release].rank()
+
+  recorded_chain_ends_with_its_way(chains, release)
+  if chains.best[release].from is some(previous) { recorded_chain_meets_its_cost(chains, previous) }
 }
 
 proof fn costs_at_least_the_best(chains: Chains, chain: [Link], release: Name) {
   require is_chain(chain, release), is_available(chains.efforts, chain)
-  claim chains.best.get(release) is some(way)
-    and (way.cost.lines, way.cost.missing)
-      <= (unread_lines(chains.efforts, chain), missing_links(chains.efforts, chain))
+  claim chains.best.get(release) is some(way) and way.rank() <= rank(chains.efforts, chain)
 
   last = chain[chain.size - 1]
   if last.from is some(previous) {
@@ -70,6 +90,83 @@ proof fn costs_at_least_the_best(chains: Chains, chain: [Link], release: Name) {
   prove is_no_shortcut(chains.best, last, chains.efforts[last])
 }
 
+proof fn every_chain_ends_in_the_tree(chains: Chains, release: Name) {
+  claim every chain: [Link] {
+    if is_chain(chain, release) and is_available(chains.efforts, chain) { chains.best.has(release) }
+  } by {
+    costs_at_least_the_best(chains, chain, release)
+  }
+}
+
+proof fn recorded_chain_is_best(chains: Chains, release: Name) {
+  require chains.best.has(release)
+  claim is_best(chains.efforts, chains.recorded_chain(release), release)
+
+  recorded_chain_meets_its_cost(chains, release)
+  prove every other: [Link] {
+    if is_chain(other, release) and is_available(chains.efforts, other) {
+      chains.best[release].rank() <= rank(chains.efforts, other)
+    }
+  } by {
+    costs_at_least_the_best(chains, other, release)
+  }
+}
+
+// The form of `is_preferred` that suits an induction.
+proof fn preferred_link_by_link(efforts: Map<Link, Effort>, chain: [Link], release: Name) {
+  require is_chain(chain, release)
+
+  spec start = chain[..chain.size - 1]
+  claim is_preferred(efforts, chain, release)
+    == (is_best(efforts, chain, release)
+      and if chain[chain.size - 1].from is some(previous) {
+        is_preferred(efforts, start, previous)
+      })
+
+  prove chain[..chain.size] == chain
+  prove every at in 0..start.size { start[..at + 1] == chain[..at + 1] }
+}
+
+proof fn recorded_chain_is_preferred(chains: Chains, release: Name) {
+  require chains.best.has(release)
+  decreases length_at(chains.best, release)
+  claim is_preferred(chains.efforts, chains.recorded_chain(release), release)
+
+  recorded_chain_ends_with_its_way(chains, release)
+  recorded_chain_is_best(chains, release)
+  preferred_link_by_link(chains.efforts, chains.recorded_chain(release), release)
+  if chains.best[release].from is some(previous) { recorded_chain_is_preferred(chains, previous) }
+}
+
+// Two best chains have the same rank, and so the same last link.
+proof fn preferred_chain_is_recorded(chains: Chains, chain: [Link], release: Name) {
+  require is_preferred(chains.efforts, chain, release)
+  decreases chain.size
+  claim chains.best.has(release) and chain == chains.recorded_chain(release)
+
+  preferred_link_by_link(chains.efforts, chain, release)
+  costs_at_least_the_best(chains, chain, release)
+  recorded_chain_meets_its_cost(chains, release)
+  recorded_chain_ends_with_its_way(chains, release)
+  prove rank(chains.efforts, chain) <= rank(chains.efforts, chains.recorded_chain(release))
+  prove chain[chain.size - 1].from == chains.best[release].from
+  if chain[chain.size - 1].from is some(previous) {
+    preferred_chain_is_recorded(chains, chain[..chain.size - 1], previous)
+  }
+}
+
+proof fn only_the_recorded_chain_is_preferred(chains: Chains, release: Name) {
+  claim every chain: [Link] {
+    is_preferred(chains.efforts, chain, release)
+      == (chains.best.has(release) and chain == chains.recorded_chain(release))
+  } by {
+    if chains.best.has(release) { recorded_chain_is_preferred(chains, release) }
+    if is_preferred(chains.efforts, chain, release) {
+      preferred_chain_is_recorded(chains, chain, release)
+    }
+  }
+}
+
 proof fn complete_means_nothing_is_missing(efforts: Map<Link, Effort>, chain: [Link]) {
   require is_available(efforts, chain)
   claim is_passed(efforts, chain) == (missing_links(efforts, chain) == 0)
@@ -77,29 +174,14 @@ proof fn complete_means_nothing_is_missing(efforts: Map<Link, Effort>, chain: [L
   claim unread_lines(efforts, chain) >= 0 and missing_links(efforts, chain) >= 0
 }
 
-proof fn no_chain_beats_the_best(chains: Chains, release: Name) {
-  claim every chain: [Link] {
-    if is_chain(chain, release) and is_available(chains.efforts, chain) {
-      chains.best.get(release) is some(way)
-        and (way.cost.lines, way.cost.missing)
-          <= (unread_lines(chains.efforts, chain), missing_links(chains.efforts, chain))
-    }
-  } by {
-    costs_at_least_the_best(chains, chain, release)
-  }
-}
-
 proof fn complete_if_none_is_missing(chains: Chains, release: Name) {
   claim (chains.best.get(release)?.cost.missing == some(0)) == any chain: [Link] {
     is_chain(chain, release) and is_passed(chains.efforts, chain)
   }
 
-  if chains.best.get(release) is some(way) {
-    recorded_chain_meets_its_cost(chains, release, way.cost.length)
-    complete_means_nothing_is_missing(
-      chains.efforts,
-      recorded_chain(chains.best, release, way.cost.length),
-    )
+  if chains.best.has(release) {
+    recorded_chain_meets_its_cost(chains, release)
+    complete_means_nothing_is_missing(chains.efforts, chains.recorded_chain(release))
   }
 
   prove every chain: [Link] {

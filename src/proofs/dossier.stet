@@ -29,6 +29,22 @@ spec fn lists_efforts(dossier: Dossier, level: Level, efforts: Map<Link, Effort>
   every link: Link { efforts.get(link) == effort_of(dossier, link, level) }
 }
 
+proof fn sums_follow_the_dossier(
+  dossier: Dossier,
+  level: Level,
+  efforts: Map<Link, Effort>,
+  chain: [Link],
+) {
+  require lists_efforts(dossier, level, efforts), chains.is_available(efforts, chain)
+  claim dossier.unread(chain, level) == chains.unread_lines(efforts, chain)
+  claim dossier.missing(chain, level) == chains.missing_links(efforts, chain)
+
+  if chain.last() is some(last) {
+    sums_follow_the_dossier(dossier, level, efforts, chain[..chain.size - 1])
+    prove efforts.get(last) == effort_of(dossier, last, level)
+  }
+}
+
 proof fn one_chain_follows_the_dossier(
   dossier: Dossier,
   level: Level,
@@ -40,7 +56,9 @@ proof fn one_chain_follows_the_dossier(
   claim dossier.allows(chain, release) == chains.is_available(efforts, chain)
   claim dossier.is_evidence(chain, release, level) == chains.is_passed(efforts, chain)
   claim if dossier.allows(chain, release) {
-    dossier.unread(chain, level) == chains.unread_lines(efforts, chain)
+    dossier.rank(chain, level) == chains.rank(efforts, chain)
+  } by {
+    sums_follow_the_dossier(dossier, level, efforts, chain)
   }
 }
 
@@ -52,10 +70,29 @@ proof fn efforts_follow_the_dossier(survey: Survey, release: Name) {
         and survey.dossier.is_evidence(chain, release, survey.level)
           == chains.is_passed(efforts, chain)
         and if chains.is_available(efforts, chain) {
-          survey.dossier.unread(chain, survey.level) == chains.unread_lines(efforts, chain)
+          survey.dossier.rank(chain, survey.level) == chains.rank(efforts, chain)
         }
     }
   } by {
     one_chain_follows_the_dossier(survey.dossier, survey.level, efforts, chain, release)
+  }
+}
+
+proof fn best_means_the_same(survey: Survey, chain: [Link], release: Name) {
+  claim survey.dossier.is_best(chain, release, survey.level)
+    == chains.is_best(survey.chains.efforts, chain, release)
+
+  efforts_follow_the_dossier(survey, release)
+}
+
+proof fn proposed_means_preferred(survey: Survey, chain: [Link], release: Name) {
+  claim survey.dossier.proposes(chain, release, survey.level)
+    == chains.is_preferred(survey.chains.efforts, chain, release)
+
+  prove every at, link in chain {
+    survey.dossier.is_best(chain[..at + 1], link.to, survey.level)
+      == chains.is_best(survey.chains.efforts, chain[..at + 1], link.to)
+  } by {
+    best_means_the_same(survey, chain[..at + 1], link.to)
   }
 }
