@@ -1,5 +1,5 @@
 // Finds the cheapest chain of links to each release of one package.
-part proofs/chains
+part proofs/chains, proofs/demand
 
 import ./names { Name }
 
@@ -63,6 +63,12 @@ pub spec fn is_best(efforts: Map<Link, Effort>, chain: [Link], release: Name) ->
 pub spec fn is_preferred(efforts: Map<Link, Effort>, chain: [Link], release: Name) -> Bool {
   is_chain(chain, release)
     and every at, link in chain { is_best(efforts, chain[..at + 1], link.to) }
+}
+
+// True if the link is on the release's preferred chain, and hasn't been passed.
+pub spec fn is_missing_for(efforts: Map<Link, Effort>, link: Link, release: Name) -> Bool {
+  efforts.get(link) is some(:missing(_))
+    and any chain: [Link] { is_preferred(efforts, chain, release) and chain.has(link) }
 }
 
 // What a chain costs. Lines count first. Missing links come next, so that a chain that's been
@@ -214,9 +220,43 @@ pub fn Chains.is_complete(self, release: Name) -> Bool {
 // chains that it's on. Counts are handed from the ends of the tree toward its start, so a link that
 // many chains share is only visited once.
 pub fn Chains.demand(self, releases: [Name]) -> Map<Link, Int> {
+  claim every _, count in result { count > 0 }
+  claim every link: Link {
+    (result.get(link) else 0) == releases.count(release => is_missing_for(@efforts, link, release))
+  } by {
+    missing_links_are_recorded(self, releases, link)
+  }
+
   var chains_through = Map<Name, Int>(), demand = Map<Link, Int>()
-  for release in releases { chains_through.increment(release) }
-  for entry in @best.entry_list().sorted_by(entry => -Int(entry.value.cost.length)) {
+  for done, release in releases {
+    invariant every _, count in chains_through { count > 0 }
+    invariant every place: Name {
+      (chains_through.get(place) else 0) == releases[..done].count(each => each == place)
+    }
+
+    chains_through.increment(release)
+  }
+
+  ways = @longest_first()
+  for done, entry in ways {
+    invariant every _, count in chains_through { count > 0 }
+    invariant every _, count in demand { count > 0 }
+    invariant every i in done..ways.size {
+      (chains_through.get(ways[i].key) else 0) == count_at(ways, done, releases, ways[i].key)
+    }
+
+    invariant every link: Link {
+      (demand.get(link) else 0)
+        == if @efforts.get(link) is some(:missing(_))
+            and any i in 0..done { last_link(ways[i]) == link } {
+              @count_using(releases, link)
+            } else {
+              0
+            }
+    }
+
+    proof count_is_handed_on(ways, done, releases)
+    proof count_is_complete(self, ways, done, releases)
     count = chains_through.get(entry.key) else continue
     link = Link { from: entry.value.from, to: entry.key }
     if @efforts[link] is :missing(_) { demand[link] = count }
@@ -224,4 +264,10 @@ pub fn Chains.demand(self, releases: [Name]) -> Map<Link, Int> {
   }
 
   demand
+}
+
+fn Chains.longest_first(self) -> List<MapEntry<Name, Best>> {
+  claim lists_longest_first(@best, result)
+
+  @best.entry_list().sorted_by(entry => -Int(entry.value.cost.length))
 }

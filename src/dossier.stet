@@ -66,6 +66,11 @@ pub spec fn Dossier.proposes(self, chain: [Link], release: Name, level: Level) -
   is_chain(chain, release) and every at, link in chain { @is_best(chain[..at + 1], link.to, level) }
 }
 
+pub spec fn Dossier.is_missing_for(self, link: Link, release: Name, level: Level) -> Bool {
+  not @has_pass(link, level)
+    and any chain: [Link] { @proposes(chain, release, level) and chain.has(link) }
+}
+
 pub spec fn Dossier.is_evidence(self, chain: [Link], release: Name, level: Level) -> Bool {
   @allows(chain, release) and every link in chain { @has_pass(link, level) }
 }
@@ -168,7 +173,22 @@ pub fn Survey.chain(self, release: Name) -> List<Link>? {
 }
 
 // The links that are missing for these releases, and how many of them need each.
-pub fn Survey.demand(self, releases: [Name]) -> Map<Link, Int> { @chains.demand(releases) }
+pub fn Survey.demand(self, releases: [Name]) -> Map<Link, Int> {
+  claim every _, count in result { count > 0 }
+  claim every link: Link {
+    (result.get(link) else 0)
+      == releases.count(release => @dossier.is_missing_for(link, release, @level))
+  } by {
+    prove every release in releases {
+      @dossier.is_missing_for(link, release, @level)
+        == chains.is_missing_for(@chains.efforts, link, release)
+    } by {
+      missing_means_the_same(self, link, release)
+    }
+  }
+
+  @chains.demand(releases)
+}
 
 // The id of a finding that blocks the release.
 pub fn Survey.finding(self, release: Name) -> Text? {

@@ -113,7 +113,7 @@ proof fn recorded_chain_is_best(chains: Chains, release: Name) {
 }
 
 // The form of `is_preferred` that suits an induction.
-proof fn preferred_link_by_link(efforts: Map<Link, Effort>, chain: [Link], release: Name) {
+pub proof fn preferred_link_by_link(efforts: Map<Link, Effort>, chain: [Link], release: Name) {
   require is_chain(chain, release)
 
   spec start = chain[..chain.size - 1]
