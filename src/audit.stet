@@ -60,15 +60,17 @@ spec fn is_settled(requests: Requests, dossier: Dossier, package: Name) -> Bool 
   }
 }
 
-// True if nothing has changed but the statuses of this package's requests.
-spec fn only_statuses_differ(after: Requests, before: Requests, package: Name) -> Bool {
-  every id: Text {
-    match (after.row(id), before.row(id)) {
-      (some(now), some(was)) => now == was
-        or (now.wanted == was.wanted and now.at == was.at and was.wanted.package == package)
-      (now, was) => now is none and was is none
-    }
+// True if the request is as it was, apart from its status if it's this package's.
+spec fn is_same_request(after: AuditRequest?, before: AuditRequest?, package: Name) -> Bool {
+  match (after, before) {
+    (some(now), some(was)) => now == was
+      or (now.wanted == was.wanted and now.at == was.at and was.wanted.package == package)
+    (now, was) => now is none and was is none
   }
+}
+
+spec fn only_statuses_differ(after: Requests, before: Requests, package: Name) -> Bool {
+  every id: Text { is_same_request(after.row(id), before.row(id), package) }
 }
 
 // Brings the package's statuses and offers up to date.
@@ -146,6 +148,24 @@ fn State.replace_offers(edit self, package: Name, offers: Map<LinkKey, Offer>) {
   }
 }
 
+// True if no size differs from the recorded one, or from another that's given for the same link.
+spec fn sizes_agree(links: Links, package: Name, sizes: [(Link, Lines)]) -> Bool {
+  every at, (link, lines) in sizes {
+    (links.row(link_key(package, link)) else lines) == lines and every i in 0..at {
+      if sizes[i].0 == link { sizes[i].1 == lines }
+    }
+  }
+}
+
+// True if the sizes are recorded, no link that was there has changed, and no other was added.
+spec fn adds_sizes(after: Links, before: Links, package: Name, sizes: [(Link, Lines)]) -> Bool {
+  (every (link, lines) in sizes { after.row(link_key(package, link)) == some(lines) })
+    and every key: LinkKey {
+      after.row(key) == before.row(key)
+        or (before.row(key) is none and any (link, _) in sizes { link_key(package, link) == key })
+    }
+}
+
 // Records the sizes that came with a request, and returns the request's id. A team that asks for
 // the same thing again keeps its request, and only adds sizes.
 pub fn State.submit(edit self, edit tx: Tx, wanted: Wanted, sizes: [(Link, Lines)]) -> Text {
@@ -153,21 +173,45 @@ pub fn State.submit(edit self, edit tx: Tx, wanted: Wanted, sizes: [(Link, Lines
     is_settled(@requests, dossier_of(@links, @reviews, wanted.package), wanted.package)
   }
 
-  for (link, lines) in sizes {
-    match @links.get(link_key(wanted.package, link)) {
+  claim succeeds == sizes_agree(old @links, wanted.package, sizes)
+  claim identical(@reviews, old @reviews)
+  claim if succeeds {
+    adds_sizes(@links, old @links, wanted.package, sizes)
+      and @requests.row(result)?.wanted == some(wanted)
+      and every id: Text {
+        (id == result and (old @requests).row(id) is none)
+          or is_same_request(@requests.row(id), (old @requests).row(id), wanted.package)
+      }
+  }
+
+  claim every id: Text {
+    if succeeds and (old @requests).row(id)?.wanted == some(wanted) { result == id }
+  }
+
+  @record_sizes(wanted.package, sizes)
+  id = @request_for(wanted) else @add_request(edit tx, wanted)
+  @settle(wanted.package)
+  id
+}
+
+fn State.record_sizes(edit self, package: Name, sizes: [(Link, Lines)]) {
+  claim succeeds == sizes_agree(old @links, package, sizes)
+  claim if succeeds { adds_sizes(@links, old @links, package, sizes) }
+
+  for done, (link, lines) in sizes {
+    invariant sizes_agree(old @links, package, sizes[..done])
+    invariant adds_sizes(@links, old @links, package, sizes[..done])
+
+    match @links.get(link_key(package, link)) {
       some(known) => if known != lines {
         fail error.conflict(
           "one of these links is recorded as {known} lines, not {lines}",
           code: "size_differs",
         )
       }
-      none => @links.insert(link_key(wanted.package, link), lines)
+      none => @links.insert(link_key(package, link), lines)
     }
   }
-
-  id = @request_for(wanted) else @add_request(edit tx, wanted)
-  @settle(wanted.package)
-  id
 }
 
 fn State.add_request(edit self, edit tx: Tx, wanted: Wanted) -> Text {
@@ -178,8 +222,15 @@ fn State.add_request(edit self, edit tx: Tx, wanted: Wanted) -> Text {
 
 // The sizes that came with the request stay, since other requests may use them.
 pub fn State.cancel(edit self, id: Text) {
+  claim succeeds == ((old @requests).row(id) is not none)
+  claim @requests.row(id) is none
+  claim identical(@links, old @links) and identical(@reviews, old @reviews)
   claim if succeeds and (old @requests).row(id)?.wanted.package is some(its_package) {
     is_settled(@requests, dossier_of(@links, @reviews, its_package), its_package)
+      and every other: Text {
+        other == id
+          or is_same_request(@requests.row(other), (old @requests).row(other), its_package)
+      }
   }
 
   package = error.found(@requests.get(id)).wanted.package
@@ -188,6 +239,14 @@ pub fn State.cancel(edit self, id: Text) {
 }
 
 pub fn State.correct_size(edit self, package: Name, link: Link, lines: Lines) {
+  spec key = link_key(package, link)
+  claim succeeds == ((old @links).row(key) is not none)
+  claim identical(@reviews, old @reviews)
+    and only_statuses_differ(@requests, old @requests, package)
+  claim if succeeds {
+    @links.row(key) == some(lines) and @links.differs_only_at(old @links, key)
+  }
+
   claim if succeeds {
     is_settled(@requests, dossier_of(@links, @reviews, package), package)
   }
@@ -199,6 +258,14 @@ pub fn State.correct_size(edit self, package: Name, link: Link, lines: Lines) {
 
 // This is how a package that has reached its limit gets room for new releases.
 pub fn State.remove_difference(edit self, package: Name, from: Name, to: Name) {
+  spec key = link_key(package, Link { from, to })
+  claim succeeds == ((old @links).row(key) is not none and not (old self).is_reviewed(key))
+  claim identical(@reviews, old @reviews)
+    and only_statuses_differ(@requests, old @requests, package)
+  claim if succeeds {
+    @links.row(key) is none and @links.differs_only_at(old @links, key)
+  }
+
   claim if succeeds {
     is_settled(@requests, dossier_of(@links, @reviews, package), package)
   }
@@ -222,6 +289,15 @@ fn State.check_known(self, package: Name, link: Link) {
 // Any known link may be reviewed, and not only one that a request is missing. The cheapest chain
 // can change while someone reads, and a fault can turn up in a release that's already trusted.
 pub fn State.add_review(edit self, id: Text, review: Review) {
+  claim succeeds == ((old @links).row(link_key(review.package, review.judgment.link)) is not none)
+  claim identical(@links, old @links)
+    and only_statuses_differ(@requests, old @requests, review.package)
+  claim if succeeds {
+    (old @reviews).row(id) is none
+      and @reviews.row(id) == some(review)
+      and @reviews.differs_only_at(old @reviews, id)
+  }
+
   claim if succeeds {
     is_settled(@requests, dossier_of(@links, @reviews, review.package), review.package)
   }
@@ -234,10 +310,12 @@ pub fn State.add_review(edit self, id: Text, review: Review) {
 // Returns the ids of the requests that this reopened.
 pub fn State.withdraw_review(edit self, id: Text, take withdrawal: Withdrawal) -> List<Text> {
   claim succeeds == ((old @reviews).row(id) is some(was) and was.withdrawal is none)
+  claim identical(@links, old @links)
   claim if succeeds and (old @reviews).row(id) is some(was) {
     not dossier_of(@links, @reviews, was.package).reviews.has(id)
       and is_settled(@requests, dossier_of(@links, @reviews, was.package), was.package)
       and only_statuses_differ(@requests, old @requests, was.package)
+      and @reviews.row(id) == some(Review { ..was, withdrawal: old withdrawal })
       and @reviews.differs_only_at(old @reviews, id)
   }
 

@@ -25,7 +25,11 @@ pub type Role = requester(team: Name) | reviewer(up_to: Level)
 pub type LinkKey = (Name, Name, Origin)
 pub type Origin = Text where it.is_empty() or names.is_name(it)
 
-pub fn link_key(package: Name, link: Link) -> LinkKey { (package, link.to, link.from else "") }
+pub fn link_key(package: Name, link: Link) -> LinkKey {
+  claim result.0 == package and link_at(result) == link
+
+  (package, link.to, link.from else "")
+}
 
 pub fn link_at(key: LinkKey) -> Link { Link { from: Name.of(key.2), to: key.1 } }
 
@@ -145,6 +149,12 @@ pub fn State.is_qualified(self, member: Str, level: Level) -> Bool {
 }
 
 fn State.is_reviewed(self, key: LinkKey) -> Bool {
+  claim result == any id: Text {
+    @reviews.row(id) is some(review)
+      and review.withdrawal is none
+      and link_key(review.package, review.judgment.link) == key
+  }
+
   @reviews.count_by(it => it.standing_link, key) > 0
 }
 
