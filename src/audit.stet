@@ -4,6 +4,8 @@ part of state
 
 // Everything that decides which of a package's releases are trusted.
 pub fn dossier_of(links: Links, reviews: Reviews, package: Name) -> Dossier {
+  claim is_dossier_of(result, links, reviews, package)
+
   Dossier { sizes: sizes_of(links, package), reviews: standing_reviews(reviews, package) }
 }
 
@@ -26,11 +28,7 @@ fn sizes_of(links: Links, package: Name) -> Map<Link, Lines> {
 
 fn standing_reviews(reviews: Reviews, package: Name) -> Map<Text, Judgment> {
   claim every id: Text {
-    result.get(id) == match reviews.row(id) {
-      some(review) if review.package == package and review.withdrawal is none =>
-        some(review.judgment)
-      else => none
-    }
+    result.get(id) == standing_judgment(reviews.row(id), package)
   }
 
   var standing = Map<Text, Judgment>()
@@ -51,15 +49,6 @@ fn standing_reviews(reviews: Reviews, package: Name) -> Map<Text, Judgment> {
   standing
 }
 
-// True if each of the package's requests has the status that the dossier gives it.
-spec fn is_settled(requests: Requests, dossier: Dossier, package: Name) -> Bool {
-  every id: Text {
-    if requests.row(id) is some(request) and request.wanted.package == package {
-      request.status == dossier.status(request.wanted.release, request.wanted.level)
-    }
-  }
-}
-
 // True if the request is as it was, apart from its status if it's this package's.
 spec fn is_same_request(after: AuditRequest?, before: AuditRequest?, package: Name) -> Bool {
   match (after, before) {
@@ -75,7 +64,7 @@ spec fn only_statuses_differ(after: Requests, before: Requests, package: Name) -
 
 // Brings the package's statuses and offers up to date.
 fn State.settle(edit self, package: Name) {
-  claim is_settled(@requests, dossier_of(@links, @reviews, package), package)
+  claim @is_settled(package)
   claim only_statuses_differ(@requests, old @requests, package)
 
   dossier = Frozen.of(dossier_of(@links, @reviews, package))
@@ -102,6 +91,7 @@ fn State.settle(edit self, package: Name) {
   }
 
   @replace_offers(package, offers)
+  proof one_dossier_settles(self, dossier, package)
 }
 
 // Returns the release of each request that's now open.
@@ -169,9 +159,8 @@ spec fn adds_sizes(after: Links, before: Links, package: Name, sizes: [(Link, Li
 // Records the sizes that came with a request, and returns the request's id. A team that asks for
 // the same thing again keeps its request, and only adds sizes.
 pub fn State.submit(edit self, edit tx: Tx, wanted: Wanted, sizes: [(Link, Lines)]) -> Text {
-  claim if succeeds {
-    is_settled(@requests, dossier_of(@links, @reviews, wanted.package), wanted.package)
-  }
+  proved require any (link, _) in sizes { link == Link { from: none, to: wanted.release } }
+  claim if succeeds { @is_settled_change(old self, wanted.package) }
 
   claim succeeds == sizes_agree(old @links, wanted.package, sizes)
   claim identical(@reviews, old @reviews)
@@ -226,11 +215,9 @@ pub fn State.cancel(edit self, id: Text) {
   claim @requests.row(id) is none
   claim identical(@links, old @links) and identical(@reviews, old @reviews)
   claim if succeeds and (old @requests).row(id)?.wanted.package is some(its_package) {
-    is_settled(@requests, dossier_of(@links, @reviews, its_package), its_package)
-      and every other: Text {
-        other == id
-          or is_same_request(@requests.row(other), (old @requests).row(other), its_package)
-      }
+    @is_settled_change(old self, its_package) and every other: Text {
+      other == id or is_same_request(@requests.row(other), (old @requests).row(other), its_package)
+    }
   }
 
   package = error.found(@requests.get(id)).wanted.package
@@ -247,9 +234,7 @@ pub fn State.correct_size(edit self, package: Name, link: Link, lines: Lines) {
     @links.row(key) == some(lines) and @links.differs_only_at(old @links, key)
   }
 
-  claim if succeeds {
-    is_settled(@requests, dossier_of(@links, @reviews, package), package)
-  }
+  claim if succeeds { @is_settled_change(old self, package) }
 
   @check_known(package, link)
   @links.put(link_key(package, link), lines)
@@ -266,9 +251,7 @@ pub fn State.remove_difference(edit self, package: Name, from: Name, to: Name) {
     @links.row(key) is none and @links.differs_only_at(old @links, key)
   }
 
-  claim if succeeds {
-    is_settled(@requests, dossier_of(@links, @reviews, package), package)
-  }
+  claim if succeeds { @is_settled_change(old self, package) }
 
   link = Link { from, to }
   @check_known(package, link)
@@ -298,9 +281,7 @@ pub fn State.add_review(edit self, id: Text, review: Review) {
       and @reviews.differs_only_at(old @reviews, id)
   }
 
-  claim if succeeds {
-    is_settled(@requests, dossier_of(@links, @reviews, review.package), review.package)
-  }
+  claim if succeeds { @is_settled_change(old self, review.package) }
 
   @check_known(review.package, review.judgment.link)
   @reviews.insert(id, review)
@@ -312,8 +293,7 @@ pub fn State.withdraw_review(edit self, id: Text, take withdrawal: Withdrawal) -
   claim succeeds == ((old @reviews).row(id) is some(was) and was.withdrawal is none)
   claim identical(@links, old @links)
   claim if succeeds and (old @reviews).row(id) is some(was) {
-    not dossier_of(@links, @reviews, was.package).reviews.has(id)
-      and is_settled(@requests, dossier_of(@links, @reviews, was.package), was.package)
+    @is_settled_change(old self, was.package)
       and only_statuses_differ(@requests, old @requests, was.package)
       and @reviews.row(id) == some(Review { ..was, withdrawal: old withdrawal })
       and @reviews.differs_only_at(old @reviews, id)
@@ -323,6 +303,20 @@ pub fn State.withdraw_review(edit self, id: Text, take withdrawal: Withdrawal) -
     every request: Text {
       result.has(request)
         == (not is_open((old @requests).row(request)) and is_open(@requests.row(request)))
+    }
+  }
+
+  // The same in SPEC.md's words, which don't rest on the stored statuses.
+  claim if succeeds and (old self).is_valid() and (old @reviews).row(id) is some(was) {
+    every request: Text {
+      result.has(request)
+        == (@requests.row(request)?.wanted is some(wanted)
+          and wanted.package == was.package
+          and is_left_without_a_chain(
+            wanted,
+            dossier_of(@links, old @reviews, was.package),
+            dossier_of(@links, @reviews, was.package),
+          ))
     }
   }
 
@@ -339,3 +333,10 @@ pub fn State.withdraw_review(edit self, id: Text, take withdrawal: Withdrawal) -
 }
 
 fn is_open(request: AuditRequest?) -> Bool { request?.status is some(:open) }
+
+// True if the team had its evidence or a finding, and now has neither.
+spec fn is_left_without_a_chain(wanted: Wanted, before: Dossier, after: Dossier) -> Bool {
+  Wanted { release, level, .. } = wanted
+  (before.has_evidence(release, level) or before.has_finding(release))
+    and not (after.has_evidence(release, level) or after.has_finding(release))
+}

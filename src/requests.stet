@@ -34,6 +34,15 @@ data NewRequest is Json {
 }
 
 fn NewRequest.sizes(self) -> List<(Link, Lines)> {
+  claim succeeds == @differences.all(difference => difference.from != @release)
+  claim if succeeds {
+    result.size == @differences.size + 1
+      and result[0] == (Link { from: none, to: @release }, @lines)
+      and every at, each in @differences {
+        result[at + 1] == (Link { from: each.from, to: @release }, each.lines)
+      }
+  }
+
   var sizes: List<(Link, Lines)> = [(Link { from: none, to: @release }, @lines)]
   for difference in @differences {
     error.check(difference.from != @release, "a difference has to be from another release")

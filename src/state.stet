@@ -1,5 +1,5 @@
 // The stored data, and the rules that every change to it follows.
-part audit
+part audit, valid, proofs/valid
 
 import error
 import server/saved_state { Tx }
@@ -232,6 +232,11 @@ pub State is saved_state.Stored {
     proved require kept_by_its_reviewer
 
     guard_limits(before, after, edit tx)
+
+    // Only the tests that break a rule on purpose skip this.
+    if not tx.skips_proof {
+      proved require if before.is_valid() { after.is_valid() }
+    }
   }
 }
 

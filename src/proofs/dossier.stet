@@ -116,3 +116,25 @@ proof fn missing_means_the_same(survey: Survey, link: Link, release: Name) {
     chains.preferred_link_by_link(efforts, chain, release)
   }
 }
+
+pub spec fn Dossier.has_same_entries(self, other: Dossier) -> Bool {
+  (every link: Link { @sizes.get(link) == other.sizes.get(link) })
+    and every id: Text { @reviews.get(id) == other.reviews.get(id) }
+}
+
+proof fn order_changes_no_review(one: Dossier, other: Dossier) {
+  require one.has_same_entries(other)
+  claim every release: Name { one.has_finding(release) == other.has_finding(release) }
+  claim every link: Link {
+    every level: Level { one.has_pass(link, level) == other.has_pass(link, level) }
+  }
+}
+
+pub proof fn order_changes_no_status(one: Dossier, other: Dossier) {
+  require one.has_same_entries(other)
+  claim every release: Name {
+    every level: Level { one.status(release, level) == other.status(release, level) }
+  }
+
+  order_changes_no_review(one, other)
+}
