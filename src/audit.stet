@@ -66,6 +66,9 @@ spec fn only_statuses_differ(after: Requests, before: Requests, package: Name) -
 fn State.settle(edit self, package: Name) {
   claim @is_settled(package)
   claim only_statuses_differ(@requests, old @requests, package)
+  claim every key: LinkKey {
+    key.0 == package or @offers.row(key) == (old @offers).row(key)
+  }
 
   dossier = Frozen.of(dossier_of(@links, @reviews, package))
   var offers = Map<LinkKey, Offer>()
@@ -79,19 +82,97 @@ fn State.settle(edit self, package: Name) {
       }
     }
 
-    ids = @requests.all_with_key(it => it.level, (package, level.name)).keys()
-    if ids.is_empty() { continue }
-    survey = Survey(dossier, level)
-    open_releases = @update_statuses(ids, survey)
-    for link, requests in survey.demand(open_releases) {
-      edit offer =
-        offers.get_or_insert(link_key(package, link), Offer { lines: dossier.sizes[link] })
-      offer.needs.push(Need { level, requests })
-    }
+    invariant every key, offer in offers { is_offer_so_far(key, offer, dossier, package, done) }
+    invariant counts_are_right_so_far(offers, old @requests, dossier, package, done)
+
+    demand = @settle_level(package, dossier, level)
+    add_needs(edit offers, package, dossier, level, demand)
   }
 
   @replace_offers(package, offers)
+  proof finished_offers_follow(self, offers, old @requests, dossier, package)
   proof one_dossier_settles(self, dossier, package)
+}
+
+// Updates the statuses at one level, and returns how many of those requests are missing each link.
+fn State.settle_level(
+  edit self,
+  package: Name,
+  dossier: Frozen<Dossier>,
+  level: Level,
+) -> Map<Link, Int> {
+  claim every id: Text {
+    @requests.row(id) == match (old @requests).row(id) {
+      some(was) if was.wanted.package == package and was.wanted.level == level =>
+        some(AuditRequest { ..was, status: dossier.status(was.wanted.release, level) })
+      other => other
+    }
+  }
+
+  claim every _, count in result { count > 0 }
+  claim every link: Link {
+    are_waiting(result.get(link) else 0, old @requests, dossier, package, link, level)
+  }
+
+  ids = @requests.all_with_key(it => it.level, (package, level.name)).keys()
+  proof counting_a_level_is_enough(ids, @requests, dossier, package, level)
+  if ids.is_empty() { return Map() }
+  survey = Survey(dossier, level)
+  proof open_releases_count_alike(ids, @requests, dossier, package, level)
+  survey.demand(@update_statuses(ids, survey))
+}
+
+fn add_needs(
+  edit offers: Map<LinkKey, Offer>,
+  package: Name,
+  dossier: Dossier,
+  level: Level,
+  demand: Map<Link, Int>,
+) {
+  proved require every _, count in demand { count > 0 }
+  proved require every key, offer in offers {
+    is_offer_so_far(key, offer, dossier, package, Int(level))
+  }
+
+  claim every key, offer in offers {
+    is_offer_so_far(key, offer, dossier, package, Int(level) + 1)
+  }
+
+  claim every link: Link {
+    every at: Level {
+      requests_at(offers.get(link_key(package, link)), at)
+        == if at == level {
+          demand.get(link) else 0
+        } else {
+          requests_at((old offers).get(link_key(package, link)), at)
+        }
+    }
+  } by {
+    new_need_is_counted(
+      offers.get(link_key(package, link)),
+      (old offers).get(link_key(package, link)),
+      level,
+      demand.get(link),
+    )
+  }
+
+  for link, requests in demand {
+    invariant every key, each in offers {
+      key.0 == package and dossier.sizes.get(link_at(key)) == some(each.lines)
+    }
+
+    invariant every key: LinkKey {
+      adds_need(
+        offers.get(key),
+        (old offers).get(key),
+        level,
+        if key.0 != package or _rest.has(link_at(key)) { none } else { demand.get(link_at(key)) },
+      )
+    }
+
+    edit offer = offers.get_or_insert(link_key(package, link), Offer { lines: dossier.sizes[link] })
+    offer.needs.push(Need { level, requests })
+  }
 }
 
 // Returns the release of each request that's now open.
@@ -106,8 +187,12 @@ fn State.update_statuses(edit self, ids: [Text], survey: Survey) -> List<Name> {
     }
   }
 
+  claim result == open_releases_of(ids, old @requests, survey.dossier, survey.level)
+
   var open_releases = List<Name>()
   for done, id in ids {
+    invariant open_releases
+      == open_releases_of(ids[..done], old @requests, survey.dossier, survey.level)
     invariant every key: Text {
       @requests.row(key) == match (old @requests).row(key) {
         some(was) if ids[..done].has(key) => some(AuditRequest {
@@ -129,11 +214,32 @@ fn State.update_statuses(edit self, ids: [Text], survey: Survey) -> List<Name> {
 
 // Most offers stay as they were, and those aren't written again.
 fn State.replace_offers(edit self, package: Name, offers: Map<LinkKey, Offer>) {
-  for key in @offers.all().under(package).keys() {
+  proved require every key, _ in offers { key.0 == package }
+  claim every key: LinkKey {
+    @offers.row(key) == if key.0 == package { offers.get(key) } else { (old @offers).row(key) }
+  }
+
+  keys = @offers.all().under(package).keys()
+  for done, key in keys {
+    invariant every other: LinkKey {
+      @offers.row(other)
+        == if keys[..done].has(other) and not offers.has(other) {
+          none
+        } else {
+          (old @offers).row(other)
+        }
+    }
+
     if not offers.has(key) { @offers.remove(key) }
   }
 
   for key, offer in offers {
+    invariant every other: LinkKey {
+      _rest.has(other)
+        or @offers.row(other)
+          == if other.0 == package { offers.get(other) } else { (old @offers).row(other) }
+    }
+
     if @offers.get(key) != offer { @offers.put(key, offer) }
   }
 }

@@ -1,5 +1,5 @@
 // The stored data, and the rules that every change to it follows.
-part audit, valid, proofs/valid
+part audit, valid, proofs/offers, proofs/valid
 
 import error
 import server/saved_state { Tx }
@@ -31,7 +31,11 @@ pub fn link_key(package: Name, link: Link) -> LinkKey {
   (package, link.to, link.from else "")
 }
 
-pub fn link_at(key: LinkKey) -> Link { Link { from: Name.of(key.2), to: key.1 } }
+pub fn link_at(key: LinkKey) -> Link {
+  claim result.to == key.1 and (result.from else "") == key.2
+
+  Link { from: Name.of(key.2), to: key.1 }
+}
 
 // What a team asks for.
 pub data Wanted { team: Name, package: Name, release: Name, level: Level }

@@ -23,6 +23,7 @@ pub spec fn State.is_settled(self, package: Name) -> Bool {
   every dossier: Dossier {
     if is_dossier_of(dossier, @links, @reviews, package) {
       statuses_follow(@requests, dossier, package)
+        and offers_follow(@offers, @requests, dossier, package)
     }
   }
 }
@@ -51,6 +52,75 @@ pub spec fn statuses_follow(requests: Requests, dossier: Dossier, package: Name)
   }
 }
 
+// True if the package's offers are the links that its open requests are missing, each with its size
+// and the number of those requests at each level.
+pub spec fn offers_follow(
+  offers: store.Table<LinkKey, Offer, store.InMemory, OfferIndexes>,
+  requests: Requests,
+  dossier: Dossier,
+  package: Name,
+) -> Bool {
+  every link: Link {
+    is_right_offer(offers.row(link_key(package, link)), requests, dossier, package, link)
+  }
+}
+
+pub spec fn is_right_offer(
+  row: Offer?,
+  requests: Requests,
+  dossier: Dossier,
+  package: Name,
+  link: Link,
+) -> Bool {
+  (if row is some(offer) {
+    dossier.sizes.get(link) == some(offer.lines) and offer.has_needs_in_order()
+  })
+    and every level: Level {
+      are_waiting(requests_at(row, level), requests, dossier, package, link, level)
+    }
+}
+
+pub spec fn Offer.has_needs_in_order(self) -> Bool {
+  @needs.size > 0 and every at, need in @needs {
+    need.requests > 0 and every i in 0..at { Int(@needs[i].level) < Int(need.level) }
+  }
+}
+
+pub spec fn requests_at(row: Offer?, level: Level) -> Int {
+  offer = row else return 0
+  offer.needs.sum(need => if need.level == level { need.requests } else { 0 })
+}
+
+// True if exactly `count` requests are waiting for the link at this level.
+pub spec fn are_waiting(
+  count: Int,
+  requests: Requests,
+  dossier: Dossier,
+  package: Name,
+  link: Link,
+  level: Level,
+) -> Bool {
+  any ids: [Text] {
+    ids.size == count and ids.all_distinct(id => id) and every id: Text {
+      ids.has(id) == is_waiting(requests.row(id)?.wanted, dossier, package, link, level)
+    }
+  }
+}
+
+pub spec fn is_waiting(
+  request: Wanted?,
+  dossier: Dossier,
+  package: Name,
+  link: Link,
+  level: Level,
+) -> Bool {
+  wanted = request else return false
+  wanted.package == package
+    and wanted.level == level
+    and dossier.status(wanted.release, level) is :open
+    and dossier.is_missing_for(link, wanted.release, level)
+}
+
 // What each change claims, which is enough to keep the state valid.
 pub spec fn State.is_settled_change(self, before: State, package: Name) -> Bool {
   @is_settled(package)
@@ -59,7 +129,10 @@ pub spec fn State.is_settled_change(self, before: State, package: Name) -> Bool 
 }
 
 spec fn State.differs_only_in(self, before: State, package: Name) -> Bool {
-  (every key: LinkKey { key.0 == package or @links.row(key) == before.links.row(key) })
+  (every key: LinkKey {
+    key.0 == package
+      or (@links.row(key) == before.links.row(key) and @offers.row(key) == before.offers.row(key))
+  })
     and (every id: Text {
       @reviews.row(id) == before.reviews.row(id)
         or ((@reviews.row(id)?.package else package) == package

@@ -138,3 +138,54 @@ pub proof fn order_changes_no_status(one: Dossier, other: Dossier) {
 
   order_changes_no_review(one, other)
 }
+
+proof fn order_changes_no_rank(one: Dossier, other: Dossier, chain: [Link], level: Level) {
+  require one.has_same_entries(other)
+  claim one.rank(chain, level) == other.rank(chain, level)
+
+  order_changes_no_review(one, other)
+}
+
+proof fn order_changes_no_best(
+  one: Dossier,
+  other: Dossier,
+  chain: [Link],
+  release: Name,
+  level: Level,
+) {
+  require one.has_same_entries(other)
+  claim one.is_best(chain, release, level) == other.is_best(chain, release, level)
+
+  prove every each: [Link] {
+    one.allows(each, release) == other.allows(each, release)
+      and one.rank(each, level) == other.rank(each, level)
+  } by {
+    order_changes_no_review(one, other)
+    order_changes_no_rank(one, other, each, level)
+  }
+}
+
+proof fn order_changes_no_proposal(one: Dossier, other: Dossier, release: Name, level: Level) {
+  require one.has_same_entries(other)
+  claim every chain: [Link] {
+    one.proposes(chain, release, level) == other.proposes(chain, release, level)
+  } by {
+    prove every at, link in chain {
+      one.is_best(chain[..at + 1], link.to, level) == other.is_best(chain[..at + 1], link.to, level)
+    } by {
+      order_changes_no_best(one, other, chain[..at + 1], link.to, level)
+    }
+  }
+}
+
+pub proof fn order_changes_no_missing_link(one: Dossier, other: Dossier, link: Link) {
+  require one.has_same_entries(other)
+  claim every release: Name {
+    every level: Level {
+      one.is_missing_for(link, release, level) == other.is_missing_for(link, release, level)
+    }
+  } by {
+    order_changes_no_review(one, other)
+    order_changes_no_proposal(one, other, release, level)
+  }
+}
