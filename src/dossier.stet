@@ -210,6 +210,13 @@ pub fn Survey.pass(self, link: Link) -> Text? {
   @passes.get(link)
 }
 
+// So a request that isn't blocked always has a chain to propose.
+pub proof fn a_whole_release_is_a_chain(dossier: Dossier, release: Name) {
+  spec whole = Link { from: none, to: release }
+  claim dossier.allows([whole], release)
+    == (dossier.sizes.has(whole) and not dossier.has_finding(release))
+}
+
 // Taking a review away can't make a release trusted, unless that review was a finding.
 pub proof fn withdrawing_a_pass_grants_nothing(
   before: Dossier,

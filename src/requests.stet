@@ -1,4 +1,6 @@
 // The routes by which a team requests a release, and learns where it stands.
+part proofs/requests
+
 import error
 import format
 import json { Json }
@@ -6,12 +8,14 @@ import server/http { Created, Reply, Request, Response, SignedIn }
 import server/verbs { Verbs }
 import ./access
 import ./chains { Lines, Link }
-import ./dossier { Status, Survey }
+import ./dossier { Dossier, Status, Survey }
 import ./levels { Level }
 import ./names { Name }
 import ./pages { Listed, PageSize }
 import ./reviews { ReviewView }
-import ./state { AuditRequest, database, dossier_of, State, Wanted }
+import ./state {
+  AuditRequest, database, dossier_of, is_dossier_of, standing_judgment, State, Wanted,
+}
 
 pub fn add_routes(edit router: http.Router<Text>) {
   router.read("GET /requests", list)
@@ -83,6 +87,14 @@ data Summary is Json {
 }
 
 fn summary(id: Text, request: AuditRequest) -> Summary {
+  claim result.id == id and result.status == request.status
+  claim request.wanted == Wanted {
+    team: result.team,
+    package: result.package,
+    release: result.release,
+    level: result.level,
+  }
+
   Wanted { team, package, release, level } = request.wanted
   Summary { id, team, package, release, level, requested_at: request.at, status: request.status }
 }
@@ -119,23 +131,125 @@ Step is Json { writes_null = true }
 Answer is Json { writes_null = true }
 
 fn answer(state: State, id: Str) -> Answer {
+  claim succeeds == (state.requests.row(id) is not none)
+  claim if succeeds and state.requests.row(id) is some(request) {
+    result.request.value == summary(id, request)
+      and result.follows(
+        dossier_of(state.links, state.reviews, request.wanted.package),
+        request.wanted,
+      )
+  }
+
+  // The stored status never contradicts the rest, and a team always gets a chain or a finding.
+  claim if succeeds and state.is_valid() {
+    match result.request.value.status {
+      :blocked => result.finding is not none and result.chain is none
+      :trusted => result.finding is none and result.is_complete() and result.unread_lines == some(0)
+      :open => result.finding is none and result.chain is not none and not result.is_complete()
+    }
+  }
+
+  // The harm, in terms of the stored reviews alone: nobody is told to trust what wasn't passed.
+  claim if succeeds and state.is_valid() and result.request.value.status is :trusted {
+    result.chain is some(steps)
+      and chains.is_chain(links_of(steps), result.request.value.release)
+      and every each in steps { is_vouched_for(state, result.request.value, each.link()) }
+  }
+
   found = error.found(state.requests.get(id))
   Wanted { package, release, level, .. } = found.wanted
   survey = Survey(Frozen.of(dossier_of(state.links, state.reviews, package)), level)
-  chain = survey.chain(release).map(links => links.map(link => step(state, survey, link)))
-  Answer {
+  prove if state.is_valid() { found.status == survey.dossier.status(release, level) }
+  proof dossier.a_whole_release_is_a_chain(survey.dossier, release)
+  chain = survey.chain(release).map(links => steps_of(state, survey, links))
+  told = Answer {
     request: format.Flat(summary(id, found)),
-    unread_lines: chain.map(steps => steps.sum(each => if each.review is none {
-      Int(each.lines)
-    } else {
-      0
-    })),
+    unread_lines: chain.map(steps => unread_lines(steps)),
     chain,
     finding: survey.finding(release).map(finding => reviews.view(state, finding)),
   }
+
+  proof complete_answer_is_evidence(told, survey.dossier, found.wanted)
+  proof complete_answer_is_vouched_for(state, survey.dossier, told)
+  told
+}
+
+fn steps_of(state: State, survey: Survey, links: [Link]) -> List<Step> {
+  claim if every id, _ in survey.dossier.reviews { state.reviews.row(id) is not none } { succeeds }
+  claim if succeeds { links_of(result) == links }
+  claim every package: Name {
+    if succeeds and is_dossier_of(survey.dossier, state.links, state.reviews, package) {
+      every each in result { each.follows(survey.dossier, survey.level) }
+    }
+  }
+
+  links.map(link => step(state, survey, link))
 }
 
 fn step(state: State, survey: Survey, link: Link) -> Step {
   review = survey.pass(link).map(id => reviews.view(state, id))
   Step { from: link.from, to: link.to, lines: survey.dossier.sizes[link], review }
+}
+
+fn unread_lines(steps: [Step]) -> Int {
+  claim every found: Dossier {
+    every level: Level {
+      if every each in steps { each.follows(found, level) } {
+        result == found.unread(links_of(steps), level)
+      }
+    }
+  }
+
+  steps.sum(each => if each.review is none { Int(each.lines) } else { 0 })
+}
+
+// ## What the claims of `answer` mean
+
+// True if the answer has the chain that the dossier proposes, and a finding if there is one.
+spec fn Answer.follows(self, found: Dossier, wanted: Wanted) -> Bool {
+  Wanted { release, level, .. } = wanted
+  has_right_chain = match @chain {
+    some(steps) => found.proposes(links_of(steps), release, level)
+      and @unread_lines is some(lines)
+      and lines == found.unread(links_of(steps), level)
+      and every each in steps { each.follows(found, level) }
+    none => @unread_lines is none and not any chain: [Link] { found.allows(chain, release) }
+  }
+
+  has_right_chain and match @finding {
+    some(shown) => shown.stands_in(found) and dossier.is_finding_against(shown.judgment(), release)
+    none => not found.has_finding(release)
+  }
+}
+
+spec fn Step.follows(self, found: Dossier, level: Level) -> Bool {
+  found.sizes.get(@link()) == some(@lines) and match @review {
+    some(shown) => shown.stands_in(found) and dossier.is_pass_of(shown.judgment(), @link(), level)
+    none => not found.has_pass(@link(), level)
+  }
+}
+
+// True if the link has a standing pass for this request, and its release has no standing finding.
+spec fn is_vouched_for(state: State, request: Summary, link: Link) -> Bool {
+  has_pass = any id: Text {
+    standing_judgment(state.reviews.row(id), request.package) is some(judged)
+      and judged.verdict is :pass
+      and judged.link == link
+      and Int(judged.level) >= Int(request.level)
+  }
+
+  has_finding = any id: Text {
+    standing_judgment(state.reviews.row(id), request.package) is some(judged)
+      and judged.verdict is :finding
+      and judged.link.to == link.to
+  }
+
+  has_pass and not has_finding
+}
+
+spec fn Step.link(self) -> Link { Link { from: @from, to: @to } }
+spec fn links_of(steps: [Step]) -> [Link] { steps.map(each => each.link()) }
+
+spec fn Answer.is_complete(self) -> Bool {
+  @chain is some(steps) and every each in steps { each.review is not none }
 }

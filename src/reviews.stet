@@ -4,7 +4,8 @@ import json { Json }
 import server/http { Created, Reply, Request, Response, SignedIn }
 import server/verbs { Verbs }
 import ./access
-import ./dossier { Judgment, Verdict }
+import ./chains { Link }
+import ./dossier { Dossier, Judgment, Verdict }
 import ./levels { Level }
 import ./links
 import ./names { Name }
@@ -35,7 +36,25 @@ pub data ReviewView {
 
 pub ReviewView is Json { writes_null = true }
 
+pub spec fn ReviewView.judgment(self) -> Judgment {
+  Judgment { link: Link { from: @from, to: @to }, level: @level, verdict: @verdict }
+}
+
+pub spec fn ReviewView.stands_in(self, found: Dossier) -> Bool {
+  found.reviews.get(@id) == some(@judgment())
+}
+
 pub fn view(state: State, id: Str) -> ReviewView {
+  claim succeeds == (state.reviews.row(id) is not none)
+  claim if succeeds and state.reviews.row(id) is some(stored) {
+    result.id == id
+      and result.package == stored.package
+      and result.judgment() == stored.judgment
+      and result.note == stored.note
+      and result.reviewer == stored.signed.name
+      and (result.withdrawal is none) == (stored.withdrawal is none)
+  }
+
   review = error.found(state.reviews.get(id))
   Judgment { link, level, verdict } = review.judgment
   ReviewView {
