@@ -111,10 +111,18 @@ pub data Need { level: Level, requests: Int }
 // A missing link, with its needs from the lightest level up. `settle` keeps these up to date too.
 pub data Offer { lines: Lines, needs: List<Need> = [] }
 
+pub spec fn Offer.suits(self, qualification: Level) -> Bool {
+  any need in @needs { Int(need.level) <= Int(qualification) }
+}
+
 pub data OfferIndexes { qualification: store.Index<Text> }  // each that's enough for some need
 
 pub OfferIndexes is store.Indexes<LinkKey, Offer> {
   fn add_keys(edit self, _key: LinkKey, offer: Offer) {
+    claim every each: Level {
+      @qualification.has(each.name) == ((old @qualification).has(each.name) or offer.suits(each))
+    }
+
     for level in Level.all {
       if offer.needs.any(need => level.meets(need.level)) { @qualification.add(level.name) }
     }
