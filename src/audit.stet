@@ -244,6 +244,20 @@ fn State.replace_offers(edit self, package: Name, offers: Map<LinkKey, Offer>) {
   }
 }
 
+pub fn State.packages_with_offers(self) -> Set<Name> {
+  var packages = Set<Name>()
+  for row in @offers.all() { packages.add(row.key().0) }
+  packages
+}
+
+// An earlier build may have settled a tie another way, and offered a chain that no answer now
+// shows.
+pub fn State.refresh(edit self, package: Name) {
+  claim @is_settled_change(old self, package)
+
+  @settle(package)
+}
+
 // True if no size differs from the recorded one, or from another that's given for the same link.
 spec fn sizes_agree(links: Links, package: Name, sizes: [(Link, Lines)]) -> Bool {
   every at, (link, lines) in sizes {

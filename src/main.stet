@@ -7,6 +7,7 @@ import server/auth
 import server/config
 import server/http
 import server/members
+import server/rules
 import server/saved_state
 import ./accounts
 import ./links
@@ -28,6 +29,16 @@ fn sign_in(request: http.SignInRequest) -> auth.SignIn<Text> {
   members.identify_caller(request, database.members())
 }
 
+// This saves nothing if the offers are up to date. Any that aren't are for a chain that's just as
+// cheap, so a failure is no reason not to start.
+fn refresh_offers() {
+  for package in database.state().packages_with_offers() {
+    database.change(rules.no_caller(), (state, _) => state.refresh(package)) catch e {
+      Log.line("couldn't refresh a package's offers: {e}")
+    }
+  }
+}
+
 fn main() {
   system.private_file_modes()  // so that this machine's other users can't read what it saves
   host = settings.host("HOST") else "127.0.0.1"
@@ -38,6 +49,7 @@ fn main() {
   http_config.validate(host)
   with saved_state.Store = database.open() {
     members.add_admin_from_env("ADMIN_NAME", "ADMIN_PASSWORD", database, admin_role)
+    refresh_offers()
     cores.each(config.core_count(port), _ => {
       http.serve(
         host,

@@ -106,6 +106,18 @@ test "a review is withdrawn by its reviewer or the admin" {
   expect not is_allowed(bank(), each("sen", "cat"), state => withdraw(edit state, "why"))
 }
 
+test "refreshing a package replaces offers that an earlier build saved, and needs no caller" {
+  var saved = bank()
+  withdraw(edit saved, "why")
+  offer = Offer { lines: 1000, needs: [Need { level: :light, requests: 1 }] }
+  saved.offers.put(link_key("zlib", Link { from: "0", to: "1" }), offer)
+  expect saved.packages_with_offers().keys() == ["zlib"]
+  expect is_allowed(saved, "", state => state.refresh("zlib"))
+
+  saved.refresh("zlib")
+  expect saved.offers.all().to_list() == [(link_key("zlib", whole), offer)]
+}
+
 fn numbered(number: Int) -> Name { Name.of("n{number}") else panic("it's a word") }
 
 // In these three, the bank starts with one row.
