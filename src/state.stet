@@ -184,19 +184,23 @@ pub State is saved_state.Stored {
     State { roles, links, requests, reviews, offers: _ } = after
 
     by_admin = roles.all_changes(before.roles, (_, _, _) => tx.role >= admin_role)
-    tx.guard_rule("only the admin changes a role", by_admin)
+    kept_by_admin = tx.keeps_rule("only the admin changes a role", by_admin)
+    proved require kept_by_admin
 
     needed_links_stay = links.all_changes(before.links, (key, _, lines) => {
       lines is not none or (link_at(key).from is not none and not after.is_reviewed(key))
     })
 
-    tx.guard_rule("only a difference that has no review is removed", needed_links_stay)
+    kept_needed_links_stay =
+      tx.keeps_rule("only a difference that has no review is removed", needed_links_stay)
+    proved require kept_needed_links_stay
 
     may_correct = before.is_qualified(tx.user_id, :light) or tx.role >= admin_role
-    tx.guard_rule(
+    kept_by_reviewer_or_admin = tx.keeps_rule(
       "only a reviewer or the admin changes a size",
       links.all_old_rows(before.links, _ => may_correct),
     )
+    proved require kept_by_reviewer_or_admin
 
     team = before.team_of(tx.user_id)
     by_its_team = requests.all_new_values(
@@ -204,13 +208,25 @@ pub State is saved_state.Stored {
       request => request.wanted,
       wanted => team == wanted.team,
     )
-    tx.guard_rule("a request is made by its own team", by_its_team)
+    kept_by_its_team = tx.keeps_rule("a request is made by its own team", by_its_team)
+    proved require kept_by_its_team
+
+    only_status_changes = requests.all_changes(before.requests, (_, was, now) => match (was, now) {
+      (some(earlier), some(later)) => later == AuditRequest { ..earlier, status: later.status }
+      else => true
+    })
+
+    kept_only_status_changes =
+      tx.keeps_rule("nothing but its status changes in a request", only_status_changes)
+    proved require kept_only_status_changes
 
     canceled_by_its_team = requests.all_changes(before.requests, (_, was, now) => {
       now is not none or was?.wanted.team == team or tx.role >= admin_role
     })
 
-    tx.guard_rule("a request is canceled by its own team or the admin", canceled_by_its_team)
+    kept_canceled_by_its_team =
+      tx.keeps_rule("a request is canceled by its own team or the admin", canceled_by_its_team)
+    proved require kept_canceled_by_its_team
 
     by_qualified = reviews.all_changes(before.reviews, (_, was, now) => match (was, now) {
       (none, some(added)) =>
@@ -242,6 +258,18 @@ pub State is saved_state.Stored {
     kept_by_its_reviewer =
       tx.keeps_rule("a review is withdrawn by its reviewer or the admin", by_its_reviewer)
     proved require kept_by_its_reviewer
+
+    signed_by_caller = reviews.all_changes(before.reviews, (_, _, now) => {
+      if now is some(review) and review.withdrawal is some(withdrawal) {
+        withdrawal.signed.member == tx.user_id
+      } else {
+        true
+      }
+    })
+
+    kept_signed_by_caller =
+      tx.keeps_rule("a withdrawal is signed by whoever made it", signed_by_caller)
+    proved require kept_signed_by_caller
 
     guard_limits(before, after, edit tx)
 

@@ -73,6 +73,15 @@ test "a request is made by its own team" {
   )
 }
 
+test "nothing but its status changes in a request" {
+  first = AuditRequest { wanted, at: Moment.epoch() }
+  trusted = AuditRequest { ..first, status: :trusted }
+  expect is_allowed(bank(), "jun", state => state.requests.put("first", trusted))
+
+  taken_over = AuditRequest { ..first, wanted: Wanted { ..wanted, team: "loans" } }
+  expect not is_allowed(bank(), "lou", state => state.requests.put("first", taken_over))
+}
+
 test "a request is canceled by its own team or the admin" {
   expect is_allowed(bank(), each("cat", "boss"), state => state.requests.remove("first"))
   expect not is_allowed(bank(), each("lou", "sen"), state => state.requests.remove("first"))
@@ -93,17 +102,22 @@ test "a review is never removed or rewritten, but only withdrawn" {
   var later = bank()
   withdraw(edit later, "first")
   expect not is_allowed(later, member, state => state.reviews.put("old", pass_by("jun", :light)))
-  expect not is_allowed(later, member, state => withdraw(edit state, "second"))
+  expect not is_allowed(later, member, state => withdraw(edit state, "second", member))
 }
 
-fn withdraw(edit state: State, reason: Note) {
-  withdrawal = Withdrawal { reason, signed: signed_by("jun") }
+fn withdraw(edit state: State, reason: Note, member: Str = "jun") {
+  withdrawal = Withdrawal { reason, signed: signed_by(member) }
   state.reviews.put("old", Review { ..pass_by("jun", :light), withdrawal })
 }
 
 test "a review is withdrawn by its reviewer or the admin" {
-  expect is_allowed(bank(), each("jun", "boss"), state => withdraw(edit state, "why"))
-  expect not is_allowed(bank(), each("sen", "cat"), state => withdraw(edit state, "why"))
+  member = each("jun", "boss", "sen", "cat")
+  expect is_allowed(bank(), member, state => withdraw(edit state, "why", member))
+    == (member is "jun" | "boss")
+}
+
+test "a withdrawal is signed by whoever made it" {
+  expect not is_allowed(bank(), "boss", state => withdraw(edit state, "why", "jun"))
 }
 
 test "refreshing a package replaces offers that an earlier build saved, and needs no caller" {
