@@ -25,3 +25,4 @@
 - A reviewer may review any link that a team has supplied, whether or not it's in the queue. Nobody reserves a link, so two reviewers can read the same one.
 - A review can't be withdrawn twice, or restored. A reviewer who is no longer one can't withdraw their own.
 - Names are compared exactly, so `zlib` and `Zlib` are two packages, and `1.0` and `v1.0` two releases.
+- Someone who has joined but has no role gets 403 whether or not a request or a review exists.

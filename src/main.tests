@@ -4,6 +4,7 @@ import tasks
 import server/access_test { Customer }
 import server/request_search
 import server/scenarios { Reply, TestClient, anonymous, as_user, kill, start }
+import server/two_worlds
 
 fn with_server(scenario: fn()) {
   scenarios.run(main, settings: ["ADMIN_NAME=boss", "ADMIN_PASSWORD=boss password"], scenario)
@@ -550,6 +551,21 @@ fn set_up_customer(name: Str) -> Customer {
 test "each route refuses those whose role doesn't allow it" with scenarios {
   set_time_limit(5m)
   access_test.run(with_server, set_up_customer, [:shared("/*")])
+}
+
+// Anyone can join, so what the bank uses and what's wrong with it are kept from such a member.
+test "someone with no role can't tell that there's a request or a finding" with scenarios {
+  set_time_limit(120s)
+  two_worlds.run(with_server, worlds => {
+    (bank, stranger) = (open_bank(), join("eve").client)
+    _ = worlds.secretly(owner: bank.senior, outsiders: [stranger, anonymous()], () => {
+      _ = ask(bank.cards, "1", "deep")
+      _ = ask(bank.cards, "2", "deep", [("1", 10)])
+      review(bank.senior, "1", "2", "deep", "finding")
+    })
+
+    worlds.also_get(["/links?package=zlib", "/reviews?package=zlib", "/requests?status=blocked"])
+  })
 }
 
 // This sends thousands of generated requests, and fails if one breaks a rule, panics or gets a 500.

@@ -68,6 +68,7 @@ fn submit(caller: SignedIn<Text>, request: Request, new: NewRequest) -> Response
 
 fn cancel(caller: SignedIn<Text>, request: Request, id: Str) -> Response {
   database.write(request, caller, (state, tx) => {
+    access.permit_reading(state, caller)
     access.permit_canceling(state, tx, error.found(state.requests.get(id)))
     state.cancel(id)
     http.empty(204)

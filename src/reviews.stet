@@ -126,6 +126,7 @@ data Withdrawn is Json { review: ReviewView, reopened: List<Text> }
 fn withdraw(caller: SignedIn<Text>, request: Request, id: Str, new: NewWithdrawal) -> Response {
   error.check(not new.reason.is_blank(), "a withdrawal needs a reason")
   database.write(request, caller, (state, tx) => {
+    access.permit_reading(state, caller)
     access.permit_withdrawal(state, tx, error.found(state.reviews.get(id)))
     withdrawal = Withdrawal { reason: new.reason, signed: access.signature(tx) }
     reopened = state.withdraw_review(id, withdrawal)
