@@ -58,14 +58,35 @@ A name is up to 200 printable ASCII characters with no spaces, a note 4,000 byte
 
 ## What's proved, and what's tested
 
-Proved, for calls that return, and taking the store's word for its tables:
-- A release counts as trusted exactly when it has an unbroken chain from a full review, with a standing pass of every link at the required level or higher, and no finding against any release on it. It counts as blocked exactly when it has a standing finding.
-- The chain that's found is unbroken and avoids findings, and no other such chain over the package's recorded sizes has fewer unread lines. One is found whenever there is one, and for a trusted release it has no missing link.
-- Each of today's changes to a package leaves all of its requests with the status above. A withdrawal reports exactly the requests that weren't open and now are, and withdrawing a pass never makes a release trusted.
-- No route can add a review for someone else or above the caller's qualification, or remove or rewrite one. Only its reviewer or the admin can withdraw it.
+Every proof is about calls that return, and takes the store's word for its tables.
 
-Checked on every change: only the admin changes a role, a request is made by its own team and canceled by it or the admin, only a reviewer or the admin changes a size, and the limits on a package.
+Proved of the search:
+- A release counts as trusted exactly when it has an unbroken chain of recorded links from a full review, with a standing pass of every link at the required level or higher, and no finding against any release on it. It counts as blocked exactly when it has a standing finding.
+- The proposed chain is unbroken and avoids findings, and no other such chain over the package's recorded sizes has fewer unread lines. Ties go to the fewest missing links, then the shortest, then the names, so there's just one.
 
-Only tested: the queue and its counts, how ties are broken, that the search ends, turning requests into changes and results into JSON, who may read, and races, crashes and disk failures. src/requests.tests compares answers, reopenings and offers with a model that tries every chain. test/largest.py runs the built server on a large package, and slow/largest.sh on one that's at every limit.
+Proved of a new store and of every change to it, including any route that's added later:
+- Every request has the status above, and its whole release has a recorded size.
+- The stored offers are exactly the links that open requests are missing, once each, with the right size and the right number of requests at each level.
+- Nobody adds a review for someone else or above their qualification, or removes or rewrites one. Only its reviewer or the admin withdraws it, and the withdrawal records their account.
+- Only the admin changes a role. A request is made by its own team, is canceled by it or the admin, and changes only in its status. Only a reviewer or the admin changes or removes a size, and only a difference with no standing review is removed.
 
-To read the code, start with src/dossier.stet, which states the rules, and src/chains.stet, the search. src/state.stet has the stored data, src/audit.stet the changes to it, and src/access.stet who may make them.
+The last two of those are also checked on every change. The first two never run, so they say nothing of data that another build saved. The offers are worked out again at each start, in case that build broke ties another way.
+
+Proved of the functions that the routes call:
+- Each change to a package records what it's given and leaves the other sizes, requests and reviews alone, apart from that package's statuses. It refuses only a size that disagrees, a link, request or review that isn't there, a second withdrawal, or removing a reviewed difference. The route or the store may still refuse it, as for the caller's role or a limit.
+- A withdrawal reports exactly the requests that had evidence or a finding, and now have neither. Withdrawing a pass never makes a release trusted.
+- A team's answer has a standing finding and no chain if it's blocked, and otherwise the proposed chain, with each link's recorded size, a standing pass wherever there is one, and the right `unread_lines`. It says trusted exactly when no link is missing.
+- A reviewer's queue is drawn from exactly the offers that they can serve. Each item has the highest needed level that they can give, and counts the requests up to that level.
+
+Checked on every change, and not proved: the limits on a package.
+
+Only tested:
+- That each route passes its input to those functions and sends their result as JSON, and that a caller who is allowed isn't refused.
+- That the pages of the queue have each of its offers once, and the other lists.
+- That an answer shows the oldest of several passes or findings.
+- Who may read, and that someone with no role can't tell what's been requested or reviewed.
+- That the search ends and nothing panics, and races, crashes and disk failures.
+
+src/requests.tests compares answers, reopenings and each level's queue with a model that tries every chain, for one package and for two. test/largest.py runs the built server on a large package, and slow/largest.sh on one that's at every limit.
+
+To read the code, start with src/dossier.stet, which states the rules, and src/chains.stet, the search. src/state.stet has the stored data, src/valid.stet what's always true of it, src/audit.stet the changes to it, and src/access.stet who may make them. The lemmas are in src/proofs/.
