@@ -564,6 +564,7 @@ test "someone with no role can't tell that there's a request or a finding" with 
       review(bank.senior, "1", "2", "deep", "finding")
     })
 
+    _ = stranger.put("/links", `{"package":"zlib","from":"1","to":"2","lines":5}`)
     worlds.also_get(["/links?package=zlib", "/reviews?package=zlib", "/requests?status=blocked"])
   })
 }
