@@ -440,6 +440,12 @@ pub fn State.withdraw_review(edit self, id: Text, take withdrawal: Withdrawal) -
     }
   }
 
+  // This is all that `withdrawing_a_pass_grants_nothing` requires.
+  claim if succeeds and (old @reviews).row(id) is some(was) and was.judgment.verdict is :pass {
+    dossier_of(@links, @reviews, was.package)
+      .is_without_pass(dossier_of(@links, old @reviews, was.package), id)
+  }
+
   review = error.found(@reviews.get(id))
   if review.withdrawal is not none {
     fail error.conflict("this review has already been withdrawn", code: "already_withdrawn")

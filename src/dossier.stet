@@ -217,6 +217,15 @@ pub proof fn a_whole_release_is_a_chain(dossier: Dossier, release: Name) {
     == (dossier.sizes.has(whole) and not dossier.has_finding(release))
 }
 
+pub spec fn Dossier.is_without_pass(self, before: Dossier, id: Text) -> Bool {
+  before.reviews.get(id)?.verdict == some(:pass)
+    and not @reviews.has(id)
+    and (every other: Text {
+      other == id or @reviews.get(other) == before.reviews.get(other)
+    })
+    and every link: Link { @sizes.get(link) == before.sizes.get(link) }
+}
+
 // Taking a review away can't make a release trusted, unless that review was a finding.
 pub proof fn withdrawing_a_pass_grants_nothing(
   before: Dossier,
@@ -225,12 +234,7 @@ pub proof fn withdrawing_a_pass_grants_nothing(
   release: Name,
   level: Level,
 ) {
-  require before.reviews.get(id)?.verdict == some(:pass) and not after.reviews.has(id)
-  require every other: Text {
-    other == id or after.reviews.get(other) == before.reviews.get(other)
-  }
-
-  require identical(after.sizes, before.sizes)
+  require after.is_without_pass(before, id)
   claim if after.status(release, level) is :trusted { before.status(release, level) is :trusted }
 }
 
