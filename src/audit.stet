@@ -82,6 +82,7 @@ fn State.settle(edit self, package: Name) {
       }
     }
 
+    // Levels go from the lightest up, so each offer's needs stay in order.
     invariant every key, offer in offers { is_offer_so_far(key, offer, dossier, package, done) }
     invariant counts_are_right_so_far(offers, old @requests, dossier, package, done)
 
@@ -308,7 +309,6 @@ fn State.record_sizes(edit self, package: Name, sizes: [(Link, Lines)]) {
   claim if succeeds { adds_sizes(@links, old @links, package, sizes) }
 
   for done, (link, lines) in sizes {
-    invariant sizes_agree(old @links, package, sizes[..done])
     invariant adds_sizes(@links, old @links, package, sizes[..done])
 
     match @links.get(link_key(package, link)) {

@@ -154,9 +154,7 @@ pub fn Survey.chain(self, release: Name) -> List<Link>? {
     proposed_means_preferred(self, chain, release)
   }
 
-  claim if result is some(found) { @dossier.is_best(found, release, @level) } by {
-    if result is some(found) { best_means_the_same(self, found, release) }
-  }
+  claim if result is some(found) { @dossier.is_best(found, release, @level) }
 
   claim every other: [Link] {
     if @dossier.allows(other, release) {

@@ -61,9 +61,6 @@ proof fn recorded_chain_ends_with_its_way(chains: Chains, release: Name) {
     and way.cost.lines == start.lines + lines_of(effort)
     and way.cost.missing == start.missing + missing_of(effort)
     and way.cost.length == start.length + 1
-
-  prove is_real(chains.efforts, chains.best, release, way)
-  prove is_no_shortcut(chains.best, last, chains.efforts[last])
 }
 
 proof fn recorded_chain_meets_its_cost(chains: Chains, release: Name) {
@@ -112,21 +109,6 @@ proof fn recorded_chain_is_best(chains: Chains, release: Name) {
   }
 }
 
-// The form of `is_preferred` that suits an induction.
-pub proof fn preferred_link_by_link(efforts: Map<Link, Effort>, chain: [Link], release: Name) {
-  require is_chain(chain, release)
-
-  spec start = chain[..chain.size - 1]
-  claim is_preferred(efforts, chain, release)
-    == (is_best(efforts, chain, release)
-      and if chain[chain.size - 1].from is some(previous) {
-        is_preferred(efforts, start, previous)
-      })
-
-  prove chain[..chain.size] == chain
-  prove every at in 0..start.size { start[..at + 1] == chain[..at + 1] }
-}
-
 proof fn recorded_chain_is_preferred(chains: Chains, release: Name) {
   require chains.best.has(release)
   decreases length_at(chains.best, release)
@@ -134,7 +116,6 @@ proof fn recorded_chain_is_preferred(chains: Chains, release: Name) {
 
   recorded_chain_ends_with_its_way(chains, release)
   recorded_chain_is_best(chains, release)
-  preferred_link_by_link(chains.efforts, chains.recorded_chain(release), release)
   if chains.best[release].from is some(previous) { recorded_chain_is_preferred(chains, previous) }
 }
 
@@ -144,12 +125,9 @@ proof fn preferred_chain_is_recorded(chains: Chains, chain: [Link], release: Nam
   decreases chain.size
   claim chains.best.has(release) and chain == chains.recorded_chain(release)
 
-  preferred_link_by_link(chains.efforts, chain, release)
   costs_at_least_the_best(chains, chain, release)
   recorded_chain_meets_its_cost(chains, release)
-  recorded_chain_ends_with_its_way(chains, release)
   prove rank(chains.efforts, chain) <= rank(chains.efforts, chains.recorded_chain(release))
-  prove chain[chain.size - 1].from == chains.best[release].from
   if chain[chain.size - 1].from is some(previous) {
     preferred_chain_is_recorded(chains, chain[..chain.size - 1], previous)
   }

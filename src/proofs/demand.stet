@@ -33,21 +33,6 @@ spec fn Chains.count_using(self, releases: [Name], link: Link) -> Int {
   releases.count(release => @recorded_chain(release).has(link))
 }
 
-proof fn one_count_is_handed_on(ways: [Way], done: Int, releases: [Name], place: Name) {
-  require 0 <= done < ways.size, place != ways[done].key
-  claim count_at(ways, done + 1, releases, place)
-    == count_at(ways, done, releases, place)
-      + if ways[done].value.from == some(place) {
-        count_at(ways, done, releases, ways[done].key)
-      } else {
-        0
-      }
-
-  if releases.size > 0 {
-    one_count_is_handed_on(ways, done, releases[..releases.size - 1], place)
-  }
-}
-
 proof fn count_is_handed_on(ways: [Way], done: Int, releases: [Name]) {
   require 0 <= done < ways.size
   claim every place: Name {
@@ -60,8 +45,6 @@ proof fn count_is_handed_on(ways: [Way], done: Int, releases: [Name]) {
             0
           }
     }
-  } by {
-    one_count_is_handed_on(ways, done, releases, place)
   }
 }
 
@@ -74,7 +57,6 @@ proof fn recorded_link_is_a_way(chains: Chains, place: Name?, link: Link) {
   }
 
   if place is some(to) and chains.best.has(to) {
-    recorded_chain_ends_with_its_way(chains, to)
     recorded_link_is_a_way(chains, chains.best[to].from, link)
   }
 }
@@ -106,7 +88,6 @@ proof fn count_is_complete(chains: Chains, ways: [Way], done: Int, releases: [Na
       == chains.recorded_chain(release).has(last_link(ways[done]))
   } by {
     token_stays_on_its_chain(chains, ways, done, release)
-    recorded_chain_ends_with_its_way(chains, ways[done].key)
     recorded_link_is_a_way(chains, token_place(ways, done, release), last_link(ways[done]))
   }
 }

@@ -102,18 +102,11 @@ proof fn missing_means_the_same(survey: Survey, link: Link, release: Name) {
   claim survey.dossier.is_missing_for(link, release, survey.level)
     == chains.is_missing_for(efforts, link, release)
 
-  prove efforts.get(link) == effort_of(survey.dossier, link, survey.level)
   prove every chain: [Link] {
     survey.dossier.proposes(chain, release, survey.level)
       == chains.is_preferred(efforts, chain, release)
   } by {
     proposed_means_preferred(survey, chain, release)
-  }
-
-  prove every chain: [Link] {
-    if chains.is_preferred(efforts, chain, release) { chains.is_available(efforts, chain) }
-  } by {
-    chains.preferred_link_by_link(efforts, chain, release)
   }
 }
 

@@ -55,8 +55,6 @@ proof fn new_need_is_counted(after: Offer?, before: Offer?, level: Level, count:
   claim every at: Level {
     requests_at(after, at) == if at == level { count else 0 } else { requests_at(before, at) }
   }
-
-  prove requests_at(before, level) == 0
 }
 
 spec fn open_releases_of(ids: [Text], requests: Requests, found: Dossier, level: Level) -> [Name] {
@@ -100,22 +98,6 @@ proof fn open_releases_count_alike(
   }
 }
 
-proof fn these_are_waiting(
-  ids: [Text],
-  requests: Requests,
-  found: Dossier,
-  package: Name,
-  link: Link,
-  level: Level,
-) {
-  require ids.all_distinct(id => id)
-  require every id: Text {
-    ids.has(id) == is_waiting(requests.row(id)?.wanted, found, package, link, level)
-  }
-
-  claim are_waiting(ids.size, requests, found, package, link, level)
-}
-
 proof fn counting_a_level_is_enough(
   ids: [Text],
   requests: Requests,
@@ -137,15 +119,6 @@ proof fn counting_a_level_is_enough(
       link,
       level,
     )
-  } by {
-    these_are_waiting(
-      waiting_among(ids, requests, found, package, link, level),
-      requests,
-      found,
-      package,
-      link,
-      level,
-    )
   }
 }
 
@@ -161,18 +134,4 @@ proof fn finished_offers_follow(
   require every key, offer in offers { is_offer_so_far(key, offer, found, package, Level.all.size) }
   require counts_are_right_so_far(offers, before, found, package, Level.all.size)
   claim offers_follow(state.offers, state.requests, found, package)
-
-  prove every link: Link {
-    is_right_offer(state.offers.row(link_key(package, link)), state.requests, found, package, link)
-  } by {
-    same_waiting_same_offer(
-      offers.get(link_key(package, link)),
-      before,
-      found,
-      state.requests,
-      found,
-      package,
-      link,
-    )
-  }
 }
