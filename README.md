@@ -54,7 +54,7 @@ It listens on http://127.0.0.1:8080 and saves in data/. `HOST`, `PORT` and `DATA
 
 The admin may read whatever any role may. A list returns `items` and `next`, and takes `limit` (up to 200) and `cursor` (the last page's `next`). A refusal has an `error` code and a `message`. A write that repeats an `Idempotency-Key` header isn't done again.
 
-A name is up to 200 printable ASCII characters with no spaces, a note 4,000 bytes, and a size a billion lines. A request may give 1,000 differences. A package may have 50,000 links, 10,000 requests, and 10,000 each of standing passes and findings. Each write works its whole package out again while other writes wait. That took about 50 ms with 50,000 links, and up to 0.4 s with every limit reached.
+A name is up to 200 printable ASCII characters with no spaces, a note 4,000 bytes, and a size a billion lines. A request may give 1,000 differences. A package may have 50,000 links, 10,000 requests, and 10,000 each of standing passes and findings. Each write works its whole package out again while other writes wait. That took about 50 ms with 50,000 links, and up to 0.5 s with every limit reached.
 
 ## What's proved, and what's tested
 
