@@ -3,7 +3,9 @@ import json
 import tasks
 import server/access_test { Customer }
 import server/request_search
-import server/scenarios { Reply, TestClient, anonymous, as_user, kill, start }
+import server/scenarios {
+  Reply, TestClient, anonymous, as_user, count_writes_containing, kill, start,
+}
 import server/two_worlds
 
 fn with_server(scenario: fn()) {
@@ -312,6 +314,36 @@ test "only its reviewer or the admin withdraws a review" with scenarios {
     }
 
     expect withdraw(bank.boss, finding).text_at("review.withdrawal.by") == "boss"
+  })
+}
+
+// ## Requests that are sent again
+
+test "a request that's repeated under its key doesn't say trusted after a finding" with scenarios {
+  with_server(() => {
+    bank = open_bank()
+    _ = ask(bank.loans, "1", "deep")
+    _ = review(bank.senior, "", "1", "deep")
+    team = bank.cards.with_header("idempotency-key", "zlib-1")
+    first = ask(team, "1", "deep")
+    expect first.status() == 201 and first.text_at("status") == "trusted"
+
+    finding = review(bank.senior, "", "1", "deep", "finding")
+    again = ask(team, "1", "deep")
+    expect again.status() == 201 and again.text_at("id") == first.text_at("id")
+    expect again.text_at("status") == "blocked" and again.json_at("finding") == finding.body
+  })
+}
+
+// A day's keys are kept in memory, and evidence can be thousands of times a request's size.
+test "a request's key doesn't keep a copy of its evidence" with scenarios {
+  with_server(() => {
+    bank = open_bank()
+    _ = ask(bank.cards, "1", "deep")
+    _ = review(bank.senior, "", "1", "deep")
+    before = count_writes_containing("a pass")
+    expect ask(bank.cards.with_header("idempotency-key", "zlib-1"), "1", "deep").contains("a pass")
+    expect count_writes_containing("a pass") == before
   })
 }
 
