@@ -16,6 +16,10 @@ import ./requests
 import ./reviews
 import ./state { admin_role, database }
 
+// Only a read works out an answer. What a change returns is stored and sent to any repeat of its
+// request, by when the release may have a finding.
+claim before requests.answer(_, _) inside requests.show { true }
+
 fn add_routes(edit router: http.Router<Text>) {
   accounts.add_routes(edit router)
   requests.add_routes(edit router)

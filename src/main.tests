@@ -347,6 +347,62 @@ test "a request's key doesn't keep a copy of its evidence" with scenarios {
   })
 }
 
+type Release = Int where 0 <= it <= 1
+
+// A `u8` picks one of the reviews that have been given.
+type Event =
+  | send(Release, has_key: Bool)
+  | pass(Release)
+  | find_fault(Release)
+  | take_back(u8)
+  | cancel(Release)
+  | restart
+
+fn count_requests(bank: Bank) -> Int { bank.boss.get("/requests").int_at("items.size") }
+
+test "a request's reply is how it stands now, whatever has happened since its key was used" (
+  events: [Event; 12],
+) with scenarios {
+  set_time_limit(120s)
+  with_server(() => {
+    bank = open_bank()
+    var first_replies = Map<Release, Reply>(), latest = Map<Release, Reply>(), given = List<Reply>()
+    for event in events {
+      match event {
+        :send(release, has_key) => {
+          keyed = bank.cards.with_header("idempotency-key", "zlib-{release}")
+          count = count_requests(bank)
+          reply = ask(if has_key { keyed } else { bank.cards }, "{release}", "deep")
+          if has_key and first_replies.get(release) is some(first) {
+            // A repeat isn't done again, and gets 404 if its request has been canceled.
+            now = look_up(bank, first)
+            expect reply.body == now.body and count_requests(bank) == count
+            expect reply.status() == if now.status() == 404 { 404 } else { first.status() }
+          } else {
+            expect reply.body == look_up(bank, reply).body
+            if has_key { first_replies[release] = reply }
+            latest[release] = reply
+          }
+        }
+        :pass(release) | :find_fault(release) => if latest.has(release) {
+          verdict = if event is :pass(_) { "pass" } else { "finding" }
+          given.push(review(bank.senior, "", "{release}", "deep", verdict))
+        }
+        :take_back(choice) => if not given.is_empty() {
+          expect withdraw(bank.senior, given.remove(Int(choice) % given.size)).status() == 200
+        }
+        :cancel(release) => if latest.get(release) is some(asked) {
+          _ = bank.cards.delete("/requests/{asked.text_at("id")}")
+        }
+        :restart => {
+          kill()
+          start([])
+        }
+      }
+    }
+  })
+}
+
 // ## The queue
 
 // Each offer as "from>to lines level xrequests".
