@@ -52,7 +52,7 @@ It listens on http://127.0.0.1:8080 and saves in data/. `HOST`, `PORT` and `DATA
 | `PUT /links` | a reviewer, admin | Corrects a size. Takes `package`, `from`, `to` and `lines` |
 | `DELETE /links?package=&from=&to=` | a reviewer, admin | Removes a difference that has no standing review |
 
-The admin may read whatever any role may. A list returns `items` and `next`, and takes `limit` (up to 200) and `cursor` (the last page's `next`). A refusal has an `error` code and a `message`. A write that repeats an `Idempotency-Key` header isn't done again.
+The admin may read whatever any role may. A list returns `items` and `next`, and takes `limit` (up to 200) and `cursor` (the last page's `next`). A refusal has an `error` code and a `message`. A write that repeats an `Idempotency-Key` header isn't done again, and gets its first reply. But a repeat of `POST /requests` gets the request as it stands now, or 404 if it's been canceled.
 
 A name is up to 200 printable ASCII characters with no spaces, a note 4,000 bytes, and a size a billion lines. A request may give 1,000 differences. A package may have 50,000 links, 10,000 requests, and 10,000 each of standing passes and findings. Each write works its whole package out again while other writes wait. That took about 50 ms with 50,000 links, and up to 0.5 s with every limit reached.
 
@@ -76,6 +76,7 @@ Proved of the functions that the routes call:
 - Each change to a package records what it's given and leaves the other sizes, requests and reviews alone, apart from that package's statuses. It refuses only a size that disagrees, a link, request or review that isn't there, a second withdrawal, or removing a reviewed difference. The route or the store may still refuse it, as for the caller's role or a limit.
 - A withdrawal reports exactly the requests that had evidence or a finding, and now have neither. Withdrawing a pass never makes a release trusted.
 - A team's answer has a standing finding and no chain if it's blocked, and otherwise the proposed chain, with each link's recorded size, a standing pass wherever there is one, and the right `unread_lines`. It says trusted exactly when no link is missing.
+- An answer is only worked out by a read, so no change stores one for a repeat.
 - A reviewer's queue is drawn from exactly the offers that they can serve. Each item has the highest needed level that they can give, and counts the requests up to that level.
 
 Checked on every change, and not proved: the limits on a package.

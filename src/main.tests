@@ -335,6 +335,19 @@ test "a request that's repeated under its key doesn't say trusted after a findin
   })
 }
 
+test "a key is refused for another request, and once its sender has left the team" with scenarios {
+  with_server(() => {
+    boss = admin()
+    mover = appoint(boss, "max", `{"team":"cards"}`)
+    team = mover.client.with_header("idempotency-key", "zlib-1")
+    expect ask(team, "1", "deep").status() == 201
+    expect ask(team, "2", "deep").text_at("error") == "key_reused"
+
+    _ = boss.delete("/people/{mover.id}/role")
+    expect ask(team, "1", "deep").text_at("error") == "already_done"
+  })
+}
+
 // A day's keys are kept in memory, and evidence can be thousands of times a request's size.
 test "a request's key doesn't keep a copy of its evidence" with scenarios {
   with_server(() => {

@@ -56,14 +56,21 @@ fn NewRequest.sizes(self) -> List<(Link, Lines)> {
   sizes
 }
 
+// All that's stored for a repeat under an idempotency key. The answer is read afresh each time.
+data Submitted is Json { id: Text }
+
 fn submit(caller: SignedIn<Text>, request: Request, new: NewRequest) -> Response {
-  database.write(request, caller, (state, tx) => {
+  saved = database.write(request, caller, (state, tx) => {
     team = access.team(state, tx)
     wanted = Wanted { team, package: new.package, release: new.release, level: new.level }
     is_new = state.request_for(wanted) is none
     id = state.submit(edit tx, wanted, new.sizes())
-    http.json_of(if is_new { 201 } else { 200 }, answer(state, id))
+    http.json_of(if is_new { 201 } else { 200 }, Submitted { id })
   })
+
+  body = saved.bytes()?.utf8() else panic("the change returns JSON")
+  submitted = json.try_decode<Submitted>(body) else panic("the change returns an id")
+  http.json_of(saved.status, show(caller, request, submitted.id))
 }
 
 fn cancel(caller: SignedIn<Text>, request: Request, id: Str) -> Response {
