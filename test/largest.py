@@ -5,12 +5,9 @@ Its releases form one long chain, which is requested at every level, so that wit
 review reopens everything. It always has as many links as are allowed. With --full it has as many
 requests and reviews too, and the longest names and notes, which takes many minutes.
 """
-import http.client
-import json
-import os
-import subprocess
 import sys
-import time
+
+from server import Server
 
 FULL = "--full" in sys.argv
 REQUESTS, REVIEWS = (10_000, 10_000) if FULL else (450, 200)
@@ -24,43 +21,9 @@ def release(number):
     return str(number).rjust(NAME_SIZE, "0")
 
 
-class Server:
-    def start(self):
-        settings = {"ADMIN_NAME": "boss", "ADMIN_PASSWORD": "a long password"}
-        self.process = subprocess.Popen(
-            [os.environ["PROGRAM"]], env=os.environ | settings, stdout=subprocess.PIPE
-        )
-        assert self.process.stdout.readline(), "the server didn't start"
-        self.connection = http.client.HTTPConnection("127.0.0.1", int(os.environ["PORT"]), timeout=60)
-
-    def kill(self):
-        self.process.kill()
-        self.process.wait()
-
-    def call(self, token, method, path, body=None, status=200, label=None):
-        headers = {"content-type": "application/json"} if body else {}
-        if token:
-            headers["authorization"] = "Bearer " + token
-        began = time.monotonic()
-        self.connection.request(method, path, body and json.dumps(body), headers)
-        response = self.connection.getresponse()
-        reply = response.read()
-        if label:
-            print(f"{label}: {time.monotonic() - began:.3f} s, {len(reply)} bytes", flush=True)
-        assert response.status == status, (method, path[:40], response.status, reply[:200])
-        return json.loads(reply) if reply else None
-
-
 def exercise(server):
     call = server.call
-    boss = call(None, "POST", "/login", {"name": "boss", "password": "a long password"})["token"]
-
-    def appoint(name, role):
-        joined = call(None, "POST", "/join", {"name": name, "password": "a long password"})
-        call(boss, "PUT", f"/people/{joined['id']}/role", role, 204)
-        return joined["token"]
-
-    team, reviewer = appoint("cat", {"team": "cards"}), appoint("sen", {"reviews_up_to": "deep"})
+    boss, team, reviewer = server.open_bank()
 
     def ask(number, level, sizes, status, label=None):
         body = {"package": PACKAGE, "release": release(number), "level": level, "lines": 10**9}
@@ -125,9 +88,5 @@ def exercise(server):
     assert first_offer["from"] is None and first_offer["requests"] >= 3 * length
 
 
-server = Server()
-server.start()
-try:
+with Server() as server:
     exercise(server)
-finally:
-    server.kill()
