@@ -1,8 +1,13 @@
 #!/usr/bin/env python3
-"""Has a team fill the built server's memory, and then takes trust away."""
+"""Has a team fill the built server's memory, and then takes trust away in every way there is."""
+import itertools
+
 from server import Server
 
 NOTE = "n" * 4000
+LENGTH = 100  # releases in a package's chain
+
+fillers = itertools.count()
 
 
 def ask(package, release, starts=()):
@@ -15,8 +20,8 @@ def fill(server, team):
     """Adds ever smaller requests, until there's no room to save the smallest."""
     for size in [1000, 30, 0]:
         starts = [str(start).ljust(200, "x") for start in range(size)]
-        for number in range(100_000):
-            status, reply = server.send(team, *ask(f"filler-{size}-{number}", "1", starts))
+        for _ in range(100_000):
+            status, reply = server.send(team, *ask(f"filler-{next(fillers)}", "1", starts))
             if status != 201:
                 break
     assert status == 507, (status, reply)
@@ -26,15 +31,44 @@ def exercise(server):
     call = server.call
     boss, team, reviewer = server.open_bank()
 
-    def review(start, to, verdict):
-        body = {"package": "zlib", "from": start, "to": to, "level": "deep", "verdict": verdict}
-        return call(reviewer, "POST", "/reviews", body | {"note": NOTE}, 201)
+    def review(package, number, verdict):
+        body = {"package": package, "to": str(number), "level": "deep", "verdict": verdict}
+        body |= {"from": str(number - 1) if number else None, "note": NOTE}
+        return call(reviewer, "POST", "/reviews", body, 201)["id"]
 
-    path = "/requests/" + call(team, *ask("zlib", "1"), 201)["id"]
-    review(None, "1", "pass")
+    def trust_chain(package):
+        """Returns the path of the last release's request, and the id of each link's pass."""
+        passes = []
+        for number in range(LENGTH):
+            last = call(team, *ask(package, str(number), [str(number - 1)] if number else []), 201)
+            passes.append(review(package, number, "pass"))
+        return "/requests/" + last["id"], passes
+
+    def withdraw(token, given):
+        call(token, "POST", f"/reviews/{given}/withdrawal", {"reason": NOTE})
+
+    # Each has a package of its own, and leaves the last release with this status.
+    ways = {
+        "finding-at-the-end": ("blocked", lambda package, _: review(package, LENGTH - 1, "finding")),
+        "finding-at-the-start": ("open", lambda package, _: review(package, 0, "finding")),
+        "withdrawal-at-the-end": ("open", lambda _, passes: withdraw(reviewer, passes[-1])),
+        "withdrawal-at-the-start": ("open", lambda _, passes: withdraw(reviewer, passes[0])),
+        "withdrawal-by-the-admin": ("open", lambda _, passes: withdraw(boss, passes[0])),
+    }
+    chains = {package: trust_chain(package) for package in ways}
+    for package, (status, take_trust_away) in ways.items():
+        path, passes = chains[package]
+        assert call(team, "GET", path)["status"] == "trusted"
+        fill(server, team)
+        take_trust_away(package, passes)
+        assert call(team, "GET", path)["status"] == status, package
+
+    # And the admin can still shut out whoever is to blame.
     fill(server, team)
-    review(None, "1", "finding")
-    assert call(team, "GET", path)["status"] == "blocked"
+    for person in call(boss, "GET", "/people")["items"]:
+        call(boss, "DELETE", f"/people/{person['id']}/role", None, 204)
+    for token in [team, reviewer]:
+        call(token, "GET", "/requests", None, 403)
 
 
 with Server(STET_MEMORY="256M") as server:
