@@ -25,4 +25,5 @@
 - A reviewer may review any link that a team has supplied, whether or not it's in the queue. Nobody reserves a link, so two reviewers can read the same one.
 - A review can't be withdrawn twice, or restored. A reviewer who is no longer one can't withdraw their own.
 - Names are compared exactly, so `zlib` and `Zlib` are two packages, and `1.0` and `v1.0` two releases.
+- `POST /requests` gets 507 once 60% of the server's memory is in use, which keeps room for reviews and withdrawals.
 - Someone who has joined but has no role gets 403 whether or not a request or a review exists.

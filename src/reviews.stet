@@ -1,4 +1,5 @@
-// The routes by which reviewers report what they've read.
+// The routes by which reviewers report what they've read. A finding or a withdrawal that's refused
+// leaves a release trusted, so those may use the small reserve of a store that's full.
 import error
 import json { Json }
 import server/http { Created, Reply, Request, Response, SignedIn }
@@ -90,6 +91,7 @@ fn add(caller: SignedIn<Text>, request: Request, new: NewReview) -> Response {
   judgment = Judgment { link, level: new.level, verdict: new.verdict }
   database.write(request, caller, (state, tx) => {
     access.permit_review(state, tx, judgment.level)
+    if judgment.verdict is :finding { tx.allow_when_full() }
     review = Review { package: new.package, judgment, note: new.note, signed: access.signature(tx) }
     id = tx.new_id()
     state.add_review(id, review)
@@ -128,6 +130,7 @@ fn withdraw(caller: SignedIn<Text>, request: Request, id: Str, new: NewWithdrawa
   database.write(request, caller, (state, tx) => {
     access.permit_reading(state, caller)
     access.permit_withdrawal(state, tx, error.found(state.reviews.get(id)))
+    tx.allow_when_full()
     withdrawal = Withdrawal { reason: new.reason, signed: access.signature(tx) }
     reopened = state.withdraw_review(id, withdrawal)
     http.json_of(200, Withdrawn { review: view(state, id), reopened })

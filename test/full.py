@@ -31,9 +31,9 @@ def exercise(server):
     call = server.call
     boss, team, reviewer = server.open_bank()
 
-    def review(package, number, verdict):
+    def review(package, number, verdict, note=NOTE):
         body = {"package": package, "to": str(number), "level": "deep", "verdict": verdict}
-        body |= {"from": str(number - 1) if number else None, "note": NOTE}
+        body |= {"from": str(number - 1) if number else None, "note": note}
         return call(reviewer, "POST", "/reviews", body, 201)["id"]
 
     def trust_chain(package):
@@ -44,8 +44,8 @@ def exercise(server):
             passes.append(review(package, number, "pass"))
         return "/requests/" + last["id"], passes
 
-    def withdraw(token, given):
-        call(token, "POST", f"/reviews/{given}/withdrawal", {"reason": NOTE})
+    def withdraw(token, given, reason=NOTE):
+        call(token, "POST", f"/reviews/{given}/withdrawal", {"reason": reason})
 
     # Each has a package of its own, and leaves the last release with this status.
     ways = {
@@ -56,6 +56,7 @@ def exercise(server):
         "withdrawal-by-the-admin": ("open", lambda _, passes: withdraw(boss, passes[0])),
     }
     chains = {package: trust_chain(package) for package in ways}
+    spares = [call(team, *ask(f"spare-{number}", "1"), 201)["package"] for number in range(200)]
     for package, (status, take_trust_away) in ways.items():
         path, passes = chains[package]
         assert call(team, "GET", path)["status"] == "trusted"
@@ -63,8 +64,18 @@ def exercise(server):
         take_trust_away(package, passes)
         assert call(team, "GET", path)["status"] == status, package
 
+    # If passes then fill the rest, the store still takes a small change that takes trust away.
+    for number in range(100_000):
+        body = {"package": spares[number % len(spares)], "from": None, "to": "1", "level": "deep"}
+        body |= {"verdict": "pass", "note": NOTE}
+        status, reply = server.send(reviewer, "POST", "/reviews", body)
+        if status != 201:
+            break
+    assert status == 507, (status, reply)
+    review("finding-at-the-start", 0, "finding", "n" * 200)
+    withdraw(reviewer, chains["finding-at-the-end"][1][-1], "n" * 200)
+
     # And the admin can still shut out whoever is to blame.
-    fill(server, team)
     for person in call(boss, "GET", "/people")["items"]:
         call(boss, "DELETE", f"/people/{person['id']}/role", None, 204)
     for token in [team, reviewer]:
