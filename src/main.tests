@@ -7,10 +7,12 @@ import server/scenarios {
   Reply, TestClient, anonymous, as_user, count_writes_containing, kill, start,
 }
 import server/two_worlds
+import server/verbs { Verbs }
+import ./state { long_name, longest_chain }
 
-fn with_server(scenario: fn()) {
-  scenarios.run(main, settings: ["ADMIN_NAME=boss", "ADMIN_PASSWORD=boss password"], scenario)
-}
+const admin_settings: [Str] = ["ADMIN_NAME=boss", "ADMIN_PASSWORD=boss password"]
+
+fn with_server(scenario: fn()) { scenarios.run(main, settings: admin_settings, scenario) }
 
 fn admin() -> TestClient {
   as_user("boss").with_login(anonymous().post("/login", "name=boss&password=boss+password", :form))
@@ -673,4 +675,86 @@ test "someone with no role can't tell that there's a request or a finding" with 
 // This sends thousands of generated requests, and fails if one breaks a rule, panics or gets a 500.
 test "no sequence of requests breaks a rule" (seed: request_search.Seed) with scenarios {
   request_search.run(with_server, seed, set_up_customer)
+}
+
+// ## The largest package
+
+const batch_size = 1000
+
+// The store's rules still apply, so a team adds the releases and a reviewer the passes.
+fn fill(caller: http.SignedIn<Text>, request: http.Request, first: Int) -> http.Response {
+  database.write(request, caller, (saved, tx) => {
+    for number in first..min(first + batch_size, longest_chain) {
+      if saved.team_of(tx.user_id) is none {
+        state.add_pass(edit saved, edit tx, number)
+      } else {
+        state.add_release(edit saved, edit tx, number)
+      }
+    }
+
+    http.empty(204)
+  })
+}
+
+fn serve_filling() -> u8 {
+  with saved_state.Store = database.open() {
+    http.serve(
+      "127.0.0.1",
+      8090,
+      http.Config { cpu: 60s },
+      sign_in,
+      http.coded_errors,
+      router => router.write("POST /fill/:first", fill),
+      store: database.upkeep(),
+    )
+  }
+
+  0
+}
+
+fn main_or_filling() -> u8 {
+  if Env.get("FILLING") == "yes" {
+    serve_filling() catch _ { 1 }
+  } else {
+    main()
+  }
+}
+
+// Leaves the real server running, with a package that's at its limits.
+fn open_full_bank() -> Bank {
+  bank = open_bank()
+  kill()
+  start(["FILLING=yes"])
+  for client in [bank.cards, bank.senior] {
+    for first in 0..longest_chain by batch_size {
+      expect client.post("/fill/{first}", "").status() == 204
+    }
+  }
+
+  kill()
+  start(["FILLING=no"])
+  bank
+}
+
+// A body about the link that leads to this release of the largest package.
+fn long_link(number: Int) -> json.Writer {
+  json.object()
+    .put("package", long_name(0))
+    .put("from", long_name(number - 1))
+    .put("to", long_name(number))
+}
+
+fn review_long_link(bank: Bank, number: Int, verdict: Str) -> Reply {
+  body = long_link(number).put("level", "deep").put("verdict", verdict).put("note", "a {verdict}")
+  bank.senior.post("/reviews", body.finish())
+}
+
+// A scene counts CPU time in steps, and here it's like a machine that's a few times slower.
+test "a package that's at its limits can still be changed" with scenarios {
+  set_time_limit(5m)
+  scenarios.run(main_or_filling, settings: admin_settings, () => {
+    bank = open_full_bank()
+    finding = review_long_link(bank, 1, "finding")
+    expect finding.status() == 201 and withdraw(bank.senior, finding).status() == 200
+  })
 }

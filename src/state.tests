@@ -174,3 +174,37 @@ test "a package that has 10,000 passes takes a finding, but no more passes until
   withdraw(edit full, "why")
   expect is_allowed(full, "jun", state => state.reviews.put("new", pass_by("jun", :light)))
 }
+
+// ## A package at its limits, for src/main.tests
+
+// Its releases form one chain. Adding the rows by the routes would take hours, since each would
+// settle the package, so these leave that to the next change.
+pub const longest_chain = max_links / 2 - 1
+
+pub fn long_name(number: Int) -> Name {
+  Name.of("{number}".pad_start(200, '0')) else panic("it's a word")
+}
+
+fn link_to(number: Int) -> Link {
+  Link { from: if number > 0 { long_name(number - 1) } else { none }, to: long_name(number) }
+}
+
+// The first releases are requested, so that a review changes many statuses, and so are the last,
+// so that it changes many offers. There's room for one more request.
+pub fn add_release(edit state: State, edit tx: Tx, number: Int) {
+  (package, release) = (long_name(0), long_name(number))
+  state.links.put(link_key(package, link_to(number)), 1)
+  state.links.put(link_key(package, Link { from: none, to: release }), 1_000_000_000)
+  if number < max_requests - 4 or number >= longest_chain - 3 {
+    level = Level.all[number % 3]
+    _ = state.add_request(edit tx, Wanted { team: "cards", package, release, level })
+  }
+}
+
+// There's room for one more pass.
+pub fn add_pass(edit state: State, edit tx: Tx, number: Int) {
+  if number >= max_reviews - 1 { return }
+  judgment = Judgment { link: link_to(number), level: :deep, verdict: :pass }
+  signed = signed_by(tx.user_id)
+  state.reviews.put(tx.new_id(), Review { package: long_name(0), judgment, note: "", signed })
+}
