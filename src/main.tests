@@ -750,11 +750,30 @@ fn review_long_link(bank: Bank, number: Int, verdict: Str) -> Reply {
 }
 
 // A scene counts CPU time in steps, and here it's like a machine that's a few times slower.
-test "a package that's at its limits can still be changed" with scenarios {
+test "every route works on a package that's at its limits" with scenarios {
   set_time_limit(5m)
   scenarios.run(main_or_filling, settings: admin_settings, () => {
     bank = open_full_bank()
     finding = review_long_link(bank, 1, "finding")
     expect finding.status() == 201 and withdraw(bank.senior, finding).status() == 200
+
+    last = longest_chain - 1
+    expect review_long_link(bank, last, "pass").status() == 201
+    expect bank.senior.put("/links", long_link(last).put("lines", 2).finish()).status() == 204
+    body = json.object()
+      .put("package", long_name(0))
+      .put("release", long_name(last))
+      .put("level", "deep")
+      .put("lines", 1_000_000_000)
+    asked = bank.loans.post("/requests", body.finish())
+    expect asked.status() == 201 and look_up(bank, asked).body == asked.body
+    expect asked.int_at("chain.size") == longest_chain
+
+    difference = "package={long_name(0)}&from={long_name(last - 2)}&to={long_name(last - 1)}"
+    expect bank.senior.delete("/links?{difference}").status() == 204
+    expect bank.loans.delete("/requests/{asked.text_at("id")}").status() == 204
+    for list in ["/requests?", "/reviews?", "/queue?", "/links?package={long_name(0)}&"] {
+      expect bank.senior.get("{list}limit=200").int_at("items.size") == 200
+    }
   })
 }
