@@ -54,7 +54,7 @@ It listens on http://127.0.0.1:8080 and saves in data/. `HOST`, `PORT` and `DATA
 
 The admin may read whatever any role may. A list returns `items` and `next`, and takes `limit` (up to 200) and `cursor` (the last page's `next`). A refusal has an `error` code and a `message`. A write that repeats an `Idempotency-Key` header isn't done again, and gets its first reply. But a repeat of `POST /requests` gets the request as it stands now, or 404 if it's been canceled.
 
-A name is up to 200 printable ASCII characters with no spaces, a note 4,000 bytes, and a size a billion lines. A request may give 1,000 differences. A package may have 50,000 links, 10,000 requests, and 10,000 each of standing passes and findings. Each write works its whole package out again while other writes wait. That took about 50 ms with 50,000 links, and up to 0.5 s with every limit reached.
+A name is up to 200 printable ASCII characters with no spaces, a note 4,000 bytes, and a size a billion lines. A request may give 1,000 differences. A package may have 50,000 links, 10,000 requests, and 10,000 each of standing passes and findings. Each write works its whole package out again while other writes wait. That took about 50 ms with 50,000 links, and up to 1.4 s with every limit reached, the longest names and a chain of 25,000 releases, or 3.4 s on a busy server. A write is stopped after 10 s of CPU time.
 
 ## What's proved, and what's tested
 
@@ -88,6 +88,6 @@ Only tested:
 - Who may read, and that someone with no role can't tell what's been requested or reviewed.
 - That the search ends and nothing panics, and races, crashes and disk failures.
 
-src/requests.tests compares answers, reopenings and each level's queue with a model that tries every chain, for one package and for two. test/largest.py runs the built server on a large package, and slow/largest.sh on one that's at every limit.
+src/requests.tests compares answers, reopenings and each level's queue with a model that tries every chain, for one package and for two. src/main.tests calls each route on a package with the longest chain. test/largest.py runs the built server on a large package, slow/largest.sh on one that's at every limit, and test/full.py with its memory full.
 
 To read the code, start with src/dossier.stet, which states the rules, and src/chains.stet, the search. src/state.stet has the stored data, src/valid.stet what's always true of it, src/audit.stet the changes to it, and src/access.stet who may make them. The lemmas are in src/proofs/.

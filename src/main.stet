@@ -22,10 +22,15 @@ claim before requests.answer(_, _) inside requests.show { true }
 
 fn add_routes(edit router: http.Router<Text>) {
   accounts.add_routes(edit router)
-  requests.add_routes(edit router)
-  links.add_routes(edit router)
   queue.add_routes(edit router)
-  reviews.add_routes(edit router)
+
+  // These work out a whole package, and the largest needs more than the usual second for a change.
+  router.with(http.Options { cpu: 10s }, group => {
+    requests.add_routes(edit group)
+    links.add_routes(edit group)
+    reviews.add_routes(edit group)
+  })
+
   router.health("/healthz", () => true)
 }
 
