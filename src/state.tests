@@ -201,10 +201,11 @@ pub fn add_release(edit state: State, edit tx: Tx, number: Int) {
   }
 }
 
-// There's room for one more pass.
+// Each note is as long as it can be in JSON. There's room for one more pass.
 pub fn add_pass(edit state: State, edit tx: Tx, number: Int) {
   if number >= max_reviews - 1 { return }
   judgment = Judgment { link: link_to(number), level: :deep, verdict: :pass }
+  note = Note.of("\u{1b}".repeat(4000)) else panic("it fits")
   signed = signed_by(tx.user_id)
-  state.reviews.put(tx.new_id(), Review { package: long_name(0), judgment, note: "", signed })
+  state.reviews.put(tx.new_id(), Review { package: long_name(0), judgment, note, signed })
 }
