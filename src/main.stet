@@ -24,8 +24,9 @@ fn add_routes(edit router: http.Router<Text>) {
   accounts.add_routes(edit router)
   queue.add_routes(edit router)
 
-  // These work out a whole package, and the largest needs more than the usual second for a change.
-  router.with(http.Options { cpu: 10s }, group => {
+  // These work out a whole package. The largest needs more than the usual second for a change, and
+  // its evidence can be 250 MB of JSON.
+  router.with(http.Options { cpu: 10s, memory: 1 << 30 }, group => {
     requests.add_routes(edit group)
     links.add_routes(edit group)
     reviews.add_routes(edit group)
