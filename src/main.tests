@@ -517,6 +517,16 @@ test "a difference can be removed, unless it has a review" with scenarios {
   })
 }
 
+test "a whole release's size can be removed once nothing needs it" with scenarios {
+  with_server(() => {
+    bank = open_bank()
+    asked = ask(bank.cards, "1", "deep")
+    expect bank.cards.delete("/requests/{asked.text_at("id")}").status() == 204
+    expect bank.boss.delete("/links?package=zlib&from=&to=1").status() == 204
+    expect bank.boss.get("/links?package=zlib").int_at("items.size") == 0
+  })
+}
+
 // ## A reviewer who leaves
 
 test "a reviewer who loses their role is shut out, and their reviews can be found" with scenarios {
