@@ -527,6 +527,42 @@ test "a whole release's size can be removed once nothing needs it" with scenario
   })
 }
 
+// So no team can use up a package's room for good.
+test "whatever was requested and reviewed, the admin can leave its package empty" (
+  asks: [(Release, Release?, Bool); 4],
+) with scenarios {
+  set_time_limit(120s)
+  with_server(() => {
+    bank = open_bank()
+    for (release, start, is_reviewed) in asks {
+      from = if start is some(other) and other != release { "{other}" } else { "" }
+      _ = ask(bank.cards, "{release}", "deep", if from.is_empty() { [] } else { [(from, 10)] })
+      if is_reviewed { _ = review(bank.senior, from, "{release}", "deep") }
+    }
+
+    for id in column(bank, "/requests", "id") { _ = bank.boss.delete("/requests/{id}") }
+    for id in column(bank, "/reviews", "id") {
+      _ = bank.boss.post("/reviews/{id}/withdrawal", `{"reason":"not needed"}`)
+    }
+
+    links = "/links?package=zlib"
+    (starts, ends) = (column(bank, links, "from"), column(bank, links, "to"))
+    for at, to in reverse ends {
+      expect bank.boss.delete("{links}&from={starts[at]}&to={to}").status() == 204
+    }
+
+    expect column(bank, links, "to").is_empty()
+  })
+}
+
+// One field of each item in a list, with "" for null.
+fn column(bank: Bank, list: Str, field: Str) -> List<Text> {
+  json.parse(bank.boss.get(list).body)
+    .at("items")
+    .items()
+    .map(item => item.at(field).opt_text() else "")
+}
+
 // ## A reviewer who leaves
 
 test "a reviewer who loses their role is shut out, and their reviews can be found" with scenarios {
