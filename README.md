@@ -50,7 +50,7 @@ It listens on http://127.0.0.1:8080 and saves in data/. `HOST`, `PORT` and `DATA
 | `POST /reviews/:id/withdrawal` | its reviewer, admin | Takes a `reason`, and returns the ids of the requests that it `reopened` |
 | `GET /links?package=` | any role | Lists a package's recorded sizes |
 | `PUT /links` | a reviewer, admin | Corrects a size. Takes `package`, `from`, `to` and `lines` |
-| `DELETE /links?package=&from=&to=` | a reviewer, admin | Removes a difference that has no standing review |
+| `DELETE /links?package=&from=&to=` | a reviewer, admin | Removes a link that has no standing review. An empty `from` is the whole release, which also stays while it has a request or a difference leads to it |
 
 The admin may read whatever any role may. A list returns `items` and `next`, and takes `limit` (up to 200) and `cursor` (the last page's `next`). A refusal has an `error` code and a `message`. A write that repeats an `Idempotency-Key` header isn't done again, and gets its first reply. But a repeat of `POST /requests` gets the request as it stands now, or 404 if it's been canceled.
 
@@ -68,12 +68,12 @@ Proved of a new store and of every change to it, including any route that's adde
 - Every request has the status above, and its whole release has a recorded size.
 - The stored offers are exactly the links that open requests are missing, once each, with the right size and the right number of requests at each level.
 - Nobody adds a review for someone else or above their qualification, or removes or rewrites one. Only its reviewer or the admin withdraws it, and the withdrawal records their account.
-- Only the admin changes a role. A request is made by its own team, is canceled by it or the admin, and changes only in its status. Only a reviewer or the admin changes or removes a size, and only a difference with no standing review is removed.
+- Only the admin changes a role. A request is made by its own team, is canceled by it or the admin, and changes only in its status. Only a reviewer or the admin changes or removes a size, and none is removed that has a standing review, nor a whole release's that's requested or that a difference leads to.
 
 The last two of those are also checked on every change. The first two never run, so they say nothing of data that another build saved. The offers are worked out again at each start, in case that build broke ties another way.
 
 Proved of the functions that the routes call:
-- Each change to a package records what it's given and leaves the other sizes, requests and reviews alone, apart from that package's statuses. It refuses only a size that disagrees, a link, request or review that isn't there, a second withdrawal, or removing a reviewed difference. The route or the store may still refuse it, as for the caller's role or a limit.
+- Each change to a package records what it's given and leaves the other sizes, requests and reviews alone, apart from that package's statuses. It refuses only a size that disagrees, a link, request or review that isn't there, a second withdrawal, or removing a link that's still needed. The route or the store may still refuse it, as for the caller's role or a limit.
 - A withdrawal reports exactly the requests that had evidence or a finding, and now have neither. Withdrawing a pass never makes a release trusted.
 - A team's answer has a standing finding and no chain if it's blocked, and otherwise the proposed chain, with each link's recorded size, a standing pass wherever there is one, and the right `unread_lines`. It says trusted exactly when no link is missing.
 - An answer is only worked out by a read, so no change stores one for a repeat.

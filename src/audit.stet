@@ -362,9 +362,12 @@ pub fn State.correct_size(edit self, package: Name, link: Link, lines: Lines) {
 }
 
 // This is how a package that has reached its limit gets room for new releases.
-pub fn State.remove_difference(edit self, package: Name, from: Name, to: Name) {
-  spec key = link_key(package, Link { from, to })
-  claim succeeds == ((old @links).row(key) is not none and not (old self).is_reviewed(key))
+pub fn State.remove_link(edit self, package: Name, link: Link) {
+  spec key = link_key(package, link)
+  claim succeeds
+    == ((old @links).row(key) is not none
+      and not (old self).is_reviewed(key)
+      and not (old self).is_needed_whole(key))
   claim identical(@reviews, old @reviews)
     and only_statuses_differ(@requests, old @requests, package)
   claim if succeeds {
@@ -373,10 +376,13 @@ pub fn State.remove_difference(edit self, package: Name, from: Name, to: Name) {
 
   claim if succeeds { @is_settled_change(old self, package) }
 
-  link = Link { from, to }
   @check_known(package, link)
   if @is_reviewed(link_key(package, link)) {
-    fail error.conflict("this difference has a review", code: "reviewed")
+    fail error.conflict("this link has a review", code: "reviewed")
+  }
+
+  if @is_needed_whole(link_key(package, link)) {
+    fail error.conflict("this release has a request or a difference", code: "in_use")
   }
 
   @links.remove(link_key(package, link))

@@ -15,7 +15,7 @@ pub fn add_routes(edit router: http.Router<Text>) {
   router.write("DELETE /links", remove)
 }
 
-// Reads a link from a body, where `from` is null for a whole release. It has to be sent, or a
+// Reads a link from a request, where `from` is null for a whole release. It has to be sent, or a
 // reviewer who forgot it would vouch for a whole release after reading only a difference.
 pub fn sent_link(from: Name??, to: Name) -> Link {
   Link { from: error.check_field("from", from, "is needed, and is null for a whole release"), to }
@@ -48,12 +48,14 @@ fn correct(caller: SignedIn<Text>, request: Request, new: Correction) -> Respons
   })
 }
 
-data Difference is http.Query { package: Name, from: Name, to: Name }
+// An empty `from` is a query's null.
+data Removal is http.Query { package: Name, from: Name??, to: Name }
 
-fn remove(caller: SignedIn<Text>, request: Request, difference: Difference) -> Response {
+fn remove(caller: SignedIn<Text>, request: Request, removal: Removal) -> Response {
+  link = sent_link(removal.from, removal.to)
   database.write(request, caller, (state, tx) => {
     access.permit_correcting(state, tx)
-    state.remove_difference(difference.package, difference.from, difference.to)
+    state.remove_link(removal.package, link)
     http.empty(204)
   })
 }

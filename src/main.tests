@@ -521,8 +521,12 @@ test "a whole release's size can be removed once nothing needs it" with scenario
   with_server(() => {
     bank = open_bank()
     asked = ask(bank.cards, "1", "deep")
+    path = "/links?package=zlib&from=&to=1"
+    expect bank.boss.delete(path).text_at("error") == "in_use"
+
     expect bank.cards.delete("/requests/{asked.text_at("id")}").status() == 204
-    expect bank.boss.delete("/links?package=zlib&from=&to=1").status() == 204
+    expect bank.boss.delete("/links?package=zlib&to=1").status() == 400
+    expect bank.cards.delete(path).status() == 403 and bank.boss.delete(path).status() == 204
     expect bank.boss.get("/links?package=zlib").int_at("items.size") == 0
   })
 }
@@ -714,6 +718,7 @@ test "someone with no role can't tell that there's a request or a finding" with 
     })
 
     _ = stranger.put("/links", `{"package":"zlib","from":"1","to":"2","lines":5}`)
+    for from in ["", "1"] { _ = stranger.delete("/links?package=zlib&from={from}&to=2") }
     worlds.also_get(["/links?package=zlib", "/reviews?package=zlib", "/requests?status=blocked"])
   })
 }

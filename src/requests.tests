@@ -133,12 +133,14 @@ fn Model.act(edit self, edit real: State, edit tx: saved_state.Tx, action: Actio
       @sizes[link] = lines
       real.correct_size(@package, link, lines)
     }
-    :forget(choice) => if pick(@sizes.keys(), choice) is some(link) and link.from is some(from) {
-      if @reviews.any(review => review.link == link) {
-        expect real.remove_difference(@package, from, link.to) fails error.Error { status: 409, .. }
+    :forget(choice) => if pick(@sizes.keys(), choice) is some(link) {
+      is_in_use = @requests.any(request => request.wanted.release == link.to)
+        or @sizes.any((other, _) => other.to == link.to and other != link)
+      if @reviews.any(review => review.link == link) or (link.from is none and is_in_use) {
+        expect real.remove_link(@package, link) fails error.Error { status: 409, .. }
       } else {
         @sizes.retain((other, _) => other != link)
-        real.remove_difference(@package, from, link.to)
+        real.remove_link(@package, link)
       }
     }
   }

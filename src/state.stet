@@ -170,6 +170,24 @@ fn State.is_reviewed(self, key: LinkKey) -> Bool {
   @reviews.count_by(it => it.standing_link, key) > 0
 }
 
+// True if the key is a whole release's, and that release is requested or a difference leads to it.
+// So a request always has a chain, and no chain is longer than half of a package's links.
+fn State.is_needed_whole(self, key: LinkKey) -> Bool {
+  claim result
+    == (key.2.is_empty()
+      and ((any id: Text {
+        @requests.row(id)?.wanted is some(wanted)
+          and wanted.package == key.0
+          and wanted.release == key.1
+      }) or any from: Name { @links.row((key.0, key.1, from)) is not none }))
+
+  (package, release, from) = key
+  if not from.is_empty() { return false }
+  requests = @requests.all_with_key(it => it.package, package).values()
+  requests.any(request => request.wanted.release == release)
+    or @links.all().under((package, release)).keys().any(other => not other.2.is_empty())
+}
+
 // The id of the request for this, if the team has made one.
 pub fn State.request_for(self, wanted: Wanted) -> Text? {
   @requests.find(it => it.wanted, wanted.key())?.0
@@ -188,11 +206,11 @@ pub State is saved_state.Stored {
     proved require kept_by_admin
 
     needed_links_stay = links.all_changes(before.links, (key, _, lines) => {
-      lines is not none or (link_at(key).from is not none and not after.is_reviewed(key))
+      lines is not none or not (after.is_reviewed(key) or after.is_needed_whole(key))
     })
 
     kept_needed_links_stay =
-      tx.keeps_rule("only a difference that has no review is removed", needed_links_stay)
+      tx.keeps_rule("only a link that nothing needs is removed", needed_links_stay)
     proved require kept_needed_links_stay
 
     may_correct = before.is_qualified(tx.user_id, :light) or tx.role >= admin_role
@@ -291,7 +309,7 @@ fn guard_limits(before: State, after: State, edit tx: Tx) {
   tx.guard_rule(
     "a package's links are limited",
     links_fit,
-    message: "This package has too many links. Remove differences that are no longer needed.",
+    message: "This package has too many links. Remove those that are no longer needed.",
   )
 
   requests_fit = requests.all_new_values(

@@ -43,7 +43,7 @@ test "a link reads back from its key" (package: Name, link: Link) {
   expect link_at(link_key(package, link)) == link
 }
 
-test "only a difference that has no review is removed" {
+test "only a link that nothing needs is removed" {
   var start = bank(), review = pass_by("jun", :light)
   review.judgment.link.from = "0"
   key = link_key("zlib", review.judgment.link)
@@ -55,6 +55,12 @@ test "only a difference that has no review is removed" {
   expect not is_allowed(start, "boss", state => state.links.remove(key))
   expect not is_allowed(start, "boss", state => state.links.remove(link_key("zlib", whole)))
   expect not is_allowed(bank(), "boss", state => state.links.remove(link_key("zlib", whole)))
+
+  // With no request, a difference still needs the whole size, and then nothing does.
+  start.requests.remove("first")
+  expect not is_allowed(start, "boss", state => state.links.remove(link_key("zlib", whole)))
+  start.links.remove(key)
+  expect is_allowed(start, "boss", state => state.links.remove(link_key("zlib", whole)))
 }
 
 test "only a reviewer or the admin changes a size" {
