@@ -147,16 +147,32 @@ pub const database = saved_state.Database<State>.new()
 
 pub fn State.new() -> State { State {} }
 
+// The routes and the rules both ask these three, so a slip in one would fool both.
 pub fn State.team_of(self, member: Str) -> Name? {
+  claim every team: Name {
+    (result == some(team)) == (@roles.row(member) == some(:requester(team)))
+  }
+
   if @roles.get(member) is some(:requester(team)) { team } else { none }
 }
 
 // The closest scrutiny that the member is qualified for, if they're a reviewer.
 pub fn State.qualification_of(self, member: Str) -> Level? {
+  claim every level: Level {
+    (result == some(level)) == (@roles.row(member) == some(:reviewer(level)))
+  }
+
   if @roles.get(member) is some(:reviewer(up_to)) { up_to } else { none }
 }
 
 pub fn State.is_qualified(self, member: Str, level: Level) -> Bool {
+  claim result == match @roles.row(member) {
+    some(:reviewer(:deep)) => true
+    some(:reviewer(:standard)) => level is not :deep
+    some(:reviewer(:light)) => level is :light
+    else => false
+  }
+
   @qualification_of(member) is some(up_to) and up_to.meets(level)
 }
 
