@@ -67,7 +67,7 @@ Proved of the search:
 Proved of a new store and of every change to it, including any route that's added later:
 - Every request has the status above, and its whole release has a recorded size.
 - The stored offers are exactly the links that open requests are missing, once each, with the right size and the right number of requests at each level.
-- Nobody adds a review for someone else or above their qualification, or removes or rewrites one. Only its reviewer or the admin withdraws it, and the withdrawal records their account.
+- Nobody adds a review for someone else or above their qualification, or removes or rewrites one. Only its reviewer, while they still are one, or the admin withdraws it, and the withdrawal records their account.
 - Only the admin changes a role. A request is made by its own team, is canceled by it or the admin, and changes only in its status. Only a reviewer or the admin changes or removes a size, and none is removed that has a standing review, nor a whole release's that's requested or that a difference leads to.
 
 The last two of those are also checked on every change. The first two never run, so they say nothing of data that another build saved. The offers are worked out again at each start, in case that build broke ties another way.

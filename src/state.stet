@@ -285,9 +285,10 @@ pub State is saved_state.Stored {
       tx.keeps_rule("a review is never removed or rewritten, but only withdrawn", only_withdrawn)
     proved require kept_only_withdrawn
 
+    is_reviewer = before.is_qualified(tx.user_id, :light)
     by_its_reviewer = reviews.all_old_rows(
       before.reviews,
-      review => review.signed.member == tx.user_id or tx.role >= admin_role,
+      review => (is_reviewer and review.signed.member == tx.user_id) or tx.role >= admin_role,
     )
     kept_by_its_reviewer =
       tx.keeps_rule("a review is withdrawn by its reviewer or the admin", by_its_reviewer)

@@ -122,6 +122,17 @@ test "a review is withdrawn by its reviewer or the admin" {
     == (member is "jun" | "boss")
 }
 
+test "someone who is no longer a reviewer doesn't withdraw their review" {
+  var later = bank()
+  if each(true, false) {
+    later.roles.remove("jun")
+  } else {
+    later.roles.put("jun", :requester("cards"))
+  }
+
+  expect not is_allowed(later, "jun", state => withdraw(edit state, "why"))
+}
+
 test "a withdrawal is signed by whoever made it" {
   expect not is_allowed(bank(), "boss", state => withdraw(edit state, "why", "jun"))
 }
