@@ -85,6 +85,8 @@ Only tested:
 - That each route passes its input to those functions and sends their result as JSON, and that a caller who is allowed isn't refused.
 - That the pages of the queue have each of its offers once, and the other lists.
 - That an answer shows the oldest of several passes or findings.
+- That the name shown on a review or a withdrawal is its account's, and which accounts count as the admin.
+- That findings and withdrawals are still taken once teams have filled memory, and that a repeated request gets the current answer.
 - Who may read, and that someone with no role can't tell what's been requested or reviewed.
 - That the search ends and nothing panics, and races, crashes and disk failures.
 

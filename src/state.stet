@@ -17,7 +17,7 @@ const max_links = 50_000
 const max_requests = 10_000
 const max_reviews = 10_000  // of each verdict, so that passes never use up the room for a finding
 
-// A person has one role at a time, so nobody both asks for reviews and gives them.
+// A person has one role at a time, so they either ask for reviews or give them.
 pub type Role = requester(team: Name) | reviewer(up_to: Level)
 
 // A link's package, the release that it leads to, and the one that it's from. A key can't hold an
