@@ -46,9 +46,16 @@ test "only the admin gives a role, and only to someone who has joined" with scen
   })
 }
 
+const on_cards = `{"team":"cards"}`
+const up_to_deep = `{"reviews_up_to":"deep"}`
+
+fn give_role(boss: TestClient, person: Person, role: Str) {
+  expect boss.put("/people/{person.id}/role", role).status() == 204
+}
+
 fn appoint(boss: TestClient, name: Str, role: Str) -> Person {
   person = join(name)
-  expect boss.put("/people/{person.id}/role", role).status() == 204
+  give_role(boss, person, role)
   person
 }
 
@@ -76,14 +83,20 @@ fn open_bank() -> Bank {
 
 data Difference is json.Json { from: Text, lines: Int }
 
-// Requests a release of zlib, each of which is 1,000 lines.
-fn ask(team: TestClient, release: Str, level: Str, differences: [(Text, Int)] = []) -> Reply {
+fn ask(
+  team: TestClient,
+  release: Str,
+  level: Str,
+  differences: [(Text, Int)] = [],
+  package: Str = "zlib",
+  lines: Int = 1000,
+) -> Reply {
   body = json.object()
-    .put("package", "zlib")
+    .put("package", package)
     .put("release", release)
     .put("level", level)
-    .put("lines", 1000)
-    .put("differences", differences.map(((from, lines)) => Difference { from, lines }))
+    .put("lines", lines)
+    .put("differences", differences.map(((from, size)) => Difference { from, lines: size }))
   team.post("/requests", body.finish())
 }
 
@@ -145,14 +158,22 @@ test "a request with a bad or a conflicting size is refused whole" with scenario
 // ## Reviews
 
 // `from` is "" for a full review.
-fn review(reviewer: TestClient, from: Str, to: Str, level: Str, verdict: Str = "pass") -> Reply {
+fn review(
+  reviewer: TestClient,
+  from: Str,
+  to: Str,
+  level: Str,
+  verdict: Str = "pass",
+  package: Str = "zlib",
+) -> Reply {
   origin = if from.is_empty() { "null" } else { json.quote(from) }
   rest = json.object()
+    .put("package", package)
     .put("to", to)
     .put("level", level)
     .put("verdict", verdict)
     .put("note", "a {verdict}")
-  reviewer.post("/reviews", `{"package":"zlib","from":` + origin + "," + rest.finish()[1..])
+  reviewer.post("/reviews", `{"from":` + origin + "," + rest.finish()[1..])
 }
 
 fn look_up(bank: Bank, asked: Reply) -> Reply { bank.boss.get("/requests/{asked.text_at("id")}") }
@@ -476,6 +497,84 @@ test "a shared link is offered until its last request is canceled" with scenario
     expect offers(bank.senior) == [">1 1000 light x1"]
     expect bank.boss.delete(by_loans).status() == 204
     expect offers(bank.senior).is_empty()
+  })
+}
+
+// ## Someone who has asked, and is made a reviewer
+
+fn is_refused(reply: Reply, status: Int, code: Str) -> Bool {
+  reply.status() == status and reply.text_at("error") == code
+}
+
+// Each offer as "package from>to". Every page but the last has to be full, and only an empty queue
+// has an empty page.
+fn paged_queue(reviewer: TestClient, limit: Int = 1) -> List<Text> {
+  var offered = List<Text>(), cursor = ""
+  loop {
+    page = json.parse(reviewer.get("/queue?limit={limit}&cursor={cursor}").body)
+    items = page.at("items").items().map(item => {
+      "{item.at("package").text()} {item.at("from").opt_text() else ""}>{item.at("to").text()}"
+    })
+
+    expect cursor.is_empty() or not items.is_empty()
+    offered.extend(items)
+    cursor = page.at("next").opt_text() else return offered
+    expect items.size == limit
+  }
+}
+
+test "someone who joined a request can't pass its package, but can pass a teammate's"
+    with scenarios {
+  with_server(() => {
+    bank = open_bank()
+    al = appoint(bank.boss, "al", on_cards)
+    zlib = ask(bank.cards, "1", "deep")
+    expect zlib.status() == 201 and ask(al.client, "1", "deep").status() == 200
+    curl = ask(bank.cards, "1", "deep", package: "curl")
+    give_role(bank.boss, al, up_to_deep)
+
+    expect is_refused(review(al.client, "", "1", "deep"), 403, "own_request")
+    expect look_up(bank, zlib).text_at("status") == "open"
+    expect paged_queue(al.client) == ["curl >1"]
+    expect paged_queue(bank.senior) == ["curl >1", "zlib >1"]
+    expect review(al.client, "", "1", "deep", package: "curl").status() == 201
+    expect look_up(bank, curl).text_at("status") == "trusted"
+  })
+}
+
+test "an asker is barred from every link after a cancellation and a restart, but may find fault"
+    with scenarios {
+  with_server(() => {
+    bank = open_bank()
+    al = appoint(bank.boss, "al", on_cards)
+    first = ask(al.client, "1", "deep")
+    give_role(bank.boss, al, up_to_deep)
+    expect bank.cards.delete("/requests/{first.text_at("id")}").status() == 204
+    kill()
+    start([])
+
+    second = ask(bank.loans, "2", "deep", [("1", 40)])
+    for from in ["1", "7"] {
+      expect is_refused(review(al.client, from, "2", "deep"), 403, "own_request")
+    }
+
+    expect paged_queue(al.client).is_empty()
+    expect review(al.client, "", "2", "deep", "finding").status() == 201
+    expect look_up(bank, second).text_at("status") == "blocked"
+  })
+}
+
+test "a refused request bars nobody, and takes no place in a page" with scenarios {
+  with_server(() => {
+    bank = open_bank()
+    ann = appoint(bank.boss, "ann", on_cards)
+    for package in ["curl", "zlib"] { _ = ask(ann.client, "1", "deep", package: package) }
+    _ = ask(bank.loans, "2", "deep", [("1.0", 40), ("1.1", 40)], "yaml")
+    expect ask(ann.client, "2", "deep", [("1.0", 40), ("1.1", 41)], "yaml").status() == 409
+    give_role(bank.boss, ann, up_to_deep)
+
+    expect paged_queue(ann.client, limit: 1) == ["yaml >2"]
+    expect review(ann.client, "", "2", "deep", package: "yaml").status() == 201
   })
 }
 
