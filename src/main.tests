@@ -8,6 +8,7 @@ import server/scenarios {
 }
 import server/two_worlds
 import server/verbs { Verbs }
+import ./levels { Level }
 import ./state { long_name, longest_chain }
 
 const admin_settings: [Str] = ["ADMIN_NAME=boss", "ADMIN_PASSWORD=boss password"]
@@ -575,6 +576,87 @@ test "a refused request bars nobody, and takes no place in a page" with scenario
 
     expect paged_queue(ann.client, limit: 1) == ["yaml >2"]
     expect review(ann.client, "", "2", "deep", package: "yaml").status() == 201
+  })
+}
+
+type Who = Int where 0 <= it <= 1
+type Package = curl | zlib | zlibx  // One's name begins with another's.
+
+// A request whose size is wrong is refused. A `u8` picks one of the requests.
+type Deed =
+  | asks(Who, Package, Release, Level, is_size_wrong: Bool)
+  | passes(Who, Package, Release, Level)
+  | finds_fault(Who, Package, Release, Level)
+  | reads_queue(Who)
+  | leaves(Who)
+  | cancels(u8)
+  | restarts
+
+fn up_to(level: Level) -> Text { json.object().put("reviews_up_to", level).finish() }
+
+// They're offered all that's offered to someone who never asked, apart from their own packages.
+fn check_queue(bank: Bank, person: Person, asked: Set<Text>) {
+  give_role(bank.boss, person, up_to_deep)
+  due = paged_queue(bank.senior, 200).filter(offer => not asked.has(offer.cut(' ').0))
+  for limit in [1, 3] { expect paged_queue(person.client, limit) == due }
+}
+
+// Two teammates are given whichever role their next deed takes.
+test "whatever has happened, just those who asked for a package can't pass it or be offered it" (
+  deeds: [Deed; 40],
+) with scenarios {
+  set_time_limit(120s)
+  with_server(() => {
+    bank = open_bank()
+    people = [join("ann"), join("al")]
+    for package in Package.all {
+      for release in ["0", "1"] { _ = ask(bank.loans, release, "light", package: package.name) }
+    }
+
+    var asked = [Set<Text>(), Set<Text>()]
+    for deed in deeds {
+      match deed {
+        :asks(who, package, release, level, is_size_wrong) => {
+          give_role(bank.boss, people[who], `{"team":"loans"}`)
+          lines = if is_size_wrong { 999 } else { 1000 }
+          reply = ask(people[who].client, "{release}", level.name, [], package.name, lines)
+          expect (reply.status() is 200 | 201) == not is_size_wrong
+          if not is_size_wrong { asked[who].add(package.name) }
+        }
+        :passes(who, package, release, level) | :finds_fault(who, package, release, level) => {
+          give_role(bank.boss, people[who], up_to(:standard))
+          verdict = if deed is :passes(_, _, _, _) { "pass" } else { "finding" }
+          reply = review(people[who].client, "", "{release}", level.name, verdict, package.name)
+          if level is :deep {
+            expect is_refused(reply, 403, "not_qualified")
+          } else if verdict == "pass" and asked[who].has(package.name) {
+            expect is_refused(reply, 403, "own_request")
+          } else {
+            expect reply.status() == 201
+          }
+        }
+        :reads_queue(who) => check_queue(bank, people[who], asked[who])
+        :leaves(who) => _ = bank.boss.delete("/people/{people[who].id}/role")
+        :cancels(choice) => {
+          ids = column(bank, "/requests", "id")
+          if not ids.is_empty() {
+            _ = bank.boss.delete("/requests/{ids[Int(choice) % ids.size]}")
+          }
+        }
+        :restarts => {
+          kill()
+          start([])
+        }
+      }
+    }
+
+    for who, person in people {
+      check_queue(bank, person, asked[who])
+      for package in Package.all {
+        reply = review(person.client, "", "0", "deep", package: package.name)
+        expect reply.status() == if asked[who].has(package.name) { 403 } else { 201 }
+      }
+    }
   })
 }
 
