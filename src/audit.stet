@@ -1,5 +1,5 @@
-// The changes to links, requests, reviews and offers, which no other module can edit. Each one ends
-// by settling its package.
+// The changes to links, requests, askers, reviews and offers, which no other module can edit. Each
+// one ends by settling its package.
 part of state
 
 // Everything that decides which of a package's releases are trusted.
@@ -277,8 +277,8 @@ spec fn adds_sizes(after: Links, before: Links, package: Name, sizes: [(Link, Li
     }
 }
 
-// Records the sizes that came with a request, and returns the request's id. A team that asks for
-// the same thing again keeps its request, and only adds sizes.
+// Records who asked and the sizes that they gave, and returns the request's id. A team that asks
+// for the same thing again keeps its request.
 pub fn State.submit(edit self, edit tx: Tx, wanted: Wanted, sizes: [(Link, Lines)]) -> Text {
   proved require any (link, _) in sizes { link == Link { from: none, to: wanted.release } }
   claim if succeeds { @is_settled_change(old self, wanted.package) }
@@ -298,7 +298,13 @@ pub fn State.submit(edit self, edit tx: Tx, wanted: Wanted, sizes: [(Link, Lines
     if succeeds and (old @requests).row(id)?.wanted == some(wanted) { result == id }
   }
 
+  claim if succeeds {
+    @has_asked(tx.user_id, wanted.package)
+      and @askers.differs_only_at(old @askers, (tx.user_id, wanted.package))
+  }
+
   @record_sizes(wanted.package, sizes)
+  if not @has_asked(tx.user_id, wanted.package) { @askers.insert((tx.user_id, wanted.package), ()) }
   id = @request_for(wanted) else @add_request(edit tx, wanted)
   @settle(wanted.package)
   id

@@ -139,6 +139,9 @@ pub type State {
   pub readonly requests: Requests = store.Table(),
   pub readonly reviews: Reviews = store.Table(),
   pub readonly offers: store.Table<LinkKey, Offer, store.InMemory, OfferIndexes> = store.Table(),
+
+  // Each member and package for which a request has succeeded. This outlasts requests and roles.
+  pub readonly askers: store.Table<(Text, Name), ()> = store.Table(),
 }
 
 pub State is store.Tables
@@ -147,7 +150,7 @@ pub const database = saved_state.Database<State>.new()
 
 pub fn State.new() -> State { State {} }
 
-// The routes and the rules both ask these three, so a slip in one would fool both.
+// The routes and the rules both ask these four, so a slip in one would fool both.
 pub fn State.team_of(self, member: Str) -> Name? {
   claim every team: Name {
     (result == some(team)) == (@roles.row(member) == some(:requester(team)))
@@ -174,6 +177,12 @@ pub fn State.is_qualified(self, member: Str, level: Level) -> Bool {
   }
 
   @qualification_of(member) is some(up_to) and up_to.meets(level)
+}
+
+pub fn State.has_asked(self, member: Text, package: Name) -> Bool {
+  claim result == (@askers.row((member, package)) is not none)
+
+  @askers.has((member, package))
 }
 
 fn State.is_reviewed(self, key: LinkKey) -> Bool {
@@ -215,7 +224,7 @@ pub State is saved_state.Stored {
   // This runs after every change. If a rule is broken, nothing is saved.
   fn rules(before: State, after: State, edit tx: Tx) {
     // A new table won't compile until it's listed here.
-    State { roles, links, requests, reviews, offers: _ } = after
+    State { roles, links, requests, reviews, offers: _, askers } = after
 
     by_admin = roles.all_changes(before.roles, (_, _, _) => tx.role >= admin_role)
     kept_by_admin = tx.keeps_rule("only the admin changes a role", by_admin)
@@ -244,6 +253,23 @@ pub State is saved_state.Stored {
     )
     kept_by_its_team = tx.keeps_rule("a request is made by its own team", by_its_team)
     proved require kept_by_its_team
+
+    asker_is_recorded = requests.all_new_values(
+      before.requests,
+      request => request.wanted,
+      wanted => after.has_asked(tx.user_id, wanted.package),
+    )
+    kept_asker_is_recorded =
+      tx.keeps_rule("whoever makes a request is recorded as an asker", asker_is_recorded)
+    proved require kept_asker_is_recorded
+
+    askers_stay = askers.all_changes(
+      before.askers,
+      ((member, _), _, now) => now is not none and member == tx.user_id,
+    )
+    kept_askers_stay =
+      tx.keeps_rule("only the caller is recorded as an asker, and for good", askers_stay)
+    proved require kept_askers_stay
 
     only_status_changes = requests.all_changes(before.requests, (_, was, now) => match (was, now) {
       (some(earlier), some(later)) => later == AuditRequest { ..earlier, status: later.status }

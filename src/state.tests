@@ -28,6 +28,7 @@ fn bank() -> State {
   state.roles.put("sen", :reviewer(:deep))
   state.links.put(link_key("zlib", whole), 1000)
   state.requests.put("first", AuditRequest { wanted, at: Moment.epoch() })
+  state.askers.put(("cat", "zlib"), ())
   state.reviews.put("old", pass_by("jun", :light))
   state
 }
@@ -72,11 +73,27 @@ test "only a reviewer or the admin changes a size" {
 test "a request is made by its own team" {
   request = AuditRequest { wanted: Wanted { ..wanted, level: :deep }, at: Moment.epoch() }
   expect is_allowed(bank(), "cat", state => state.requests.put("second", request))
-  expect not is_allowed(
-    bank(),
-    each("lou", "sen", "boss"),
-    state => state.requests.put("second", request),
-  )
+
+  outsider = each("lou", "sen", "boss")
+  expect not is_allowed(bank(), outsider, state => {
+    state.askers.put((outsider, "zlib"), ())
+    state.requests.put("second", request)
+  })
+}
+
+test "whoever makes a request is recorded as an asker" {
+  request = AuditRequest { wanted: Wanted { ..wanted, package: "curl" }, at: Moment.epoch() }
+  expect not is_allowed(bank(), "cat", state => state.requests.put("second", request))
+  expect is_allowed(bank(), "cat", state => {
+    state.askers.put(("cat", "curl"), ())
+    state.requests.put("second", request)
+  })
+}
+
+test "only the caller is recorded as an asker, and for good" {
+  member = each("cat", "boss")
+  expect not is_allowed(bank(), member, state => state.askers.put(("sen", "zlib"), ()))
+  expect not is_allowed(bank(), member, state => state.askers.remove(("cat", "zlib")))
 }
 
 test "nothing but its status changes in a request" {
@@ -85,7 +102,10 @@ test "nothing but its status changes in a request" {
   expect is_allowed(bank(), "jun", state => state.requests.put("first", trusted))
 
   taken_over = AuditRequest { ..first, wanted: Wanted { ..wanted, team: "loans" } }
-  expect not is_allowed(bank(), "lou", state => state.requests.put("first", taken_over))
+  expect not is_allowed(bank(), "lou", state => {
+    state.askers.put(("lou", "zlib"), ())
+    state.requests.put("first", taken_over)
+  })
 }
 
 test "a request is canceled by its own team or the admin" {
@@ -214,6 +234,7 @@ pub fn add_release(edit state: State, edit tx: Tx, number: Int) {
   state.links.put(link_key(package, Link { from: none, to: release }), 1_000_000_000)
   if number < max_requests - 4 or number >= longest_chain - 3 {
     level = Level.all[number % 3]
+    state.askers.put((tx.user_id, package), ())
     _ = state.add_request(edit tx, Wanted { team: "cards", package, release, level })
   }
 }
