@@ -300,6 +300,16 @@ pub State is saved_state.Stored {
     )
     proved require kept_by_qualified
 
+    not_by_asker = reviews.all_changes(before.reviews, (_, was, now) => match (was, now) {
+      (none, some(added)) => added.judgment.verdict is :finding
+        or not after.has_asked(added.signed.member, added.package)
+      else => true
+    })
+
+    kept_not_by_asker =
+      tx.keeps_rule("nobody passes a link of a package that they've asked for", not_by_asker)
+    proved require kept_not_by_asker
+
     only_withdrawn = reviews.all_changes(before.reviews, (_, was, now) => match (was, now) {
       (none, _) => true
       (some(_), none) => false

@@ -120,6 +120,20 @@ test "a review is added by its reviewer, who is qualified for its level" {
   expect not is_allowed(bank(), "cat", state => state.reviews.put("new", pass_by("cat", :light)))
 }
 
+test "nobody passes a link of a package that they've asked for" {
+  var later = bank(), review = pass_by("cat", :light)
+  later.roles.put("cat", :reviewer(:light))
+  later.requests.remove("first")
+  expect not is_allowed(later, "cat", state => state.reviews.put("new", review))
+  expect is_allowed(later, "cat", state => state.reviews.put("new", Review {
+    ..review,
+    package: "curl",
+  }))
+
+  review.judgment.verdict = :finding
+  expect is_allowed(later, "cat", state => state.reviews.put("new", review))
+}
+
 test "a review is never removed or rewritten, but only withdrawn" {
   member = each("jun", "boss")
   expect not is_allowed(bank(), member, state => state.reviews.remove("old"))
