@@ -5,7 +5,6 @@
 - **Whose size counts when two teams disagree?** The first one supplied. A request that gives another size for the same link is refused, until a reviewer or the admin corrects the recorded one. The service never sees the code, so it can't check a size.
 - **Does a difference count in both directions?** No. Reading the change from 1.0 to 1.1 says nothing for 1.0.
 - **Do a reviewer's past reviews fall with their qualification?** No. They stand until they're withdrawn, which the admin can do. One who's been lowered to `light` can still withdraw their own `deep` finding, and so unblock a release.
-- **May someone review what they requested?** Yes, once the admin changes their role, since a request records only its team. The admin can also make themselves a reviewer. Forbidding it would mean recording who asked.
 - **How much may one team store?** There's no quota, and a size outlasts its request. One team can fill a package with 50 requests, or the share of memory that all requests have, and other teams are then refused. Sizes can only be removed one at a time. A quota would need a number, and an owner for each size.
 - **How does the admin know who has joined?** Only by a name that anyone may choose, and a Cyrillic `е` makes a second `Sen`. So they should get the account's id from the person. Invitations or the bank's own sign-in would close that.
 
@@ -17,6 +16,7 @@
 5. Only someone who is qualified for a level can give a review at that level.
 6. A review is never lost or rewritten. It can only be withdrawn, by its reviewer or the admin.
 7. Every link that an open request is missing is offered, and just once however many requests need it.
+8. Nobody passes a link of a package that they've asked for.
 
 ## Other rules
 - A request has to give the size of the whole release, so one that isn't blocked always has a chain to propose.
@@ -25,7 +25,9 @@
 - Of chains with equally few unread lines, the one with the fewest missing links is proposed, and then the shortest. If they still tie, their releases are compared from the last one back, and the name that sorts first wins. A link that's offered for another request still counts as unread.
 - Of several passes of a link, or findings against a release, an answer shows the oldest.
 - A new finding reopens the requests whose only chains went through that release. Withdrawing the last one leaves each request that it blocked either trusted or open, and only the open ones count as reopened.
-- A reviewer may review any link that a team has supplied, whether or not it's in the queue. Nobody reserves a link, so two reviewers can read the same one.
+- An account has asked for a package once its `POST /requests` has succeeded, with 201 or 200, and that outlasts the request and any change of role. Its passes of that package then get 403 `own_request`, after the check of its qualification and before that of the link. It may still give findings, and its teammates and earlier passes are unaffected.
+- A refused request bars nobody, and nor does one that was saved before askers were recorded.
+- Otherwise a reviewer may review any link that a team has supplied, whether or not it's in the queue. Nobody reserves a link, so two reviewers can read the same one.
 - A review can't be withdrawn twice, or restored. A reviewer who is no longer one can't withdraw their own.
 - Names are compared exactly, so `zlib` and `Zlib` are two packages, and `1.0` and `v1.0` two releases. `?reviewer=` has to match the name's case too, though logging in needn't.
 - `POST /requests` gets 507 once 60% of the server's memory is in use, which keeps room for reviews and withdrawals.

@@ -45,7 +45,7 @@ It listens on http://127.0.0.1:8080 and saves in data/. `HOST`, `PORT` and `DATA
 | `GET /requests?team=&status=` | any role | Lists requests, oldest first |
 | `DELETE /requests/:id` | its team, admin | Cancels it |
 | `GET /queue` | a reviewer | Lists each missing link once, with the highest `level` needed that the caller can give, and how many `requests` that would serve |
-| `POST /reviews` | a reviewer, up to their level | Takes `package`, `from` (null for a full review), `to`, `level`, `verdict` (`pass` or `finding`) and a `note`, which a finding needs |
+| `POST /reviews` | a reviewer, up to their level | Takes `package`, `from` (null for a full review), `to`, `level`, `verdict` (`pass` or `finding`) and a `note`, which a finding needs. Someone who has asked for the package can't pass it |
 | `GET /reviews/:id`, `GET /reviews?package=&reviewer=` | any role | Shows reviews, including withdrawn ones |
 | `POST /reviews/:id/withdrawal` | its reviewer, admin | Takes a `reason`, and returns the ids of the requests that it `reopened` |
 | `GET /links?package=` | any role | Lists a package's recorded sizes |
@@ -68,12 +68,14 @@ Proved of a new store and of every change to it, including any route that's adde
 - Every request has the status above, and its whole release has a recorded size.
 - The stored offers are exactly the links that open requests are missing, once each, with the right size and the right number of requests at each level.
 - Nobody adds a review for someone else or above their qualification, or removes or rewrites one. Only its reviewer, while they still are one, or the admin withdraws it, and the withdrawal records their account.
+- Whoever makes a request is recorded for good as having asked for its package, and nobody who's so recorded adds a pass of that package.
 - Only the admin changes a role. A request is made by its own team, is canceled by it or the admin, and changes only in its status. Only a reviewer or the admin changes or removes a size, and none is removed that has a standing review, nor a whole release's that's requested or that a difference leads to.
 
-The last two of those are also checked on every change. The first two never run, so they say nothing of data that another build saved. The offers are worked out again at each start, in case that build broke ties another way.
+The last three of those are also checked on every change. The first two never run, so they say nothing of data that another build saved. The offers are worked out again at each start, in case that build broke ties another way.
 
 Proved of the functions that the routes call:
 - Each change to a package records what it's given and leaves the other sizes, requests and reviews alone, apart from that package's statuses. It refuses only a size that disagrees, a link, request or review that isn't there, a second withdrawal, or removing a link that's still needed. The route or the store may still refuse it, as for the caller's role or a limit.
+- A request that's taken, even one that the team had already made, records its sender as an asker, and nobody else.
 - A withdrawal reports exactly the requests that had evidence or a finding, and now have neither. Withdrawing a pass never makes a release trusted.
 - A team's answer has a standing finding and no chain if it's blocked, and otherwise the proposed chain, with each link's recorded size, a standing pass wherever there is one, and the right `unread_lines`. It says trusted exactly when no link is missing.
 - An answer is only worked out by a read, so no change stores one for a repeat.

@@ -5,6 +5,7 @@
 import error
 import server/http { SignedIn }
 import server/saved_state { Tx }
+import ./dossier { Judgment }
 import ./levels { Level }
 import ./names { Name }
 import ./state { admin_role, AuditRequest, Review, Signature, State }
@@ -31,9 +32,13 @@ pub fn qualification(state: State, caller: SignedIn<Text>) -> Level {
     else fail error.forbidden("you aren't a reviewer", code: "not_qualified")
 }
 
-pub fn permit_review(state: State, tx: Tx, level: Level) {
-  if not state.is_qualified(tx.user_id, level) {
+pub fn permit_review(state: State, tx: Tx, package: Name, judgment: Judgment) {
+  if not state.is_qualified(tx.user_id, judgment.level) {
     fail error.forbidden("you aren't qualified to review at this level", code: "not_qualified")
+  }
+
+  if judgment.verdict is :pass and state.has_asked(tx.user_id, package) {
+    fail error.forbidden("you can't pass a package that you've asked for", code: "own_request")
   }
 }
 

@@ -90,7 +90,7 @@ fn add(caller: SignedIn<Text>, request: Request, new: NewReview) -> Response {
   error.check(new.verdict is :pass or not new.note.is_blank(), "a finding needs a note")
   judgment = Judgment { link, level: new.level, verdict: new.verdict }
   database.write(request, caller, (state, tx) => {
-    access.permit_review(state, tx, judgment.level)
+    access.permit_review(state, tx, new.package, judgment)
     if judgment.verdict is :finding { tx.allow_when_full() }
     review = Review { package: new.package, judgment, note: new.note, signed: access.signature(tx) }
     id = tx.new_id()
