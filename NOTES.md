@@ -15,7 +15,7 @@
 4. Nobody is told to trust a release that has a finding against it, or one whose chain goes through such a release.
 5. Only someone who is qualified for a level can give a review at that level.
 6. A review is never lost or rewritten. It can only be withdrawn, by its reviewer or the admin.
-7. Every link that an open request is missing is offered, and just once however many requests need it.
+7. Every link that an open request is missing is offered to each qualified reviewer who may pass it, and just once however many requests need it.
 8. Nobody passes a link of a package that they've asked for.
 
 ## Other rules
@@ -26,6 +26,7 @@
 - Of several passes of a link, or findings against a release, an answer shows the oldest.
 - A new finding reopens the requests whose only chains went through that release. Withdrawing the last one leaves each request that it blocked either trusted or open, and only the open ones count as reopened.
 - An account has asked for a package once its `POST /requests` has succeeded, with 201 or 200, and that outlasts the request and any change of role. Its passes of that package then get 403 `own_request`, after the check of its qualification and before that of the link. It may still give findings, and its teammates and earlier passes are unaffected.
+- A reviewer's queue leaves out the packages that they've asked for. Only a queue's last page is short.
 - A refused request bars nobody, and nor does one that was saved before askers were recorded.
 - Otherwise a reviewer may review any link that a team has supplied, whether or not it's in the queue. Nobody reserves a link, so two reviewers can read the same one.
 - A review can't be withdrawn twice, or restored. A reviewer who is no longer one can't withdraw their own.

@@ -44,7 +44,7 @@ It listens on http://127.0.0.1:8080 and saves in data/. `HOST`, `PORT` and `DATA
 | `GET /requests/:id` | any role | Its `status` is `open` or `trusted`, with a `chain` and its `unread_lines`, or `blocked`, with a `finding`. Each link has its `review`, or null if it's missing |
 | `GET /requests?team=&status=` | any role | Lists requests, oldest first |
 | `DELETE /requests/:id` | its team, admin | Cancels it |
-| `GET /queue` | a reviewer | Lists each missing link once, with the highest `level` needed that the caller can give, and how many `requests` that would serve |
+| `GET /queue` | a reviewer | Lists each missing link once, with the highest `level` needed that the caller can give, and how many `requests` that would serve. It leaves out the packages that the caller has asked for |
 | `POST /reviews` | a reviewer, up to their level | Takes `package`, `from` (null for a full review), `to`, `level`, `verdict` (`pass` or `finding`) and a `note`, which a finding needs. Someone who has asked for the package can't pass it |
 | `GET /reviews/:id`, `GET /reviews?package=&reviewer=` | any role | Shows reviews, including withdrawn ones |
 | `POST /reviews/:id/withdrawal` | its reviewer, admin | Takes a `reason`, and returns the ids of the requests that it `reopened` |
@@ -54,7 +54,7 @@ It listens on http://127.0.0.1:8080 and saves in data/. `HOST`, `PORT` and `DATA
 
 The admin may read whatever any role may. A list returns `items` and `next`, and takes `limit` (up to 200) and `cursor` (the last page's `next`). A refusal has an `error` code and a `message`. A write that repeats an `Idempotency-Key` header isn't done again, and gets its first reply. But a repeat of `POST /requests` gets the request as it stands now, or 404 if it's been canceled.
 
-A name is up to 200 printable ASCII characters with no spaces, a note 4,000 bytes, and a size a billion lines. A request may give 1,000 differences. A package may have 50,000 links, 10,000 requests, and 10,000 each of standing passes and findings. Each write works its whole package out again while other writes wait. That took about 50 ms with 50,000 links, and up to 1.4 s with every limit reached, the longest names and a chain of 25,000 releases, or 3.4 s on a busy server. A write is stopped after 10 s of CPU time.
+A name is up to 200 printable ASCII characters with no spaces, a note 4,000 bytes, and a size a billion lines. A request may give 1,000 differences. A package may have 50,000 links, 10,000 requests, and 10,000 each of standing passes and findings. Each write works its whole package out again while other writes wait. That took about 50 ms with 50,000 links, and up to 1.4 s with every limit reached, the longest names and a chain of 25,000 releases, or 3.4 s on a busy server. A write is stopped after 10 s of CPU time. A page of the queue steps over the offers of its caller's own packages, which took 0.25 s for 200,000.
 
 ## What's proved, and what's tested
 
@@ -79,13 +79,13 @@ Proved of the functions that the routes call:
 - A withdrawal reports exactly the requests that had evidence or a finding, and now have neither. Withdrawing a pass never makes a release trusted.
 - A team's answer has a standing finding and no chain if it's blocked, and otherwise the proposed chain, with each link's recorded size, a standing pass wherever there is one, and the right `unread_lines`. It says trusted exactly when no link is missing.
 - An answer is only worked out by a read, so no change stores one for a repeat.
-- A reviewer's queue is drawn from exactly the offers that they can serve. Each item has the highest needed level that they can give, and counts the requests up to that level.
+- A reviewer's queue is drawn from exactly the offers that they're qualified for, and has none of a package that they've asked for. Each item has the highest needed level that they can give, and counts the requests up to that level.
 
 Checked on every change, and not proved: the limits on a package.
 
 Only tested:
 - That each route passes its input to those functions and sends their result as JSON, and that a caller who is allowed isn't refused.
-- That the pages of the queue have each of its offers once, and the other lists.
+- That the pages of a queue have each of the other offers once, and that only the last is short. The other lists are only tested too.
 - That an answer shows the oldest of several passes or findings.
 - That the name shown on a review or a withdrawal is its account's, and which accounts count as the admin.
 - That findings and withdrawals are still taken once teams have filled memory, and that a repeated request gets the current answer.

@@ -1007,5 +1007,12 @@ test "every route works on a package that's at its limits" with scenarios {
     for list in ["/requests?", "/reviews?", "/queue?", "/links?package={long_name(0)}&"] {
       expect bank.senior.get("{list}limit=200").int_at("items.size") == 200
     }
+
+    // An asker's queue has to get past all of that package's offers.
+    al = appoint(bank.boss, "al", on_cards)
+    expect ask(al.client, "1", "deep", package: long_name(0)).status() == 201
+    expect ask(bank.loans, "1", "deep").status() == 201
+    give_role(bank.boss, al, up_to_deep)
+    expect paged_queue(al.client) == ["zlib >1"]
   })
 }

@@ -66,20 +66,27 @@ fn offers_for(
   state.offers.all_with_key(it => it.qualification, qualification.name)
 }
 
-// One page of what a reviewer with this qualification is offered.
-pub fn page(state: State, qualification: Level, paging: Paging) -> Listed<OfferView> {
+// One page of what a reviewer with this qualification is offered. It leaves out the packages that
+// they've asked for, since they couldn't pass what they'd read.
+pub fn page(state: State, member: Text, qualification: Level, paging: Paging) -> Listed<OfferView> {
   claim every item in result.items {
     qualification.meets(item.level)
+      and not state.has_asked(member, item.package)
       and state.offers.row(item.key()) is some(offer)
       and item.lines == offer.lines
       and if offer.has_needs_in_order() { item.sums_up(offer, qualification) }
   }
 
-  rows =
-    offers_for(state, qualification).page(paging.cursor, paging.limit, (key, row) => (key, row))
+  rows = offers_for(state, qualification).page(paging.cursor, paging.limit, (key, row) => {
+    if state.has_asked(member, key.0) { none } else { some((key, row)) }
+  })
+
   Listed { items: rows.items.map(((key, row)) => view(key, row, qualification)), next: rows.next }
 }
 
 fn list(caller: SignedIn<Text>, request: Request, paging: Paging) -> Listed<OfferView> {
-  database.read(request, state => page(state, access.qualification(state, caller), paging))
+  database.read(
+    request,
+    state => page(state, caller.id, access.qualification(state, caller), paging),
+  )
 }

@@ -31,6 +31,7 @@ data Model {
   sizes: Map<Link, Lines> = Map(),
   reviews: List<ModelReview> = [],
   requests: List<ModelRequest> = [],
+  askers: Set<Text> = Set(),
 }
 
 fn Model.findings(self, release: Name) -> List<Text> {
@@ -109,6 +110,7 @@ fn Model.act(edit self, edit real: State, edit tx: saved_state.Tx, action: Actio
       wanted = Wanted { team: name(Int(team)), package: @package, release: name(release), level }
       id = real.submit(edit tx, wanted, sizes)
       @requests.push_unique(ModelRequest { id, wanted })
+      @askers.add(tx.user_id)
     }
     :pass(choice, level) =>
       @review(edit real, tx.new_id(), pick(@sizes.keys(), choice), level, false)
@@ -200,8 +202,14 @@ fn Model.stored_offers(self, missing: [(Link, Level)]) -> Map<state.LinkKey, Off
   })
 }
 
-fn Model.queue_for(self, qualification: Level, missing: [(Link, Level)]) -> List<OfferView> {
+fn Model.queue_for(
+  self,
+  member: Text,
+  qualification: Level,
+  missing: [(Link, Level)],
+) -> List<OfferView> {
   var offered = List<OfferView>()
+  if @askers.has(member) { return offered }
   for link, lines in @sizes {
     served = missing.filter(each => each.0 == link and Int(each.1) <= Int(qualification))
     (_, level) = served.max_by(each => Int(each.1)) else continue
@@ -213,12 +221,13 @@ fn Model.queue_for(self, qualification: Level, missing: [(Link, Level)]) -> List
 }
 
 // All that a reviewer is sent, in pages so small that there are often several.
-fn whole_queue(real: State, qualification: Level) -> List<OfferView> {
+fn whole_queue(real: State, member: Text, qualification: Level) -> List<OfferView> {
   var sent = List<OfferView>(), paging = Paging { limit: 2 }
   loop {
-    page = queue.page(real, qualification, paging)
+    page = queue.page(real, member, qualification, paging)
     sent.extend(page.items)
     paging.cursor = page.next else return sent
+    expect page.items.size == paging.limit
   }
 }
 
@@ -233,17 +242,23 @@ fn check_all(real: State, models: [Model]) {
 
   expect Map.of_pairs(real.offers.all().to_list()) == offers
 
-  for qualification in Level.all {
-    var due = List<OfferView>()
-    for at, model in models { due.append(model.queue_for(qualification, missing[at])) }
-    sent = whole_queue(real, qualification)
-    expect sent.size == due.size and due.all(offer => sent.has(offer))
+  // Sen never asks.
+  for member in ["ann", "al", "sen"] {
+    for qualification in Level.all {
+      var due = List<OfferView>()
+      for at, model in models {
+        due.append(model.queue_for(member, qualification, missing[at]))
+      }
+
+      sent = whole_queue(real, member, qualification)
+      expect sent.size == due.size and due.all(offer => sent.has(offer))
+    }
   }
 }
 
 test "answers, reopenings and offers agree with trying every chain" (actions: [Action; 40]) {
   set_time_limit(120s)
-  var real = State(), tx = saved_state.fake_tx("sen", Moment.epoch())
+  var real = State(), tx = saved_state.fake_tx("ann", Moment.epoch())
   var model = Model { package: "zlib" }
   for action in actions {
     model.act(edit real, edit tx, action)
@@ -251,13 +266,18 @@ test "answers, reopenings and offers agree with trying every chain" (actions: [A
   }
 }
 
-// The two have the same releases, and one's name begins with the other's.
+// The two have the same releases, and one's name begins with the other's. Each has its own asker.
 test "two packages agree with a model of each" (actions: [(Bool, Action); 50]) {
   set_time_limit(120s)
-  var real = State(), tx = saved_state.fake_tx("sen", Moment.epoch())
+  var real = State()
+  var txs = [
+    saved_state.fake_tx("ann", Moment.epoch()),
+    saved_state.fake_tx("al", Moment.epoch() + 1h),
+  ]
   var models = [Model { package: "zlib" }, Model { package: "zlib-ng" }]
   for (is_first, action) in actions {
-    models[if is_first { 0 } else { 1 }].act(edit real, edit tx, action)
+    at = if is_first { 0 } else { 1 }
+    models[at].act(edit real, edit txs[at], action)
     check_all(real, models)
   }
 }
