@@ -341,6 +341,27 @@ test "only its reviewer or the admin withdraws a review" with scenarios {
   })
 }
 
+test "a reviewer who's been lowered can withdraw their deep pass, but not their deep finding"
+    with scenarios {
+  with_server(() => {
+    bank = open_bank()
+    al = appoint(bank.boss, "al", up_to_deep)
+    (curl, zlib) = (ask(bank.cards, "1", "deep", package: "curl"), ask(bank.loans, "2", "deep"))
+    pass = review(al.client, "", "1", "deep", package: "curl")
+    finding = review(al.client, "", "2", "deep", "finding")
+
+    give_role(bank.boss, al, up_to(:light))
+    expect is_refused(withdraw(al.client, finding), 403, "not_qualified")
+    expect look_up(bank, zlib).text_at("status") == "blocked"
+    withdrawn = withdraw(al.client, pass)
+    expect withdrawn.status() == 200 and withdrawn.json_at("reopened") == ids_of([curl])
+
+    give_role(bank.boss, al, up_to_deep)
+    unblocked = withdraw(al.client, finding)
+    expect unblocked.status() == 200 and unblocked.json_at("reopened") == ids_of([zlib])
+  })
+}
+
 // ## Requests that are sent again
 
 test "a request that's repeated under its key doesn't say trusted after a finding" with scenarios {
