@@ -330,6 +330,16 @@ pub State is saved_state.Stored {
       tx.keeps_rule("a review is withdrawn by its reviewer or the admin", by_its_reviewer)
     proved require kept_by_its_reviewer
 
+    still_qualified = reviews.all_old_rows(
+      before.reviews,
+      review => review.judgment.verdict is :pass
+        or before.is_qualified(tx.user_id, review.judgment.level)
+        or tx.role >= admin_role,
+    )
+    kept_still_qualified =
+      tx.keeps_rule("withdrawing a finding takes its level, or the admin", still_qualified)
+    proved require kept_still_qualified
+
     signed_by_caller = reviews.all_changes(before.reviews, (_, _, now) => {
       if now is some(review) and review.withdrawal is some(withdrawal) {
         withdrawal.signed.member == tx.user_id

@@ -167,6 +167,17 @@ test "someone who is no longer a reviewer doesn't withdraw their review" {
   expect not is_allowed(later, "jun", state => withdraw(edit state, "why"))
 }
 
+test "withdrawing a finding takes its level, or the admin" {
+  (level, up_to, member) = (each(Level.all), each(Level.all), each("jun", "boss"))
+  var later = bank(), review = pass_by("jun", level)
+  review.judgment.verdict = each(:pass, :finding)
+  later.reviews.put("old", review)
+  later.roles.put("jun", :reviewer(up_to))
+  review.withdrawal = Withdrawal { reason: "why", signed: signed_by(member) }
+  expect is_allowed(later, member, state => state.reviews.put("old", review))
+    == (review.judgment.verdict is :pass or Int(up_to) >= Int(level) or member == "boss")
+}
+
 test "a withdrawal is signed by whoever made it" {
   expect not is_allowed(bank(), "boss", state => withdraw(edit state, "why", "jun"))
 }
