@@ -4,7 +4,7 @@
 - **How far does a finding reach?** The spec only says that it blocks a request. Here it's against a release, at every level, and outweighs any pass. No chain may go through that release either, so a later release needs a chain around it, even if its difference removes the fault.
 - **Whose size counts when two teams disagree?** The first one supplied. A request that gives another size for the same link is refused, until a reviewer or the admin corrects the recorded one. The service never sees the code, so it can't check a size.
 - **Does a difference count in both directions?** No. Reading the change from 1.0 to 1.1 says nothing for 1.0.
-- **Do a reviewer's past reviews fall with their qualification?** No. They stand until they're withdrawn, which the admin can do. One who's been lowered to `light` can still withdraw their own `deep` finding, and so unblock a release.
+- **Do a reviewer's past reviews fall with their qualification?** No. They stand until they're withdrawn, which the admin can do.
 - **How much may one team store?** There's no quota, and a size outlasts its request. One team can fill a package with 50 requests, or the share of memory that all requests have, and other teams are then refused. Sizes can only be removed one at a time. A quota would need a number, and an owner for each size.
 - **How does the admin know who has joined?** Only by a name that anyone may choose, and a Cyrillic `е` makes a second `Sen`. So they should get the account's id from the person. Invitations or the bank's own sign-in would close that.
 
@@ -17,6 +17,7 @@
 6. A review is never lost or rewritten. It can only be withdrawn, by its reviewer or the admin.
 7. Every link that an open request is missing is offered to each qualified reviewer who may pass it, and just once however many requests need it.
 8. Nobody passes a link of a package that they've asked for.
+9. A finding is withdrawn only by the admin, or by its reviewer while qualified for its level.
 
 ## Other rules
 - A request has to give the size of the whole release, so one that isn't blocked always has a chain to propose.
@@ -29,7 +30,7 @@
 - A reviewer's queue leaves out the packages that they've asked for. Only a queue's last page is short.
 - A refused request bars nobody, and nor does one that was saved before askers were recorded.
 - Otherwise a reviewer may review any link that a team has supplied, whether or not it's in the queue. Nobody reserves a link, so two reviewers can read the same one.
-- A review can't be withdrawn twice, or restored. A reviewer who is no longer one can't withdraw their own.
+- A review can't be withdrawn twice, or restored. A reviewer who's been lowered may withdraw their own pass of any level, but gets 403 `not_qualified` for a finding above their level. One who has moved to a team gets 403 `not_yours` for either.
 - Names are compared exactly, so `zlib` and `Zlib` are two packages, and `1.0` and `v1.0` two releases. `?reviewer=` has to match the name's case too, though logging in needn't.
 - `POST /requests` gets 507 once 60% of the server's memory is in use, which keeps room for reviews and withdrawals.
 - Someone who has joined but has no role gets 403 whether or not a request or a review exists.

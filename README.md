@@ -47,7 +47,7 @@ It listens on http://127.0.0.1:8080 and saves in data/. `HOST`, `PORT` and `DATA
 | `GET /queue` | a reviewer | Lists each missing link once, with the highest `level` needed that the caller can give, and how many `requests` that would serve. It leaves out the packages that the caller has asked for |
 | `POST /reviews` | a reviewer, up to their level | Takes `package`, `from` (null for a full review), `to`, `level`, `verdict` (`pass` or `finding`) and a `note`, which a finding needs. Someone who has asked for the package can't pass it |
 | `GET /reviews/:id`, `GET /reviews?package=&reviewer=` | any role | Shows reviews, including withdrawn ones |
-| `POST /reviews/:id/withdrawal` | its reviewer, admin | Takes a `reason`, and returns the ids of the requests that it `reopened` |
+| `POST /reviews/:id/withdrawal` | its reviewer, admin | Takes a `reason`, and returns the ids of the requests that it `reopened`. A reviewer has to be qualified for a finding's level still |
 | `GET /links?package=` | any role | Lists a package's recorded sizes |
 | `PUT /links` | a reviewer, admin | Corrects a size. Takes `package`, `from`, `to` and `lines` |
 | `DELETE /links?package=&from=&to=` | a reviewer, admin | Removes a link that has no standing review. An empty `from` is the whole release, which also stays while it has a request or a difference leads to it |
@@ -67,7 +67,7 @@ Proved of the search:
 Proved of a new store and of every change to it, including any route that's added later:
 - Every request has the status above, and its whole release has a recorded size.
 - The stored offers are exactly the links that open requests are missing, once each, with the right size and the right number of requests at each level.
-- Nobody adds a review for someone else or above their qualification, or removes or rewrites one. Only its reviewer, while they still are one, or the admin withdraws it, and the withdrawal records their account.
+- Nobody adds a review for someone else or above their qualification, or removes or rewrites one. Only its reviewer, while they still are one, or the admin withdraws it, and the withdrawal records their account. For a finding, that reviewer has to be qualified for its level still.
 - Whoever makes a request is recorded for good as having asked for its package, and nobody who's so recorded adds a pass of that package.
 - Only the admin changes a role. A request is made by its own team, is canceled by it or the admin, and changes only in its status. Only a reviewer or the admin changes or removes a size, and none is removed that has a standing review, nor a whole release's that's requested or that a difference leads to.
 

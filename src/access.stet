@@ -44,9 +44,16 @@ pub fn permit_review(state: State, tx: Tx, package: Name, judgment: Judgment) {
 
 // Someone who has lost their role, or joined a team, can't touch the reviews that they once gave.
 pub fn permit_withdrawal(state: State, tx: Tx, review: Review) {
+  if tx.role >= admin_role { return }
   is_its_reviewer = review.signed.member == tx.user_id and state.is_qualified(tx.user_id, :light)
-  if not is_its_reviewer and tx.role < admin_role {
+  if not is_its_reviewer {
     fail error.forbidden("only its reviewer or the admin can withdraw a review", code: "not_yours")
+  }
+
+  // Withdrawing a finding can make a release trusted, which withdrawing a pass never does.
+  Judgment { level, verdict, .. } = review.judgment
+  if verdict is :finding and not state.is_qualified(tx.user_id, level) {
+    fail error.forbidden("you aren't qualified for this finding's level", code: "not_qualified")
   }
 }
 

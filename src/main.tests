@@ -26,6 +26,10 @@ fn join(name: Str) -> Person {
   Person { id: joined.text_at("id"), client: as_user(name).with_login(joined) }
 }
 
+fn is_refused(reply: Reply, status: Int, code: Str) -> Bool {
+  reply.status() == status and reply.text_at("error") == code
+}
+
 // ## Roles
 
 test "only the admin gives a role, and only to someone who has joined" with scenarios {
@@ -49,6 +53,8 @@ test "only the admin gives a role, and only to someone who has joined" with scen
 
 const on_cards = `{"team":"cards"}`
 const up_to_deep = `{"reviews_up_to":"deep"}`
+
+fn up_to(level: Level) -> Text { json.object().put("reviews_up_to", level).finish() }
 
 fn give_role(boss: TestClient, person: Person, role: Str) {
   expect boss.put("/people/{person.id}/role", role).status() == 204
@@ -333,8 +339,8 @@ test "only its reviewer or the admin withdraws a review" with scenarios {
     _ = ask(bank.cards, "1", "deep")
     finding = review(mover.client, "", "1", "deep", "finding")
     _ = bank.boss.put("/people/{mover.id}/role", `{"team":"cards"}`)
-    for other in [bank.senior, bank.cards, mover.client] {
-      expect withdraw(other, finding).status() == 403
+    for other in [bank.senior, bank.junior, bank.cards, mover.client] {
+      expect is_refused(withdraw(other, finding), 403, "not_yours")
     }
 
     expect withdraw(bank.boss, finding).text_at("review.withdrawal.by") == "boss"
@@ -524,10 +530,6 @@ test "a shared link is offered until its last request is canceled" with scenario
 
 // ## Someone who has asked, and is made a reviewer
 
-fn is_refused(reply: Reply, status: Int, code: Str) -> Bool {
-  reply.status() == status and reply.text_at("error") == code
-}
-
 // Each offer as "package from>to". Every page but the last has to be full, and only an empty queue
 // has an empty page.
 fn paged_queue(reviewer: TestClient, limit: Int = 1) -> List<Text> {
@@ -612,8 +614,6 @@ type Deed =
   | leaves(Who)
   | cancels(u8)
   | restarts
-
-fn up_to(level: Level) -> Text { json.object().put("reviews_up_to", level).finish() }
 
 // They're offered all that's offered to someone who never asked, apart from their own packages.
 fn check_queue(bank: Bank, person: Person, asked: Set<Text>) {
