@@ -800,6 +800,23 @@ test "a reviewer who loses their role is shut out, and their reviews can be foun
   })
 }
 
+test "a reviewer's work is found whatever the case of their name, which is shown as it was given"
+    with scenarios {
+  with_server(() => {
+    bank = open_bank()
+    bo = appoint(bank.boss, "Bo", up_to_deep)
+    _ = ask(bank.loans, "2", "deep")
+    _ = review(bank.junior, "", "2", "light")
+    given = review(bo.client, "", "2", "deep")
+    expect given.text_at("reviewer") == "Bo"
+    for query in ["reviewer=Bo", "reviewer=bo", "package=zlib&reviewer=BO"] {
+      expect bank.boss.get("/reviews?{query}").json_at("items") == "[{given.body}]"
+    }
+
+    expect bank.boss.get("/reviews?reviewer=b").body == `{"items":[],"next":null}`
+  })
+}
+
 test "people are listed in pages" with scenarios {
   with_server(() => {
     boss = open_bank().boss
