@@ -817,6 +817,46 @@ test "a reviewer's work is found whatever the case of their name, which is shown
   })
 }
 
+// Each name, with spellings that logging in may or may not take for it.
+const spellings: List<(Text, List<Text>)> = [
+  ("Bo", ["bO", " bo ", "b", "bob", "B\u{43e}", " "]),
+  ("B\u{43e}", ["b\u{41e}", "bo"]),  // with a Cyrillic o
+  ("Di@Bank.example", ["di@bank.example", "di"]),
+  ("Émile", ["émile", "E\u{301}MILE", "emile"]),
+  ("Straße", ["STRA\u{1e9e}E", "strasse"]),
+  ("İpek", ["İPEK", "ipek", "i\u{307}pek"]),
+  ("ΟΔΟΣ", ["οδος", "οδοσ"]),
+  ("Kim Lee", ["kim lee", "kim  lee", "\u{212a}im lee"]),
+]
+
+fn credentials(name: Str) -> Text {
+  json.object().put("name", name).put("password", "a shared password").finish()
+}
+
+test "a name finds the reviews of just the account that it logs in to" with scenarios {
+  with_server(() => {
+    bank = open_bank()
+    _ = ask(bank.cards, "1", "deep")
+    var given = Map<Text, Reply>()  // by account
+    for at, (name, _) in spellings {
+      joined = anonymous().post("/join", credentials(name))
+      person = Person { id: joined.text_at("id"), client: as_user("r{at}").with_login(joined) }
+      give_role(bank.boss, person, up_to_deep)
+      given[person.id] = review(person.client, "", "1", "deep")
+    }
+
+    for (name, others) in spellings {
+      for typed in others + [name] {
+        login = anonymous().post("/login", credentials(typed))
+        due = if login.status() == 200 { "[{given[login.text_at("id")].body}]" } else { "[]" }
+        for list in ["/reviews?", "/reviews?package=zlib&"] {
+          expect bank.boss.get("{list}reviewer={typed.percent_encode()}").json_at("items") == due
+        }
+      }
+    }
+  })
+}
+
 test "people are listed in pages" with scenarios {
   with_server(() => {
     boss = open_bank().boss
