@@ -31,6 +31,6 @@
 - A refused request bars nobody, and nor does one that was saved before askers were recorded.
 - Otherwise a reviewer may review any link that a team has supplied, whether or not it's in the queue. Nobody reserves a link, so two reviewers can read the same one.
 - A review can't be withdrawn twice, or restored. A reviewer who's been lowered may withdraw their own pass of any level, but gets 403 `not_qualified` for a finding above their level. One who has moved to a team gets 403 `not_yours` for either.
-- Names are compared exactly, so `zlib` and `Zlib` are two packages, and `1.0` and `v1.0` two releases. `?reviewer=` has to match the name's case too, though logging in needn't.
+- Names are compared exactly, so `zlib` and `Zlib` are two packages, and `1.0` and `v1.0` two releases. But `?reviewer=` matches a person's name as logging in does, whatever its case, and a review shows the name as it was given on joining.
 - `POST /requests` gets 507 once 60% of the server's memory is in use, which keeps room for reviews and withdrawals.
 - Someone who has joined but has no role gets 403 whether or not a request or a review exists.

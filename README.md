@@ -46,7 +46,7 @@ It listens on http://127.0.0.1:8080 and saves in data/. `HOST`, `PORT` and `DATA
 | `DELETE /requests/:id` | its team, admin | Cancels it |
 | `GET /queue` | a reviewer | Lists each missing link once, with the highest `level` needed that the caller can give, and how many `requests` that would serve. It leaves out the packages that the caller has asked for |
 | `POST /reviews` | a reviewer, up to their level | Takes `package`, `from` (null for a full review), `to`, `level`, `verdict` (`pass` or `finding`) and a `note`, which a finding needs. Someone who has asked for the package can't pass it |
-| `GET /reviews/:id`, `GET /reviews?package=&reviewer=` | any role | Shows reviews, including withdrawn ones |
+| `GET /reviews/:id`, `GET /reviews?package=&reviewer=` | any role | Shows reviews, including withdrawn ones. `reviewer` is a name, matched as logging in does |
 | `POST /reviews/:id/withdrawal` | its reviewer, admin | Takes a `reason`, and returns the ids of the requests that it `reopened`. A reviewer has to be qualified for a finding's level still |
 | `GET /links?package=` | any role | Lists a package's recorded sizes |
 | `PUT /links` | a reviewer, admin | Corrects a size. Takes `package`, `from`, `to` and `lines` |
@@ -87,7 +87,7 @@ Only tested:
 - That each route passes its input to those functions and sends their result as JSON, and that a caller who is allowed isn't refused.
 - That the pages of a queue have each of the other offers once, and that only the last is short. The other lists are only tested too.
 - That an answer shows the oldest of several passes or findings.
-- That the name shown on a review or a withdrawal is its account's, and which accounts count as the admin.
+- That the name shown on a review or a withdrawal is its account's, that `?reviewer=` finds the account that logging in would, and which accounts count as the admin.
 - That findings and withdrawals are still taken once teams have filled memory, and that a repeated request gets the current answer.
 - Who may read, and that someone with no role can't tell what's been requested or reviewed.
 - That the search ends and nothing panics, and races, crashes and disk failures.

@@ -107,9 +107,15 @@ data Filter is http.Query {
 }
 
 fn list(caller: SignedIn<Text>, request: Request, filter: Filter) -> Listed<ReviewView> {
+  // This finds the account that the name logs in to. `by_name` would miss one with an @ in it.
+  reviewer = database.members().any_by_name(filter.reviewer)
   database.read(request, state => {
     access.permit_reading(state, caller)
-    key: (Text, Text) = (filter.package else "", filter.reviewer)
+    if reviewer is none and not filter.reviewer.is_empty() {
+      return Listed { items: [], next: none }
+    }
+
+    key: (Text, Text) = (filter.package else "", reviewer?.id else "")
     rows = state.reviews.all_with_key(it => it.listing, key)
     Listed.of(rows.page(filter.cursor, filter.limit, (id, _) => view(state, id)))
   })

@@ -87,7 +87,7 @@ pub data ReviewIndexes {
   standing: store.Index<Text>,  // by package
   standing_link: store.Index<LinkKey>,
   standing_verdict: store.Index<(Text, Text)>,  // by package and verdict
-  listing: store.Index<(Text, Text)>,  // by package and reviewer's name, where "" stands for any
+  listing: store.Index<(Text, Text)>,           // by package and member id, where "" stands for any
 }
 
 pub ReviewIndexes is store.Indexes<Text, Review> {
@@ -99,9 +99,9 @@ pub ReviewIndexes is store.Indexes<Text, Review> {
     }
 
     @listing.add(("", ""))
-    @listing.add(("", review.signed.name))
+    @listing.add(("", review.signed.member))
     @listing.add((review.package, ""))
-    @listing.add((review.package, review.signed.name))
+    @listing.add((review.package, review.signed.member))
   }
 }
 
