@@ -162,6 +162,23 @@ test "a request with a bad or a conflicting size is refused whole" with scenario
   })
 }
 
+test "a conflicting size is named" with scenarios {
+  with_server(() => {
+    bank = open_bank()
+    expect ask(bank.loans, "2", "deep", [("1.0", 40), ("1.1", 40)], "yaml").status() == 201
+    for (lines, message) in [
+      (1000, "the difference from 1.1 to 2 is recorded as 40 lines, not 41"),
+      (999, "the whole of 2 is recorded as 1000 lines, not 999"),
+    ] {
+      refused = ask(bank.cards, "2", "deep", [("1.0", 40), ("1.1", 41)], "yaml", lines)
+      expect is_refused(refused, 409, "size_differs") and refused.text_at("message") == message
+    }
+
+    twice = ask(bank.cards, "2", "deep", [("1", 5), ("1", 6)])
+    expect twice.text_at("message") == "the difference from 1 to 2 is recorded as 5 lines, not 6"
+  })
+}
+
 // ## Reviews
 
 // `from` is "" for a full review.
