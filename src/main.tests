@@ -179,6 +179,47 @@ test "a conflicting size is named" with scenarios {
   })
 }
 
+// Names that JSON escapes, that look like a message's placeholders, and that are as long as can be.
+const odd_names: List<Text> = [`"\<&`, `{from}{to}{0}%s`, "a".repeat(200), "b".repeat(200)]
+
+type OddName = Int where 0 <= it <= 3
+type Few = Int where 0 <= it <= 2
+
+test "a refusal names the first size that differs, whatever the releases are called" (
+  asks: [(OddName, Few, [(OddName, Few); 3]); 30],
+) with scenarios {
+  set_time_limit(120s)
+  with_server(() => {
+    bank = open_bank()
+    var recorded = Map<Text, Int>()  // by how a message names the link
+    for (release, lines, drawn) in asks {
+      to = odd_names[release]
+      differences =
+        drawn.filter(each => each.0 != release).map(each => (odd_names[each.0], Int(each.1)))
+      var sizes: List<(Text, Int)> = [("the whole of {to}", lines)]
+      for (from, size) in differences { sizes.push(("the difference from {from} to {to}", size)) }
+
+      var known = copy recorded, complaints = List<Text>()
+      for (link, size) in sizes {
+        first = known.get_or_insert(link, size)
+        if first != size {
+          complaints.push("{link} is recorded as {first} lines, not {size}")
+        }
+      }
+
+      reply = ask(bank.cards, to, "deep", differences, lines: lines)
+      if complaints.first() is some(message) {
+        expect reply.status() == 409
+        expect json.parse(reply.body).at("message").text() == message
+        expect reply.text_at("error") == "size_differs"
+      } else {
+        expect reply.status() is 200 | 201
+        recorded = known
+      }
+    }
+  })
+}
+
 // ## Reviews
 
 // `from` is "" for a full review.
