@@ -22,6 +22,7 @@
 ## Other rules
 - A request has to give the size of the whole release, so one that isn't blocked always has a chain to propose.
 - A size belongs to its package and not to the request that brought it. It serves every team, and stays when that request is canceled.
+- 409 `size_differs` names the first size that differs: the whole release, and then the differences in the order sent. Its message is like `the whole of 2 is recorded as 1000 lines, not 999` or `the difference from 1.1 to 2 is recorded as 40 lines, not 41`. A difference that's sent twice with two sizes gets the second form, with the first size as the recorded one.
 - A link of 0 lines is missing until a reviewer passes it.
 - Of chains with equally few unread lines, the one with the fewest missing links is proposed, and then the shortest. If they still tie, their releases are compared from the last one back, and the name that sorts first wins. A link that's offered for another request still counts as unread.
 - Of several passes of a link, or findings against a release, an answer shows the oldest.

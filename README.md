@@ -86,7 +86,7 @@ Checked on every change, and not proved: the limits on a package.
 Only tested:
 - That each route passes its input to those functions and sends their result as JSON, and that a caller who is allowed isn't refused.
 - That the pages of a queue have each of the other offers once, and that only the last is short. The other lists are only tested too.
-- That an answer shows the oldest of several passes or findings.
+- That an answer shows the oldest of several passes or findings, and that `size_differs` names the first size that differs.
 - That the name shown on a review or a withdrawal is its account's, that `?reviewer=` finds the account that logging in would, and which accounts count as the admin.
 - That findings and withdrawals are still taken once teams have filled memory, and that a repeated request gets the current answer.
 - Who may read, and that someone with no role can't tell what's been requested or reviewed.

@@ -318,15 +318,22 @@ fn State.record_sizes(edit self, package: Name, sizes: [(Link, Lines)]) {
     invariant adds_sizes(@links, old @links, package, sizes[..done])
 
     match @links.get(link_key(package, link)) {
-      some(known) => if known != lines {
-        fail error.conflict(
-          "one of these links is recorded as {known} lines, not {lines}",
-          code: "size_differs",
-        )
-      }
+      some(known) => if known != lines { fail size_differs(link, known, lines) }
       none => @links.insert(link_key(package, link), lines)
     }
   }
+}
+
+// An error's own message is logged, so it can't have a name that a client wrote. The route sends
+// this sentence in its place.
+fn size_differs(link: Link, known: Lines, given: Lines) -> error.Error {
+  which = match link.from {
+    none => "the whole of {link.to}"
+    some(from) => "the difference from {from} to {link.to}"
+  }
+
+  message = "{which} is recorded as {known} lines, not {given}"
+  error.with_sentence(error.conflict(code: "size_differs"), `{message}`, [("message", message)])
 }
 
 fn State.add_request(edit self, edit tx: Tx, wanted: Wanted) -> Text {

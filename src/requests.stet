@@ -22,7 +22,17 @@ pub fn add_routes(edit router: http.Router<Text>) {
   router.read("GET /requests", list)
   router.read("GET /requests/:id", show)
   router.write("DELETE /requests/:id", cancel)
-  router.with(http.Options { max_body: 512 << 10 }, group => group.write("POST /requests", submit))
+  router.with(http.Options { max_body: 512 << 10 }, large => {
+    large.with_errors(send_sentence, group => group.write("POST /requests", submit))
+  })
+}
+
+data Refusal is Json { error: Text, message: Text }
+
+// Sends the message that says which size differs, and leaves any other failure to the server.
+fn send_sentence(_request: Request, failure: error.Error) -> Response {
+  some((_, [("message", message)])) = failure.sentence() else fail failure
+  http.json(failure.status, json.encode(Refusal { error: failure.client_code(), message }))
 }
 
 data Difference is Json { from: Name, lines: Lines }
