@@ -78,6 +78,7 @@ Proved of the functions that the routes call:
 - A request that's taken, even one that the team had already made, records its sender as an asker, and nobody else.
 - A withdrawal reports exactly the requests that had evidence or a finding, and now have neither. Withdrawing a pass never makes a release trusted.
 - A team's answer has a standing finding and no chain if it's blocked, and otherwise the proposed chain, with each link's recorded size, a standing pass wherever there is one, and the right `unread_lines`. It says trusted exactly when no link is missing.
+- A review is shown with its recorded judgment, note, name and time, and a withdrawal with its own recorded reason, name and time.
 - An answer is only worked out by a read, so no change stores one for a repeat.
 - A reviewer's queue is drawn from exactly the offers that they're qualified for, and has none of a package that they've asked for. Each item has the highest needed level that they can give, and counts the requests up to that level.
 
@@ -87,7 +88,7 @@ Only tested:
 - That each route passes its input to those functions and sends their result as JSON, and that a caller who is allowed isn't refused.
 - That the pages of a queue have each of the other offers once, and that only the last is short. The other lists are only tested too.
 - That an answer shows the oldest of several passes or findings, and that `size_differs` names the first size that differs.
-- That the name shown on a review or a withdrawal is its account's, that `?reviewer=` finds the account that logging in would, and which accounts count as the admin.
+- That a review or a withdrawal is recorded with its account's name and the time that it was made, that `?reviewer=` finds the account that logging in would, and which accounts count as the admin.
 - That findings and withdrawals are still taken once teams have filled memory, and that a repeated request gets the current answer.
 - Who may read, and that someone with no role can't tell what's been requested or reviewed.
 - That the search ends and nothing panics, and races, crashes and disk failures.

@@ -4,7 +4,7 @@ import tasks
 import server/access_test { Customer }
 import server/request_search
 import server/scenarios {
-  Reply, TestClient, anonymous, as_user, count_writes_containing, kill, start,
+  Reply, TestClient, anonymous, as_user, count_writes_containing, kill, start, wait,
 }
 import server/two_worlds
 import server/verbs { Verbs }
@@ -350,6 +350,8 @@ fn withdraw(client: TestClient, given: Reply) -> Reply {
   client.post("/reviews/{given.text_at("id")}/withdrawal", `{"reason":"a mistake"}`)
 }
 
+fn time_at(reply: Reply, path: Str) -> Moment { json.decode<Moment>(reply.json_at(path)) }
+
 fn ids_of(replies: [Reply]) -> Text { json.encode(replies.map(reply => reply.text_at("id"))) }
 
 test "a withdrawal reopens just the requests that are left without a chain" with scenarios {
@@ -372,6 +374,23 @@ test "a withdrawal reopens just the requests that are left without a chain" with
     expect look_up(bank, two_lightly).json_at("chain.0.review") == spare.body
     expect look_up(bank, three).int_at("unread_lines") == 10
     expect withdraw(bank.senior, middle).text_at("error") == "already_withdrawn"
+  })
+}
+
+test "a withdrawal shows when it was made, and the review keeps its own time" with scenarios {
+  with_server(() => {
+    bank = open_bank()
+    _ = ask(bank.cards, "1", "deep")
+    given = review(bank.senior, "", "1", "deep")
+    expect given.is_time_near("reviewed_at", 0s)
+    wait(2s)
+    withdrawn = withdraw(bank.senior, given)
+    expect withdrawn.text_at("review.reviewed_at") == given.text_at("reviewed_at")
+    gap = time_at(withdrawn, "review.withdrawal.at") - time_at(given, "reviewed_at")
+    expect 2s <= gap < 2.1s
+
+    wait(2s)
+    expect bank.cards.get("/reviews/{given.text_at("id")}").body == withdrawn.json_at("review")
   })
 }
 

@@ -53,7 +53,10 @@ pub fn view(state: State, id: Str) -> ReviewView {
       and result.judgment() == stored.judgment
       and result.note == stored.note
       and result.reviewer == stored.signed.name
-      and (result.withdrawal is none) == (stored.withdrawal is none)
+      and result.reviewed_at == stored.signed.at
+      and result.withdrawal?.reason == stored.withdrawal?.reason
+      and result.withdrawal?.by == stored.withdrawal?.signed.name
+      and result.withdrawal?.at == stored.withdrawal?.signed.at
   }
 
   review = error.found(state.reviews.get(id))
