@@ -476,6 +476,43 @@ test "a key is refused for another request, and once its sender has left the tea
   })
 }
 
+test "a request isn't repeated under its key once its sender is on another team" with scenarios {
+  with_server(() => {
+    bank = open_bank()
+    cy = appoint(bank.boss, "cy", `{"team":"loans"}`)
+    keyed = cy.client.with_header("idempotency-key", "xz-1")
+    expect ask(keyed, "1", "deep", package: "xz").status() == 201
+
+    give_role(bank.boss, cy, on_cards)
+    expect is_refused(ask(keyed, "1", "deep", package: "xz"), 409, "already_done")
+    expect column(bank, "/requests", "team") == ["loans"]
+  })
+}
+
+test "a reviewer's writes aren't answered again after any change of their role" with scenarios {
+  with_server(() => {
+    bank = open_bank()
+    bo = appoint(bank.boss, "bo", up_to_deep)
+    _ = ask(bank.cards, "1", "deep")
+    reviewing = bo.client.with_header("idempotency-key", "review")
+    withdrawing = bo.client.with_header("idempotency-key", "withdrawal")
+    given = review(reviewing, "", "1", "deep")
+    expect review(reviewing, "", "1", "deep").body == given.body
+    expect withdraw(withdrawing, given).status() == 200
+
+    match each(some(up_to(:light)), some(on_cards), none) {
+      some(role) => give_role(bank.boss, bo, role)
+      none => expect bank.boss.delete("/people/{bo.id}/role").status() == 204
+    }
+
+    for repeat in [review(reviewing, "", "1", "deep"), withdraw(withdrawing, given)] {
+      expect is_refused(repeat, 409, "already_done")
+    }
+
+    expect column(bank, "/reviews", "id") == [given.text_at("id")]
+  })
+}
+
 // A day's keys are kept in memory, and evidence can be thousands of times a request's size.
 test "a request's key doesn't keep a copy of its evidence" with scenarios {
   with_server(() => {
