@@ -716,6 +716,21 @@ test "a refused request bars nobody, and takes no place in a page" with scenario
   })
 }
 
+test "a pass that was given before asking still counts" with scenarios {
+  with_server(() => {
+    bank = open_bank()
+    al = appoint(bank.boss, "al", up_to_deep)
+    _ = ask(bank.loans, "1", "deep")
+    given = review(al.client, "", "1", "deep")
+    give_role(bank.boss, al, on_cards)
+    asked = ask(al.client, "1", "deep")
+    expect asked.text_at("status") == "trusted" and asked.json_at("chain.0.review") == given.body
+
+    give_role(bank.boss, al, up_to_deep)
+    expect withdraw(al.client, given).status() == 200
+  })
+}
+
 type Who = Int where 0 <= it <= 1
 type Package = curl | zlib | zlibx  // One's name begins with another's.
 
@@ -1010,6 +1025,23 @@ test "a pass, a finding and two requests that race leave the release blocked" wi
     expect statuses.sorted() == [200, 201, 201, 201]
     expect bank.boss.get("/requests?status=blocked").int_at("items.size") == 2
     expect offers(bank.senior).is_empty()
+  })
+}
+
+test "of a request and a pass that race with a change of role, at most one is taken"
+    with scenarios {
+  with_server(() => {
+    bank = open_bank()
+    al = appoint(bank.boss, "al", on_cards)
+    _ = ask(bank.cards, "1", "deep")
+    statuses = simulate(only: [], () => tasks.map_index(3, i => match i {
+      0 => ask(al.client, "1", "deep").status()
+      1 => bank.boss.put("/people/{al.id}/role", up_to_deep).status()
+      else => review(al.client, "", "1", "deep").status()
+    }))
+
+    expect (statuses[0], statuses[1], statuses[2]) is (200, 204, 403) | (403, 204, 201 | 403)
+    expect review(al.client, "", "1", "deep").status() == if statuses[0] == 200 { 403 } else { 201 }
   })
 }
 
