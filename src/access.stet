@@ -32,12 +32,17 @@ pub fn qualification(state: State, caller: SignedIn<Text>) -> Level {
     else fail error.forbidden("you aren't a reviewer", code: "not_qualified")
 }
 
+// A reviewer's queue leaves out what they may not pass, so that nobody reads in vain.
+pub fn may_pass(state: State, member: Text, package: Name) -> Bool {
+  not state.has_asked(member, package)
+}
+
 pub fn permit_review(state: State, tx: Tx, package: Name, judgment: Judgment) {
   if not state.is_qualified(tx.user_id, judgment.level) {
     fail error.forbidden("you aren't qualified to review at this level", code: "not_qualified")
   }
 
-  if judgment.verdict is :pass and state.has_asked(tx.user_id, package) {
+  if judgment.verdict is :pass and not may_pass(state, tx.user_id, package) {
     fail error.forbidden("you can't pass a package that you've asked for", code: "own_request")
   }
 }

@@ -66,8 +66,7 @@ fn offers_for(
   state.offers.all_with_key(it => it.qualification, qualification.name)
 }
 
-// One page of what a reviewer with this qualification is offered. It leaves out the packages that
-// they've asked for, since they couldn't pass what they'd read.
+// One page of what a reviewer with this qualification is offered.
 pub fn page(state: State, member: Text, qualification: Level, paging: Paging) -> Listed<OfferView> {
   claim every item in result.items {
     qualification.meets(item.level)
@@ -78,7 +77,7 @@ pub fn page(state: State, member: Text, qualification: Level, paging: Paging) ->
   }
 
   rows = offers_for(state, qualification).page(paging.cursor, paging.limit, (key, row) => {
-    if state.has_asked(member, key.0) { none } else { some((key, row)) }
+    if access.may_pass(state, member, key.0) { some((key, row)) } else { none }
   })
 
   Listed { items: rows.items.map(((key, row)) => view(key, row, qualification)), next: rows.next }
