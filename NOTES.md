@@ -1,12 +1,7 @@
 # Notes
 
 ## Open questions about the spec
-- **How far does a finding reach?** The spec only says that it blocks a request. Here it's against a release, at every level, and outweighs any pass. No chain may go through that release either, so a later release needs a chain around it, even if its difference removes the fault.
-- **Whose size counts when two teams disagree?** The first one supplied. A request that gives another size for the same link is refused, until a reviewer or the admin corrects the recorded one. The service never sees the code, so it can't check a size.
-- **Does a difference count in both directions?** No. Reading the change from 1.0 to 1.1 says nothing for 1.0.
-- **Do a reviewer's past reviews fall with their qualification?** No. They stand until they're withdrawn, which the admin can do.
-- **How much may one team store?** There's no quota, and a size outlasts its request. One team can fill a package with 50 requests, or the share of memory that all requests have, and other teams are then refused. Sizes can only be removed one at a time. A quota would need a number, and an owner for each size.
-- **How does the admin know who has joined?** Only by a name that anyone may choose, and a Cyrillic `е` makes a second `Sen`. So they should get the account's id from the person. Invitations or the bank's own sign-in would close that.
+None.
 
 ## What must always hold
 1. A release is trusted only through an unbroken chain from a full review, with every link passed at the required level or higher.
@@ -20,6 +15,12 @@
 9. A finding is withdrawn only by the admin, or by its reviewer while qualified for its level.
 
 ## Other rules
+- A finding is against its release at every level, and outweighs any pass. No chain goes through that release, so a later release needs a chain around it, even if its difference removes the fault.
+- The first size supplied for a link counts until a reviewer or the admin corrects it, and a request that gives another is refused.
+- A difference counts in one direction. Reading the change from 1.0 to 1.1 says nothing for 1.0.
+- Reviews outlast their reviewer's qualification. They stand until they're withdrawn.
+- Teams have no quota.
+- The admin is trusted to know who holds each account. The service can't tell look-alike names apart, or that one person has two accounts.
 - A request has to give the size of the whole release, so one that isn't blocked always has a chain to propose.
 - A size belongs to its package and not to the request that brought it. It serves every team, and stays when that request is canceled.
 - 409 `size_differs` names the first size that differs: the whole release, and then the differences in the order sent. Its message is like `the whole of 2 is recorded as 1000 lines, not 999` or `the difference from 1.1 to 2 is recorded as 40 lines, not 41`. A difference that's sent twice with two sizes gets the second form, with the first size as the recorded one.

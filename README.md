@@ -7,7 +7,7 @@ A software audit queue, as an HTTP service. A team requests a release at a level
     stet build
     ADMIN_NAME=boss ADMIN_PASSWORD='a long password' tmp/main
 
-It listens on http://127.0.0.1:8080 and saves in data/. `HOST`, `PORT` and `DATA` change those. Anyone can join, but can do nothing until the admin puts them on a team or qualifies them to review. In another shell:
+It listens on http://127.0.0.1:8080 and saves in data/. `HOST`, `PORT` and `DATA` change those. Anyone can join, but can do nothing until the admin puts them on a team or qualifies them to review. As the admin, get an account's id from the person, who is sent it on joining and on logging in. Don't pick it from `GET /people` by its name. In another shell:
 
     api() { curl -s -X "$2" "127.0.0.1:8080$3" ${1:+-H "Authorization: Bearer $1"} ${4:+--json "$4"}; echo; }
     field() { echo "$2" | python3 -c "import json, sys; print(json.load(sys.stdin)['$1'])"; }
@@ -53,6 +53,12 @@ It listens on http://127.0.0.1:8080 and saves in data/. `HOST`, `PORT` and `DATA
 | `DELETE /links?package=&from=&to=` | a reviewer, admin | Removes a link that has no standing review. An empty `from` is the whole release, which also stays while it has a request or a difference leads to it |
 
 The admin may read whatever any role may. A list returns `items` and `next`, and takes `limit` (up to 200) and `cursor` (the last page's `next`). A refusal has an `error` code and a `message`. A write that repeats an `Idempotency-Key` header isn't done again, and gets its first reply. But a repeat of `POST /requests` gets the request as it stands now, or 404 if it's been canceled. Once the sender's role has been set or taken away, a repeat gets 409 `already_done`.
+
+## Limits
+
+Teams have no quota. One team can fill a package with 50 requests, or the share of memory that all requests have, and other teams are then refused.
+
+The admin is trusted to know who holds each account. Anyone may choose any free name, and the service can't tell look-alike names apart, such as `Sen` with a Cyrillic `е`. Nor can it tell that one person has two accounts, who could then ask with one and pass with the other.
 
 A name is up to 200 printable ASCII characters with no spaces, a note 4,000 bytes, and a size a billion lines. A request may give 1,000 differences. A package may have 50,000 links, 10,000 requests, and 10,000 each of standing passes and findings. Each write works its whole package out again while other writes wait. That took about 50 ms with 50,000 links, and up to 1.4 s with every limit reached, the longest names and a chain of 25,000 releases, or 3.4 s on a busy server. A write is stopped after 10 s of CPU time. A page of the queue steps over the offers of its caller's own packages, which took 0.25 s for 200,000.
 
