@@ -5,9 +5,9 @@ None.
 
 ## What must always hold
 1. A release is trusted only through an unbroken chain from a full review, with every link passed at the required level or higher.
-2. Each proposed chain has the fewest unread lines available.
+2. Each proposed chain has the fewest unread lines available, and a reviewer who is offered a link can cover it with one pass.
 3. Withdrawing a review reopens exactly the requests left without a chain.
-4. Nobody is told to trust a release that has a finding against it, or one whose chain goes through such a release.
+4. Nobody is told to trust a release that has a finding. Nor are they told to trust a chain through one, unless the next link's pass fixes every finding against it, at that finding's level or higher.
 5. Only someone who is qualified for a level can give a review at that level.
 6. A review is never lost or rewritten. It can only be withdrawn, by its reviewer or the admin.
 7. Every link that an open request is missing is offered to each qualified reviewer who may pass it, and just once however many requests need it.
@@ -15,7 +15,14 @@ None.
 9. A finding is withdrawn only by the admin, or by its reviewer while qualified for its level.
 
 ## Other rules
-- A finding is against its release at every level, and outweighs any pass. No chain goes through that release, so a later release needs a chain around it, even if its difference removes the fault.
+- A finding blocks its release at every level, and outweighs any pass, even once a later release has fixed it.
+- A pass of a difference may list in `fixes` the findings against its `from` that it removes. More than 20 ids, an id twice, or any id in a finding or a review of a whole release gets 400. After the checks of the reviewer and the link, any id that isn't a standing finding against that package's `from` gets 409 `unknown_finding`, and after that, any finding above the pass's level gets 409 `level_too_low`. A package's limit on passes is only checked as the pass is saved, so it comes last.
+- A link is covered only by a single standing pass, at the request's level or higher, whose `fixes` has every standing finding against the link's `from`. Otherwise all its lines are unread. A pass that names too few is still taken. A withdrawn finding needs no fix, and a pass that named it still counts, and still shows it.
+- The link into a faulty release needs a pass too. A finding alone covers nothing.
+- A difference between two releases that both have findings is on no chain, until a standing pass of it, at any level, fixes all of those against its `from`.
+- No chain goes through a release with more than 20 standing findings.
+- A request needs a missing link at its own level, or at that of the highest standing finding against the link's `from`, whichever is higher. Who is offered the link, and its `level` and `requests`, go by that.
+- Each link in an answer or in the queue lists the standing findings against its `from` as `must_fix`, and those against its `to` as `known`, oldest first.
 - The first size supplied for a link counts until a reviewer or the admin corrects it, and a request that gives another is refused.
 - A difference counts in one direction. Reading the change from 1.0 to 1.1 says nothing for 1.0.
 - Reviews outlast their reviewer's qualification. They stand until they're withdrawn.
@@ -26,8 +33,8 @@ None.
 - 409 `size_differs` names the first size that differs: the whole release, and then the differences in the order sent. Its message is like `the whole of 2 is recorded as 1000 lines, not 999` or `the difference from 1.1 to 2 is recorded as 40 lines, not 41`. A difference that's sent twice with two sizes gets the second form, with the first size as the recorded one.
 - A link of 0 lines is missing until a reviewer passes it.
 - Of chains with equally few unread lines, the one with the fewest missing links is proposed, and then the shortest. If they still tie, their releases are compared from the last one back, and the name that sorts first wins. A link that's offered for another request still counts as unread.
-- Of several passes of a link, or findings against a release, an answer shows the oldest.
-- A new finding reopens the requests whose only chains went through that release. Withdrawing the last one leaves each request that it blocked either trusted or open, and only the open ones count as reopened.
+- Of several passes that cover a link, or findings against a release, an answer shows the oldest.
+- A new finding, or the withdrawal of a fix, reopens just the requests that it leaves without a chain. Withdrawing a release's last finding leaves each request that it blocked either trusted or open, and only the open ones count as reopened.
 - An account has asked for a package once its `POST /requests` has succeeded, with 201 or 200, and that outlasts the request and any change of role. Its passes of that package then get 403 `own_request`, after the check of its qualification and before that of the link. It may still give findings, and its teammates and earlier passes are unaffected.
 - A reviewer's queue leaves out the packages that they've asked for. Only a queue's last page is short.
 - A refused request bars nobody, and nor does one that was saved before askers were recorded.
