@@ -408,10 +408,38 @@ fn State.check_known(self, package: Name, link: Link) {
   }
 }
 
+// True if all that it fixes are standing findings against its `from`, at its level or lower.
+pub spec fn may_fix(reviews: Reviews, package: Name, judgment: Judgment) -> Bool {
+  every id in judgment.fixes {
+    standing_judgment(reviews.row(id), package) is some(fixed)
+      and fixed.verdict is :finding
+      and judgment.link.from == some(fixed.link.to)
+      and Int(fixed.level) <= Int(judgment.level)
+  }
+}
+
+fn State.check_fixes(self, package: Name, judgment: Judgment) {
+  claim succeeds == may_fix(@reviews, package, judgment)
+
+  levels = judgment.fixes.map(id => @finding_level(package, judgment.link.from, id))
+  if levels.any(level => level is none) {
+    fail error.conflict(
+      "only a standing finding against `from` can be fixed",
+      code: "unknown_finding",
+    )
+  }
+
+  if levels.any(level => level is some(needed) and not judgment.level.meets(needed)) {
+    fail error.conflict("a fix has to be at its finding's level or higher", code: "level_too_low")
+  }
+}
+
 // Any known link may be reviewed, and not only one that a request is missing. The cheapest chain
 // can change while someone reads, and a fault can turn up in a release that's already trusted.
 pub fn State.add_review(edit self, id: Text, review: Review) {
-  claim succeeds == ((old @links).row(link_key(review.package, review.judgment.link)) is not none)
+  claim succeeds
+    == ((old @links).row(link_key(review.package, review.judgment.link)) is not none
+      and may_fix(old @reviews, review.package, review.judgment))
   claim identical(@links, old @links)
     and only_statuses_differ(@requests, old @requests, review.package)
   claim if succeeds {
@@ -423,6 +451,7 @@ pub fn State.add_review(edit self, id: Text, review: Review) {
   claim if succeeds { @is_settled_change(old self, review.package) }
 
   @check_known(review.package, review.judgment.link)
+  @check_fixes(review.package, review.judgment)
   @reviews.insert(id, review)
   @settle(review.package)
 }

@@ -9,8 +9,13 @@ import ./names { Name }
 pub type Verdict = pass | finding
 pub Verdict is Json
 
+pub const max_fixes = 20
+
+// The ids of the findings against a link's `from` that its difference removes.
+pub type Fixes = List<Text> where it.size <= max_fixes
+
 // What a review says. A finding is against the release that its link leads to.
-pub data Judgment { link: Link, level: Level, verdict: Verdict }
+pub data Judgment { link: Link, level: Level, verdict: Verdict, fixes: Fixes = [] }
 
 // One package's links, and its reviews that haven't been withdrawn, by id and oldest first.
 pub data Dossier { sizes: Map<Link, Lines> = Map(), reviews: Map<Text, Judgment> = Map() }

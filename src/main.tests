@@ -642,6 +642,90 @@ test "a shared link is offered until its last request is canceled" with scenario
   })
 }
 
+// ## Fixes
+
+fn id_of(given: Reply) -> Text { given.text_at("id") }
+
+// A review that names these ids in its `fixes`. `from` is "" for a full review.
+fn fix(
+  reviewer: TestClient,
+  from: Str,
+  to: Str,
+  level: Str,
+  ids: [Text],
+  verdict: Str = "pass",
+  package: Str = "zlib",
+) -> Reply {
+  origin: Text? = if from.is_empty() { none } else { from }
+  body = json.object()
+    .put("package", package)
+    .put("from", origin)
+    .put("to", to)
+    .put("level", level)
+    .put("verdict", verdict)
+    .put("fixes", ids)
+    .put("note", "a {verdict}")
+  reviewer.post("/reviews", body.finish())
+}
+
+test "a review shows its fixes as they were sent" with scenarios {
+  with_server(() => {
+    bank = open_bank()
+    _ = ask(bank.cards, "1", "deep")
+    _ = ask(bank.cards, "2", "deep", [("1", 10)])
+    first = review(bank.senior, "", "1", "deep", "finding")
+    second = fix(bank.junior, "", "1", "light", [], "finding")
+    expect first.json_at("fixes") == "[]" and second.json_at("fixes") == "[]"
+
+    given = fix(bank.senior, "1", "2", "deep", [id_of(second), id_of(first)])
+    expect given.status() == 201 and given.json_at("fixes") == ids_of([second, first])
+    expect withdraw(bank.senior, first).status() == 200
+    kill()
+    start([])
+    expect bank.cards.get("/reviews/{id_of(given)}").body == given.body
+  })
+}
+
+test "a fix is refused for its form, its reviewer, its link, its findings and then its level"
+    with scenarios {
+  with_server(() => {
+    bank = open_bank()
+    al = appoint(bank.boss, "al", on_cards)
+    for package in ["zlib", "curl"] {
+      _ = ask(al.client, "1", "deep", [], package)
+      _ = ask(al.client, "2", "deep", [("1", 10)], package)
+    }
+
+    give_role(bank.boss, al, up_to_deep)
+    fault = id_of(review(bank.senior, "", "1", "deep", "finding"))
+    withdrawn = review(bank.senior, "", "1", "light", "finding")
+    _ = withdraw(bank.senior, withdrawn)
+    strangers: List<Text> = [
+      id_of(withdrawn),
+      id_of(review(bank.senior, "", "1", "light")),
+      id_of(review(bank.senior, "1", "2", "light", "finding")),
+      id_of(review(bank.senior, "", "1", "light", "finding", "curl")),
+      "",
+      "x".repeat(60_000),
+    ]
+    before = bank.boss.get("/reviews").body
+
+    expect fix(bank.junior, "0", "2", "deep", List.filled_by(21, i => "{i}")).status() == 400
+    expect fix(bank.junior, "0", "2", "deep", ["a", "b", "a"]).status() == 400
+    expect fix(bank.junior, "0", "2", "deep", ["a"], "finding").status() == 400
+    expect fix(bank.junior, "", "2", "deep", ["a"]).status() == 400
+    expect is_refused(fix(bank.junior, "0", "2", "deep", ["a"]), 403, "not_qualified")
+    expect is_refused(fix(al.client, "0", "2", "deep", ["a"]), 403, "own_request")
+    expect is_refused(fix(bank.senior, "0", "2", "deep", ["a"]), 409, "unknown_link")
+    for id in strangers {
+      expect is_refused(fix(bank.senior, "1", "2", "light", [fault, id]), 409, "unknown_finding")
+    }
+
+    expect is_refused(fix(bank.senior, "1", "2", "standard", [fault]), 409, "level_too_low")
+    expect bank.boss.get("/reviews").body == before
+  })
+}
+
 // ## Someone who has asked, and is made a reviewer
 
 // Each offer as "package from>to". Every page but the last has to be full, and only an empty queue
@@ -1079,7 +1163,7 @@ fn set_up_customer(name: Str) -> Customer {
   leaver = appoint(boss, "{name}_leaver", `{"reviews_up_to":"deep"}`)
   _ = boss.delete("/people/{leaver.id}/role")
 
-  (first, second, third) = ("{name}1", "{name}2", "{name}3")
+  (first, second, third, fourth) = ("{name}1", "{name}2", "{name}3", "{name}4")
   _ = ask(team, first, "deep")
   _ = ask(team, second, "light", [(first, 10)])
   _ = ask(team, third, "standard", [(first, 30), (second, 10)])
@@ -1087,7 +1171,9 @@ fn set_up_customer(name: Str) -> Customer {
   _ = team.delete("/requests/{ask(team, third, "deep").text_at("id")}")
   for level in ["standard", "deep"] { _ = review(senior, "", first, level) }
   _ = withdraw(junior, review(junior, first, second, "light"))
-  _ = review(senior, second, third, "deep", "finding")
+  findings = ["light", "deep"].map(level => id_of(review(senior, second, third, level, "finding")))
+  _ = ask(team, fourth, "light", [(third, 5)])
+  _ = fix(senior, third, fourth, "deep", findings)
   _ = senior.put("/links", `{"package":"zlib","from":null,"lines":1000,"to":"` + first + `"}`)
   _ = senior.get("/links?package=zlib")
   Customer {

@@ -6,7 +6,7 @@ import server/http { Created, Reply, Request, Response, SignedIn }
 import server/verbs { Verbs }
 import ./access
 import ./chains { Link }
-import ./dossier { Dossier, Judgment, Verdict }
+import ./dossier { Dossier, Fixes, Judgment, Verdict }
 import ./levels { Level }
 import ./links
 import ./names { Name }
@@ -29,6 +29,7 @@ pub data ReviewView {
   to: Name,
   level: Level,
   verdict: Verdict,
+  fixes: Fixes,
   note: Text,
   reviewer: Text,
   reviewed_at: Moment,
@@ -38,7 +39,7 @@ pub data ReviewView {
 pub ReviewView is Json { writes_null = true }
 
 pub spec fn ReviewView.judgment(self) -> Judgment {
-  Judgment { link: Link { from: @from, to: @to }, level: @level, verdict: @verdict }
+  Judgment { link: Link { from: @from, to: @to }, level: @level, verdict: @verdict, fixes: @fixes }
 }
 
 pub spec fn ReviewView.stands_in(self, found: Dossier) -> Bool {
@@ -60,7 +61,7 @@ pub fn view(state: State, id: Str) -> ReviewView {
   }
 
   review = error.found(state.reviews.get(id))
-  Judgment { link, level, verdict } = review.judgment
+  Judgment { link, level, verdict, fixes } = review.judgment
   ReviewView {
     id,
     package: review.package,
@@ -68,6 +69,7 @@ pub fn view(state: State, id: Str) -> ReviewView {
     to: link.to,
     level,
     verdict,
+    fixes,
     note: review.note,
     reviewer: review.signed.name,
     reviewed_at: review.signed.at,
@@ -85,13 +87,20 @@ data NewReview is Json {
   to: Name,
   level: Level,
   verdict: Verdict,
+  fixes: Fixes = [],
   note: Note = "",
 }
 
 fn add(caller: SignedIn<Text>, request: Request, new: NewReview) -> Response {
   link = links.sent_link(new.from, new.to)
   error.check(new.verdict is :pass or not new.note.is_blank(), "a finding needs a note")
-  judgment = Judgment { link, level: new.level, verdict: new.verdict }
+  error.check(Set.of(new.fixes).size == new.fixes.size, "`fixes` has an id twice")
+  error.check(
+    new.fixes.is_empty() or (new.verdict is :pass and link.from is not none),
+    "only a pass of a difference can fix a finding",
+  )
+
+  judgment = Judgment { link, level: new.level, verdict: new.verdict, fixes: new.fixes }
   database.write(request, caller, (state, tx) => {
     access.permit_review(state, tx, new.package, judgment)
     if judgment.verdict is :finding { tx.allow_when_full() }

@@ -150,7 +150,7 @@ pub const database = saved_state.Database<State>.new()
 
 pub fn State.new() -> State { State {} }
 
-// The routes and the rules both ask these four, so a slip in one would fool both.
+// The routes and the rules both ask these five, so a slip in one would fool both.
 pub fn State.team_of(self, member: Str) -> Name? {
   claim every team: Name {
     (result == some(team)) == (@roles.row(member) == some(:requester(team)))
@@ -183,6 +183,19 @@ pub fn State.has_asked(self, member: Text, package: Name) -> Bool {
   claim result == (@askers.row((member, package)) is not none)
 
   @askers.has((member, package))
+}
+
+// The review's level, if it's a standing finding against that release.
+fn State.finding_level(self, package: Name, release: Name?, id: Text) -> Level? {
+  claim result == match standing_judgment(@reviews.row(id), package) {
+    some(found) if found.verdict is :finding and release == some(found.link.to) => some(found.level)
+    else => none
+  }
+
+  review = try @reviews.get(id)
+  Judgment { link, level, verdict, .. } = review.judgment
+  is_standing = review.package == package and review.withdrawal is none
+  if is_standing and verdict is :finding and release == link.to { level } else { none }
 }
 
 fn State.is_reviewed(self, key: LinkKey) -> Bool {
@@ -309,6 +322,20 @@ pub State is saved_state.Stored {
     kept_not_by_asker =
       tx.keeps_rule("nobody passes a link of a package that they've asked for", not_by_asker)
     proved require kept_not_by_asker
+
+    fixes_stand = reviews.all_changes(before.reviews, (_, was, now) => match (was, now) {
+      (none, some(added)) => added.judgment.fixes.all(id => {
+        before.finding_level(added.package, added.judgment.link.from, id) is some(needed)
+          and added.judgment.level.meets(needed)
+      })
+      else => true
+    })
+
+    kept_fixes_stand = tx.keeps_rule(
+      "a review fixes only standing findings against its `from`, up to its own level",
+      fixes_stand,
+    )
+    proved require kept_fixes_stand
 
     only_withdrawn = reviews.all_changes(before.reviews, (_, was, now) => match (was, now) {
       (none, _) => true

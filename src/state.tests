@@ -134,6 +134,28 @@ test "nobody passes a link of a package that they've asked for" {
   expect is_allowed(later, "cat", state => state.reviews.put("new", review))
 }
 
+test "a review fixes only standing findings against its `from`, up to its own level" {
+  var finding = pass_by("sen", :standard), fix = pass_by("sen", each(:standard, :deep))
+  finding.judgment.verdict = :finding
+  fix.judgment.link = Link { from: "1", to: "2" }
+  fix.judgment.fixes = ["fault"]
+  flaw = each(0..=7)
+  match flaw {
+    1 => fix.judgment.level = :light
+    2 => fix.judgment.link = Link { from: "2", to: "1" }
+    3 => fix.judgment.link = whole
+    4 => fix.judgment.fixes = ["fault", "old"]
+    5 => fix.judgment.fixes = ["fault", "none"]
+    6 => finding.package = "curl"
+    7 => finding.withdrawal = Withdrawal { reason: "why", signed: signed_by("sen") }
+    else => {}
+  }
+
+  var later = bank()
+  later.reviews.put("fault", finding)
+  expect is_allowed(later, "sen", state => state.reviews.put("new", fix)) == (flaw == 0)
+}
+
 test "a review is never removed or rewritten, but only withdrawn" {
   member = each("jun", "boss")
   expect not is_allowed(bank(), member, state => state.reviews.remove("old"))
