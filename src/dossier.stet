@@ -25,34 +25,58 @@ pub Status is Json
 
 // ## The rules, as the claims state them
 
-pub spec fn is_finding_against(review: Judgment, release: Name) -> Bool {
-  review.verdict is :finding and review.link.to == release
+// In these, `release` may be a link's `from`. A whole release's is none, which has no findings.
+pub spec fn is_finding_against(review: Judgment, release: Name?) -> Bool {
+  review.verdict is :finding and release == some(review.link.to)
 }
 
 pub spec fn is_pass_of(review: Judgment, link: Link, level: Level) -> Bool {
   review.verdict is :pass and review.link == link and review.level.meets(level)
 }
 
-pub spec fn Dossier.has_finding(self, release: Name) -> Bool {
+pub spec fn Dossier.has_finding(self, release: Name?) -> Bool {
   any _, review in @reviews { is_finding_against(review, release) }
 }
 
-pub spec fn Dossier.has_pass(self, link: Link, level: Level) -> Bool {
-  any _, review in @reviews { is_pass_of(review, link, level) }
+// Their ids, oldest first.
+pub spec fn Dossier.findings_against(self, release: Name?) -> [Text] {
+  @reviews.entry_list()
+    .filter(entry => is_finding_against(entry.value, release))
+    .map(entry => entry.key)
 }
 
-// A chain that could be proposed: its sizes are known, and no release on it has a finding.
+// True if this one pass fixes every finding against the link's `from`, at that finding's level.
+pub spec fn Dossier.covers(self, pass: Judgment, link: Link, level: Level) -> Bool {
+  is_pass_of(pass, link, level) and every id, review in @reviews {
+    if is_finding_against(review, link.from) {
+      pass.fixes.has(id) and pass.level.meets(review.level)
+    }
+  }
+}
+
+pub spec fn Dossier.is_covered(self, link: Link, level: Level) -> Bool {
+  any _, review in @reviews { @covers(review, link, level) }
+}
+
+// True if the link may be on a chain. One from a faulty release to another probably carries the
+// fault on, so it only may once a reviewer has said otherwise.
+pub spec fn Dossier.is_usable(self, link: Link) -> Bool {
+  @sizes.has(link)
+    and @findings_against(link.from).size <= max_fixes
+    and if @has_finding(link.from) and @has_finding(link.to) { @is_covered(link, :light) }
+}
+
+// A chain that could be proposed or, if the release has a finding, could be the start of one.
 pub spec fn Dossier.allows(self, chain: [Link], release: Name) -> Bool {
-  is_chain(chain, release)
-    and every link in chain { @sizes.has(link) and not @has_finding(link.to) }
+  is_chain(chain, release) and every link in chain { @is_usable(link) }
 }
 
 pub spec fn Dossier.unread(self, chain: [Link], level: Level) -> Int {
-  chain.sum(link => if @has_pass(link, level) { 0 } else { @sizes.get(link) else 0 })
+  chain.sum(link => if @is_covered(link, level) { 0 } else { @sizes.get(link) else 0 })
 }
 
 pub spec fn Dossier.missing(self, chain: [Link], level: Level) -> Int {
-  chain.sum(link => if @has_pass(link, level) { 0 } else { 1 })
+  chain.sum(link => if @is_covered(link, level) { 0 } else { 1 })
 }
 
 // Chains are compared by unread lines, missing links, length, and where their last link starts.
@@ -72,12 +96,14 @@ pub spec fn Dossier.proposes(self, chain: [Link], release: Name, level: Level) -
 }
 
 pub spec fn Dossier.is_missing_for(self, link: Link, release: Name, level: Level) -> Bool {
-  not @has_pass(link, level)
+  not @is_covered(link, level)
     and any chain: [Link] { @proposes(chain, release, level) and chain.has(link) }
 }
 
 pub spec fn Dossier.is_evidence(self, chain: [Link], release: Name, level: Level) -> Bool {
-  @allows(chain, release) and every link in chain { @has_pass(link, level) }
+  not @has_finding(release)
+    and @allows(chain, release)
+    and every link in chain { @is_covered(link, level) }
 }
 
 pub spec fn Dossier.has_evidence(self, release: Name, level: Level) -> Bool {
@@ -91,29 +117,42 @@ pub spec fn Dossier.status(self, release: Name, level: Level) -> Status {
 
 // ## Working them out
 
-// The id of the oldest finding against each release.
-fn Dossier.findings(self) -> Map<Name, Text> {
+// The findings against one release: their ids, oldest first, and the highest of their levels.
+data Faults { ids: List<Text> = [], level: Level = :light }
+
+// A release that has no findings has no entry.
+type Findings = Map<Name, Faults>
+
+fn Dossier.findings(self) -> Findings {
   claim lists_findings(self, result)
 
-  var findings = Map<Name, Text>()
+  var findings = Map<Name, Faults>()
   for id, review in @reviews {
-    if review.verdict is :finding and not findings.has(review.link.to) {
-      findings[review.link.to] = id
-    }
+    if review.verdict is :pass { continue }
+    edit faults = findings.get_or_insert(review.link.to, Faults {})
+    faults.ids.push(id)
+    if review.level.meets(faults.level) { faults.level = review.level }
   }
 
   findings
 }
 
-// The id of each link's oldest pass at this level or higher.
-fn Dossier.passes(self, level: Level) -> Map<Link, Text> {
+fn faults_of(findings: Findings, release: Name?) -> read Faults? { findings.get(try release) }
+
+fn Judgment.fixes_all(self, findings: Findings) -> Bool {
+  faults = faults_of(findings, @link.from) else return true
+  @level.meets(faults.level) and faults.ids.all(id => @fixes.has(id))
+}
+
+// The id of the oldest pass that covers each link at this level.
+fn Dossier.passes(self, findings: Findings, level: Level) -> Map<Link, Text> {
+  proved require lists_findings(self, findings)
   claim lists_passes(self, level, result)
 
   var passes = Map<Link, Text>()
   for id, review in @reviews {
-    if review.verdict is :pass and review.level.meets(level) and not passes.has(review.link) {
-      passes[review.link] = id
-    }
+    if review.verdict is :finding or not review.level.meets(level) { continue }
+    if not passes.has(review.link) and review.fixes_all(findings) { passes[review.link] = id }
   }
 
   passes
@@ -123,7 +162,7 @@ fn Dossier.passes(self, level: Level) -> Map<Link, Text> {
 pub type Survey {
   pub readonly dossier: Frozen<Dossier>,
   pub readonly level: Level,
-  findings: Map<Name, Text>,
+  findings: Findings,
   passes: Map<Link, Text>,
   chains: Chains,
 }
@@ -133,10 +172,15 @@ pub type Survey {
 pub fn Survey.new(take dossier: Frozen<Dossier>, level: Level) -> Survey {
   claim identical(result.dossier, old dossier) and result.level == level
 
-  (findings, passes) = (dossier.findings(), dossier.passes(level))
+  findings = dossier.findings()
+  (passes, at_any_level) = (dossier.passes(findings, level), dossier.passes(findings, :light))
   var efforts = Map<Link, Effort>()
   for link, lines in dossier.sizes {
-    if findings.has(link.to) { continue }
+    if faults_of(findings, link.from) is some(faults) {
+      if faults.ids.size > max_fixes { continue }
+      if findings.has(link.to) and not at_any_level.has(link) { continue }
+    }
+
     efforts[link] = if passes.has(link) { :passed } else { :missing(lines) }
   }
 
@@ -151,10 +195,12 @@ pub fn Survey.status(self, release: Name) -> Status {
   if @chains.is_complete(release) { :trusted } else { :open }
 }
 
-// The release's evidence if it has any, and otherwise the chain to propose.
+// The release's evidence if it has any, and otherwise the chain to propose. A blocked release has
+// neither, though a chain to another may go through it.
 pub fn Survey.chain(self, release: Name) -> List<Link>? {
   claim every chain: [Link] {
-    @dossier.proposes(chain, release, @level) == (result is some(found) and found == chain)
+    (@dossier.proposes(chain, release, @level) and not @dossier.has_finding(release))
+      == (result is some(found) and found == chain)
   } by {
     proposed_means_preferred(self, chain, release)
   }
@@ -162,7 +208,7 @@ pub fn Survey.chain(self, release: Name) -> List<Link>? {
   claim if result is some(found) { @dossier.is_best(found, release, @level) }
 
   claim every other: [Link] {
-    if @dossier.allows(other, release) {
+    if @dossier.allows(other, release) and not @dossier.has_finding(release) {
       result is some(found) and @dossier.unread(found, @level) <= @dossier.unread(other, @level)
     }
   }
@@ -172,6 +218,7 @@ pub fn Survey.chain(self, release: Name) -> List<Link>? {
   }
 
   proof efforts_follow_the_dossier(self, release)
+  if @findings.has(release) { return none }
   @chains.cheapest(release)
 }
 
@@ -193,21 +240,22 @@ pub fn Survey.demand(self, releases: [Name]) -> Map<Link, Int> {
   @chains.demand(releases)
 }
 
-// The id of a finding that blocks the release.
-pub fn Survey.finding(self, release: Name) -> Text? {
-  claim (result is not none) == @dossier.has_finding(release)
-  claim if result is some(id) {
+// The ids of the findings that block the release, oldest first.
+pub fn Survey.findings_against(self, release: Name?) -> List<Text> {
+  claim result == @dossier.findings_against(release)
+  claim result.is_empty() == not @dossier.has_finding(release)
+  claim every id in result {
     @dossier.reviews.get(id) is some(review) and is_finding_against(review, release)
   }
 
-  @findings.get(release)
+  faults_of(@findings, release)?.ids else []
 }
 
-// The id of a review that passed the link at this level or higher.
+// The id of a pass that covers the link at this level.
 pub fn Survey.pass(self, link: Link) -> Text? {
-  claim (result is not none) == @dossier.has_pass(link, @level)
+  claim (result is not none) == @dossier.is_covered(link, @level)
   claim if result is some(id) {
-    @dossier.reviews.get(id) is some(review) and is_pass_of(review, link, @level)
+    @dossier.reviews.get(id) is some(review) and @dossier.covers(review, link, @level)
   }
 
   @passes.get(link)
@@ -216,8 +264,7 @@ pub fn Survey.pass(self, link: Link) -> Text? {
 // So a request that isn't blocked always has a chain to propose.
 pub proof fn a_whole_release_is_a_chain(dossier: Dossier, release: Name) {
   spec whole = Link { from: none, to: release }
-  claim dossier.allows([whole], release)
-    == (dossier.sizes.has(whole) and not dossier.has_finding(release))
+  claim dossier.allows([whole], release) == dossier.sizes.has(whole)
 }
 
 pub spec fn Dossier.is_without_pass(self, before: Dossier, id: Text) -> Bool {

@@ -287,7 +287,9 @@ test "a finding blocks its release, and reopens one that was trusted through it"
     expect blocked.text_at("status") == "blocked" and blocked.json_at("finding") == finding.body
     expect blocked.json_at("chain") == "null"
     reopened = look_up(bank, second)
-    expect reopened.text_at("status") == "open" and reopened.int_at("unread_lines") == 1000
+    expect reopened.text_at("status") == "open" and reopened.int_at("unread_lines") == 30
+    expect reopened.json_at("chain.0.known") == ids_of([finding])
+    expect reopened.json_at("chain.1.must_fix") == ids_of([finding])
   })
 }
 

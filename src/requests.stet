@@ -143,8 +143,16 @@ fn show(caller: SignedIn<Text>, request: Request, id: Str) -> Answer {
   })
 }
 
-// `review` is the pass that covers the link, and is null while the link is missing.
-data Step { from: Name?, to: Name, lines: Lines, review: ReviewView? }
+// `must_fix` has the findings against `from`, and `known` those against `to`. `review` is the pass
+// that covers the link, and is null while the link is missing.
+data Step {
+  from: Name?,
+  to: Name,
+  lines: Lines,
+  must_fix: List<Text>,
+  known: List<Text>,
+  review: ReviewView?,
+}
 
 // A blocked request has its finding and no chain. Any other has a chain, which is its evidence once
 // no link is missing.
@@ -177,11 +185,15 @@ fn answer(state: State, id: Str) -> Answer {
     }
   }
 
-  // The harm, in terms of the stored reviews alone: nobody is told to trust what wasn't passed.
+  // The harm, in terms of the stored reviews alone: nobody is told to trust what wasn't passed, or
+  // what may still have a fault that was found.
   claim if succeeds and state.is_valid() and result.request.value.status is :trusted {
     result.chain is some(steps)
       and chains.is_chain(links_of(steps), result.request.value.release)
-      and every each in steps { is_vouched_for(state, result.request.value, each.link()) }
+      and (every each in steps { is_vouched_for(state, result.request.value, each.link()) })
+      and every other: Text {
+        fault_in(state, other, result.request.value.package, result.request.value.release) is none
+      }
   }
 
   found = error.found(state.requests.get(id))
@@ -194,7 +206,7 @@ fn answer(state: State, id: Str) -> Answer {
     request: format.Flat(summary(id, found)),
     unread_lines: chain.map(steps => unread_lines(steps)),
     chain,
-    finding: survey.finding(release).map(finding => reviews.view(state, finding)),
+    finding: survey.findings_against(release).first().map(finding => reviews.view(state, finding)),
   }
 
   proof complete_answer_is_evidence(told, survey.dossier, found.wanted)
@@ -216,7 +228,14 @@ fn steps_of(state: State, survey: Survey, links: [Link]) -> List<Step> {
 
 fn step(state: State, survey: Survey, link: Link) -> Step {
   review = survey.pass(link).map(id => reviews.view(state, id))
-  Step { from: link.from, to: link.to, lines: survey.dossier.sizes[link], review }
+  Step {
+    from: link.from,
+    to: link.to,
+    lines: survey.dossier.sizes[link],
+    must_fix: survey.findings_against(link.from),
+    known: survey.findings_against(link.to),
+    review,
+  }
 }
 
 fn unread_lines(steps: [Step]) -> Int {
@@ -237,11 +256,13 @@ fn unread_lines(steps: [Step]) -> Int {
 spec fn Answer.follows(self, found: Dossier, wanted: Wanted) -> Bool {
   Wanted { release, level, .. } = wanted
   has_right_chain = match @chain {
-    some(steps) => found.proposes(links_of(steps), release, level)
+    some(steps) => not found.has_finding(release)
+      and found.proposes(links_of(steps), release, level)
       and @unread_lines is some(lines)
       and lines == found.unread(links_of(steps), level)
       and every each in steps { each.follows(found, level) }
-    none => @unread_lines is none and not any chain: [Link] { found.allows(chain, release) }
+    none => @unread_lines is none
+      and (found.has_finding(release) or not any chain: [Link] { found.allows(chain, release) })
   }
 
   has_right_chain and match @finding {
@@ -251,28 +272,34 @@ spec fn Answer.follows(self, found: Dossier, wanted: Wanted) -> Bool {
 }
 
 spec fn Step.follows(self, found: Dossier, level: Level) -> Bool {
-  found.sizes.get(@link()) == some(@lines) and match @review {
-    some(shown) => shown.stands_in(found) and dossier.is_pass_of(shown.judgment(), @link(), level)
-    none => not found.has_pass(@link(), level)
+  has_right_lists =
+    @must_fix == found.findings_against(@from) and @known == found.findings_against(@to)
+  has_right_lists and found.sizes.get(@link()) == some(@lines) and match @review {
+    some(shown) => shown.stands_in(found) and found.covers(shown.judgment(), @link(), level)
+    none => not found.is_covered(@link(), level)
   }
 }
 
-// True if the link has a standing pass for this request, and its release has no standing finding.
+// True if the link has a standing pass for this request, which fixes every standing finding against
+// the link's `from`, at that finding's level or higher.
 spec fn is_vouched_for(state: State, request: Summary, link: Link) -> Bool {
-  has_pass = any id: Text {
+  any id: Text {
     standing_judgment(state.reviews.row(id), request.package) is some(judged)
       and judged.verdict is :pass
       and judged.link == link
       and Int(judged.level) >= Int(request.level)
+      and every other: Text {
+        if fault_in(state, other, request.package, link.from) is some(level) {
+          judged.fixes.has(other) and Int(judged.level) >= Int(level)
+        }
+      }
   }
+}
 
-  has_finding = any id: Text {
-    standing_judgment(state.reviews.row(id), request.package) is some(judged)
-      and judged.verdict is :finding
-      and judged.link.to == link.to
-  }
-
-  has_pass and not has_finding
+// The review's level, if it's a standing finding against the release.
+spec fn fault_in(state: State, id: Text, package: Name, release: Name?) -> Level? {
+  judged = try standing_judgment(state.reviews.row(id), package)
+  if judged.verdict is :finding and release == some(judged.link.to) { judged.level } else { none }
 }
 
 spec fn Step.link(self) -> Link { Link { from: @from, to: @to } }

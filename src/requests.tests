@@ -1,7 +1,7 @@
 // Compares what teams and reviewers are told with a slow model, which tries every chain. The model
 // is written from SPEC.md and NOTES.md, and calls nothing of the code's.
 import server/saved_state
-import ./dossier { Judgment }
+import ./dossier { Fixes, Judgment }
 import ./pages { Paging }
 import ./queue { OfferView }
 import ./state { link_key, Need, Offer, Review, Signature, Withdrawal }
@@ -16,13 +16,15 @@ type Action =
   | ask(Team, Release, Level, Small, [Small?; 4])
   | pass(u8, Level)
   | pass_missing(u8, Level)
+  | fix(u8, Level, omits: u8?)
   | find_fault(u8, Level)
+  | find_many_faults(u8, Small)
   | take_back(u8)
   | give_up(u8)
   | resize(u8, Small)
   | forget(u8)
 
-data ModelReview { id: Text, link: Link, level: Level, is_finding: Bool }
+data ModelReview { id: Text, link: Link, level: Level, is_finding: Bool, fixes: Fixes }
 data ModelRequest { id: Text, wanted: Wanted }
 
 // One package.
@@ -34,9 +36,9 @@ data Model {
   askers: Set<Text> = Set(),
 }
 
-fn Model.findings(self, release: Name) -> List<Text> {
+fn Model.findings(self, release: Name?) -> List<Text> {
   @reviews
-    .filter(review => review.is_finding and review.link.to == release)
+    .filter(review => review.is_finding and release == review.link.to)
     .map(review => review.id)
 }
 
@@ -45,15 +47,21 @@ fn Model.passes(self, link: Link, level: Level) -> List<Text> {
     .filter(
       review => not review.is_finding and review.link == link and Int(review.level) >= Int(level)
     )
+    .filter(review => @findings(link.from).all(id => review.fixes.has(id)))
     .map(review => review.id)
+}
+
+fn Model.is_on_no_chain(self, link: Link) -> Bool {
+  both_are_faulty = not @findings(link.from).is_empty() and not @findings(link.to).is_empty()
+  (both_are_faulty and @passes(link, :light).is_empty()) or @findings(link.to).size > 20
 }
 
 // Every chain to the release that avoids `later`, and so visits no release twice.
 fn Model.chains_to(self, release: Name, later: [Name] = []) -> List<List<Link>> {
   var chains = List<List<Link>>(), visited = copy later
-  if later.has(release) or not @findings(release).is_empty() { return chains }
+  if later.has(release) { return chains }
   visited.push(release)
-  for link in @sizes.keys().filter(link => link.to == release) {
+  for link in @sizes.keys().filter(link => link.to == release and not @is_on_no_chain(link)) {
     match link.from {
       none => chains.push([link])
       some(from) => for start in @chains_to(from, visited) { chains.push(start + [link]) }
@@ -118,8 +126,22 @@ fn Model.act(edit self, edit real: State, edit tx: saved_state.Tx, action: Actio
       link = pick(real.offers.all().under(@package).keys(), choice).map(key => state.link_at(key))
       @review(edit real, tx.new_id(), link, level, false)
     }
+    :fix(choice, level, omits) => {
+      link = pick(@sizes.keys().filter(each => not @findings(each.from).is_empty()), choice)
+      findings = @findings(link?.from)
+      omitted = if omits is some(which) { pick(findings, which) } else { none }
+      fixes = Fixes.of(copy findings.filter(id => omitted != id).reversed().first_items(20))
+      @review(edit real, tx.new_id(), link, level, false, fixes else panic("there are at most 20"))
+    }
     :find_fault(choice, level) =>
       @review(edit real, tx.new_id(), pick(@sizes.keys(), choice), level, true)
+    // This is rare, and brings a release to about the limit.
+    :find_many_faults(choice, more) => if choice % 4 == 0
+        and pick(@sizes.keys(), choice / 4) is some(link) {
+      while @findings(link.to).size < 19 + more / 2 {
+        @review(edit real, tx.new_id(), link, :light, true)
+      }
+    }
     :take_back(choice) => if pick(@reviews, choice) is some(review) {
       closed = @requests.filter(request => @status(request.wanted) != :open)
       @reviews.retain(other => other != review)
@@ -155,11 +177,18 @@ fn Model.review(
   picked: Link?,
   level: Level,
   is_finding: Bool,
+  fixes: Fixes = [],
 ) {
   link = picked else return
-  judgment = Judgment { link, level, verdict: if is_finding { :finding } else { :pass } }
-  real.add_review(id, Review { package: @package, judgment, note: "", signed })
-  @reviews.push(ModelReview { id, link, level, is_finding })
+  judgment = Judgment { link, level, verdict: if is_finding { :finding } else { :pass }, fixes }
+  review = Review { package: @package, judgment, note: "", signed }
+  if @reviews.any(finding => fixes.has(finding.id) and Int(finding.level) > Int(level)) {
+    expect real.add_review(id, review) fails error.Error { status: 409, .. }
+    return
+  }
+
+  real.add_review(id, review)
+  @reviews.push(ModelReview { id, link, level, is_finding, fixes })
 }
 
 // Checks one request's answer, and returns the links that it's missing.
@@ -178,6 +207,7 @@ fn Model.check_answer(self, real: State, request: ModelRequest) -> List<Link> {
   expect told.unread_lines == possible.map(other => @unread(other, level)).min()
   for at, link in chain {
     expect steps[at].lines == @sizes[link]
+    expect steps[at].must_fix == @findings(link.from) and steps[at].known == @findings(link.to)
     expect steps[at].review?.id == @passes(link, level).first()
   }
 

@@ -1,28 +1,34 @@
 // Ties what a Survey keeps, and the search's costs, to the dossier that they came from.
 part of dossier
 
-spec fn lists_findings(dossier: Dossier, findings: Map<Name, Text>) -> Bool {
-  (every release, id in findings {
-    dossier.reviews.get(id) is some(review) and is_finding_against(review, release)
-  })
-    and every _, review in dossier.reviews {
-      if review.verdict is :finding { findings.has(review.link.to) }
+spec fn lists_findings(dossier: Dossier, findings: Findings) -> Bool {
+  every release: Name {
+    match findings.get(release) {
+      none => not dossier.has_finding(release)
+      some(faults) => faults.ids == dossier.findings_against(release)
+        and (any _, review in dossier.reviews {
+          is_finding_against(review, release) and review.level == faults.level
+        })
+        and every _, review in dossier.reviews {
+          if is_finding_against(review, release) { faults.level.meets(review.level) }
+        }
     }
+  }
 }
 
 spec fn lists_passes(dossier: Dossier, level: Level, passes: Map<Link, Text>) -> Bool {
   (every link, id in passes {
-    dossier.reviews.get(id) is some(review) and is_pass_of(review, link, level)
+    dossier.reviews.get(id) is some(review) and dossier.covers(review, link, level)
   })
     and every _, review in dossier.reviews {
-      if is_pass_of(review, review.link, level) { passes.has(review.link) }
+      if dossier.covers(review, review.link, level) { passes.has(review.link) }
     }
 }
 
 spec fn effort_of(dossier: Dossier, link: Link, level: Level) -> Effort? {
   lines = try dossier.sizes.get(link)
-  if dossier.has_finding(link.to) { return none }
-  if dossier.has_pass(link, level) { :passed } else { :missing(lines) }
+  if not dossier.is_usable(link) { return none }
+  if dossier.is_covered(link, level) { :passed } else { :missing(lines) }
 }
 
 spec fn lists_efforts(dossier: Dossier, level: Level, efforts: Map<Link, Effort>) -> Bool {
@@ -54,7 +60,8 @@ proof fn one_chain_follows_the_dossier(
 ) {
   require lists_efforts(dossier, level, efforts), is_chain(chain, release)
   claim dossier.allows(chain, release) == chains.is_available(efforts, chain)
-  claim dossier.is_evidence(chain, release, level) == chains.is_passed(efforts, chain)
+  claim dossier.is_evidence(chain, release, level)
+    == (chains.is_passed(efforts, chain) and not dossier.has_finding(release))
   claim if dossier.allows(chain, release) {
     dossier.rank(chain, level) == chains.rank(efforts, chain)
   } by {
@@ -68,7 +75,7 @@ proof fn efforts_follow_the_dossier(survey: Survey, release: Name) {
     if is_chain(chain, release) {
       survey.dossier.allows(chain, release) == chains.is_available(efforts, chain)
         and survey.dossier.is_evidence(chain, release, survey.level)
-          == chains.is_passed(efforts, chain)
+          == (chains.is_passed(efforts, chain) and not survey.dossier.has_finding(release))
         and if chains.is_available(efforts, chain) {
           survey.dossier.rank(chain, survey.level) == chains.rank(efforts, chain)
         }
@@ -119,7 +126,7 @@ proof fn order_changes_no_review(one: Dossier, other: Dossier) {
   require one.has_same_entries(other)
   claim every release: Name { one.has_finding(release) == other.has_finding(release) }
   claim every link: Link {
-    every level: Level { one.has_pass(link, level) == other.has_pass(link, level) }
+    every level: Level { one.is_covered(link, level) == other.is_covered(link, level) }
   }
 }
 

@@ -11,7 +11,7 @@ proof fn complete_answer_is_evidence(told: Answer, found: Dossier, wanted: Wante
   if told.chain is some(steps) and told.is_complete() {
     chain = links_of(steps)
     prove every i in 0..chain.size {
-      steps[i].follows(found, wanted.level) and found.has_pass(chain[i], wanted.level)
+      steps[i].follows(found, wanted.level) and found.is_covered(chain[i], wanted.level)
     }
   }
 }
