@@ -71,6 +71,7 @@ fn State.settle(edit self, package: Name) {
   }
 
   dossier = Frozen.of(dossier_of(@links, @reviews, package))
+  fix_levels = dossier.fix_levels()
   var offers = Map<LinkKey, Offer>()
   for done, level in Level.all {
     invariant only_statuses_differ(@requests, old @requests, package)
@@ -87,7 +88,7 @@ fn State.settle(edit self, package: Name) {
     invariant counts_are_right_so_far(offers, old @requests, dossier, package, done)
 
     demand = @settle_level(package, dossier, level)
-    add_needs(edit offers, package, dossier, level, demand)
+    add_needs(edit offers, package, dossier, fix_levels, level, demand)
   }
 
   @replace_offers(package, offers)
@@ -127,9 +128,14 @@ fn add_needs(
   edit offers: Map<LinkKey, Offer>,
   package: Name,
   dossier: Dossier,
+  fix_levels: Map<Name?, Level>,
   level: Level,
   demand: Map<Link, Int>,
 ) {
+  proved require every from: Name? {
+    (fix_levels.get(from) else :light) == dossier.fix_level(from)
+  }
+
   proved require every _, count in demand { count > 0 }
   proved require every key, offer in offers {
     is_offer_so_far(key, offer, dossier, package, Int(level))
@@ -159,7 +165,7 @@ fn add_needs(
 
   for link, requests in demand {
     invariant every key, each in offers {
-      key.0 == package and dossier.sizes.get(link_at(key)) == some(each.lines)
+      key.0 == package and each.describes(dossier, link_at(key))
     }
 
     invariant every key: LinkKey {
@@ -171,7 +177,8 @@ fn add_needs(
       )
     }
 
-    edit offer = offers.get_or_insert(link_key(package, link), Offer { lines: dossier.sizes[link] })
+    new = Offer { lines: dossier.sizes[link], fix_level: fix_levels.get(link.from) else :light }
+    edit offer = offers.get_or_insert(link_key(package, link), new)
     offer.needs.push(Need { level, requests })
   }
 }

@@ -45,6 +45,18 @@ pub spec fn Dossier.findings_against(self, release: Name?) -> [Text] {
     .map(entry => entry.key)
 }
 
+spec fn Dossier.has_finding_at(self, release: Name?, level: Level) -> Bool {
+  any _, review in @reviews {
+    is_finding_against(review, release) and review.level == level
+  }
+}
+
+// The lowest level at which a pass can fix every finding against the release.
+pub spec fn Dossier.fix_level(self, release: Name?) -> Level {
+  if @has_finding_at(release, :deep) { return :deep }
+  if @has_finding_at(release, :standard) { :standard } else { :light }
+}
+
 // True if this one pass fixes every finding against the link's `from`, at that finding's level.
 pub spec fn Dossier.covers(self, pass: Judgment, link: Link, level: Level) -> Bool {
   is_pass_of(pass, link, level) and every id, review in @reviews {
@@ -131,10 +143,19 @@ fn Dossier.findings(self) -> Findings {
     if review.verdict is :pass { continue }
     edit faults = findings.get_or_insert(review.link.to, Faults {})
     faults.ids.push(id)
-    if review.level.meets(faults.level) { faults.level = review.level }
+    faults.level = faults.level.at_least(review.level)
   }
 
   findings
+}
+
+// Each faulty release's `fix_level`.
+pub fn Dossier.fix_levels(self) -> Map<Name?, Level> {
+  claim every release: Name? { (result.get(release) else :light) == @fix_level(release) }
+
+  var levels = Map<Name?, Level>()
+  for release, faults in @findings() { levels[release] = faults.level }
+  levels
 }
 
 fn faults_of(findings: Findings, release: Name?) -> read Faults? { findings.get(try release) }

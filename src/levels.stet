@@ -11,3 +11,9 @@ pub fn Level.meets(self, required: Level) -> Bool {
 
   Int(self) >= Int(required)
 }
+
+pub fn Level.at_least(self, least: Level) -> Level {
+  claim Int(result) == max(Int(self), Int(least))
+
+  if @meets(least) { self } else { least }
+}

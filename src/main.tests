@@ -688,6 +688,26 @@ test "a review shows its fixes as they were sent" with scenarios {
   })
 }
 
+test "a link is offered at the level of its highest finding, to serve lighter requests too"
+    with scenarios {
+  with_server(() => {
+    bank = open_bank()
+    sam = appoint(bank.boss, "sam", up_to(:standard)).client
+    _ = ask(bank.cards, "1", "deep")
+    _ = review(bank.senior, "", "1", "deep")
+    for level in Level.all { _ = ask(bank.cards, "2", level.name, [("1", 10)]) }
+    higher = review(sam, "", "1", "standard", "finding")
+    lower = review(bank.junior, "", "1", "light", "finding")
+    expect offers(bank.senior) == ["1>2 10 deep x3"] and offers(sam) == ["1>2 10 standard x2"]
+    expect offers(bank.junior).is_empty()
+    expect sam.get("/queue").json_at("items.0.must_fix") == ids_of([higher, lower])
+
+    _ = withdraw(sam, higher)
+    expect offers(bank.junior) == ["1>2 10 light x1"]
+    expect bank.junior.get("/queue").json_at("items.0.must_fix") == ids_of([lower])
+  })
+}
+
 test "a fix is refused for its form, its reviewer, its link, its findings and then its level"
     with scenarios {
   with_server(() => {

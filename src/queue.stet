@@ -8,11 +8,12 @@ import ./chains { Lines, Link }
 import ./levels { Level }
 import ./names { Name }
 import ./pages { Listed, Paging }
-import ./state { database, link_at, link_key, LinkKey, Offer, State }
+import ./state { database, link_at, link_key, LinkKey, Need, Offer, State }
 
 pub fn add_routes(edit router: http.Router<Text>) { router.read("GET /queue", list) }
 
-// A pass at `level` would serve all of the `requests` that this reviewer can help.
+// A pass at `level` would serve all of the `requests` that this reviewer can help, if it fixes
+// `must_fix`, the findings against `from`. `known` has those against `to`.
 pub data OfferView {
   package: Name,
   from: Name?,
@@ -20,6 +21,8 @@ pub data OfferView {
   lines: Lines,
   level: Level,
   requests: Int,
+  must_fix: List<Text>,
+  known: List<Text>,
 }
 
 pub OfferView is Json { writes_null = true }
@@ -29,19 +32,35 @@ spec fn OfferView.key(self) -> LinkKey { link_key(@package, Link { from: @from, 
 // True if `level` is the highest that's needed and that the reviewer can give, and `requests`
 // counts those up to it.
 spec fn OfferView.sums_up(self, offer: Offer, qualification: Level) -> Bool {
-  (any need in offer.needs { need.level == @level })
-    and (every need in offer.needs { qualification.meets(need.level) == @level.meets(need.level) })
-    and @requests
-      == offer.needs.sum(need => if qualification.meets(need.level) { need.requests } else { 0 })
+  (any need in offer.needs { needed(offer, need) == Int(@level) })
+    and (every need in offer.needs {
+      (needed(offer, need) <= Int(qualification)) == (needed(offer, need) <= Int(@level))
+    })
+    and @requests == offer.needs.sum(need => if needed(offer, need) <= Int(qualification) {
+      need.requests
+    } else {
+      0
+    })
 }
 
-fn view(key: LinkKey, offer: Offer, qualification: Level) -> OfferView {
+// The level at which these requests need the link.
+spec fn needed(offer: Offer, need: Need) -> Int { max(Int(need.level), Int(offer.fix_level)) }
+
+spec fn OfferView.lists_findings(self, state: State) -> Bool {
+  every id: Text {
+    @must_fix.has(id) == (state.finding_level(@package, @from, id) is not none)
+      and @known.has(id) == (state.finding_level(@package, @to, id) is not none)
+  }
+}
+
+fn view(state: State, key: LinkKey, offer: Offer, qualification: Level) -> OfferView {
+  claim result.lists_findings(state)
   claim result.key() == key and result.lines == offer.lines
   claim qualification.meets(result.level)
   claim if offer.has_needs_in_order() { result.sums_up(offer, qualification) }
 
   link = link_at(key)
-  served = offer.needs.filter(need => qualification.meets(need.level))
+  served = offer.needs.filter(need => qualification.meets(need.level.at_least(offer.fix_level)))
   highest = served.last() else panic("a reviewer's index only has offers that they can serve")
   requests = served.sum(need => need.requests)
   OfferView {
@@ -49,8 +68,10 @@ fn view(key: LinkKey, offer: Offer, qualification: Level) -> OfferView {
     from: link.from,
     to: link.to,
     lines: offer.lines,
-    level: highest.level,
+    level: highest.level.at_least(offer.fix_level),
     requests,
+    must_fix: state.findings_against(key.0, link.from),
+    known: state.findings_against(key.0, link.to),
   }
 }
 
@@ -71,6 +92,7 @@ pub fn page(state: State, member: Text, qualification: Level, paging: Paging) ->
   claim every item in result.items {
     qualification.meets(item.level)
       and not state.has_asked(member, item.package)
+      and item.lists_findings(state)
       and state.offers.row(item.key()) is some(offer)
       and item.lines == offer.lines
       and if offer.has_needs_in_order() { item.sums_up(offer, qualification) }
@@ -80,7 +102,10 @@ pub fn page(state: State, member: Text, qualification: Level, paging: Paging) ->
     if access.may_pass(state, member, key.0) { some((key, row)) } else { none }
   })
 
-  Listed { items: rows.items.map(((key, row)) => view(key, row, qualification)), next: rows.next }
+  Listed {
+    items: rows.items.map(((key, row)) => view(state, key, row, qualification)),
+    next: rows.next,
+  }
 }
 
 fn list(caller: SignedIn<Text>, request: Request, paging: Paging) -> Listed<OfferView> {

@@ -16,6 +16,7 @@ type Action =
   | ask(Team, Release, Level, Small, [Small?; 4])
   | pass(u8, Level)
   | pass_missing(u8, Level)
+  | take_offer(u8, Level)
   | fix(u8, Level, omits: u8?)
   | find_fault(u8, Level)
   | find_many_faults(u8, Small)
@@ -49,6 +50,13 @@ fn Model.passes(self, link: Link, level: Level) -> List<Text> {
     )
     .filter(review => @findings(link.from).all(id => review.fixes.has(id)))
     .map(review => review.id)
+}
+
+// The level at which a request at `level` needs the link.
+fn Model.needed(self, link: Link, level: Level) -> Level {
+  ids = @findings(link.from)
+  levels = @reviews.filter(review => ids.has(review.id)).map(review => review.level) + [level]
+  levels.max_by(each => Int(each)) else panic("there's at least one")
 }
 
 fn Model.is_on_no_chain(self, link: Link) -> Bool {
@@ -125,6 +133,14 @@ fn Model.act(edit self, edit real: State, edit tx: saved_state.Tx, action: Actio
     :pass_missing(choice, level) => {
       link = pick(real.offers.all().under(@package).keys(), choice).map(key => state.link_at(key))
       @review(edit real, tx.new_id(), link, level, false)
+    }
+    :take_offer(choice, qualification) => {
+      offers = whole_queue(real, "sen", qualification).filter(offer => offer.package == @package)
+      offer = pick(offers, choice) else return
+      link = Link { from: offer.from, to: offer.to }
+      fixes = Fixes.of(offer.must_fix) else panic("one pass can name them all")
+      @review(edit real, tx.new_id(), link, offer.level, false, fixes)
+      expect not @passes(link, offer.level).is_empty()
     }
     :fix(choice, level, omits) => {
       link = pick(@sizes.keys().filter(each => not @findings(each.from).is_empty()), choice)
@@ -227,7 +243,12 @@ fn Model.stored_offers(self, missing: [(Link, Level)]) -> Map<state.LinkKey, Off
   Map.of(missing, ((link, _)) => {
     needs =
       Level.all.map(level => Need { level, requests: missing.count(each => each == (link, level)) })
-    offer = Offer { lines: @sizes[link], needs: needs.filter(need => need.requests > 0) }
+    offer = Offer {
+      lines: @sizes[link],
+      needs: needs.filter(need => need.requests > 0),
+      fix_level: @needed(link, :light),
+    }
+
     (link_key(@package, link), offer)
   })
 }
@@ -241,10 +262,20 @@ fn Model.queue_for(
   var offered = List<OfferView>()
   if @askers.has(member) { return offered }
   for link, lines in @sizes {
-    served = missing.filter(each => each.0 == link and Int(each.1) <= Int(qualification))
-    (_, level) = served.max_by(each => Int(each.1)) else continue
+    needed = missing.filter(each => each.0 == link).map(each => @needed(link, each.1))
+    served = needed.filter(each => Int(each) <= Int(qualification))
+    level = served.max_by(each => Int(each)) else continue
     Link { from, to } = link
-    offered.push(OfferView { package: @package, from, to, lines, level, requests: served.size })
+    offered.push(OfferView {
+      package: @package,
+      from,
+      to,
+      lines,
+      level,
+      requests: served.size,
+      must_fix: @findings(from),
+      known: @findings(to),
+    })
   }
 
   offered

@@ -87,6 +87,7 @@ pub data ReviewIndexes {
   standing: store.Index<Text>,  // by package
   standing_link: store.Index<LinkKey>,
   standing_verdict: store.Index<(Text, Text)>,  // by package and verdict
+  standing_finding: store.Index<(Text, Text)>,  // by package and the release that it's against
   listing: store.Index<(Text, Text)>,           // by package and member id, where "" stands for any
 }
 
@@ -96,6 +97,9 @@ pub ReviewIndexes is store.Indexes<Text, Review> {
       @standing.add(review.package)
       @standing_link.add(link_key(review.package, review.judgment.link))
       @standing_verdict.add(review.verdict_key())
+      if review.judgment.verdict is :finding {
+        @standing_finding.add((review.package, review.judgment.link.to))
+      }
     }
 
     @listing.add(("", ""))
@@ -109,10 +113,12 @@ pub ReviewIndexes is store.Indexes<Text, Review> {
 pub data Need { level: Level, requests: Int }
 
 // A missing link, with its needs from the lightest level up. `settle` keeps these up to date too.
-pub data Offer { lines: Lines, needs: List<Need> = [] }
+// `fix_level` is that of the highest finding against the link's `from`, and every request needs the
+// link at that level at least.
+pub data Offer { lines: Lines, needs: List<Need> = [], fix_level: Level = :light }
 
 pub spec fn Offer.suits(self, qualification: Level) -> Bool {
-  any need in @needs { Int(need.level) <= Int(qualification) }
+  any need in @needs { max(Int(need.level), Int(@fix_level)) <= Int(qualification) }
 }
 
 pub data OfferIndexes { qualification: store.Index<Text> }  // each that's enough for some need
@@ -124,7 +130,9 @@ pub OfferIndexes is store.Indexes<LinkKey, Offer> {
     }
 
     for level in Level.all {
-      if offer.needs.any(need => level.meets(need.level)) { @qualification.add(level.name) }
+      if offer.needs.any(need => level.meets(need.level.at_least(offer.fix_level))) {
+        @qualification.add(level.name)
+      }
     }
   }
 }
@@ -186,7 +194,7 @@ pub fn State.has_asked(self, member: Text, package: Name) -> Bool {
 }
 
 // The review's level, if it's a standing finding against that release.
-fn State.finding_level(self, package: Name, release: Name?, id: Text) -> Level? {
+pub fn State.finding_level(self, package: Name, release: Name?, id: Text) -> Level? {
   claim result == match standing_judgment(@reviews.row(id), package) {
     some(found) if found.verdict is :finding and release == some(found.link.to) => some(found.level)
     else => none
@@ -196,6 +204,15 @@ fn State.finding_level(self, package: Name, release: Name?, id: Text) -> Level? 
   Judgment { link, level, verdict, .. } = review.judgment
   is_standing = review.package == package and review.withdrawal is none
   if is_standing and verdict is :finding and release == link.to { level } else { none }
+}
+
+// The ids of the standing findings against the release, oldest first.
+pub fn State.findings_against(self, package: Name, release: Name?) -> List<Text> {
+  claim every id: Text {
+    result.has(id) == (@finding_level(package, release, id) is not none)
+  }
+
+  @reviews.all_with_key(it => it.standing_finding, (package, release else return [])).keys()
 }
 
 fn State.is_reviewed(self, key: LinkKey) -> Bool {

@@ -52,8 +52,8 @@ pub spec fn statuses_follow(requests: Requests, dossier: Dossier, package: Name)
   }
 }
 
-// True if the package's offers are the links that its open requests are missing, each with its size
-// and the number of those requests at each level.
+// True if the package's offers are the links that its open requests are missing, each with its
+// size, the level that a fix takes, and the number of those requests at each level.
 pub spec fn offers_follow(
   offers: store.Table<LinkKey, Offer, store.InMemory, OfferIndexes>,
   requests: Requests,
@@ -73,11 +73,15 @@ pub spec fn is_right_offer(
   link: Link,
 ) -> Bool {
   (if row is some(offer) {
-    dossier.sizes.get(link) == some(offer.lines) and offer.has_needs_in_order()
+    offer.describes(dossier, link) and offer.has_needs_in_order()
   })
     and every level: Level {
       are_waiting(requests_at(row, level), requests, dossier, package, link, level)
     }
+}
+
+pub spec fn Offer.describes(self, dossier: Dossier, link: Link) -> Bool {
+  dossier.sizes.get(link) == some(@lines) and @fix_level == dossier.fix_level(link.from)
 }
 
 pub spec fn Offer.has_needs_in_order(self) -> Bool {

@@ -6,12 +6,8 @@ spec fn lists_findings(dossier: Dossier, findings: Findings) -> Bool {
     match findings.get(release) {
       none => not dossier.has_finding(release)
       some(faults) => faults.ids == dossier.findings_against(release)
-        and (any _, review in dossier.reviews {
-          is_finding_against(review, release) and review.level == faults.level
-        })
-        and every _, review in dossier.reviews {
-          if is_finding_against(review, release) { faults.level.meets(review.level) }
-        }
+        and faults.level == dossier.fix_level(release)
+        and dossier.has_finding(release)
     }
   }
 }

@@ -10,7 +10,7 @@ spec fn is_offer_so_far(
   done: Int,
 ) -> Bool {
   key.0 == package
-    and found.sizes.get(link_at(key)) == some(offer.lines)
+    and offer.describes(found, link_at(key))
     and offer.has_needs_in_order()
     and every need in offer.needs { Int(need.level) < done }
 }
