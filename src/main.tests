@@ -748,6 +748,170 @@ test "a fix is refused for its form, its reviewer, its link, its findings and th
   })
 }
 
+// Each link of a chain or a queue as "from>to must_fix known".
+fn links_at(reply: Reply, list: Str) -> List<Text> {
+  json.parse(reply.body).at(list).items().map(item => {
+    link = "{item.at("from").opt_text() else ""}>{item.at("to").text()}"
+    "{link} {item.at("must_fix").json()} {item.at("known").json()}"
+  })
+}
+
+fn stands(reply: Reply, status: Str, unread_lines: Int) -> Bool {
+  reply.text_at("status") == status and reply.int_at("unread_lines") == unread_lines
+}
+
+// Ann makes every request. Bo reviews up to deep, Sam up to standard and Lee up to light.
+data Staff { ann: TestClient, bo: TestClient, sam: TestClient, lee: TestClient }
+
+fn Staff.ask_zlib(
+  self,
+  release: Str,
+  differences: [(Text, Int)],
+  level: Str = "standard",
+) -> Reply {
+  ask(@ann, release, level, differences, lines: 34_000)
+}
+
+fn Staff.now(self, asked: Reply) -> Reply { @ann.get("/requests/{id_of(asked)}") }
+fn Staff.status(self, asked: Reply) -> Text { @now(asked).text_at("status") }
+
+// What the first two cases leave for the later ones.
+data Story { faulty: Reply, fixed: Reply, a: Reply, into_fault: Reply, by_sam: Reply, by_bo: Reply }
+
+// Cases 1 and 2.
+fn fix_a_finding(staff: Staff) -> Story {
+  Staff { bo, sam, lee, .. } = staff
+  _ = staff.ask_zlib("2.0", [])
+  _ = review(bo, "", "2.0", "deep")
+  faulty = staff.ask_zlib("2.1", [("2.0", 5000)])
+  a = review(bo, "2.0", "2.1", "deep", "finding")
+  fixed = staff.ask_zlib("2.2", [("2.1", 12)])
+  missing: List<Text> = ["2.0>2.1 [] {ids_of([a])}", "2.1>2.2 {ids_of([a])} []"]
+  expect stands(fixed, "open", 5012)
+  expect links_at(fixed, "chain") == [">2.0 [] []", missing[0], missing[1]]
+  expect offers(bo) == ["2.0>2.1 5000 standard x1", "2.1>2.2 12 deep x1"]
+  expect links_at(bo.get("/queue"), "items") == missing
+  expect offers(sam) == ["2.0>2.1 5000 standard x1"] and offers(lee).is_empty()
+
+  into_fault = review(sam, "2.0", "2.1", "standard")
+  expect is_refused(fix(sam, "2.1", "2.2", "standard", [id_of(a)]), 409, "level_too_low")
+  by_sam = review(sam, "2.1", "2.2", "standard")
+  expect by_sam.status() == 201 and by_sam.json_at("fixes") == "[]"
+  expect stands(staff.now(fixed), "open", 12)
+  expect staff.now(fixed).json_at("chain.2.review") == "null"
+
+  by_bo = fix(bo, "2.1", "2.2", "deep", [id_of(a)])
+  expect stands(staff.now(fixed), "trusted", 0)
+  expect staff.now(fixed).json_at("chain.2.review") == by_bo.body
+  expect staff.status(faulty) == "blocked" and staff.now(faulty).json_at("finding") == a.body
+  Story { faulty, fixed, a, into_fault, by_sam, by_bo }
+}
+
+// Case 3.
+fn send_bad_fixes(bo: TestClient, story: Story) {
+  (a, before) = (id_of(story.a), bo.get("/reviews").body)
+  expect fix(bo, "2.1", "2.2", "deep", [a, a]).status() == 400
+  expect fix(bo, "", "2.2", "deep", [a]).status() == 400
+  expect fix(bo, "2.1", "2.2", "deep", [a], "finding").status() == 400
+  expect is_refused(fix(bo, "2.0", "2.1", "deep", [a]), 409, "unknown_finding")
+  expect is_refused(
+    fix(bo, "2.1", "2.2", "deep", [id_of(story.into_fault)]),
+    409,
+    "unknown_finding",
+  )
+  expect bo.get("/reviews").body == before
+}
+
+// Case 4.
+fn find_a_second_fault(staff: Staff, story: Story) {
+  Staff { bo, lee, .. } = staff
+  Story { fixed, a, .. } = story
+  b = review(lee, "", "2.1", "light", "finding")
+  expect stands(staff.now(fixed), "open", 12)
+  expect staff.now(fixed).json_at("chain.2.must_fix") == ids_of([a, b])
+  expect fix(bo, "2.1", "2.2", "deep", [id_of(b)]).status() == 201 and staff.status(fixed) == "open"
+  both = fix(bo, "2.1", "2.2", "deep", [id_of(b), id_of(a)])
+  expect staff.status(fixed) == "trusted"
+
+  expect withdraw(bo, both).json_at("reopened") == ids_of([fixed])
+  expect withdraw(lee, b).json_at("reopened") == "[]" and staff.status(fixed) == "trusted"
+  expect staff.now(fixed).json_at("chain.2.review") == story.by_bo.body
+}
+
+// Cases 5 and 6.
+fn fix_the_fixed_release(staff: Staff, story: Story) {
+  Staff { bo, sam, lee, .. } = staff
+  c = review(sam, "", "2.2", "standard", "finding")
+  expect staff.status(story.fixed) == "blocked"
+  third = staff.ask_zlib("2.3", [("2.2", 40)], "light")
+  (just_a, just_c) = (ids_of([story.a]), ids_of([c]))
+  expect stands(third, "open", 40)
+  expect links_at(third, "chain")
+    == [">2.0 [] []", "2.0>2.1 [] {just_a}", "2.1>2.2 {just_a} {just_c}", "2.2>2.3 {just_c} []"]
+  expect offers(sam) == ["2.2>2.3 40 standard x1"] and offers(lee).is_empty()
+  _ = fix(sam, "2.2", "2.3", "standard", [id_of(c)])
+  expect staff.status(third) == "trusted"
+
+  expect withdraw(bo, story.a).json_at("reopened") == "[]"
+  expect [story.faulty, story.fixed, third].map(asked => staff.status(asked))
+    == ["trusted", "blocked", "trusted"]
+  expect links_at(staff.now(third), "chain")[2] == "2.1>2.2 [] {just_c}"
+  expect staff.now(third).json_at("chain.2.review") == story.by_sam.body
+  expect bo.get("/reviews/{id_of(story.by_bo)}").json_at("fixes") == just_a
+  expect is_refused(fix(bo, "2.1", "2.2", "deep", [id_of(story.a)]), 409, "unknown_finding")
+}
+
+// Cases 7 and 8.
+fn fix_a_lasting_fault(staff: Staff) {
+  Staff { ann, bo, .. } = staff
+  one = ask(ann, "1", "standard", [], "curl")
+  _ = review(bo, "", "1", "deep", package: "curl")
+  var findings = List.filled(1, review(bo, "", "1", "deep", "finding", "curl"))
+  two = ask(ann, "2", "standard", [("1", 10)], "curl")
+  expect stands(two, "open", 10)
+  _ = review(bo, "1", "2", "deep", "finding", "curl")
+  three = ask(ann, "3", "standard", [("2", 5)], "curl")
+  expect stands(three, "open", 1000) and links_at(three, "chain") == [">3 [] []"]
+  expect offers(bo) == [">3 1000 standard x1"]
+  again = ask(ann, "3", "standard", [("1", 14)], "curl")
+  expect again.status() == 200 and stands(again, "open", 14)
+  expect links_at(again, "chain") == [">1 [] {ids_of(findings)}", "1>3 {ids_of(findings)} []"]
+
+  for _ in 0..19 {
+    findings.push(review(bo, "", "1", "deep", "finding", "curl"))
+  }
+
+  expect stands(staff.now(three), "open", 14)
+  expect staff.now(three).json_at("chain.1.must_fix") == ids_of(findings)
+  findings.push(review(bo, "", "1", "deep", "finding", "curl"))
+  expect links_at(staff.now(three), "chain") == [">3 [] []"]
+  ids = findings.map(finding => id_of(finding))
+  expect fix(bo, "1", "3", "deep", ids, package: "curl").status() == 400
+  expect withdraw(bo, findings[20]).json_at("reopened") == "[]"
+  expect fix(bo, "1", "3", "deep", ids[..20], package: "curl").status() == 201
+  expect [one, two, three].map(asked => staff.status(asked)) == ["blocked", "blocked", "trusted"]
+}
+
+test "later releases fix findings, which come and go" with scenarios {
+  with_server(() => {
+    boss = admin()
+    staff = Staff {
+      ann: appoint(boss, "ann", on_cards).client,
+      bo: appoint(boss, "bo", up_to(:deep)).client,
+      sam: appoint(boss, "sam", up_to(:standard)).client,
+      lee: appoint(boss, "lee", up_to(:light)).client,
+    }
+
+    story = fix_a_finding(staff)
+    send_bad_fixes(staff.bo, story)
+    find_a_second_fault(staff, story)
+    kill()
+    start([])
+    fix_the_fixed_release(staff, story)
+    fix_a_lasting_fault(staff)
+  })
+}
+
 // ## Someone who has asked, and is made a reviewer
 
 // Each offer as "package from>to". Every page but the last has to be full, and only an empty queue
@@ -1131,6 +1295,28 @@ test "a pass, a finding and two requests that race leave the release blocked" wi
     expect statuses.sorted() == [200, 201, 201, 201]
     expect bank.boss.get("/requests?status=blocked").int_at("items.size") == 2
     expect offers(bank.senior).is_empty()
+  })
+}
+
+test "a fix that races with a new finding and a withdrawal never leaves a release trusted"
+    with scenarios {
+  with_server(() => {
+    bank = open_bank()
+    _ = ask(bank.cards, "1", "deep")
+    asked = ask(bank.cards, "2", "deep", [("1", 10)])
+    _ = review(bank.senior, "", "1", "deep")
+    first = review(bank.senior, "", "1", "deep", "finding")
+    kept = review(bank.senior, "", "1", "light", "finding")
+    replies = simulate(only: [], () => tasks.map_index(3, i => match i {
+      0 => fix(bank.senior, "1", "2", "deep", [id_of(first), id_of(kept)])
+      1 => review(bank.junior, "", "1", "light", "finding")
+      else => withdraw(bank.senior, first)
+    }))
+
+    expect replies[0].status() == 201 or is_refused(replies[0], 409, "unknown_finding")
+    expect replies[2].json_at("reopened") == "[]"
+    expect stands(look_up(bank, asked), "open", 10)
+    expect links_at(bank.senior.get("/queue"), "items") == ["1>2 {ids_of([kept, replies[1]])} []"]
   })
 }
 
