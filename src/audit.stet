@@ -258,8 +258,8 @@ pub fn State.packages_with_offers(self) -> Set<Name> {
   packages
 }
 
-// An earlier build may have settled a tie another way, and offered a chain that no answer now
-// shows.
+// An earlier build may have gone around a finding, or settled a tie another way, and so offered a
+// chain that no answer now shows.
 pub fn State.refresh(edit self, package: Name) {
   claim @is_settled_change(old self, package)
 

@@ -39,8 +39,9 @@ fn sign_in(request: http.SignInRequest) -> auth.SignIn<Text> {
   members.identify_caller(request, database.members())
 }
 
-// This saves nothing if the offers are up to date. Any that aren't are for a chain that's just as
-// cheap, so a failure is no reason not to start.
+// This saves nothing if the offers are up to date. Any that aren't are for a sound chain, if not
+// the cheapest, and the package's next change replaces them. So a failure is no reason not to
+// start.
 fn refresh_offers() {
   for package in database.state().packages_with_offers() {
     database.change(rules.no_caller(), (state, _) => state.refresh(package)) catch e {

@@ -1427,7 +1427,7 @@ test "no sequence of requests breaks a rule" (seed: request_search.Seed) with sc
   request_search.run(with_server, seed, set_up_customer)
 }
 
-// ## The largest package
+// ## Data that the routes can't make: an earlier build's, and the largest package
 
 const batch_size = 1000
 
@@ -1446,17 +1446,19 @@ fn fill(caller: http.SignedIn<Text>, request: http.Request, first: Int) -> http.
   })
 }
 
+fn save_old_offers(caller: http.SignedIn<Text>, request: http.Request) -> http.Response {
+  database.write(request, caller, (saved, _) => {
+    state.offer_the_way_around(edit saved)
+    http.empty(204)
+  })
+}
+
 fn serve_filling() -> u8 {
   with saved_state.Store = database.open() {
-    http.serve(
-      "127.0.0.1",
-      8090,
-      http.Config { cpu: 60s },
-      sign_in,
-      http.coded_errors,
-      router => router.write("POST /fill/:first", fill),
-      store: database.upkeep(),
-    )
+    http.serve("127.0.0.1", 8090, http.Config { cpu: 60s }, sign_in, http.coded_errors, router => {
+      router.write("POST /fill/:first", fill)
+      router.write("POST /old-offers", save_old_offers)
+    }, store: database.upkeep())
   }
 
   0
@@ -1468,6 +1470,27 @@ fn main_or_filling() -> u8 {
   } else {
     main()
   }
+}
+
+test "offers that went around a finding go through it after a start, and no status changes"
+    with scenarios {
+  scenarios.run(main_or_filling, settings: admin_settings, () => {
+    bank = open_bank()
+    _ = ask(bank.cards, "1", "light")
+    _ = ask(bank.cards, "2", "light", [("1", 50)])
+    _ = ask(bank.cards, "3", "light", [("2", 10)])
+    _ = review(bank.senior, "", "1", "deep")
+    _ = review(bank.senior, "2", "3", "deep")
+    _ = review(bank.senior, "1", "2", "standard", "finding")
+    kill()
+    start(["FILLING=yes"])
+    expect bank.boss.post("/old-offers", "").status() == 204
+
+    kill()
+    start(["FILLING=no"])
+    expect column(bank, "/requests", "status") == ["trusted", "blocked", "open"]
+    expect offers(bank.senior) == ["1>2 50 light x1", "2>3 10 standard x1"]
+  })
 }
 
 // Leaves the real server running, with a package that's at its limits.

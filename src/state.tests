@@ -216,6 +216,13 @@ test "refreshing a package replaces offers that an earlier build saved, and need
   expect saved.offers.all().to_list() == [(link_key("zlib", whole), offer)]
 }
 
+// For src/main.tests. Before a finding could be fixed, this was all that was offered for zlib 3.
+pub fn offer_the_way_around(edit state: State) {
+  for key in state.offers.all().keys() { state.offers.remove(key) }
+  offer = Offer { lines: 1000, needs: [Need { level: :light, requests: 1 }] }
+  state.offers.put(link_key("zlib", Link { from: none, to: "3" }), offer)
+}
+
 fn numbered(number: Int) -> Name { Name.of("n{number}") else panic("it's a word") }
 
 // In these three, the bank starts with one row.
