@@ -1541,6 +1541,7 @@ test "every route works on a package that's at its limits" with scenarios {
     asked = bank.loans.post("/requests", body.finish())
     expect asked.status() == 201 and look_up(bank, asked).body == asked.body
     expect asked.int_at("chain.size") == longest_chain
+    expect asked.int_at("chain.9001.review.fixes.size") == 20
 
     difference = "package={long_name(0)}&from={long_name(last - 2)}&to={long_name(last - 1)}"
     expect bank.senior.delete("/links?{difference}").status() == 204

@@ -293,11 +293,20 @@ pub fn add_release(edit state: State, edit tx: Tx, number: Int) {
   }
 }
 
-// Each note is as long as it can be in JSON. There's room for one more pass.
+// Each note is as long as it can be in JSON. There's room for one more pass. Releases from 9,000
+// on have as many findings as can be fixed, which are added 1,000 releases ahead of their fixes.
 pub fn add_pass(edit state: State, edit tx: Tx, number: Int) {
   if number >= max_reviews - 1 { return }
-  judgment = Judgment { link: link_to(number), level: :deep, verdict: :pass }
+  (package, link) = (long_name(0), link_to(number))
+  fixes = dossier.Fixes.of(state.findings_against(package, link.from)) else panic("they fit")
+  judgment = Judgment { link, level: :deep, verdict: :pass, fixes }
   note = Note.of("\u{1b}".repeat(4000)) else panic("it fits")
   signed = signed_by(tx.user_id)
-  state.reviews.put(tx.new_id(), Review { package: long_name(0), judgment, note, signed })
+  state.reviews.put(tx.new_id(), Review { package, judgment, note, signed })
+
+  if not (8000 <= number < 8000 + max_reviews / dossier.max_fixes - 1) { return }
+  finding = Judgment { link: link_to(number + 1000), level: :deep, verdict: :finding }
+  for _ in 0..dossier.max_fixes {
+    state.reviews.put(tx.new_id(), Review { package, judgment: finding, note: "a fault", signed })
+  }
 }

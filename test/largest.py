@@ -1,8 +1,9 @@
 #!/usr/bin/env python3
-"""Fills one package on the built server, and times each route on it.
+"""Fills two packages on the built server, and times each route on them.
 
-Its releases form one long chain, which is requested at every level, so that withdrawing the first
-review reopens everything. It always has as many links as are allowed. With --full it has as many
+The first's releases form one long chain, which is requested at every level, so that withdrawing the first
+review reopens everything. A second package has as many fixes as its passes can name, and
+its chain goes through faulty releases. Each always has as many links as are allowed. With --full it has as many
 requests and reviews too, and the longest names and notes, which takes many minutes.
 """
 import sys
@@ -12,7 +13,7 @@ from server import Server
 FULL = "--full" in sys.argv
 REQUESTS, REVIEWS = (10_000, 10_000) if FULL else (450, 200)
 NAME_SIZE, NOTE = (200, "n" * 4000) if FULL else (10, "a note")
-LINKS, DIFFERENCES = 50_000, 1000
+LINKS, DIFFERENCES, FIXES = 50_000, 1000, 20
 LEVELS = ["light", "standard", "deep"]
 PACKAGE = "p" * NAME_SIZE
 
@@ -88,5 +89,62 @@ def exercise(server):
     assert first_offer["from"] is None and first_offer["requests"] >= 3 * length
 
 
+def exercise_fixes(server):
+    call = server.call
+    boss, team, reviewer = server.open_bank()
+
+    def ask(number, starts, level="deep", status=201):
+        body = {"package": PACKAGE, "release": release(number), "level": level, "lines": 10**9}
+        body["differences"] = [{"from": release(start), "lines": 1} for start in starts]
+        return call(team, "POST", "/requests", body, status)
+
+    def review(start, number, verdict, label=None):
+        body = {"package": PACKAGE, "to": release(number), "level": "deep", "verdict": verdict}
+        body |= {"from": None if start is None else release(start), "note": NOTE}
+        body["fixes"] = findings.get(start, [])[::-1]
+        return call(reviewer, "POST", "/reviews", body, 201, label)["id"]
+
+    def withdraw(given, label):
+        path = f"/reviews/{given}/withdrawal"
+        return call(boss, "POST", path, {"reason": NOTE}, 200, label)["reopened"]
+
+    # Each faulty release fixes the one before, and each sound one fixes all but the last of them.
+    faulty = range(REVIEWS // FIXES - 1)
+    sound = range(len(faulty), len(faulty) + FIXES - 1)
+    findings = {}
+    for number in faulty:
+        ask(number, [number - 1] if number else [])
+        findings[number] = [review(None, number, "finding") for _ in range(FIXES)]
+    for number in faulty[1:]:
+        last_fix = review(number - 1, number, "pass")
+    for number in sound:
+        for level in LEVELS:
+            ask(number, faulty[:-1], level)
+        for start in faulty[:-1]:
+            review(start, number, "pass")
+
+    # A release that's only reached through them all, and differences from unknown ones.
+    path = "/requests/" + ask(sound.stop, [faulty[-1]])["id"]
+    links = 2 * len(faulty) - 1 + len(sound) * len(faulty) + 2
+    for first in range(links, LINKS, DIFFERENCES):
+        ask(sound.stop, range(10**6 + first, 10**6 + min(first + DIFFERENCES, LINKS)), status=200)
+    body = {"package": PACKAGE, "release": "one-more", "level": "deep", "lines": 1}
+    call(team, "POST", "/requests", body, 409)
+
+    review(None, 0, "pass", "the full review, under every fix")
+    offers = call(reviewer, "GET", "/queue?limit=200", label="GET /queue with fixes")["items"]
+    assert [offer["must_fix"] for offer in offers] == [findings[faulty[-1]]]
+    review(faulty[-1], sound.stop, "pass", "a fix of 20 findings")
+    evidence = call(team, "GET", path, label="the evidence through every faulty release")
+    assert evidence["status"] == "trusted" and len(evidence["chain"]) == len(faulty) + 1
+
+    extra = review(None, 0, "finding", "a 21st finding, which ends every chain")
+    assert call(team, "GET", path)["unread_lines"] == 10**9
+    assert withdraw(extra, "withdrawing the 21st finding") == []
+    assert withdraw(last_fix, "withdrawing a fix") == [evidence["id"]]
+
+
 with Server() as server:
     exercise(server)
+with Server(DATA="fixes") as server:
+    exercise_fixes(server)
