@@ -139,7 +139,15 @@ fn Dossier.findings(self) -> Findings {
   claim lists_findings(self, result)
 
   var findings = Map<Name, Faults>()
+  spec var done = 0
   for id, review in @reviews {
+    invariant 0 <= done <= @reviews.size and done + _rest.size() == @reviews.size
+    invariant every release: Name {
+      sums_up(findings.get(release), @reviews.entry_list()[..done], release)
+    }
+
+    prove @reviews.entry_list()[done].key == id
+    spec done += 1
     if review.verdict is :pass { continue }
     edit faults = findings.get_or_insert(review.link.to, Faults {})
     faults.ids.push(id)
@@ -154,13 +162,30 @@ pub fn Dossier.fix_levels(self) -> Map<Name?, Level> {
   claim every release: Name? { (result.get(release) else :light) == @fix_level(release) }
 
   var levels = Map<Name?, Level>()
-  for release, faults in @findings() { levels[release] = faults.level }
+  findings = @findings()
+  for release, faults in findings {
+    invariant not levels.has(none)
+    invariant every other: Name {
+      levels.get(other) == if _rest.has(other) { none } else { findings.get(other)?.level }
+    }
+
+    levels[release] = faults.level
+  }
+
   levels
 }
 
 fn faults_of(findings: Findings, release: Name?) -> read Faults? { findings.get(try release) }
 
 fn Judgment.fixes_all(self, findings: Findings) -> Bool {
+  claim every dossier: Dossier {
+    if lists_findings(dossier, findings) and @verdict is :pass {
+      result == dossier.covers(self, @link, :light)
+    }
+  } by {
+    ids_are_findings(dossier, @link.from)
+  }
+
   faults = faults_of(findings, @link.from) else return true
   @level.meets(faults.level) and faults.ids.all(id => @fixes.has(id))
 }
@@ -172,6 +197,16 @@ fn Dossier.passes(self, findings: Findings, level: Level) -> Map<Link, Text> {
 
   var passes = Map<Link, Text>()
   for id, review in @reviews {
+    invariant every link, other in passes {
+      @reviews.get(other) is some(pass) and @covers(pass, link, level)
+    }
+
+    invariant every other, pass in @reviews {
+      if not _rest.has(other) and @covers(pass, pass.link, level) { passes.has(pass.link) }
+    }
+
+    prove @covers(review, review.link, level)
+      == (review.level.meets(level) and @covers(review, review.link, :light))
     if review.verdict is :finding or not review.level.meets(level) { continue }
     if not passes.has(review.link) and review.fixes_all(findings) { passes[review.link] = id }
   }
@@ -307,6 +342,19 @@ pub proof fn withdrawing_a_pass_grants_nothing(
 ) {
   require after.is_without_pass(before, id)
   claim if after.status(release, level) is :trusted { before.status(release, level) is :trusted }
+
+  prove every link: Link {
+    (if after.is_usable(link) { before.is_usable(link) })
+      and if after.is_covered(link, level) { before.is_covered(link, level) }
+  } by {
+    same_findings_are_as_many(before, after, link.from)
+    fewer_passes_cover_no_more(before, after, id, link)
+  }
+
+  prove after.has_finding(release) == before.has_finding(release)
+  prove every chain: [Link] {
+    if after.is_evidence(chain, release, level) { before.is_evidence(chain, release, level) }
+  }
 }
 
 // Whatever sizes teams supply, a release is only trusted once a reviewer has passed a link to it,

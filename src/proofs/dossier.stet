@@ -12,6 +12,53 @@ spec fn lists_findings(dossier: Dossier, findings: Findings) -> Bool {
   }
 }
 
+// What `Dossier.findings` has for a release once it has seen these reviews.
+spec fn sums_up(row: Faults?, seen: [MapEntry<Text, Judgment>], release: Name) -> Bool {
+  faults = row else return every entry in seen { not is_finding_against(entry.value, release) }
+  faults.ids
+      == seen.filter(entry => is_finding_against(entry.value, release)).map(entry => entry.key)
+    and (any entry in seen {
+      is_finding_against(entry.value, release) and entry.value.level == faults.level
+    })
+    and every entry in seen {
+      if is_finding_against(entry.value, release) { faults.level.meets(entry.value.level) }
+    }
+}
+
+pub proof fn ids_are_findings(dossier: Dossier, release: Name?) {
+  claim dossier.findings_against(release).all_distinct(id => id)
+  claim every id: Text {
+    dossier.findings_against(release).has(id)
+      == (dossier.reviews.get(id) is some(review) and is_finding_against(review, release))
+  }
+}
+
+proof fn same_findings_are_as_many(one: Dossier, other: Dossier, release: Name?) {
+  require every id: Text {
+    (one.reviews.get(id) is some(review) and is_finding_against(review, release))
+      == (other.reviews.get(id) is some(review) and is_finding_against(review, release))
+  }
+
+  claim one.findings_against(release).size == other.findings_against(release).size
+
+  ids_are_findings(one, release)
+  ids_are_findings(other, release)
+  pigeonhole(one.findings_against(release), id => id, other.findings_against(release))
+  pigeonhole(other.findings_against(release), id => id, one.findings_against(release))
+}
+
+proof fn fewer_passes_cover_no_more(before: Dossier, after: Dossier, id: Text, link: Link) {
+  require after.is_without_pass(before, id)
+  claim every release: Name? { after.has_finding(release) == before.has_finding(release) }
+  claim every level: Level {
+    if after.is_covered(link, level) { before.is_covered(link, level) }
+  } by {
+    prove every _, pass in after.reviews {
+      if after.covers(pass, link, level) { before.covers(pass, link, level) }
+    }
+  }
+}
+
 spec fn lists_passes(dossier: Dossier, level: Level, passes: Map<Link, Text>) -> Bool {
   (every link, id in passes {
     dossier.reviews.get(id) is some(review) and dossier.covers(review, link, level)
@@ -118,11 +165,37 @@ pub spec fn Dossier.has_same_entries(self, other: Dossier) -> Bool {
     and every id: Text { @reviews.get(id) == other.reviews.get(id) }
 }
 
+pub proof fn order_changes_no_finding(one: Dossier, other: Dossier, release: Name?) {
+  require one.has_same_entries(other)
+  claim one.has_finding(release) == other.has_finding(release)
+  claim one.fix_level(release) == other.fix_level(release)
+  claim one.findings_against(release).size == other.findings_against(release).size
+
+  same_findings_are_as_many(one, other, release)
+}
+
+proof fn order_changes_no_cover(one: Dossier, other: Dossier, link: Link, level: Level) {
+  require one.has_same_entries(other)
+  claim one.is_covered(link, level) == other.is_covered(link, level)
+
+  prove every pass: Judgment {
+    one.covers(pass, link, level) == other.covers(pass, link, level)
+  }
+}
+
 proof fn order_changes_no_review(one: Dossier, other: Dossier) {
   require one.has_same_entries(other)
   claim every release: Name { one.has_finding(release) == other.has_finding(release) }
   claim every link: Link {
     every level: Level { one.is_covered(link, level) == other.is_covered(link, level) }
+  } by {
+    order_changes_no_cover(one, other, link, level)
+  }
+
+  claim every link: Link { one.is_usable(link) == other.is_usable(link) } by {
+    order_changes_no_finding(one, other, link.from)
+    order_changes_no_finding(one, other, link.to)
+    order_changes_no_cover(one, other, link, :light)
   }
 }
 

@@ -24,6 +24,7 @@ proof fn one_dossier_settles(state: State, found: Dossier, package: Name) {
       )
     } by {
       dossier.order_changes_no_missing_link(found, other, link)
+      dossier.order_changes_no_finding(found, other, link.from)
     }
   }
 }
