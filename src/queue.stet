@@ -1,14 +1,20 @@
 // The missing links, as they're offered to a reviewer.
+part proofs/queue
+
 import json { Json }
 import server/http { Request, SignedIn }
 import server/store
 import server/verbs { Verbs }
 import ./access
 import ./chains { Lines, Link }
+import ./dossier { Dossier, Judgment }
 import ./levels { Level }
 import ./names { Name }
 import ./pages { Listed, Paging }
-import ./state { database, link_at, link_key, LinkKey, Need, Offer, State }
+import ./state {
+  database, link_at, is_dossier_of, is_right_offer, is_waiting, requests_at, link_key, LinkKey,
+  may_fix, Need, Offer, State,
+}
 
 pub fn add_routes(edit router: http.Router<Text>) { router.read("GET /queue", list) }
 
@@ -27,7 +33,8 @@ pub data OfferView {
 
 pub OfferView is Json { writes_null = true }
 
-spec fn OfferView.key(self) -> LinkKey { link_key(@package, Link { from: @from, to: @to }) }
+spec fn OfferView.link(self) -> Link { Link { from: @from, to: @to } }
+spec fn OfferView.key(self) -> LinkKey { link_key(@package, @link()) }
 
 // True if `level` is the highest that's needed and that the reviewer can give, and `requests`
 // counts those up to it.
@@ -47,9 +54,22 @@ spec fn OfferView.sums_up(self, offer: Offer, qualification: Level) -> Bool {
 spec fn needed(offer: Offer, need: Need) -> Int { max(Int(need.level), Int(offer.fix_level)) }
 
 spec fn OfferView.lists_findings(self, state: State) -> Bool {
-  every id: Text {
+  @must_fix.all_distinct(id => id) and @known.all_distinct(id => id) and every id: Text {
     @must_fix.has(id) == (state.finding_level(@package, @from, id) is not none)
       and @known.has(id) == (state.finding_level(@package, @to, id) is not none)
+  }
+}
+
+// True if a pass at `level` can name all of `must_fix`, isn't refused for that, and covers the
+// link.
+spec fn OfferView.takes_one_pass(self, state: State, found: Dossier) -> Bool {
+  @must_fix.size <= 20 and every pass: Judgment {
+    if pass.verdict is :pass
+        and pass.link == @link()
+        and pass.level == @level
+        and pass.fixes == @must_fix {
+      may_fix(state.reviews, @package, pass) and found.covers(pass, @link(), @level)
+    }
   }
 }
 
@@ -96,6 +116,17 @@ pub fn page(state: State, member: Text, qualification: Level, paging: Paging) ->
       and state.offers.row(item.key()) is some(offer)
       and item.lines == offer.lines
       and if offer.has_needs_in_order() { item.sums_up(offer, qualification) }
+  }
+
+  // The harm: nobody is offered a link that they'd read in vain.
+  claim every item in result.items {
+    every found: Dossier {
+      if state.is_valid() and is_dossier_of(found, state.links, state.reviews, item.package) {
+        item.takes_one_pass(state, found)
+      }
+    }
+  } by {
+    one_pass_is_enough(state, item, qualification)
   }
 
   rows = offers_for(state, qualification).page(paging.cursor, paging.limit, (key, row) => {
