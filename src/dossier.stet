@@ -182,8 +182,6 @@ fn Judgment.fixes_all(self, findings: Findings) -> Bool {
     if lists_findings(dossier, findings) and @verdict is :pass {
       result == dossier.covers(self, @link, :light)
     }
-  } by {
-    ids_are_findings(dossier, @link.from)
   }
 
   faults = faults_of(findings, @link.from) else return true
@@ -205,8 +203,6 @@ fn Dossier.passes(self, findings: Findings, level: Level) -> Map<Link, Text> {
       if not _rest.has(other) and @covers(pass, pass.link, level) { passes.has(pass.link) }
     }
 
-    prove @covers(review, review.link, level)
-      == (review.level.meets(level) and @covers(review, review.link, :light))
     if review.verdict is :finding or not review.level.meets(level) { continue }
     if not passes.has(review.link) and review.fixes_all(findings) { passes[review.link] = id }
   }
@@ -351,7 +347,6 @@ pub proof fn withdrawing_a_pass_grants_nothing(
     fewer_passes_cover_no_more(before, after, id, link)
   }
 
-  prove after.has_finding(release) == before.has_finding(release)
   prove every chain: [Link] {
     if after.is_evidence(chain, release, level) { before.is_evidence(chain, release, level) }
   }

@@ -177,10 +177,6 @@ pub proof fn order_changes_no_finding(one: Dossier, other: Dossier, release: Nam
 proof fn order_changes_no_cover(one: Dossier, other: Dossier, link: Link, level: Level) {
   require one.has_same_entries(other)
   claim one.is_covered(link, level) == other.is_covered(link, level)
-
-  prove every pass: Judgment {
-    one.covers(pass, link, level) == other.covers(pass, link, level)
-  }
 }
 
 proof fn order_changes_no_review(one: Dossier, other: Dossier) {
@@ -194,8 +190,6 @@ proof fn order_changes_no_review(one: Dossier, other: Dossier) {
 
   claim every link: Link { one.is_usable(link) == other.is_usable(link) } by {
     order_changes_no_finding(one, other, link.from)
-    order_changes_no_finding(one, other, link.to)
-    order_changes_no_cover(one, other, link, :light)
   }
 }
 

@@ -8,7 +8,6 @@ proof fn offered_link_is_usable(state: State, found: Dossier, package: Name, lin
     found.is_usable(link) and offer.describes(found, link) and offer.has_needs_in_order()
   }
 
-  prove state.is_settled(package)
   prove is_right_offer(
     state.offers.row(link_key(package, link)),
     state.requests,
@@ -22,10 +21,6 @@ proof fn offered_link_is_usable(state: State, found: Dossier, package: Name, lin
     prove requests_at(offer, level) > 0
     prove any id: Text {
       is_waiting(state.requests.row(id)?.wanted, found, package, link, level)
-    }
-
-    prove every release: Name {
-      if found.is_missing_for(link, release, level) { found.is_usable(link) }
     }
   }
 }
@@ -42,6 +37,5 @@ proof fn one_pass_is_enough(state: State, item: OfferView, qualification: Level)
     offered_link_is_usable(state, found, item.package, item.link())
     dossier.ids_are_findings(found, item.from)
     pigeonhole(item.must_fix, id => id, found.findings_against(item.from))
-    prove item.level.meets(found.fix_level(item.from))
   }
 }
