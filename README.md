@@ -1,6 +1,6 @@
 # Review Only the Difference
 
-A software audit queue, as an HTTP service. A team requests a release at a level of scrutiny (`light`, `standard` or `deep`), and gives its size and the sizes of its differences from other releases. The service finds the chain from a full review that has the fewest unread lines, and offers the missing links to qualified reviewers. The team gets its chain of evidence, or the finding that blocks it. NOTES.md has the rules, and the choices made where SPEC.md is silent.
+A software audit queue, as an HTTP service. A team requests a release at a level of scrutiny (`light`, `standard` or `deep`), and gives its size and the sizes of its differences from other releases. The service finds the chain from a full review that has the fewest unread lines, and offers the missing links to qualified reviewers. The team gets its chain of evidence, or the finding that blocks it. A chain may go through a release that has a finding, if its next link is confirmed to fix it. NOTES.md has the rules, and the choices made where SPEC.md is silent.
 
 ## Running it
 
@@ -30,8 +30,27 @@ It listens on http://127.0.0.1:8080 and saves in data/. `HOST`, `PORT` and `DATA
     api $reviewer POST /reviews '{"package":"zlib","from":"1.2","to":"1.3","level":"standard","verdict":"pass"}'
     api $team GET /requests/$(field id "$next")
 
-    # Both requests rest on the full review, so this reopens both.
+    # 1.4 has a fault, which blocks it. The reviewer read to the end and found nothing else, so they pass it too.
+    api $team POST /requests '{"package":"zlib","release":"1.4","level":"standard","lines":34000,
+      "differences":[{"from":"1.3","lines":5000}]}'
+    fault=$(field id "$(api $reviewer POST /reviews '{"package":"zlib","from":"1.3","to":"1.4","level":"deep",
+      "verdict":"finding","note":"inflate reads past its buffer"}')")
+    api $reviewer POST /reviews '{"package":"zlib","from":"1.3","to":"1.4","level":"deep","verdict":"pass"}'
+
+    # 1.5 removes it in 12 lines. That link is offered at the finding's level, with its id in must_fix.
+    fixed=$(api $team POST /requests '{"package":"zlib","release":"1.5","level":"standard","lines":34000,
+      "differences":[{"from":"1.4","lines":12}]}')
+    api $reviewer GET /queue
+    api $reviewer POST /reviews '{"package":"zlib","from":"1.4","to":"1.5","level":"deep","verdict":"pass",
+      "fixes":["'$fault'"]}'
+    api $team GET /requests/$(field id "$fixed")  # trusted, while 1.4 stays blocked
+
+    # 1.2, 1.3 and 1.5 all rest on the full review, so this reopens their requests.
     api $reviewer POST /reviews/$(field id "$full")/withdrawal '{"reason":"I read the wrong archive"}'
+
+A reviewer who sees that the fault is still there gives a finding against the later release, and that link leaves the queue. So a fault that lasts several releases takes a difference straight from the first faulty one, or an earlier one, to the fixed one. The team can add it by asking again.
+
+Back up the data before upgrading from a build that had no `fixes`. It opens with every status as it was, and its offers are worked out again at the start, but the older build refuses it afterwards.
 
 ## Routes
 
@@ -41,11 +60,11 @@ It listens on http://127.0.0.1:8080 and saves in data/. `HOST`, `PORT` and `DATA
 | `GET /people` | admin | Lists accounts and their roles |
 | `PUT /people/:id/role` | admin | Takes `team` or `reviews_up_to`, in place of any earlier role. `DELETE` takes the role away |
 | `POST /requests` | a team | Takes `package`, `release`, `level`, `lines` and optional `differences`. Asking again adds sizes to the same request, and gets 200 and not 201 |
-| `GET /requests/:id` | any role | Its `status` is `open` or `trusted`, with a `chain` and its `unread_lines`, or `blocked`, with a `finding`. Each link has its `review`, or null if it's missing |
+| `GET /requests/:id` | any role | Its `status` is `open` or `trusted`, with a `chain` and its `unread_lines`, or `blocked`, with a `finding`. Each link has the `review` that covers it, or null if it's missing, and the ids of the standing findings against its `from` (`must_fix`) and its `to` (`known`) |
 | `GET /requests?team=&status=` | any role | Lists requests, oldest first |
 | `DELETE /requests/:id` | its team, admin | Cancels it |
-| `GET /queue` | a reviewer | Lists each missing link once, with the highest `level` needed that the caller can give, and how many `requests` that would serve. It leaves out the packages that the caller has asked for |
-| `POST /reviews` | a reviewer, up to their level | Takes `package`, `from` (null for a full review), `to`, `level`, `verdict` (`pass` or `finding`) and a `note`, which a finding needs. Someone who has asked for the package can't pass it |
+| `GET /queue` | a reviewer | Lists each missing link once, with the highest `level` needed that the caller can give, how many `requests` that would serve, and its `must_fix` and `known`. No request needs it at a level below that of a finding in `must_fix`. It leaves out the packages that the caller has asked for |
+| `POST /reviews` | a reviewer, up to their level | Takes `package`, `from` (null for a full review), `to`, `level`, `verdict` (`pass` or `finding`) and a `note`, which a finding needs. A pass of a difference may have `fixes`, the ids of the findings against `from` that it removes, up to its own level. It only covers the link if it names them all. Someone who has asked for the package can't pass it |
 | `GET /reviews/:id`, `GET /reviews?package=&reviewer=` | any role | Shows reviews, including withdrawn ones. `reviewer` is a name, matched as logging in does |
 | `POST /reviews/:id/withdrawal` | its reviewer, admin | Takes a `reason`, and returns the ids of the requests that it `reopened`. A reviewer has to be qualified for a finding's level still |
 | `GET /links?package=` | any role | Lists a package's recorded sizes |
@@ -60,6 +79,8 @@ Teams have no quota. One team can fill a package with 50 requests, or the share 
 
 The admin is trusted to know who holds each account. Anyone may choose any free name, and the service can't tell look-alike names apart, such as `Sen` with a Cyrillic `е`. Nor can it tell that one person has two accounts, who could then ask with one and pass with the other.
 
+A pass may name 20 findings in `fixes`, and no chain goes through a release that has more than 20 standing findings.
+
 A name is up to 200 printable ASCII characters with no spaces, a note 4,000 bytes, and a size a billion lines. A request may give 1,000 differences. A package may have 50,000 links, 10,000 requests, and 10,000 each of standing passes and findings. Each write works its whole package out again while other writes wait. That took about 50 ms with 50,000 links, and up to 1.4 s with every limit reached, the longest names and a chain of 25,000 releases, or 3.4 s on a busy server. A write is stopped after 10 s of CPU time. A page of the queue steps over the offers of its caller's own packages, which took 0.25 s for 200,000.
 
 ## What's proved, and what's tested
@@ -67,38 +88,42 @@ A name is up to 200 printable ASCII characters with no spaces, a note 4,000 byte
 Every proof is about calls that return, and takes the store's word for its tables.
 
 Proved of the search:
-- A release counts as trusted exactly when it has an unbroken chain of recorded links from a full review, with a standing pass of every link at the required level or higher, and no finding against any release on it. It counts as blocked exactly when it has a standing finding.
-- The proposed chain is unbroken and avoids findings, and no other such chain over the package's recorded sizes has fewer unread lines. Ties go to the fewest missing links, then the shortest, then the names, so there's just one.
+- A release counts as trusted exactly when it has an unbroken chain of recorded links from a full review, with every link covered, and has no standing finding itself. A link is covered by one standing pass, at the required level or higher, that fixes every standing finding against the link's `from`, at that finding's level or higher. A release counts as blocked exactly when it has a standing finding.
+- The proposed chain is unbroken, goes through no release with more than 20 findings, and has no difference between two faulty releases that no pass has fixed. No other such chain over the package's recorded sizes has fewer unread lines. Ties go to the fewest missing links, then the shortest, then the names, so there's just one.
 
 Proved of a new store and of every change to it, including any route that's added later:
 - Every request has the status above, and its whole release has a recorded size.
-- The stored offers are exactly the links that open requests are missing, once each, with the right size and the right number of requests at each level.
+- The stored offers are exactly the links that open requests are missing, once each, with the right size, the level of the highest finding against their `from`, and the right number of requests at each level.
 - Nobody adds a review for someone else or above their qualification, or removes or rewrites one. Only its reviewer, while they still are one, or the admin withdraws it, and the withdrawal records their account. For a finding, that reviewer has to be qualified for its level still.
+- A new review's `fixes` has only standing findings against its package's `from`, at its own level or lower.
 - Whoever makes a request is recorded for good as having asked for its package, and nobody who's so recorded adds a pass of that package.
 - Only the admin changes a role. A request is made by its own team, is canceled by it or the admin, and changes only in its status. Only a reviewer or the admin changes or removes a size, and none is removed that has a standing review, nor a whole release's that's requested or that a difference leads to.
 
-The last three of those are also checked on every change. The first two never run, so they say nothing of data that another build saved. The offers are worked out again at each start, in case that build broke ties another way.
+The last four of those are also checked on every change. The first two never run, so they say nothing of data that another build saved. The offers are worked out again at each start, in case that build chose other chains. If that can't be saved, as when the disk is full, it's logged, and the package keeps its old offers until its next change or the next start.
 
 Proved of the functions that the routes call:
-- Each change to a package records what it's given and leaves the other sizes, requests and reviews alone, apart from that package's statuses. It refuses only a size that disagrees, a link, request or review that isn't there, a second withdrawal, or removing a link that's still needed. The route or the store may still refuse it, as for the caller's role or a limit.
+- Each change to a package records what it's given and leaves the other sizes, requests and reviews alone, apart from that package's statuses. It refuses only a size that disagrees, a link, request or review that isn't there, a fix that breaks the rule above, a second withdrawal, or removing a link that's still needed. The route or the store may still refuse it, as for the caller's role or a limit.
 - A request that's taken, even one that the team had already made, records its sender as an asker, and nobody else.
 - A withdrawal reports exactly the requests that had evidence or a finding, and now have neither. Withdrawing a pass never makes a release trusted.
-- A team's answer has a standing finding and no chain if it's blocked, and otherwise the proposed chain, with each link's recorded size, a standing pass wherever there is one, and the right `unread_lines`. It says trusted exactly when no link is missing.
-- A review is shown with its recorded judgment, note, name and time, and a withdrawal with its own recorded reason, name and time.
+- A team's answer has a standing finding and no chain if it's blocked, and otherwise the proposed chain, with each link's recorded size, the findings against its two ends, a pass that covers it wherever there is one, and the right `unread_lines`. It says trusted exactly when no link is missing.
+- A review is shown with its recorded judgment, fixes, note, name and time, and a withdrawal with its own recorded reason, name and time.
 - An answer is only worked out by a read, so no change stores one for a repeat.
-- A reviewer's queue is drawn from exactly the offers that they're qualified for, and has none of a package that they've asked for. Each item has the highest needed level that they can give, and counts the requests up to that level.
+- A reviewer's queue is drawn from exactly the offers that they're qualified for, and has none of a package that they've asked for. Each item has the highest needed level that they can give, counts the requests up to that level, and lists the findings against its two ends.
+- Each item of a queue has at most 20 ids in `must_fix`. A pass at its `level` that names them isn't refused for its fixes, and covers the link.
 
 Checked on every change, and not proved: the limits on a package.
 
 Only tested:
 - That each route passes its input to those functions and sends their result as JSON, and that a caller who is allowed isn't refused.
 - That the pages of a queue have each of the other offers once, and that only the last is short. The other lists are only tested too.
-- That an answer shows the oldest of several passes or findings, and that `size_differs` names the first size that differs.
+- That `fixes` gets 400 where it should, and the order and codes of its other refusals.
+- That an answer shows the oldest of several passes or findings, that `must_fix` and `known` are oldest first, and that `size_differs` names the first size that differs.
 - That a review or a withdrawal is recorded with its account's name and the time that it was made, that `?reviewer=` finds the account that logging in would, and which accounts count as the admin.
 - That findings and withdrawals are still taken once teams have filled memory, that a repeated request gets the current answer, and that a repeat gets `already_done` after a change of role.
 - Who may read, and that someone with no role can't tell what's been requested or reviewed.
+- That a start replaces an earlier build's offers.
 - That the search ends and nothing panics, and races, crashes and disk failures.
 
-src/requests.tests compares answers, reopenings and each level's queue with a model that tries every chain, for one package and for two. src/main.tests calls each route on a package with the longest chain. test/largest.py runs the built server on a large package, slow/largest.sh on one that's at every limit, and test/full.py with its memory full.
+src/requests.tests compares answers, reopenings and each level's queue with a model that tries every chain, for one package and for two. src/main.tests calls each route on a package with the longest chain. test/largest.py runs the built server on two large packages, one of them full of fixes, slow/largest.sh on the same at their limits, and test/full.py with its memory full.
 
 To read the code, start with src/dossier.stet, which states the rules, and src/chains.stet, the search. src/state.stet has the stored data, src/valid.stet what's always true of it, src/audit.stet the changes to it, and src/access.stet who may make them. The lemmas are in src/proofs/.
