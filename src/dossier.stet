@@ -127,6 +127,13 @@ pub spec fn Dossier.status(self, release: Name, level: Level) -> Status {
   if @has_evidence(release, level) { :trusted } else { :open }
 }
 
+// True if the review confirms that a release fixes the finding, and that release is trusted.
+pub spec fn Dossier.is_trusted_fix(self, review: Judgment, finding: Text, level: Level) -> Bool {
+  review.verdict is :pass
+    and review.fixes.has(finding)
+    and @status(review.link.to, level) is :trusted
+}
+
 // ## Working them out
 
 // The findings against one release: their ids, oldest first, and the highest of their levels.
@@ -311,6 +318,26 @@ pub fn Survey.pass(self, link: Link) -> Text? {
   }
 
   @passes.get(link)
+}
+
+// The release to ship in place of one that has this finding. A team ships it without asking, so a
+// fix only counts if its release is trusted at this level. Of those that are, the oldest decides.
+pub fn Survey.use_instead(self, finding: Text) -> Name? {
+  claim match result {
+    some(release) => any _, review in @dossier.reviews {
+      review.link.to == release and @dossier.is_trusted_fix(review, finding, @level)
+    }
+    none => every _, review in @dossier.reviews {
+      not @dossier.is_trusted_fix(review, finding, @level)
+    }
+  }
+
+  for _, review in @dossier.reviews {
+    is_fix = review.verdict is :pass and review.fixes.has(finding)
+    if is_fix and @status(review.link.to) is :trusted { return review.link.to }
+  }
+
+  none
 }
 
 // So a request that isn't blocked always has a chain to propose.

@@ -109,3 +109,32 @@ test "no chain goes through a release with more than 20 findings" {
   expect chain
     == if count == 20 { [whole("2"), difference("2", "3")][..] } else { [whole("3")][..] }
 }
+
+// Release 1 was passed in full, and has the finding "r1". "r2" fixes it in 3, and then "r3" in 2.
+const two_fixes: List<(Link, Level, Verdict)> = [
+  (whole("1"), :deep, :pass),
+  (whole("1"), :light, :finding),
+  (difference("1", "3"), :standard, :pass),
+  (difference("1", "2"), :deep, :pass),
+]
+
+// What to use in place of release 1, once these reviews have followed those.
+fn instead_of_first(later: [(Link, Level, Verdict)], level: Level) -> Name? {
+  var fixes = Map<Text, Fixes>()
+  for id in ["r2", "r3"] { fixes[id] = ["r1"] }
+  survey(two_fixes + later, level, fixes).use_instead("r1")
+}
+
+test "the oldest pass that fixes a finding names the release to use" {
+  expect survey(two_fixes, :light).use_instead("r1") is none
+  expect instead_of_first([], each(Level.light, Level.standard)) == "3"
+}
+
+test "a fix is skipped while its release isn't trusted at the level" {
+  expect instead_of_first([], :deep) == "2"
+  expect instead_of_first([(whole("3"), :deep, :pass)], :deep) == "3"
+  expect instead_of_first([(whole("3"), :light, :finding)], :light) == "2"
+
+  // Neither pass fixes this second finding.
+  expect instead_of_first([(whole("1"), :light, :finding)], :light) is none
+}
