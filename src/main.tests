@@ -912,6 +912,82 @@ test "later releases fix findings, which come and go" with scenarios {
   })
 }
 
+// ## The release to use instead
+
+// True if the answer has this status and this `use_instead`, which is sent even when it's null.
+fn advises(reply: Reply, status: Str, release: Text?) -> Bool {
+  reply.text_at("status") == status and reply.json_at("use_instead") == json.encode(release)
+}
+
+fn ask_yaml(team: TestClient, release: Str, differences: [(Text, Int)] = []) -> Reply {
+  ask(team, release, "standard", differences, "yaml")
+}
+
+test "a blocked team is told which release to use, as fixes come and go" with scenarios {
+  with_server(() => {
+    bank = open_bank()
+    (ann, cy, bo) = (bank.cards, bank.loans, bank.senior)
+
+    // Case 1.
+    with_key = ann.with_header("idempotency-key", "k1")
+    one = ask_yaml(with_key, "1")
+    expect advises(one, "open", none)
+    _ = review(bo, "", "1", "deep", package: "yaml")
+    expect advises(look_up(bank, one), "trusted", none)
+    a = review(bo, "", "1", "deep", "finding", "yaml")
+    expect advises(look_up(bank, one), "blocked", none)
+
+    // Case 2.
+    two = ask_yaml(cy, "2", [("1", 10)])
+    expect review(bo, "1", "2", "deep", package: "yaml").status() == 201
+    expect advises(look_up(bank, one), "blocked", none)
+    p = fix(bo, "1", "2", "deep", [id_of(a)], package: "yaml")
+    told = ann.get("/requests/{id_of(one)}")
+    expect advises(told, "blocked", "2")
+    expect told.json_at("finding") == a.body and told.json_at("chain") == "null"
+    expect advises(look_up(bank, two), "trusted", none)
+    expect ann.get("/requests?team=cards").int_at("items.size") == 1
+
+    // Case 3.
+    patch = ask_yaml(cy, "1.1", [("1", 4)])
+    q = fix(bo, "1", "1.1", "deep", [id_of(a)], package: "yaml")
+    expect advises(look_up(bank, one), "blocked", "2")
+
+    // Case 4.
+    expect cy.delete("/requests/{id_of(two)}").status() == 204
+    kill()
+    start([])
+    expect advises(look_up(bank, one), "blocked", "2")
+    same = ask_yaml(cy, "1")
+    expect same.status() == 201 and same.json_at("finding") == a.body
+    expect advises(same, "blocked", "2")
+    listed = ann.get("/requests")
+    expect listed.int_at("items.size") == 3 and not listed.contains("use_instead")
+
+    // Case 5.
+    expect withdraw(bo, p).json_at("reopened") == "[]"
+    expect advises(look_up(bank, one), "blocked", "1.1")
+    repeated = ask_yaml(with_key, "1")
+    expect repeated.status() == 201 and advises(repeated, "blocked", "1.1")
+
+    // Case 6.
+    expect withdraw(bo, q).json_at("reopened") == ids_of([patch])
+    expect advises(look_up(bank, one), "blocked", none)
+    _ = fix(bo, "1", "2", "deep", [id_of(a)], package: "yaml")
+    expect advises(look_up(bank, one), "blocked", "2")
+
+    // Case 7.
+    toml = ask(ann, "1", "standard", [], "toml")
+    _ = review(bo, "", "1", "deep", "finding", "toml")
+    expect advises(look_up(bank, toml), "blocked", none)
+    expect advises(look_up(bank, one), "blocked", "2")
+
+    // Case 8.
+    expect withdraw(bo, a).json_at("reopened") == "[]"
+    for asked in [one, same] { expect advises(look_up(bank, asked), "trusted", none) }
+  })
+}
+
 // ## Someone who has asked, and is made a reviewer
 
 // Each offer as "package from>to". Every page but the last has to be full, and only an empty queue

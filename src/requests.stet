@@ -155,12 +155,13 @@ data Step {
 }
 
 // A blocked request has its finding and no chain. Any other has a chain, which is its evidence once
-// no link is missing.
+// no link is missing. `use_instead` is a trusted release that fixes the finding, if there is one.
 data Answer {
   request: format.Flat<Summary>,
   unread_lines: Int?,
   chain: List<Step>?,
   finding: ReviewView?,
+  use_instead: Name?,
 }
 
 Step is Json { writes_null = true }
@@ -202,11 +203,13 @@ fn answer(state: State, id: Str) -> Answer {
   prove if state.is_valid() { found.status == survey.dossier.status(release, level) }
   proof dossier.a_whole_release_is_a_chain(survey.dossier, release)
   chain = survey.chain(release).map(links => steps_of(state, survey, links))
+  finding = survey.findings_against(release).first()
   told = Answer {
     request: format.Flat(summary(id, found)),
     unread_lines: chain.map(steps => unread_lines(steps)),
     chain,
-    finding: survey.findings_against(release).first().map(finding => reviews.view(state, finding)),
+    finding: finding.map(shown => reviews.view(state, shown)),
+    use_instead: if finding is some(shown) { survey.use_instead(shown) } else { none },
   }
 
   proof complete_answer_is_evidence(told, survey.dossier, found.wanted)

@@ -105,6 +105,15 @@ fn Model.status(self, wanted: Wanted) -> Status {
   if is_trusted { :trusted } else { :open }
 }
 
+// Of the releases that fix the finding shown, the first that the team would get if it asked.
+fn Model.use_instead(self, wanted: Wanted) -> Name? {
+  shown = try @findings(wanted.release).first()
+  @reviews
+    .filter(review => review.fixes.has(shown))
+    .map(review => review.link.to)
+    .first_where(release => @status(Wanted { ..wanted, release }) == :trusted)
+}
+
 fn name(release: Int) -> Name { Name.of("v{release}") else panic("it's a word") }
 fn pick<T: Copy>(items: [T], choice: u8) -> T? { items.get(Int(choice) % max(items.size, 1)) }
 
@@ -213,6 +222,7 @@ fn Model.check_answer(self, real: State, request: ModelRequest) -> List<Link> {
   told = answer(real, request.id)
   expect told.request.value.status == @status(request.wanted)
   expect told.finding?.id == @findings(release).first()
+  expect told.use_instead == @use_instead(request.wanted)
   expect (told.chain is none) == (told.finding is not none)
   steps = told.chain else return []
 
