@@ -988,6 +988,66 @@ test "a blocked team is told which release to use, as fixes come and go" with sc
   })
 }
 
+test "a team isn't told to use a release that has a finding of its own" with scenarios {
+  with_server(() => {
+    bank = open_bank()
+    asked = ask(bank.cards, "1", "standard")
+    _ = review(bank.senior, "", "1", "deep")
+    fault = id_of(review(bank.senior, "", "1", "deep", "finding"))
+    for release in ["2", "3"] {
+      _ = ask(bank.loans, release, "standard", [("1", 10)])
+      _ = fix(bank.senior, "1", release, "deep", [fault])
+    }
+
+    against_two = review(bank.junior, "", "2", "light", "finding")
+    expect advises(look_up(bank, asked), "blocked", "3")
+    _ = review(bank.junior, "1", "3", "light", "finding")
+    expect advises(look_up(bank, asked), "blocked", none)
+    _ = withdraw(bank.junior, against_two)
+    expect advises(look_up(bank, asked), "blocked", "2")
+  })
+}
+
+test "a team isn't told to use a release until it has a chain at the request's level"
+    with scenarios {
+  with_server(() => {
+    bank = open_bank()
+    (light, deep) = (ask(bank.cards, "1", "light"), ask(bank.cards, "1", "deep"))
+    _ = ask(bank.loans, "2", "light", [("1", 10)])
+    fault = id_of(review(bank.junior, "", "1", "light", "finding"))
+    expect fix(bank.junior, "1", "2", "light", [fault]).status() == 201
+
+    // Nobody has passed what the two releases share.
+    expect advises(look_up(bank, light), "blocked", none)
+    _ = review(bank.senior, "", "1", "deep")
+    expect advises(look_up(bank, light), "blocked", "2")
+    expect advises(look_up(bank, deep), "blocked", none)
+
+    // Release 2 may still have this fault.
+    _ = review(bank.senior, "", "1", "deep", "finding")
+    expect advises(look_up(bank, light), "blocked", none)
+
+    // Any chain will do, and it needn't go through the fix.
+    _ = review(bank.senior, "", "2", "deep")
+    for asked in [light, deep] { expect advises(look_up(bank, asked), "blocked", "2") }
+  })
+}
+
+test "the release to use goes by the finding that's shown" with scenarios {
+  with_server(() => {
+    bank = open_bank()
+    asked = ask(bank.cards, "1", "deep")
+    shown = review(bank.senior, "", "1", "deep", "finding")
+    later = review(bank.senior, "", "1", "deep", "finding")
+    _ = ask(bank.loans, "2", "deep", [("1", 10)])
+    _ = review(bank.senior, "", "2", "deep")
+    _ = fix(bank.senior, "1", "2", "deep", [id_of(later)])
+    expect advises(look_up(bank, asked), "blocked", none)
+    _ = withdraw(bank.senior, shown)
+    expect advises(look_up(bank, asked), "blocked", "2")
+  })
+}
+
 // ## Someone who has asked, and is made a reviewer
 
 // Each offer as "package from>to". Every page but the last has to be full, and only an empty queue
@@ -1393,6 +1453,35 @@ test "a fix that races with a new finding and a withdrawal never leaves a releas
     expect replies[2].json_at("reopened") == "[]"
     expect stands(look_up(bank, asked), "open", 10)
     expect links_at(bank.senior.get("/queue"), "items") == ["1>2 {ids_of([kept, replies[1]])} []"]
+  })
+}
+
+test "an answer that races with a new finding and a withdrawal names a fix of the finding it shows"
+    with scenarios {
+  with_server(() => {
+    bank = open_bank()
+    asked = ask(bank.cards, "1", "deep")
+    faults = List.filled_by(2, _ => review(bank.senior, "", "1", "deep", "finding"))
+    for at, release in ["2", "3"] {
+      _ = ask(bank.loans, release, "deep", [("1", 10)])
+      _ = review(bank.senior, "", release, "deep")
+      _ = fix(bank.senior, "1", release, "deep", [id_of(faults[at])])
+    }
+
+    replies = simulate(only: [], () => tasks.map_index(3, i => match i {
+      0 => ask(bank.loans, "1", "deep")
+      1 => withdraw(bank.senior, faults[0])
+      else => review(bank.junior, "", "2", "light", "finding")
+    }))
+
+    told = replies[0]
+    if told.text_at("finding.id") == id_of(faults[0]) {
+      expect advises(told, "blocked", "2") or advises(told, "blocked", none)
+    } else {
+      expect advises(told, "blocked", "3")
+    }
+
+    expect advises(look_up(bank, asked), "blocked", "3")
   })
 }
 
