@@ -93,10 +93,10 @@ def exercise_fixes(server):
     call = server.call
     boss, team, reviewer = server.open_bank()
 
-    def ask(number, starts, level="deep", status=201):
+    def ask(number, starts, level="deep", status=201, label=None):
         body = {"package": PACKAGE, "release": release(number), "level": level, "lines": 10**9}
         body["differences"] = [{"from": release(start), "lines": 1} for start in starts]
-        return call(team, "POST", "/requests", body, status)
+        return call(team, "POST", "/requests", body, status, label)
 
     def review(start, number, verdict, label=None):
         body = {"package": PACKAGE, "to": release(number), "level": "deep", "verdict": verdict}
@@ -131,12 +131,21 @@ def exercise_fixes(server):
     body = {"package": PACKAGE, "release": "one-more", "level": "deep", "lines": 1}
     call(team, "POST", "/requests", body, 409)
 
+    # No fix is trusted yet, so this answer looks at every pass.
+    blocked = ask(0, [], status=200, label="asking for a release with no trusted fix")
+    assert blocked["status"] == "blocked" and blocked["use_instead"] is None
+
     review(None, 0, "pass", "the full review, under every fix")
+    blocked = call(team, "GET", "/requests/" + blocked["id"], label="the release to use instead")
+    assert blocked["use_instead"] == release(sound[0])
     offers = call(reviewer, "GET", "/queue?limit=200", label="GET /queue with fixes")["items"]
     assert [offer["must_fix"] for offer in offers] == [findings[faulty[-1]]]
     review(faulty[-1], sound.stop, "pass", "a fix of 20 findings")
     evidence = call(team, "GET", path, label="the evidence through every faulty release")
     assert evidence["status"] == "trusted" and len(evidence["chain"]) == len(faulty) + 1
+
+    blocked = ask(faulty[-1], [], status=200, label="asking for a release that the newest pass fixes")
+    assert blocked["use_instead"] == release(sound.stop)
 
     extra = review(None, 0, "finding", "a 21st finding, which ends every chain")
     assert call(team, "GET", path)["unread_lines"] == 10**9
