@@ -128,10 +128,20 @@ pub spec fn Dossier.status(self, release: Name, level: Level) -> Status {
 }
 
 // True if the review confirms that a release fixes the finding, and that release is trusted.
-pub spec fn Dossier.is_trusted_fix(self, review: Judgment, finding: Text, level: Level) -> Bool {
+spec fn Dossier.is_trusted_fix(self, review: Judgment, finding: Text, level: Level) -> Bool {
   review.verdict is :pass
     and review.fixes.has(finding)
     and @status(review.link.to, level) is :trusted
+}
+
+// True if what's named is the release of such a fix, or is none because there's no such fix.
+pub spec fn Dossier.allows_instead(self, named: Name?, finding: Text, level: Level) -> Bool {
+  match named {
+    some(release) => any _, review in @reviews {
+      review.link.to == release and @is_trusted_fix(review, finding, level)
+    }
+    none => every _, review in @reviews { not @is_trusted_fix(review, finding, level) }
+  }
 }
 
 // ## Working them out
@@ -323,14 +333,7 @@ pub fn Survey.pass(self, link: Link) -> Text? {
 // The release to ship in place of one that has this finding. A team ships it without asking, so a
 // fix only counts if its release is trusted at this level. Of those that are, the oldest decides.
 pub fn Survey.use_instead(self, finding: Text) -> Name? {
-  claim match result {
-    some(release) => any _, review in @dossier.reviews {
-      review.link.to == release and @dossier.is_trusted_fix(review, finding, @level)
-    }
-    none => every _, review in @dossier.reviews {
-      not @dossier.is_trusted_fix(review, finding, @level)
-    }
-  }
+  claim @dossier.allows_instead(result, finding, @level)
 
   for _, review in @dossier.reviews {
     is_fix = review.verdict is :pass and review.fixes.has(finding)

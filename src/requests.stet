@@ -197,6 +197,18 @@ fn answer(state: State, id: Str) -> Answer {
       }
   }
 
+  // Only a blocked team is told of another release, and a standing pass confirms that it's a fix.
+  claim if succeeds and state.is_valid() and result.use_instead is some(other) {
+    result.request.value.status is :blocked
+      and result.finding is some(shown)
+      and is_confirmed_fix(state, result.request.value.package, shown.id, other)
+  }
+
+  // The same harm as above, since the team ships that release with no request of its own.
+  claim if succeeds and result.use_instead is some(other) {
+    is_safe_to_ship(state, result.request.value, other)
+  }
+
   found = error.found(state.requests.get(id))
   Wanted { package, release, level, .. } = found.wanted
   survey = Survey(Frozen.of(dossier_of(state.links, state.reviews, package)), level)
@@ -214,6 +226,7 @@ fn answer(state: State, id: Str) -> Answer {
 
   proof complete_answer_is_evidence(told, survey.dossier, found.wanted)
   proof complete_answer_is_vouched_for(state, survey.dossier, told)
+  proof trusted_release_is_safe(state, survey.dossier, told)
   told
 }
 
@@ -255,7 +268,8 @@ fn unread_lines(steps: [Step]) -> Int {
 
 // ## What the claims of `answer` mean
 
-// True if the answer has the chain that the dossier proposes, and a finding if there is one.
+// True if the answer has the chain that the dossier proposes, a finding if there is one, and a
+// trusted release that fixes it if there is one.
 spec fn Answer.follows(self, found: Dossier, wanted: Wanted) -> Bool {
   Wanted { release, level, .. } = wanted
   has_right_chain = match @chain {
@@ -269,8 +283,10 @@ spec fn Answer.follows(self, found: Dossier, wanted: Wanted) -> Bool {
   }
 
   has_right_chain and match @finding {
-    some(shown) => shown.stands_in(found) and dossier.is_finding_against(shown.judgment(), release)
-    none => not found.has_finding(release)
+    some(shown) => shown.stands_in(found)
+      and dossier.is_finding_against(shown.judgment(), release)
+      and found.allows_instead(@use_instead, shown.id, level)
+    none => not found.has_finding(release) and @use_instead is none
   }
 }
 
@@ -296,6 +312,24 @@ spec fn is_vouched_for(state: State, request: Summary, link: Link) -> Bool {
           judged.fixes.has(other) and Int(judged.level) >= Int(level)
         }
       }
+  }
+}
+
+// True if a standing pass of a link to the release has the finding in its `fixes`.
+spec fn is_confirmed_fix(state: State, package: Name, finding: Text, release: Name) -> Bool {
+  any id: Text {
+    standing_judgment(state.reviews.row(id), package) is some(judged)
+      and judged.verdict is :pass
+      and judged.link.to == release
+      and judged.fixes.has(finding)
+  }
+}
+
+// True if the release has no standing finding, and a chain that's vouched for at the request's
+// level.
+spec fn is_safe_to_ship(state: State, request: Summary, release: Name) -> Bool {
+  (every id: Text { fault_in(state, id, request.package, release) is none }) and any chain: [Link] {
+    chains.is_chain(chain, release) and every link in chain { is_vouched_for(state, request, link) }
   }
 }
 

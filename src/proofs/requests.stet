@@ -26,3 +26,13 @@ proof fn complete_answer_is_vouched_for(state: State, found: Dossier, told: Answ
     every each in steps { is_vouched_for(state, request, each.link()) }
   }
 }
+
+proof fn trusted_release_is_safe(state: State, found: Dossier, told: Answer) {
+  spec request = told.request.value
+
+  require is_dossier_of(found, state.links, state.reviews, request.package)
+
+  claim if told.use_instead is some(release) and found.status(release, request.level) is :trusted {
+    is_safe_to_ship(state, request, release)
+  }
+}
