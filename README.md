@@ -1,6 +1,6 @@
 # Review Only the Difference
 
-A software audit queue, as an HTTP service. A team requests a release at a level of scrutiny (`light`, `standard` or `deep`), and gives its size and the sizes of its differences from other releases. The service finds the chain from a full review that has the fewest unread lines, and offers the missing links to qualified reviewers. The team gets its chain of evidence, or the finding that blocks it. A chain may go through a release that has a finding, if its next link is confirmed to fix it. NOTES.md has the rules, and the choices made where SPEC.md is silent.
+A software audit queue, as an HTTP service. A team requests a release at a level of scrutiny (`light`, `standard` or `deep`), and gives its size and the sizes of its differences from other releases. The service finds the chain from a full review that has the fewest unread lines, and offers the missing links to qualified reviewers. The team gets its chain of evidence, or the finding that blocks it, with the release to use instead once a trusted one fixes it. A chain may go through a release that has a finding, if its next link is confirmed to fix it. NOTES.md has the rules, and the choices made where SPEC.md is silent.
 
 ## Running it
 
@@ -31,8 +31,8 @@ It listens on http://127.0.0.1:8080 and saves in data/. `HOST`, `PORT` and `DATA
     api $team GET /requests/$(field id "$next")
 
     # 1.4 has a fault, which blocks it. The reviewer read to the end and found nothing else, so they pass it too.
-    api $team POST /requests '{"package":"zlib","release":"1.4","level":"standard","lines":34000,
-      "differences":[{"from":"1.3","lines":5000}]}'
+    faulty=$(api $team POST /requests '{"package":"zlib","release":"1.4","level":"standard","lines":34000,
+      "differences":[{"from":"1.3","lines":5000}]}')
     fault=$(field id "$(api $reviewer POST /reviews '{"package":"zlib","from":"1.3","to":"1.4","level":"deep",
       "verdict":"finding","note":"inflate reads past its buffer"}')")
     api $reviewer POST /reviews '{"package":"zlib","from":"1.3","to":"1.4","level":"deep","verdict":"pass"}'
@@ -43,12 +43,15 @@ It listens on http://127.0.0.1:8080 and saves in data/. `HOST`, `PORT` and `DATA
     api $reviewer GET /queue
     api $reviewer POST /reviews '{"package":"zlib","from":"1.4","to":"1.5","level":"deep","verdict":"pass",
       "fixes":["'$fault'"]}'
-    api $team GET /requests/$(field id "$fixed")  # trusted, while 1.4 stays blocked
+    api $team GET /requests/$(field id "$fixed")   # trusted
+    api $team GET /requests/$(field id "$faulty")  # still blocked, with "use_instead":"1.5"
 
     # 1.2, 1.3 and 1.5 all rest on the full review, so this reopens their requests.
     api $reviewer POST /reviews/$(field id "$full")/withdrawal '{"reason":"I read the wrong archive"}'
 
 A reviewer who sees that the fault is still there gives a finding against the later release, and that link leaves the queue. So a fault that lasts several releases takes a difference straight from the first faulty one, or an earlier one, to the fixed one. The team can add it by asking again.
+
+A blocked request's `use_instead` is a release that the team can ship with no request of its own. It's the `to` of the oldest standing pass that has the `finding` shown in its `fixes`, of those whose `to` is trusted at the request's level. So a fix isn't named while its release has a finding itself, or lacks a chain at that level. It's null if there's no release to name, and for every open or trusted request. It goes by the reviews as they stand now, whoever requested that release.
 
 Back up the data before upgrading from a build that had no `fixes`. It opens with every status as it was, and its offers are worked out again at the start, but the older build refuses it afterwards.
 
@@ -59,9 +62,9 @@ Back up the data before upgrading from a build that had no `fixes`. It opens wit
 | `POST /join`, `/login`, `/logout` | anyone | The first two take `name` and `password`, and return an `id` and a bearer `token` |
 | `GET /people` | admin | Lists accounts and their roles |
 | `PUT /people/:id/role` | admin | Takes `team` or `reviews_up_to`, in place of any earlier role. `DELETE` takes the role away |
-| `POST /requests` | a team | Takes `package`, `release`, `level`, `lines` and optional `differences`. Asking again adds sizes to the same request, and gets 200 and not 201 |
-| `GET /requests/:id` | any role | Its `status` is `open` or `trusted`, with a `chain` and its `unread_lines`, or `blocked`, with a `finding`. Each link has the `review` that covers it, or null if it's missing, and the ids of the standing findings against its `from` (`must_fix`) and its `to` (`known`) |
-| `GET /requests?team=&status=` | any role | Lists requests, oldest first |
+| `POST /requests` | a team | Takes `package`, `release`, `level`, `lines` and optional `differences`. Answers as `GET /requests/:id` does. Asking again adds sizes to the same request, and gets 200 and not 201 |
+| `GET /requests/:id` | any role | Its `status` is `open` or `trusted`, with a `chain` and its `unread_lines`, or `blocked`, with a `finding` and any release to `use_instead`. Each link has the `review` that covers it, or null if it's missing, and the ids of the standing findings against its `from` (`must_fix`) and its `to` (`known`) |
+| `GET /requests?team=&status=` | any role | Lists requests, oldest first, with no `chain`, `finding` or `use_instead` |
 | `DELETE /requests/:id` | its team, admin | Cancels it |
 | `GET /queue` | a reviewer | Lists each missing link once, with the highest `level` needed that the caller can give, how many `requests` that would serve, and its `must_fix` and `known`. No request needs it at a level below that of a finding in `must_fix`. It leaves out the packages that the caller has asked for |
 | `POST /reviews` | a reviewer, up to their level | Takes `package`, `from` (null for a full review), `to`, `level`, `verdict` (`pass` or `finding`) and a `note`, which a finding needs. A pass of a difference may have `fixes`, the ids of the findings against `from` that it removes, up to its own level. It only covers the link if it names them all. Someone who has asked for the package can't pass it |
@@ -106,6 +109,7 @@ Proved of the functions that the routes call:
 - A request that's taken, even one that the team had already made, records its sender as an asker, and nobody else.
 - A withdrawal reports exactly the requests that had evidence or a finding, and now have neither. Withdrawing a pass never makes a release trusted.
 - A team's answer has a standing finding and no chain if it's blocked, and otherwise the proposed chain, with each link's recorded size, the findings against its two ends, a pass that covers it wherever there is one, and the right `unread_lines`. It says trusted exactly when no link is missing.
+- Only a blocked request has a `use_instead`. It's a release of the same package that a standing pass confirms as fixing the finding shown, and it's trusted at the request's level, so it has no finding and an unbroken chain of passes. A blocked request has one whenever there's such a release.
 - A review is shown with its recorded judgment, fixes, note, name and time, and a withdrawal with its own recorded reason, name and time.
 - An answer is only worked out by a read, so no change stores one for a repeat.
 - A reviewer's queue is drawn from exactly the offers that they're qualified for, and has none of a package that they've asked for. Each item has the highest needed level that they can give, counts the requests up to that level, and lists the findings against its two ends.
@@ -117,7 +121,7 @@ Only tested:
 - That each route passes its input to those functions and sends their result as JSON, and that a caller who is allowed isn't refused.
 - That the pages of a queue have each of the other offers once, and that only the last is short. The other lists are only tested too.
 - That `fixes` gets 400 where it should, and the order and codes of its other refusals.
-- That an answer shows the oldest of several passes or findings, that `must_fix` and `known` are oldest first, and that `size_differs` names the first size that differs.
+- That an answer shows the oldest of several passes or findings, that the oldest of several trusted fixes gives `use_instead`, that `must_fix` and `known` are oldest first, and that `size_differs` names the first size that differs.
 - That a review or a withdrawal is recorded with its account's name and the time that it was made, that `?reviewer=` finds the account that logging in would, and which accounts count as the admin.
 - That findings and withdrawals are still taken once teams have filled memory, that a repeated request gets the current answer, and that a repeat gets `already_done` after a change of role.
 - Who may read, and that someone with no role can't tell what's been requested or reviewed.
