@@ -88,7 +88,7 @@ A name is up to 200 printable ASCII characters with no spaces, a note 4,000 byte
 
 ## What's proved, and what's tested
 
-Every proof is about calls that return, and takes the store's word for its tables.
+The proofs assume that the store works, and that a call doesn't run out of time or memory. So they don't promise that a finding or a withdrawal is always taken. Those about stored statuses and offers, and what's shown from them, also assume that this build saved the data.
 
 Proved of the search:
 - A release counts as trusted exactly when it has an unbroken chain of recorded links from a full review, with every link covered, and has no standing finding itself. A link is covered by one standing pass, at the required level or higher, that fixes every standing finding against the link's `from`, at that finding's level or higher. A release counts as blocked exactly when it has a standing finding.
@@ -102,28 +102,28 @@ Proved of a new store and of every change to it, including any route that's adde
 - Whoever makes a request is recorded for good as having asked for its package, and nobody who's so recorded adds a pass of that package.
 - Only the admin changes a role. A request is made by its own team, is canceled by it or the admin, and changes only in its status. Only a reviewer or the admin changes or removes a size, and none is removed that has a standing review, nor a whole release's that's requested or that a difference leads to.
 
-The last four of those are also checked on every change. The first two never run, so they say nothing of data that another build saved. The offers are worked out again at each start, in case that build chose other chains. If that can't be saved, as when the disk is full, it's logged, and the package keeps its old offers until its next change or the next start.
+The last four of those are also checked on every change, whichever build saved the data. The offers are worked out again at each start, in case an earlier build chose other chains. If that can't be saved, as when the disk is full, it's logged, and the package keeps its old offers until its next change or the next start.
 
 Proved of the functions that the routes call:
 - Each change to a package records what it's given and leaves the other sizes, requests and reviews alone, apart from that package's statuses. It refuses only a size that disagrees, a link, request or review that isn't there, a fix that breaks the rule above, a second withdrawal, or removing a link that's still needed. The route or the store may still refuse it, as for the caller's role or a limit.
 - A request that's taken, even one that the team had already made, records its sender as an asker, and nobody else.
 - A withdrawal reports exactly the requests that had evidence or a finding, and now have neither. Withdrawing a pass never makes a release trusted.
 - A team's answer has a standing finding and no chain if it's blocked, and otherwise the proposed chain, with each link's recorded size, the findings against its two ends, a pass that covers it wherever there is one, and the right `unread_lines`. It says trusted exactly when no link is missing.
-- Only a blocked request has a `use_instead`. It's a release of the same package that a standing pass confirms as fixing the finding shown, and it's trusted at the request's level, so it has no finding and an unbroken chain of passes. A blocked request has one whenever there's such a release.
+- Only a blocked request has a `use_instead`. It's a release of the same package that a standing pass confirms as fixing the finding shown, and it's trusted at the request's level, so it has no finding and an unbroken chain of passes. A blocked request has one whenever there's such a release. It may not fix the blocked release's other findings.
 - A review is shown with its recorded judgment, fixes, note, name and time, and a withdrawal with its own recorded reason, name and time.
-- An answer is only worked out by a read, so no change stores one for a repeat.
-- A reviewer's queue is drawn from exactly the offers that they're qualified for, and has none of a package that they've asked for. Each item has the highest needed level that they can give, counts the requests up to that level, and lists the findings against its two ends.
+- A reviewer's queue has only offers that they're qualified for, and none of a package that they've asked for. Each item has the highest needed level that they can give, counts the requests up to that level, and lists the findings against its two ends.
 - Each item of a queue has at most 20 ids in `must_fix`. A pass at its `level` that names them isn't refused for its fixes, and covers the link.
 
 Checked on every change, and not proved: the limits on a package.
 
 Only tested:
 - That each route passes its input to those functions and sends their result as JSON, and that a caller who is allowed isn't refused.
-- That the pages of a queue have each of the other offers once, and that only the last is short. The other lists are only tested too.
+- That a reviewer's queue has every offer that they may pass, just once, and that only its last page is short. The other lists are only tested too.
 - That `fixes` gets 400 where it should, and the order and codes of its other refusals.
 - That an answer shows the oldest of several passes or findings, that the oldest of several trusted fixes gives `use_instead`, that `must_fix` and `known` are oldest first, and that `size_differs` names the first size that differs.
 - That a review or a withdrawal is recorded with its account's name and the time that it was made, that `?reviewer=` finds the account that logging in would, and which accounts count as the admin.
-- That findings and withdrawals are still taken once teams have filled memory, that a repeated request gets the current answer, and that a repeat gets `already_done` after a change of role.
+- That findings and withdrawals are still taken once teams have filled memory. The test's packages are small, and in a large one they can be refused (bug 1 in REVIEWS.md).
+- That a repeated request gets the current answer and never a stored one, and that a repeat gets `already_done` after a change of role.
 - Who may read, and that someone with no role can't tell what's been requested or reviewed.
 - That a start replaces an earlier build's offers.
 - That the search ends and nothing panics, and races, crashes and disk failures.
