@@ -1,7 +1,7 @@
 # Notes
 
 ## Open questions about the spec
-- Should a blocked team hear of a fix that it can't ship yet? The ticket for `use_instead` names the `to` of the oldest pass that fixes the finding, for the team to ship with no request of its own. But that release may have a finding itself, or no chain at the request's level, as when the pass is too light, leaves another finding unfixed, or starts from a release that nobody passed. Naming it would break rules 1 and 4, so such a pass is skipped. Showing it would take another field, which doesn't say to ship it.
+None.
 
 ## What must always hold
 1. A release is trusted only through an unbroken chain from a full review, with every link passed at the required level or higher.
@@ -36,7 +36,7 @@
 - A link of 0 lines is missing until a reviewer passes it.
 - Of chains with equally few unread lines, the one with the fewest missing links is proposed, and then the shortest. If they still tie, their releases are compared from the last one back, and the name that sorts first wins. A link that's offered for another request still counts as unread.
 - Of several passes that cover a link, or findings against a release, an answer shows the oldest.
-- Of the standing passes that have the finding shown in their `fixes`, and whose `to` is trusted at the request's level, the oldest gives `use_instead`. With no such pass it's null. It goes by the reviews as they stand now, whoever requested that release, and whether or not they've canceled.
+- Of the standing passes that have the finding shown in their `fixes`, and whose `to` is trusted at the request's level, the oldest gives `use_instead`. With no such pass it's null, so a team hears only of a fix that it can ship. It goes by the reviews as they stand now, whoever requested that release, and whether or not they've canceled.
 - A new finding, or the withdrawal of a fix, reopens just the requests that it leaves without a chain. Withdrawing a release's last finding leaves each request that it blocked either trusted or open, and only the open ones count as reopened.
 - An account has asked for a package once its `POST /requests` has succeeded, with 201 or 200, and that outlasts the request and any change of role. Its passes of that package then get 403 `own_request`, after the check of its qualification and before that of the link. It may still give findings, and its teammates and earlier passes are unaffected.
 - A reviewer's queue leaves out the packages that they've asked for. Only a queue's last page is short.
