@@ -15,11 +15,14 @@ const admin_settings: [Str] = ["ADMIN_NAME=boss", "ADMIN_PASSWORD=boss password"
 
 fn with_server(scenario: fn()) { scenarios.run(main, settings: admin_settings, scenario) }
 
-fn admin() -> TestClient {
-  as_user("boss").with_login(anonymous().post("/login", "name=boss&password=boss+password", :form))
+data Person { id: Text, client: TestClient }
+
+fn log_in(name: Str) -> Person {
+  logged_in = anonymous().post("/login", "name={name}&password={name}+password", :form)
+  Person { id: logged_in.text_at("id"), client: as_user(name).with_login(logged_in) }
 }
 
-data Person { id: Text, client: TestClient }
+fn admin() -> TestClient { log_in("boss").client }
 
 fn join(name: Str) -> Person {
   joined = anonymous().post("/join", "name={name}&password={name}+password", :form)
@@ -1401,6 +1404,68 @@ test "people are listed in pages" with scenarios {
   })
 }
 
+// ## Replacing the admin
+
+// With "", the server starts with no ADMIN_NAME.
+fn start_with_admin(name: Str) {
+  start(["ADMIN_NAME={name}", "ADMIN_PASSWORD={name.lower_ascii()} password"])
+}
+
+fn is_admin(client: TestClient) -> Bool {
+  status = client.get("/people").status()
+  expect status is 200 | 403
+  status == 200
+}
+
+test "a replaced admin can't withdraw a finding, or do anything else that needs the admin"
+    with scenarios {
+  with_server(() => {
+    bank = open_bank()
+    asked = ask(bank.loans, "1", "deep")
+    _ = review(bank.senior, "", "1", "deep")
+    finding = review(bank.senior, "", "1", "deep", "finding")
+    start_with_admin("chief")
+
+    (boss, chief) = (log_in("boss"), log_in("chief").client)
+    for former in [bank.boss, boss.client] {
+      for reply in [
+        withdraw(former, finding),
+        former.delete("/requests/{id_of(asked)}"),
+        former.put("/links", `{"package":"zlib","from":null,"to":"1","lines":5}`),
+        former.get("/requests"),
+        former.get("/people"),
+        former.put("/people/{boss.id}/role", up_to_deep),
+      ] {
+        expect reply.status() == 403
+      }
+    }
+
+    expect chief.get("/requests/{id_of(asked)}").text_at("status") == "blocked"
+    expect withdraw(chief, finding).status() == 200
+    expect chief.get("/requests/{id_of(asked)}").text_at("status") == "trusted"
+  })
+}
+
+test "a replaced admin keeps their role and their withdrawals, and no start brings them back"
+    with scenarios {
+  with_server(() => {
+    (bank, boss, ann) = (open_bank(), log_in("boss"), join("ann"))
+    give_role(boss.client, boss, up_to(:light))
+    _ = ask(bank.loans, "1", "deep")
+    finding = review(bank.senior, "", "1", "deep", "finding")
+    withdrawn = withdraw(boss.client, finding)
+    start_with_admin("chief")
+
+    chief = log_in("chief").client
+    expect boss.client.get("/queue").status() == 200 and not is_admin(boss.client)
+    expect chief.get("/reviews/{id_of(finding)}").body == withdrawn.json_at("review")
+    for name in ["", "boss", "ann"] {
+      start_with_admin(name)
+      expect is_admin(chief) and not is_admin(boss.client) and not is_admin(ann.client)
+    }
+  })
+}
+
 // ## Races, failures and hostile requests
 
 // `simulate` runs these many times. With `only: []`, just the order of the server's tasks changes.
@@ -1618,8 +1683,10 @@ fn save_old_offers(caller: http.SignedIn<Text>, request: http.Request) -> http.R
   })
 }
 
+// Like an earlier build, this adds an admin and leaves the others as they are.
 fn serve_filling() -> u8 {
   with saved_state.Store = database.open() {
+    members.add_admin_from_env("ADMIN_NAME", "ADMIN_PASSWORD", database, admin_role)
     http.serve("127.0.0.1", 8090, http.Config { cpu: 60s }, sign_in, http.coded_errors, router => {
       router.write("POST /fill/:first", fill)
       router.write("POST /old-offers", save_old_offers)
@@ -1655,6 +1722,18 @@ test "offers that went around a finding go through it after a start, and no stat
     start(["FILLING=no"])
     expect column(bank, "/requests", "status") == ["trusted", "blocked", "open"]
     expect offers(bank.senior) == ["1>2 50 light x1", "2>3 10 standard x1"]
+  })
+}
+
+test "an earlier build's two admins both stay, until a start names one of them" with scenarios {
+  scenarios.run(main_or_filling, settings: admin_settings, () => {
+    start(["FILLING=yes", "ADMIN_NAME=chief", "ADMIN_PASSWORD=chief password"])
+    start(["FILLING=no", "ADMIN_NAME="])
+    (boss, chief) = (admin(), log_in("chief").client)
+    expect is_admin(boss) and is_admin(chief)
+
+    start_with_admin("boss")
+    expect is_admin(boss) and not is_admin(chief)
   })
 }
 
