@@ -1737,6 +1737,53 @@ test "an earlier build's two admins both stay, until a start names one of them" 
   })
 }
 
+// Ann has joined by herself. An earlier build only ever added admins.
+const admin_names: List<Text> = ["", "boss", "chief", "CHIEF", "deputy", "ann"]
+
+type AdminName = Int where 0 <= it <= 5
+
+test "whatever the starts have been, the last admin that one named is the only admin" (
+  starts: [(AdminName, Bool); 6],
+) with scenarios {
+  set_time_limit(120s)
+  scenarios.run(main_or_filling, settings: admin_settings, () => {
+    var clients = Map<Text, TestClient>(), admins = Set<Text>()
+    clients["ann"] = join("ann").client
+    clients["boss"] = admin()
+    admins.add("boss")
+    for (choice, is_earlier_build) in starts {
+      kill()
+      name = admin_names[choice].lower_ascii()
+      start([
+        "ADMIN_NAME={admin_names[choice]}",
+        "ADMIN_PASSWORD={name} password",
+        if is_earlier_build { "FILLING=yes" } else { "FILLING=no" },
+      ])
+
+      is_new = not name.is_empty() and not clients.has(name)
+      if is_new { admins.add(name) }
+      if is_earlier_build {
+        start(["ADMIN_NAME=", "FILLING=no"])
+      } else if admins.has(name) {
+        admins = Set.of([name])
+      }
+
+      if is_new { clients[name] = log_in(name).client }
+      for other, client in clients { expect is_admin(client) == admins.has(other) }
+    }
+  })
+}
+
+// Each run has a different fault, and the start is tried again if it fails.
+test "whatever fails in a start, the new admin never serves beside the old one" with scenarios {
+  with_server(() => {
+    boss = admin()
+    simulate(() => start_with_admin("chief"))
+    chief = anonymous().post("/login", "name=chief&password=chief+password", :form)
+    expect is_admin(boss) == (chief.status() != 200)
+  })
+}
+
 // Leaves the real server running, with a package that's at its limits.
 fn open_full_bank() -> Bank {
   bank = open_bank()
