@@ -15,6 +15,7 @@ None.
 9. A finding is withdrawn only by the admin, or by its reviewer while qualified for its level.
 10. Only a blocked request has a `use_instead`. It's a release of the same package that a standing pass confirms as fixing the finding shown, and rules 1 and 4 hold for it at the request's level.
 11. A `use_instead` changes no status, chain or offer, and makes no request. The blocked request stays blocked, with its finding.
+12. A replaced admin can do nothing that needs the admin.
 
 ## Other rules
 - A finding blocks its release at every level, and outweighs any pass, even once a later release has fixed it.
@@ -29,6 +30,7 @@ None.
 - A difference counts in one direction. Reading the change from 1.0 to 1.1 says nothing for 1.0.
 - Reviews outlast their reviewer's qualification. They stand until they're withdrawn.
 - Teams have no quota.
+- `ADMIN_NAME` is matched as logging in does. A start that can't save the other admins' removal fails.
 - The admin is trusted to know who holds each account. The service can't tell look-alike names apart, or that one person has two accounts.
 - A request has to give the size of the whole release, so one that isn't blocked always has a chain to propose.
 - A size belongs to its package and not to the request that brought it. It serves every team, and stays when that request is canceled.

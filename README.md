@@ -55,6 +55,16 @@ A blocked request's `use_instead` is a release that the team can ship with no re
 
 Back up the data before upgrading from a build that had no `fixes`. It opens with every status as it was, and its offers are worked out again at the start, but the older build refuses it afterwards.
 
+### Replacing the admin
+
+If the admin has left, or their password has leaked:
+
+1. Stop the server, and start it with an `ADMIN_NAME` that no account has, and a new `ADMIN_PASSWORD`. An existing account is never made an admin, not even a former admin's, and its password is never changed.
+2. Log in under that name, and call `GET /people`. If that's refused, the admin hasn't changed, as when someone had already joined under the name. Try another.
+3. Take away any role that the former admin had. If their password leaked, check everyone's role and the withdrawals in `GET /reviews` too.
+
+After a start whose `ADMIN_NAME` is an admin's, new or not, nobody else is an admin, even with an old token. A former admin keeps their account and any team or qualification, and their past withdrawals stand. Any other start changes no admin, so data in which an earlier build left several keeps them all until a start names one.
+
 ## Routes
 
 | Route | Who | What it does |
@@ -121,7 +131,7 @@ Only tested:
 - That a reviewer's queue has every offer that they may pass, just once, and that only its last page is short. The other lists are only tested too.
 - That `fixes` gets 400 where it should, and the order and codes of its other refusals.
 - That an answer shows the oldest of several passes or findings, that the oldest of several trusted fixes gives `use_instead`, that `must_fix` and `known` are oldest first, and that `size_differs` names the first size that differs.
-- That a review or a withdrawal is recorded with its account's name and the time that it was made, that `?reviewer=` finds the account that logging in would, and which accounts count as the admin.
+- That a review or a withdrawal is recorded with its account's name and the time that it was made, that `?reviewer=` finds the account that logging in would, and which accounts count as the admin, after any series of starts.
 - That findings and withdrawals are still taken once teams have filled memory. The test's packages are small, and in a large one they can be refused (bug 1 in REVIEWS.md).
 - That a repeated request gets the current answer and never a stored one, and that a repeat gets `already_done` after a change of role.
 - Who may read, and that someone with no role can't tell what's been requested or reviewed.

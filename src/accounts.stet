@@ -1,13 +1,14 @@
-// Joining and logging in, and the roles that the admin gives to those who have joined.
+// Who the admin is, joining and logging in, and the roles that the admin gives.
 import error
 import json { Json }
 import server/http { Anyone, NoLimit, Request, Response, SignedIn, Staff }
 import server/members
+import server/rules
 import server/verbs { Verbs }
 import ./levels { Level }
 import ./names { Name }
 import ./pages { Listed, Paging }
-import ./state { database, Role }
+import ./state { admin_role, database, Role }
 
 pub fn add_routes(edit router: http.Router<Text>) {
   router.write("POST /logout", log_out)
@@ -19,6 +20,25 @@ pub fn add_routes(edit router: http.Router<Text>) {
   router.with(members.slow, group => {
     group.write("POST /join", join)
     group.write("POST /login", log_in)
+  })
+}
+
+// Adds the admin that the settings name, unless that name has been used. If it's then an admin's,
+// nobody else stays one. That failing stops the start, so a replaced admin is never served as one.
+pub fn appoint_admin() {
+  members.add_admin_from_env("ADMIN_NAME", "ADMIN_PASSWORD", database, admin_role)
+  everyone = database.members()
+  named = everyone.any_by_name(Env.get("ADMIN_NAME") else return) else return
+  if named.role < admin_role { return }
+
+  replaced =
+    everyone.list().items.filter(other => other.role >= admin_role and other.id != named.id)
+  if replaced.is_empty() { return }
+  database.change(rules.no_caller(), (_, tx) => {
+    tx.allow_when_full()
+    for former in replaced {
+      members.set_role(edit tx, former.id, 0, members.allowed_by_app(), database)
+    }
   })
 }
 
