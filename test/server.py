@@ -46,13 +46,13 @@ class Server:
         assert got == status, (method, path[:40], got, reply[:200])
         return json.loads(reply) if reply else None
 
+    def appoint(self, boss, name, role):
+        joined = self.call(None, "POST", "/join", {"name": name, "password": PASSWORD})
+        self.call(boss, "PUT", f"/people/{joined['id']}/role", role, 204)
+        return joined["token"]
+
     def open_bank(self):
         """Returns the tokens of the admin, a team's member and a deep reviewer."""
         boss = self.call(None, "POST", "/login", {"name": "boss", "password": PASSWORD})["token"]
-
-        def appoint(name, role):
-            joined = self.call(None, "POST", "/join", {"name": name, "password": PASSWORD})
-            self.call(boss, "PUT", f"/people/{joined['id']}/role", role, 204)
-            return joined["token"]
-
-        return boss, appoint("cat", {"team": "cards"}), appoint("sen", {"reviews_up_to": "deep"})
+        team = self.appoint(boss, "cat", {"team": "cards"})
+        return boss, team, self.appoint(boss, "sen", {"reviews_up_to": "deep"})
