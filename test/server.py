@@ -24,6 +24,17 @@ class Server:
             [os.environ["PROGRAM"]], env=os.environ | self.settings, stdout=subprocess.PIPE
         )
         assert self.process.stdout.readline(), "the server didn't start"
+        self.connect()
+
+    def fail_to_start(self):
+        """Returns what the server logged before it exited for a bad setting."""
+        ended = subprocess.run(
+            [os.environ["PROGRAM"]], env=os.environ | self.settings, capture_output=True, timeout=20
+        )
+        assert ended.returncode == 2, ended
+        return ended.stderr.decode()
+
+    def connect(self):
         self.connection = http.client.HTTPConnection("127.0.0.1", int(os.environ["PORT"]), timeout=60)
 
     def kill(self):
