@@ -16,6 +16,7 @@ None.
 10. Only a blocked request has a `use_instead`. It's a release of the same package that a standing pass confirms as fixing the finding shown, and rules 1 and 4 hold for it at the request's level.
 11. A `use_instead` changes no status, chain or offer, and makes no request. The blocked request stays blocked, with its finding.
 12. A replaced admin can do nothing that needs the admin.
+13. Nothing that teams have stored keeps a finding or a withdrawal from being taken for lack of memory.
 
 ## Other rules
 - A finding blocks its release at every level, and outweighs any pass, even once a later release has fixed it.
@@ -46,5 +47,5 @@ None.
 - Otherwise a reviewer may review any link that a team has supplied, whether or not it's in the queue. Nobody reserves a link, so two reviewers can read the same one.
 - A review can't be withdrawn twice, or restored. A reviewer who's been lowered may withdraw their own pass of any level, but gets 403 `not_qualified` for a finding above their level. One who has moved to a team gets 403 `not_yours` for either.
 - Names are compared exactly, so `zlib` and `Zlib` are two packages, and `1.0` and `v1.0` two releases. But `?reviewer=` matches a person's name as logging in does, whatever its case, and a review shows the name as it was given on joining.
-- `POST /requests` gets 507 once 60% of the server's memory is in use, which keeps room for reviews and withdrawals.
+- A request's 507 `memory` counts all the links that it gives as new, and comes after the check of its sender's role and before that of its sizes.
 - Someone who has joined but has no role gets 403 whether or not a request or a review exists.

@@ -96,6 +96,12 @@ A pass may name 20 findings in `fixes`, and no chain goes through a release that
 
 A name is up to 200 printable ASCII characters with no spaces, a note 4,000 bytes, and a size a billion lines. A request may give 1,000 differences. A package may have 50,000 links, 10,000 requests, and 10,000 each of standing passes and findings. Each write works its whole package out again while other writes wait. That took about 50 ms with 50,000 links, and up to 1.4 s with every limit reached, the longest names and a chain of 25,000 releases, or 3.4 s on a busy server. A write is stopped after 10 s of CPU time. A page of the queue steps over the offers of its caller's own packages, which took 0.25 s for 200,000.
 
+### Memory
+
+`STET_MEMORY`, as in `STET_MEMORY=2G`, sets the server's memory limit, which is otherwise its container's or its machine's. Room is kept in it for findings and withdrawals, whatever teams store: `POST /requests` gets 507 `memory` if what's in use, with 4 KB more for each recorded link, would be over half of the limit. So 256M holds about 25,000 links in all, and a package can reach its own limits from 1G up. Removing links gives the room back. Nothing limits the memory that reviews or accounts take, and once three quarters is in use, only the smallest findings and withdrawals are taken.
+
+The least memory depends on the data. The server always starts with 8 KB for each recorded link, as it has under the limit that this build saved them with. With less, as after an upgrade or with a lower limit, it needs four thirds of the sum of its data and 200 MB. Otherwise it exits with 2, and says how much to give it. That leaves room to work out any package, but it takes the full 8 KB a link to be sure of room for all the offers that withdrawals can bring back.
+
 ## What's proved, and what's tested
 
 The proofs assume that the store works, and that a call doesn't run out of time or memory. So they don't promise that a finding or a withdrawal is always taken. Those about stored statuses and offers, and what's shown from them, also assume that this build saved the data.
@@ -132,12 +138,12 @@ Only tested:
 - That `fixes` gets 400 where it should, and the order and codes of its other refusals.
 - That an answer shows the oldest of several passes or findings, that the oldest of several trusted fixes gives `use_instead`, that `must_fix` and `known` are oldest first, and that `size_differs` names the first size that differs.
 - That a review or a withdrawal is recorded with its account's name and the time that it was made, that `?reviewer=` finds the account that logging in would, and which accounts count as the admin, after any series of starts.
-- That findings and withdrawals are still taken once teams have filled memory. The test's packages are small, and in a large one they can be refused (bug 1 in REVIEWS.md).
+- That findings and withdrawals are still taken once teams have filled memory, and that a start refuses too little of it.
 - That a repeated request gets the current answer and never a stored one, and that a repeat gets `already_done` after a change of role.
 - Who may read, and that someone with no role can't tell what's been requested or reviewed.
 - That a start replaces an earlier build's offers.
 - That the search ends and nothing panics, and races, crashes and disk failures.
 
-src/requests.tests compares answers, reopenings and each level's queue with a model that tries every chain, for one package and for two. src/main.tests calls each route on a package with the longest chain. test/largest.py runs the built server on two large packages, one of them full of fixes, slow/largest.sh on the same at their limits, and test/full.py with its memory full.
+src/requests.tests compares answers, reopenings and each level's queue with a model that tries every chain, for one package and for two. src/main.tests calls each route on a package with the longest chain. test/largest.py runs the built server on two large packages, one of them full of fixes, slow/largest.sh on the same at their limits, and test/full.py and test/crowded.py with its memory full.
 
 To read the code, start with src/dossier.stet, which states the rules, and src/chains.stet, the search. src/state.stet has the stored data, src/valid.stet what's always true of it, src/audit.stet the changes to it, and src/access.stet who may make them. The lemmas are in src/proofs/.

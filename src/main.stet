@@ -11,6 +11,7 @@ import server/rules
 import server/saved_state
 import ./accounts
 import ./links
+import ./memory
 import ./queue
 import ./requests
 import ./reviews
@@ -59,6 +60,7 @@ fn main() {
   // Check the settings first, since opening the data may upgrade it, and that can't be undone.
   http_config.validate(host)
   with saved_state.Store = database.open() {
+    memory.check_room(database.state())
     accounts.appoint_admin()
     refresh_offers()
     cores.each(config.core_count(port), _ => {

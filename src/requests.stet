@@ -4,13 +4,13 @@ part proofs/requests
 import error
 import format
 import json { Json }
-import serving
 import server/http { Created, Reply, Request, Response, SignedIn }
 import server/verbs { Verbs }
 import ./access
 import ./chains { Lines, Link }
 import ./dossier { Dossier, Status, Survey }
 import ./levels { Level }
+import ./memory
 import ./names { Name }
 import ./pages { Listed, PageSize }
 import ./reviews { ReviewView }
@@ -70,15 +70,11 @@ fn NewRequest.sizes(self) -> List<(Link, Lines)> {
 // All that's stored for a repeat under an idempotency key. The answer is read afresh each time.
 data Submitted is Json { id: Text }
 
-// The store takes no more data once 75% of memory is in use. Requests stop at this share, so that
-// teams can't use up the room for the findings and withdrawals that take trust away.
-const max_memory_percent = 60
-
 fn submit(caller: SignedIn<Text>, request: Request, new: NewRequest) -> Response {
-  is_full = serving.lasts_past(max_memory_percent, 0)
+  links_allowed = memory.links_allowed()
   saved = database.write(request, caller, (state, tx) => {
     team = access.team(state, tx)
-    if is_full {
+    if links_allowed is some(most) and state.links.size() + new.differences.size + 1 > most {
       fail error.new(507, "requests have used their share of memory", code: "memory")
     }
 

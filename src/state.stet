@@ -13,7 +13,7 @@ import ./names { Name }
 pub const admin_role = 1
 
 // Every change reads its whole package while other writers wait, so a package's size is limited.
-const max_links = 50_000
+pub const max_links = 50_000
 const max_requests = 10_000
 const max_reviews = 10_000  // of each verdict, so that passes never use up the room for a finding
 
