@@ -98,7 +98,7 @@ A name is up to 200 printable ASCII characters with no spaces, a note 4,000 byte
 
 ### Memory
 
-`STET_MEMORY`, as in `STET_MEMORY=2G`, sets the server's memory limit, which is otherwise its container's or its machine's. Room is kept in it for findings and withdrawals, whatever teams store: `POST /requests` gets 507 `memory` if what's in use, with 4 KB more for each recorded link, would be over half of the limit. So 256M holds about 25,000 links in all, and a package can reach its own limits from 1G up. Removing links gives the room back. Nothing limits the memory that reviews or accounts take, and once three quarters is in use, only the smallest findings and withdrawals are taken.
+`STET_MEMORY`, as in `STET_MEMORY=2G`, sets the server's memory limit, which is otherwise its container's or its machine's. Room is kept in it for findings and withdrawals, whatever teams store: `POST /requests` gets 507 `memory` if what's in use, with 4 KB more for each recorded link, would be over half of the limit. So 256M holds about 25,000 links in all, and a package can reach its own limits from 1G up. Removing links gives the room back. Answers about large packages take turns for an eighth of memory, and one that has waited 30 s gets 503. Nothing limits the memory that reviews or accounts take, and once three quarters is in use, only the smallest findings and withdrawals are taken.
 
 The least memory depends on the data. The server always starts with 8 KB for each recorded link, as it has under the limit that this build saved them with. With less, as after an upgrade or with a lower limit, it needs four thirds of the sum of its data and 200 MB. Otherwise it exits with 2, and says how much to give it. That leaves room to work out any package, but it takes the full 8 KB a link to be sure of room for all the offers that withdrawals can bring back.
 

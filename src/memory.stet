@@ -1,6 +1,8 @@
 // Keeps room in memory for the findings and withdrawals that take trust away, whatever teams store.
+import error
 import runtime
 import server/config
+import server/slots
 import ./state { max_links, State }
 
 // A link takes up to 600 bytes, but costs more later. A change or an answer works out its whole
@@ -32,4 +34,18 @@ pub fn check_room(state: State) {
     "STET_MEMORY",
     "leaves too little room for findings beside this data, so give it at least {advised}M",
   )
+}
+
+// Each answer works out its whole package, so those of large packages take turns. Together they get
+// an eighth of memory. One that needs more than a tenth counts as that, so small ones run beside
+// it.
+pub fn in_turn<T: Owned>(links: Size, answer: fn() -> T fails error.Error) -> T {
+  limit = runtime.read(:memory_limit) else return answer()
+  slots.run_when_free_by_size(
+    "answers",
+    min(links * room_per_link, limit / 10),
+    limit / 8,
+    30s,
+    answer,
+  ) else fail error.new(503, "too many large answers are waiting")
 }

@@ -133,10 +133,10 @@ fn list(caller: SignedIn<Text>, request: Request, filter: Filter) -> Listed<Summ
 }
 
 fn show(caller: SignedIn<Text>, request: Request, id: Str) -> Answer {
-  database.read(request, state => {
+  memory.in_turn(database.state().links_behind(id), () => database.read(request, state => {
     access.permit_reading(state, caller)
     answer(state, id)
-  })
+  }))
 }
 
 // `must_fix` has the findings against `from`, and `known` those against `to`. `review` is the pass

@@ -248,6 +248,11 @@ pub fn State.request_for(self, wanted: Wanted) -> Text? {
   @requests.find(it => it.wanted, wanted.key())?.0
 }
 
+// How many links the request's package has, or 0 if there's no such request.
+pub fn State.links_behind(self, id: Str) -> Int {
+  @links.count_under(@requests.get(id)?.wanted.package else return 0)
+}
+
 pub State is saved_state.Stored {
   keeps_members = true
 
