@@ -4,7 +4,7 @@ import tasks
 import server/access_test { Customer }
 import server/request_search
 import server/scenarios {
-  Reply, TestClient, anonymous, as_user, count_writes_containing, kill, start, wait,
+  Reply, TestClient, anonymous, as_user, count_writes_containing, day, kill, start, wait,
 }
 import server/two_worlds
 import server/verbs { Verbs }
@@ -518,7 +518,35 @@ test "a reviewer's writes aren't answered again after any change of their role" 
   })
 }
 
-// A day's keys are kept in memory, and evidence can be thousands of times a request's size.
+test "a repeat within seven days gets its first reply, and a later one is a new call"
+    with scenarios {
+  with_server(() => {
+    (bank, al) = (open_bank(), join("al"))
+    asked = ask(bank.loans, "1", "deep")
+    pass = review(bank.senior.with_header("idempotency-key", "k"), "", "1", "deep")
+    expect withdraw(bank.boss, pass).status() == 200
+    give_role(bank.boss.with_header("idempotency-key", "r"), al, up_to_deep)
+    expect bank.boss.delete("/people/{al.id}/role").status() == 204
+
+    for (gap, restarts) in [(25h, false), (day * 7 - 26h, true)] {
+      wait(gap)
+      if restarts { start([]) }
+      again = review(log_in("sen").client.with_header("idempotency-key", "k"), "", "1", "deep")
+      expect again.status() == 201 and again.body == pass.body
+      give_role(admin().with_header("idempotency-key", "r"), al, up_to_deep)
+      expect column(bank, "/reviews", "id") == [id_of(pass)]
+      expect look_up(bank, asked).text_at("status") == "open"
+      expect is_refused(al.client.get("/requests"), 403, "no_role")
+    }
+
+    wait(25h)
+    late = review(bank.senior.with_header("idempotency-key", "k"), "", "1", "deep")
+    expect late.status() == 201 and id_of(late) != id_of(pass)
+    expect look_up(bank, asked).text_at("status") == "trusted"
+  })
+}
+
+// A week's keys are kept in memory, and evidence can be thousands of times a request's size.
 test "a request's key doesn't keep a copy of its evidence" with scenarios {
   with_server(() => {
     bank = open_bank()
