@@ -546,6 +546,79 @@ test "a repeat within seven days gets its first reply, and a later one is a new 
   })
 }
 
+// Every write but joining, logging in and logging out.
+type Write =
+  | gives_role
+  | takes_role
+  | requests
+  | cancels
+  | reviews
+  | withdraws
+  | corrects
+  | removes_link
+
+// A bank in which each write can be made. Al has just been given a role.
+data Desk { bank: Bank, al: Person, asked: Reply, given: Reply }
+
+fn open_desk() -> Desk {
+  bank = open_bank()
+  asked = ask(bank.cards, "2", "deep", [("1", 10)])
+  given = review(bank.senior, "", "2", "light")
+  Desk { bank, al: appoint(bank.boss, "al", up_to(:light)), asked, given }
+}
+
+fn Desk.send(self, write: Write, key: Str) -> Reply {
+  [boss, cards, senior] = [@bank.boss, @bank.cards, @bank.senior].map(
+    client => client.with_header("idempotency-key", key)
+  ) else panic("there are three")
+  match write {
+    :gives_role => boss.put("/people/{@al.id}/role", up_to_deep)
+    :takes_role => boss.delete("/people/{@al.id}/role")
+    :requests => ask(cards, "3", "deep")
+    :cancels => cards.delete("/requests/{id_of(@asked)}")
+    :reviews => review(senior, "", "2", "deep")
+    :withdraws => withdraw(senior, @given)
+    :corrects => senior.put("/links", `{"package":"zlib","from":null,"to":"2","lines":5}`)
+    :removes_link => senior.delete("/links?package=zlib&from=1&to=2")
+  }
+}
+
+// All that's stored, as the lists show it.
+fn Desk.records(self) -> List<Text> {
+  ["/people", "/requests", "/reviews", "/links?package=zlib"].map(list => @bank.boss.get(list).body)
+}
+
+type Hours = Int where 0 <= it < 7 * 24
+
+test "every write's key lasts seven days, however often it's repeated meanwhile" (
+  repeats: [(Hours, Bool); 2],
+) with scenarios {
+  set_time_limit(120s)
+  with_server(() => {
+    desk = open_desk()
+    firsts = Write.all.map(write => desk.send(write, write.name))
+    for first in firsts { expect first.status() < 300 }
+
+    // Any write that's done again now gets another reply, or undoes one of these.
+    give_role(desk.bank.boss, desk.al, on_cards)
+    _ = desk.bank.boss.put("/links", `{"package":"zlib","from":null,"to":"2","lines":6}`)
+
+    var age = 0s
+    ages = repeats.map(((hours, restarts)) => (1h * hours + 30m, restarts))
+    for (next, restarts) in (ages + [(day * 7 - 1m, false), (day * 7 + 1m, false)]).sorted() {
+      wait(next - age, jumps: 3)
+      age = next
+      if restarts { start([]) }
+      for at, write in Write.all {
+        before = desk.records()
+        again = desk.send(write, write.name)
+        is_same = again.status() == firsts[at].status() and again.body == firsts[at].body
+        expect (is_same and desk.records() == before) == (age < day * 7)
+      }
+    }
+  })
+}
+
 // A week's keys are kept in memory, and evidence can be thousands of times a request's size.
 test "a request's key doesn't keep a copy of its evidence" with scenarios {
   with_server(() => {
