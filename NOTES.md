@@ -17,6 +17,7 @@ None.
 11. A `use_instead` changes no status, chain or offer, and makes no request. The blocked request stays blocked, with its finding.
 12. A replaced admin can do nothing that needs the admin.
 13. Nothing that teams have stored keeps a finding or a withdrawal from being taken for lack of memory.
+14. A write that's repeated under its key within seven days isn't done again.
 
 ## Other rules
 - A finding blocks its release at every level, and outweighs any pass, even once a later release has fixed it.

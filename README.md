@@ -84,7 +84,26 @@ After a start whose `ADMIN_NAME` is an admin's, new or not, nobody else is an ad
 | `PUT /links` | a reviewer, admin | Corrects a size. Takes `package`, `from`, `to` and `lines` |
 | `DELETE /links?package=&from=&to=` | a reviewer, admin | Removes a link that has no standing review. An empty `from` is the whole release, which also stays while it has a request or a difference leads to it |
 
-The admin may read whatever any role may. A list returns `items` and `next`, and takes `limit` (up to 200) and `cursor` (the last page's `next`). A refusal has an `error` code and a `message`. A write that repeats an `Idempotency-Key` header isn't done again, and gets its first reply. But a repeat of `POST /requests` gets the request as it stands now, or 404 if it's been canceled. Once the sender's role has been set or taken away, a repeat gets 409 `already_done`.
+The admin may read whatever any role may. A list returns `items` and `next`, and takes `limit` (up to 200) and `cursor` (the last page's `next`). A refusal has an `error` code and a `message`.
+
+### Repeats
+
+A write that repeats its sender's `Idempotency-Key` header within seven days isn't done again, and gets its first reply. The days count from the first write, by the server's clock, and outlast a restart or a new login. After them, the call is a new one. A repeat doesn't get its first reply in these cases either:
+
+| Case | What the repeat gets |
+|-|-|
+| It's of `POST /requests` | The first status with the request as it stands now, or 404 if it's been canceled |
+| Its method, path, query or body differs | 409 `key_reused` |
+| The sender's role has since been set or taken away, even to the same one | 409 `already_done` |
+| The sender has since been replaced as the admin | 403 for a change of role, and otherwise 409 `role_lowered` |
+| The first reply was over 2,000 bytes while half of memory was in use, so it wasn't kept | 409 `already_done` |
+| It's refused before its key is looked at, as when its token has ended or the server is busy | That refusal |
+| The first call was refused, or failed without being saved | It's a new call |
+| The first call was saved, but got a 5xx or no reply | The reply that it would have had |
+| An earlier build, whose keys lasted a day, took the first call over a day ago | It's a new call |
+| It's of `POST /join`, `/login` or `/logout`, which ignore the key | It's a new call |
+
+An account may have 700,000 keys at a time, and a new one then gets 429. Once 70% of memory is in use, anyone but the admin who has 1,000 keys gets 507 for a write with a new one.
 
 ## Limits
 
@@ -139,7 +158,7 @@ Only tested:
 - That an answer shows the oldest of several passes or findings, that the oldest of several trusted fixes gives `use_instead`, that `must_fix` and `known` are oldest first, and that `size_differs` names the first size that differs.
 - That a review or a withdrawal is recorded with its account's name and the time that it was made, that `?reviewer=` finds the account that logging in would, and which accounts count as the admin, after any series of starts.
 - That findings and withdrawals are still taken once teams have filled memory, and that a start refuses too little of it.
-- That a repeated request gets the current answer and never a stored one, and that a repeat gets `already_done` after a change of role.
+- That a repeated request gets the current answer and never a stored one, that a repeat gets `already_done` after a change of role, and that a key lasts seven days.
 - Who may read, and that someone with no role can't tell what's been requested or reviewed.
 - That a start replaces an earlier build's offers.
 - That the search ends and nothing panics, and races, crashes and disk failures.

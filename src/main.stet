@@ -21,6 +21,13 @@ import ./state { admin_role, database }
 // request, by when the release may have a finding.
 claim before requests.answer(_, _) inside requests.show { true }
 
+// An idempotency key lasts a week. A caller may have the library's usual 100,000 for each day of
+// it.
+const store_options = saved_state.Options {
+  idempotency_key_ttl: 24h * 7,
+  max_idempotency_keys_per_caller: 700_000,
+}
+
 fn add_routes(edit router: http.Router<Text>) {
   accounts.add_routes(edit router)
   queue.add_routes(edit router)
@@ -59,7 +66,7 @@ fn main() {
 
   // Check the settings first, since opening the data may upgrade it, and that can't be undone.
   http_config.validate(host)
-  with saved_state.Store = database.open() {
+  with saved_state.Store = database.open(store_options) {
     memory.check_room(database.state())
     accounts.appoint_admin()
     refresh_offers()

@@ -1547,6 +1547,18 @@ test "a replaced admin can't withdraw a finding, or do anything else that needs 
   })
 }
 
+test "a replaced admin's repeats are refused" with scenarios {
+  with_server(() => {
+    desk = open_desk()
+    keyed = desk.bank.boss.with_header("idempotency-key", "withdrawal")
+    expect withdraw(keyed, desk.given).status() == 200
+    expect desk.send(:gives_role, "role").status() == 204
+    start_with_admin("chief")
+    expect is_refused(withdraw(keyed, desk.given), 409, "role_lowered")
+    expect desk.send(:gives_role, "role").status() == 403
+  })
+}
+
 test "a replaced admin keeps their role and their withdrawals, and no start brings them back"
     with scenarios {
   with_server(() => {
