@@ -349,6 +349,34 @@ test "requests are listed by team and by status, in pages" with scenarios {
   })
 }
 
+fn is_refused_for(reply: Reply, parameter: Str) -> Bool {
+  is_refused(reply, 400, "bad_request")
+    and json.parse(reply.body).at("message").text().contains("`{parameter}`")
+}
+
+test "a list refuses a filter that it doesn't have, and names it" with scenarios {
+  with_server(() => {
+    bank = open_bank()
+    yaml = ask(bank.loans, "1", "deep", package: "yaml")
+    _ = ask(bank.loans, "1", "deep")
+    _ = review(bank.senior, "", "1", "deep", package: "yaml")
+    for (path, parameter) in [
+      ("/requests?package=zlib&status=trusted", "package"),
+      ("/requests?staus=trusted", "staus"),
+      ("/requests?package=", "package"),
+      ("/queue?package=yaml", "package"),
+      ("/reviews?package=yaml&verdict=finding", "verdict"),
+      ("/links?package=zlib&to=9", "to"),
+    ] {
+      expect is_refused_for(bank.senior.get(path), parameter)
+    }
+
+    expect is_refused_for(bank.boss.get("/people?name=bo"), "name")
+    listed = bank.loans.get("/requests?team=loans&status=trusted&limit=1&cursor=")
+    expect listed.int_at("items.size") == 1 and listed.text_at("items.0.id") == id_of(yaml)
+  })
+}
+
 // ## Withdrawals
 
 fn withdraw(client: TestClient, given: Reply) -> Reply {
@@ -1355,6 +1383,17 @@ test "a difference can be removed, unless it has a review" with scenarios {
     expect bank.cards.delete(path).status() == 403 and bank.senior.delete(path).status() == 204
     expect offers(bank.senior) == [">2 1000 deep x1"]
     expect bank.senior.delete(path).text_at("error") == "unknown_link"
+  })
+}
+
+test "a link isn't removed by a call that has an unknown parameter" with scenarios {
+  with_server(() => {
+    bank = open_bank()
+    _ = ask(bank.loans, "2", "deep", [("1", 10)])
+    path = "/links?package=zlib&from=1&to=2"
+    expect is_refused_for(bank.senior.delete("{path}&lines=10"), "lines")
+    expect column(bank, "/links?package=zlib", "from") == ["", "1"]
+    expect bank.senior.delete(path).status() == 204
   })
 }
 
