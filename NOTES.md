@@ -49,4 +49,5 @@ None.
 - A review can't be withdrawn twice, or restored. A reviewer who's been lowered may withdraw their own pass of any level, but gets 403 `not_qualified` for a finding above their level. One who has moved to a team gets 403 `not_yours` for either.
 - Names are compared exactly, so `zlib` and `Zlib` are two packages, and `1.0` and `v1.0` two releases. But `?reviewer=` matches a person's name as logging in does, whatever its case, and a review shows the name as it was given on joining.
 - A request's 507 `memory` counts all the links that it gives as new, and comes after the check of its sender's role and before that of its sizes.
+- An unknown query parameter is refused ahead of any other fault in the query, and of several the first is named. Like any other 400 for an input, that comes before the check of a team or a qualification. Routes that read no query ignore one.
 - Someone who has joined but has no role gets 403 whether or not a request or a review exists.

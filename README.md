@@ -84,7 +84,7 @@ After a start whose `ADMIN_NAME` is an admin's, new or not, nobody else is an ad
 | `PUT /links` | a reviewer, admin | Corrects a size. Takes `package`, `from`, `to` and `lines` |
 | `DELETE /links?package=&from=&to=` | a reviewer, admin | Removes a link that has no standing review. An empty `from` is the whole release, which also stays while it has a request or a difference leads to it |
 
-The admin may read whatever any role may. A list returns `items` and `next`, and takes `limit` (up to 200) and `cursor` (the last page's `next`). A refusal has an `error` code and a `message`.
+The admin may read whatever any role may. A list returns `items` and `next`, and takes `limit` (up to 200) and `cursor` (the last page's `next`). Every list, and `DELETE /links`, answers 400 `bad_request` to a query parameter that it doesn't take, even an empty one, and its message names it. A refusal has an `error` code and a `message`.
 
 ### Repeats
 
@@ -154,6 +154,7 @@ Checked on every change, and not proved: the limits on a package.
 Only tested:
 - That each route passes its input to those functions and sends their result as JSON, and that a caller who is allowed isn't refused.
 - That a reviewer's queue has every offer that they may pass, just once, and that only its last page is short. The other lists are only tested too.
+- That an unknown query parameter is refused.
 - That `fixes` gets 400 where it should, and the order and codes of its other refusals.
 - That an answer shows the oldest of several passes or findings, that the oldest of several trusted fixes gives `use_instead`, that `must_fix` and `known` are oldest first, and that `size_differs` names the first size that differs.
 - That a review or a withdrawal is recorded with its account's name and the time that it was made, that `?reviewer=` finds the account that logging in would, and which accounts count as the admin, after any series of starts.

@@ -5,6 +5,7 @@ import server/http { Anyone, NoLimit, Request, Response, SignedIn, Staff }
 import server/members
 import server/rules
 import server/verbs { Verbs }
+import ./inputs
 import ./levels { Level }
 import ./names { Name }
 import ./pages { Listed, Paging }
@@ -58,7 +59,8 @@ fn log_out(caller: SignedIn<Text>, request: Request) -> Response {
 data PersonView { id: Text, name: Text, team: Name?, reviews_up_to: Level? }
 PersonView is Json { writes_null = true }
 
-fn list_people(_: Staff<Text>, paging: Paging) -> Listed<PersonView> {
+fn list_people(_: Staff<Text>, request: Request, query: http.Later<Paging>) -> Listed<PersonView> {
+  paging = inputs.exact(request, query)
   (state, page) = (database.state(), database.members().list(paging.cursor, paging.limit))
   people = page.items.map(member => PersonView {
     id: member.id,

@@ -331,8 +331,6 @@ fn State.record_sizes(edit self, package: Name, sizes: [(Link, Lines)]) {
   }
 }
 
-// An error's own message is logged, so it can't have a name that a client wrote. The route sends
-// this sentence in its place.
 fn size_differs(link: Link, known: Lines, given: Lines) -> error.Error {
   which = match link.from {
     none => "the whole of {link.to}"
@@ -340,7 +338,7 @@ fn size_differs(link: Link, known: Lines, given: Lines) -> error.Error {
   }
 
   message = "{which} is recorded as {known} lines, not {given}"
-  error.with_sentence(error.conflict(code: "size_differs"), `{message}`, [("message", message)])
+  inputs.quoting(error.conflict(code: "size_differs"), message)
 }
 
 fn State.add_request(edit self, edit tx: Tx, wanted: Wanted) -> Text {

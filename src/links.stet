@@ -5,6 +5,7 @@ import server/http { Request, Response, SignedIn }
 import server/verbs { Verbs }
 import ./access
 import ./chains { Lines, Link }
+import ./inputs
 import ./names { Name }
 import ./pages { Listed, PageSize }
 import ./state { database, link_at }
@@ -26,7 +27,8 @@ LinkView is Json { writes_null = true }
 
 data Filter is http.Query { package: Name, cursor: Text = "", limit: PageSize = 50 }
 
-fn list(caller: SignedIn<Text>, request: Request, filter: Filter) -> Listed<LinkView> {
+fn list(caller: SignedIn<Text>, request: Request, query: http.Later<Filter>) -> Listed<LinkView> {
+  filter = inputs.exact(request, query)
   database.read(request, state => {
     access.permit_reading(state, caller)
     rows = state.links.all().under(filter.package)
@@ -51,7 +53,8 @@ fn correct(caller: SignedIn<Text>, request: Request, new: Correction) -> Respons
 // An empty `from` is a query's null.
 data Removal is http.Query { package: Name, from: Name??, to: Name }
 
-fn remove(caller: SignedIn<Text>, request: Request, removal: Removal) -> Response {
+fn remove(caller: SignedIn<Text>, request: Request, query: http.Later<Removal>) -> Response {
+  removal = inputs.exact(request, query)
   link = sent_link(removal.from, removal.to)
   database.write(request, caller, (state, tx) => {
     access.permit_correcting(state, tx)

@@ -10,6 +10,7 @@ import server/members
 import server/rules
 import server/saved_state
 import ./accounts
+import ./inputs
 import ./links
 import ./memory
 import ./queue
@@ -77,7 +78,7 @@ fn main() {
         http_config,
         sign_in,
         http.coded_errors,
-        add_routes,
+        router => router.with_errors(inputs.send_quoted, add_routes),
         store: database.upkeep(),
       )
     })

@@ -8,6 +8,7 @@ import server/verbs { Verbs }
 import ./access
 import ./chains { Lines, Link }
 import ./dossier { Dossier, Judgment }
+import ./inputs
 import ./levels { Level }
 import ./names { Name }
 import ./pages { Listed, Paging }
@@ -139,7 +140,8 @@ pub fn page(state: State, member: Text, qualification: Level, paging: Paging) ->
   }
 }
 
-fn list(caller: SignedIn<Text>, request: Request, paging: Paging) -> Listed<OfferView> {
+fn list(caller: SignedIn<Text>, request: Request, query: http.Later<Paging>) -> Listed<OfferView> {
+  paging = inputs.exact(request, query)
   database.read(
     request,
     state => page(state, caller.id, access.qualification(state, caller), paging),

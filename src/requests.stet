@@ -9,6 +9,7 @@ import server/verbs { Verbs }
 import ./access
 import ./chains { Lines, Link }
 import ./dossier { Dossier, Status, Survey }
+import ./inputs
 import ./levels { Level }
 import ./memory
 import ./names { Name }
@@ -22,17 +23,7 @@ pub fn add_routes(edit router: http.Router<Text>) {
   router.read("GET /requests", list)
   router.read("GET /requests/:id", show)
   router.write("DELETE /requests/:id", cancel)
-  router.with(http.Options { max_body: 512 << 10 }, large => {
-    large.with_errors(send_sentence, group => group.write("POST /requests", submit))
-  })
-}
-
-data Refusal is Json { error: Text, message: Text }
-
-// Sends the message that says which size differs, and leaves any other failure to the server.
-fn send_sentence(_request: Request, failure: error.Error) -> Response {
-  some((_, [("message", message)])) = failure.sentence() else fail failure
-  http.json(failure.status, json.encode(Refusal { error: failure.client_code(), message }))
+  router.with(http.Options { max_body: 512 << 10 }, large => large.write("POST /requests", submit))
 }
 
 data Difference is Json { from: Name, lines: Lines }
@@ -123,7 +114,8 @@ fn summary(id: Text, request: AuditRequest) -> Summary {
   Summary { id, team, package, release, level, requested_at: request.at, status: request.status }
 }
 
-fn list(caller: SignedIn<Text>, request: Request, filter: Filter) -> Listed<Summary> {
+fn list(caller: SignedIn<Text>, request: Request, query: http.Later<Filter>) -> Listed<Summary> {
+  filter = inputs.exact(request, query)
   database.read(request, state => {
     access.permit_reading(state, caller)
     key: (Text, Text) = (filter.team else "", filter.status?.name else "")

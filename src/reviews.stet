@@ -7,6 +7,7 @@ import server/verbs { Verbs }
 import ./access
 import ./chains { Link }
 import ./dossier { Dossier, Fixes, Judgment, Verdict }
+import ./inputs
 import ./levels { Level }
 import ./links
 import ./names { Name }
@@ -118,7 +119,9 @@ data Filter is http.Query {
   limit: PageSize = 50,
 }
 
-fn list(caller: SignedIn<Text>, request: Request, filter: Filter) -> Listed<ReviewView> {
+fn list(caller: SignedIn<Text>, request: Request, query: http.Later<Filter>) -> Listed<ReviewView> {
+  filter = inputs.exact(request, query)
+
   // This finds the account that the name logs in to. `by_name` would miss one with an @ in it.
   reviewer = database.members().any_by_name(filter.reviewer)
   database.read(request, state => {

@@ -6,6 +6,7 @@ import server/saved_state { Tx }
 import server/store
 import ./chains { Lines, Link }
 import ./dossier { Dossier, Judgment, Status, Survey }
+import ./inputs
 import ./levels { Level }
 import ./names { Name }
 
