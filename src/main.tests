@@ -1764,6 +1764,49 @@ test "of a request and a pass that race with a change of role, at most one is ta
   })
 }
 
+test "a request that races with the loss of its sender's role is taken, or leaves no trace"
+    with scenarios {
+  with_server(() => {
+    bank = open_bank()
+    ann = appoint(bank.boss, "ann", on_cards)
+    (asked, _) = simulate(
+      only: [],
+      () => tasks.all(
+        () => ask(ann.client, "1", "deep"),
+        () => bank.boss.delete("/people/{ann.id}/role"),
+      ),
+    )
+
+    is_taken = asked.status() == 201
+    expect if is_taken { asked.body == look_up(bank, asked).body } else { asked.status() == 403 }
+    expect column(bank, "/links?package=zlib", "to").size == if is_taken { 1 } else { 0 }
+    _ = ask(bank.loans, "1", "deep")
+    give_role(bank.boss, ann, up_to_deep)
+    expect review(ann.client, "", "1", "deep").status() == if is_taken { 403 } else { 201 }
+  })
+}
+
+test "a request that races with a teammate's cancellation is taken and answered" with scenarios {
+  with_server(() => {
+    bank = open_bank()
+    al = appoint(bank.boss, "al", on_cards).client
+    _ = ask(bank.loans, "1", "deep", lines: 500)
+    first = ask(al, "2", "deep")
+    (again, canceled) = simulate(
+      only: [],
+      () => tasks.all(
+        () => ask(bank.cards, "2", "deep", [("1", 10)]),
+        () => al.delete("/requests/{id_of(first)}"),
+      ),
+    )
+
+    expect canceled.status() == 204 and again.status() is 200 | 201
+    expect (again.status() == 200) == (id_of(again) == id_of(first))
+    expect stands(again, "open", 510)
+    expect column(bank, "/links?package=zlib", "from") == ["", "", "1"]
+  })
+}
+
 fn pass_with_key(bank: Bank, release: Int) -> Reply {
   review(bank.senior.with_header("idempotency-key", "key-{release}"), "", "{release}", "deep")
 }
