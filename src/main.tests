@@ -1807,6 +1807,42 @@ test "a request that races with a teammate's cancellation is taken and answered"
   })
 }
 
+// Takes away what writes rely on. It looks twice, to find a request that's only just been made.
+fn clear_zlib(bank: Bank) {
+  for _ in 0..2 {
+    for id in column(bank, "/requests", "id") { _ = bank.boss.delete("/requests/{id}") }
+  }
+
+  for link in ["from=1&to=2", "from=&to=3"] { _ = bank.boss.delete("/links?package=zlib&{link}") }
+}
+
+// A key is saved in the same change as its write, and only this write has one.
+test "whatever it races with, a write succeeds if it's saved, and saves nothing if it's refused"
+    with scenarios {
+  set_time_limit(120s)
+  (write, loses_role) = (each(Write.all), each(false, true))
+  with_server(() => {
+    desk = open_desk()
+    if write is :requests and each(false, true) { _ = ask(desk.bank.cards, "3", "deep") }
+    sender = log_in(if write is :requests | :cancels { "cat" } else { "sen" })
+    (reply, _) = simulate(
+      only: [],
+      () => tasks.all(
+        () => desk.send(write, "key"),
+        () => if loses_role {
+          _ = desk.bank.boss.delete("/people/{sender.id}/role")
+        } else {
+          clear_zlib(desk.bank)
+        },
+      ),
+    )
+
+    is_saved = not scenarios.stored_rows("kit_keys_used").is_empty()
+    expect if is_saved { reply.status() is 200..=204 } else { reply.status() is 403 | 404 | 409 }
+    if is_saved and write is :requests { expect stands(reply, "open", 1000) }
+  })
+}
+
 fn pass_with_key(bank: Bank, release: Int) -> Reply {
   review(bank.senior.with_header("idempotency-key", "key-{release}"), "", "{release}", "deep")
 }
