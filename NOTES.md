@@ -18,6 +18,7 @@ None.
 12. A replaced admin can do nothing that needs the admin.
 13. Nothing that teams have stored keeps a finding or a withdrawal from being taken for lack of memory.
 14. A write that's repeated under its key within seven days isn't done again.
+15. A write that's refused with a 4xx saves nothing and bars nobody.
 
 ## Other rules
 - A finding blocks its release at every level, and outweighs any pass, even once a later release has fixed it.
@@ -44,7 +45,8 @@ None.
 - A new finding, or the withdrawal of a fix, reopens just the requests that it leaves without a chain. Withdrawing a release's last finding leaves each request that it blocked either trusted or open, and only the open ones count as reopened.
 - An account has asked for a package once its `POST /requests` has succeeded, with 201 or 200, and that outlasts the request and any change of role. Its passes of that package then get 403 `own_request`, after the check of its qualification and before that of the link. It may still give findings, and its teammates and earlier passes are unaffected.
 - A reviewer's queue leaves out the packages that they've asked for. Only a queue's last page is short.
-- A refused request bars nobody, and nor does one that was saved before askers were recorded.
+- A request that's saved gets its 201 or 200, with its answer as of just after the save, even if it's then canceled or its sender loses their role. If the server has no time or memory for that answer, it gets a 5xx, as any write that may have been saved does.
+- A request that was saved before askers were recorded bars nobody.
 - Otherwise a reviewer may review any link that a team has supplied, whether or not it's in the queue. Nobody reserves a link, so two reviewers can read the same one.
 - A review can't be withdrawn twice, or restored. A reviewer who's been lowered may withdraw their own pass of any level, but gets 403 `not_qualified` for a finding above their level. One who has moved to a team gets 403 `not_yours` for either.
 - Names are compared exactly, so `zlib` and `Zlib` are two packages, and `1.0` and `v1.0` two releases. But `?reviewer=` matches a person's name as logging in does, whatever its case, and a review shows the name as it was given on joining.

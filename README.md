@@ -84,7 +84,7 @@ After a start whose `ADMIN_NAME` is an admin's, new or not, nobody else is an ad
 | `PUT /links` | a reviewer, admin | Corrects a size. Takes `package`, `from`, `to` and `lines` |
 | `DELETE /links?package=&from=&to=` | a reviewer, admin | Removes a link that has no standing review. An empty `from` is the whole release, which also stays while it has a request or a difference leads to it |
 
-The admin may read whatever any role may. A list returns `items` and `next`, and takes `limit` (up to 200) and `cursor` (the last page's `next`). Every list, and `DELETE /links`, answers 400 `bad_request` to a query parameter that it doesn't take, even an empty one, and its message names it. A refusal has an `error` code and a `message`.
+The admin may read whatever any role may. A list returns `items` and `next`, and takes `limit` (up to 200) and `cursor` (the last page's `next`). Every list, and `DELETE /links`, answers 400 `bad_request` to a query parameter that it doesn't take, even an empty one, and its message names it. A refusal has an `error` code and a `message`. A write that gets a 4xx has saved nothing, but one that gets a 5xx may have been saved, so repeat it under its key.
 
 ### Repeats
 
@@ -160,6 +160,7 @@ Only tested:
 - That a review or a withdrawal is recorded with its account's name and the time that it was made, that `?reviewer=` finds the account that logging in would, and which accounts count as the admin, after any series of starts.
 - That findings and withdrawals are still taken once teams have filled memory, and that a start refuses too little of it.
 - That a repeated request gets the current answer and never a stored one, that a repeat gets `already_done` after a change of role, and that a key lasts seven days.
+- That a write that's saved isn't refused, whatever it races with.
 - Who may read, and that someone with no role can't tell what's been requested or reviewed.
 - That a start replaces an earlier build's offers.
 - That the search ends and nothing panics, and races, crashes and disk failures.

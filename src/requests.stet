@@ -5,6 +5,8 @@ import error
 import format
 import json { Json }
 import server/http { Created, Reply, Request, Response, SignedIn }
+import server/saved_state
+import server/slots
 import server/verbs { Verbs }
 import ./access
 import ./chains { Lines, Link }
@@ -61,9 +63,28 @@ fn NewRequest.sizes(self) -> List<(Link, Lines)> {
 // All that's stored for a repeat under an idempotency key. The answer is read afresh each time.
 data Submitted is Json { id: Text }
 
+// Requests and cancellations of one release take turns. So a request is still there just after it's
+// been saved, when `submit` takes the state to answer it from.
+fn holding_release<T: Owned>(package: Str, release: Str, change: fn() -> T fails error.Error) -> T {
+  slots.run_when_free("release {package} {release}", () => 1, 30s, change)
+    else fail error.new(503, "too many changes to this release's requests are waiting")
+}
+
 fn submit(caller: SignedIn<Text>, request: Request, new: NewRequest) -> Response {
+  (saved, after) =
+    holding_release(new.package, new.release, () => (save(caller, request, new), database.state()))
+  body = saved.bytes()?.utf8() else panic("the change returns JSON")
+  Submitted { id } = json.try_decode<Submitted>(body) else panic("the change returns an id")
+  if saved.is_repeat { return http.json_of(saved.status, show(caller, request, id)) }
+
+  // It's too late to refuse it, even if its sender has since lost their role.
+  told = memory.in_turn(after.links_behind(id), () => read_answer(request, after, id))
+  http.json_of(saved.status, told)
+}
+
+fn save(caller: SignedIn<Text>, request: Request, new: NewRequest) -> Response {
   links_allowed = memory.links_allowed()
-  saved = database.write(request, caller, (state, tx) => {
+  database.write(request, caller, (state, tx) => {
     team = access.team(state, tx)
     if links_allowed is some(most) and state.links.size() + new.differences.size + 1 > most {
       fail error.new(507, "requests have used their share of memory", code: "memory")
@@ -74,18 +95,17 @@ fn submit(caller: SignedIn<Text>, request: Request, new: NewRequest) -> Response
     id = state.submit(edit tx, wanted, new.sizes())
     http.json_of(if is_new { 201 } else { 200 }, Submitted { id })
   })
-
-  body = saved.bytes()?.utf8() else panic("the change returns JSON")
-  submitted = json.try_decode<Submitted>(body) else panic("the change returns an id")
-  http.json_of(saved.status, show(caller, request, submitted.id))
 }
 
 fn cancel(caller: SignedIn<Text>, request: Request, id: Str) -> Response {
-  database.write(request, caller, (state, tx) => {
-    access.permit_reading(state, caller)
-    access.permit_canceling(state, tx, error.found(state.requests.get(id)))
-    state.cancel(id)
-    http.empty(204)
+  wanted = database.state().requests.get(id)?.wanted
+  holding_release(wanted?.package else "", wanted?.release else "", () => {
+    database.write(request, caller, (state, tx) => {
+      access.permit_reading(state, caller)
+      access.permit_canceling(state, tx, error.found(state.requests.get(id)))
+      state.cancel(id)
+      http.empty(204)
+    })
   })
 }
 
@@ -125,10 +145,15 @@ fn list(caller: SignedIn<Text>, request: Request, query: http.Later<Filter>) -> 
 }
 
 fn show(caller: SignedIn<Text>, request: Request, id: Str) -> Answer {
-  memory.in_turn(database.state().links_behind(id), () => database.read(request, state => {
+  memory.in_turn(database.state().links_behind(id), () => {
+    state = database.state()
     access.permit_reading(state, caller)
-    answer(state, id)
-  }))
+    read_answer(request, state, id)
+  })
+}
+
+fn read_answer(request: Request, take saved: Frozen<State>, id: Str) -> Answer {
+  saved_state.read(request, saved, state => answer(state, id))
 }
 
 // `must_fix` has the findings against `from`, and `known` those against `to`. `review` is the pass
