@@ -60,7 +60,7 @@ Back up the data before upgrading from a build that had no `fixes`. It opens wit
 If the admin has left, or their password has leaked:
 
 1. Stop the server, and start it with an `ADMIN_NAME` that no account has, and a new `ADMIN_PASSWORD`. An existing account is never made an admin, not even a former admin's, and its password is never changed.
-2. Log in under that name, and call `GET /people`. If that's refused, the admin hasn't changed, as when someone had already joined under the name. Try another.
+2. Log in under that name, and call `GET /people`. If either is refused, the admin hasn't changed, and the log says why. Someone may have joined under the name already, or the password may be too short.
 3. Take away any role that the former admin had. If their password leaked, check everyone's role and the withdrawals in `GET /reviews` too.
 
 After a start whose `ADMIN_NAME` is an admin's, new or not, nobody else is an admin, even with an old token. A former admin keeps their account and any team or qualification, and their past withdrawals stand. Any other start changes no admin, so data in which an earlier build left several keeps them all until a start names one.
@@ -119,7 +119,7 @@ A name is up to 200 printable ASCII characters with no spaces, a note 4,000 byte
 
 `STET_MEMORY`, as in `STET_MEMORY=2G`, sets the server's memory limit, which is otherwise its container's or its machine's. Room is kept in it for findings and withdrawals, whatever teams store: `POST /requests` gets 507 `memory` if what's in use, with 4 KB more for each recorded link, would be over half of the limit. So 256M holds about 25,000 links in all, and a package can reach its own limits from 1G up. Removing links gives the room back. Answers about large packages take turns for an eighth of memory, and one that has waited 30 s gets 503. Nothing limits the memory that reviews or accounts take, and once three quarters is in use, only the smallest findings and withdrawals are taken.
 
-The least memory depends on the data. The server always starts with 8 KB for each recorded link, as it has under the limit that this build saved them with. With less, as after an upgrade or with a lower limit, it needs four thirds of the sum of its data and 200 MB. Otherwise it exits with 2, and says how much to give it. That leaves room to work out any package, but it takes the full 8 KB a link to be sure of room for all the offers that withdrawals can bring back.
+The least memory depends on the data. It's 8 KB for each recorded link, so the limit under which this build took them is always enough. With less, as may happen after an upgrade or if the limit is lowered, the server starts only if its data and 200 MB more fit in three quarters of the limit. That's room to work out any package, though maybe not for all the offers that withdrawals can bring back. Otherwise it exits with 2, and says how much to give it.
 
 ## What's proved, and what's tested
 
