@@ -17,7 +17,7 @@ None.
 11. A `use_instead` changes no status, chain or offer, and makes no request. The blocked request stays blocked, with its finding.
 12. A replaced admin can do nothing that needs the admin.
 13. Nothing that teams have stored keeps a finding or a withdrawal from being taken for lack of memory.
-14. A write that's repeated under its key within seven days isn't done again.
+14. A write that's repeated under its key within seven days isn't done again. A key that an earlier build saved keeps the one day that it was given.
 15. A write that's refused with a 4xx saves nothing and bars nobody.
 
 ## Other rules
