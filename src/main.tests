@@ -19,14 +19,14 @@ data Person { id: Text, client: TestClient }
 
 fn log_in(name: Str) -> Person {
   logged_in = anonymous().post("/login", "name={name}&password={name}+password", :form)
-  Person { id: logged_in.text_at("id"), client: as_user(name).with_login(logged_in) }
+  Person { id: id_of(logged_in), client: as_user(name).with_login(logged_in) }
 }
 
 fn admin() -> TestClient { log_in("boss").client }
 
 fn join(name: Str) -> Person {
   joined = anonymous().post("/join", "name={name}&password={name}+password", :form)
-  Person { id: joined.text_at("id"), client: as_user(name).with_login(joined) }
+  Person { id: id_of(joined), client: as_user(name).with_login(joined) }
 }
 
 fn is_refused(reply: Reply, status: Int, code: Str) -> Bool {
@@ -38,7 +38,7 @@ fn is_refused(reply: Reply, status: Int, code: Str) -> Bool {
 test "only the admin gives a role, and only to someone who has joined" with scenarios {
   with_server(() => {
     (boss, ann) = (admin(), join("ann"))
-    role = `{"reviews_up_to":"deep"}`
+    role = up_to(:deep)
     expect ann.client.put("/people/{ann.id}/role", role).status() == 403
     expect boss.put("/people/nobody/role", role).status() == 404
     for bad in [
@@ -54,9 +54,7 @@ test "only the admin gives a role, and only to someone who has joined" with scen
   })
 }
 
-const on_cards = `{"team":"cards"}`
-const up_to_deep = `{"reviews_up_to":"deep"}`
-
+fn on_team(name: Str) -> Text { json.object().put("team", name).finish() }
 fn up_to(level: Level) -> Text { json.object().put("reviews_up_to", level).finish() }
 
 fn give_role(boss: TestClient, person: Person, role: Str) {
@@ -82,10 +80,10 @@ fn open_bank() -> Bank {
   boss = admin()
   Bank {
     boss,
-    cards: appoint(boss, "cat", `{"team":"cards"}`).client,
-    loans: appoint(boss, "lou", `{"team":"loans"}`).client,
-    junior: appoint(boss, "jun", `{"reviews_up_to":"light"}`).client,
-    senior: appoint(boss, "sen", `{"reviews_up_to":"deep"}`).client,
+    cards: appoint(boss, "cat", on_team("cards")).client,
+    loans: appoint(boss, "lou", on_team("loans")).client,
+    junior: appoint(boss, "jun", up_to(:light)).client,
+    senior: appoint(boss, "sen", up_to(:deep)).client,
   }
 }
 
@@ -120,7 +118,7 @@ test "a first request is for a full review, and survives a crash" with scenarios
 
     kill()
     start([])
-    expect bank.loans.get("/requests/{asked.text_at("id")}").body == asked.body
+    expect bank.loans.get("/requests/{id_of(asked)}").body == asked.body
     expect bank.loans.get("/requests/none").status() == 404
   })
 }
@@ -132,7 +130,7 @@ test "only a team requests, and only someone with a role reads" with scenarios {
       expect ask(other, "1", "deep").status() == 403
     }
 
-    path = "/requests/{ask(bank.cards, "1", "deep").text_at("id")}"
+    path = "/requests/{id_of(ask(bank.cards, "1", "deep"))}"
     expect bank.boss.get(path).status() == 200 and bank.junior.get(path).status() == 200
     expect stranger.get(path).status() == 403 and anonymous().get(path).status() == 401
   })
@@ -141,9 +139,9 @@ test "only a team requests, and only someone with a role reads" with scenarios {
 test "asking again keeps the team's request" with scenarios {
   with_server(() => {
     bank = open_bank()
-    id = ask(bank.cards, "2", "deep").text_at("id")
+    id = id_of(ask(bank.cards, "2", "deep"))
     again = ask(bank.cards, "2", "deep", [("1", 10)])
-    expect again.status() == 200 and again.text_at("id") == id
+    expect again.status() == 200 and id_of(again) == id
     expect ask(bank.cards, "2", "light").status() == 201
     expect ask(bank.loans, "2", "deep").status() == 201
   })
@@ -225,7 +223,7 @@ test "a refusal names the first size that differs, whatever the releases are cal
 
 // ## Reviews
 
-// `from` is "" for a full review.
+// `from` is "" for a full review. The body has no `fixes` unless they're given.
 fn review(
   reviewer: TestClient,
   from: Str,
@@ -233,18 +231,22 @@ fn review(
   level: Str,
   verdict: Str = "pass",
   package: Str = "zlib",
+  fixes: List<Text>? = none,
 ) -> Reply {
-  origin = if from.is_empty() { "null" } else { json.quote(from) }
-  rest = json.object()
+  origin: Text? = if from.is_empty() { none } else { from }
+  var body = json.object()
     .put("package", package)
+    .put("from", origin)
     .put("to", to)
     .put("level", level)
     .put("verdict", verdict)
     .put("note", "a {verdict}")
-  reviewer.post("/reviews", `{"from":` + origin + "," + rest.finish()[1..])
+  if fixes is some(ids) { body = body.put("fixes", ids) }
+  reviewer.post("/reviews", body.finish())
 }
 
-fn look_up(bank: Bank, asked: Reply) -> Reply { bank.boss.get("/requests/{asked.text_at("id")}") }
+fn look_up(bank: Bank, asked: Reply) -> Reply { bank.boss.get("/requests/{id_of(asked)}") }
+fn status_of(bank: Bank, asked: Reply) -> Text { look_up(bank, asked).text_at("status") }
 
 test "a release is trusted through a difference from one that was read in full" with scenarios {
   with_server(() => {
@@ -252,7 +254,7 @@ test "a release is trusted through a difference from one that was read in full" 
     _ = ask(bank.cards, "1", "deep")
     full = review(bank.senior, "", "1", "deep")
     expect full.status() == 201 and full.text_at("reviewer") == "sen"
-    expect bank.cards.get("/reviews/{full.text_at("id")}").body == full.body
+    expect bank.cards.get("/reviews/{id_of(full)}").body == full.body
 
     asked = ask(bank.loans, "2", "standard", [("1", 30)])
     expect asked.text_at("status") == "open" and asked.int_at("unread_lines") == 30
@@ -260,7 +262,7 @@ test "a release is trusted through a difference from one that was read in full" 
       and asked.json_at("chain.1.review") == "null"
 
     expect review(bank.junior, "1", "2", "light").status() == 201
-    expect look_up(bank, asked).text_at("status") == "open"
+    expect status_of(bank, asked) == "open"
 
     last = review(bank.senior, "1", "2", "standard")
     answer = look_up(bank, asked)
@@ -394,7 +396,7 @@ test "a query is refused for just the parameters that its route doesn't take" (d
   set_time_limit(120s)
   with_server(() => {
     (bank, boss) = (open_bank(), log_in("boss"))
-    give_role(boss.client, boss, up_to_deep)
+    give_role(boss.client, boss, up_to(:deep))
     _ = ask(bank.loans, "2", "deep", [("1", 10)])
     others: List<Text> = ["", "Limit", "limit ", "team[]", "\n"]
     names = Set.of(query_routes.flat_map(route => route.3) + others + odd_names + copy drawn[..])
@@ -425,12 +427,12 @@ test "a query is refused for just the parameters that its route doesn't take" (d
 // ## Withdrawals
 
 fn withdraw(client: TestClient, given: Reply) -> Reply {
-  client.post("/reviews/{given.text_at("id")}/withdrawal", `{"reason":"a mistake"}`)
+  client.post("/reviews/{id_of(given)}/withdrawal", `{"reason":"a mistake"}`)
 }
 
 fn time_at(reply: Reply, path: Str) -> Moment { json.decode<Moment>(reply.json_at(path)) }
 
-fn ids_of(replies: [Reply]) -> Text { json.encode(replies.map(reply => reply.text_at("id"))) }
+fn ids_of(replies: [Reply]) -> Text { json.encode(replies.map(reply => id_of(reply))) }
 
 test "a withdrawal reopens just the requests that are left without a chain" with scenarios {
   with_server(() => {
@@ -448,7 +450,7 @@ test "a withdrawal reopens just the requests that are left without a chain" with
     withdrawn = withdraw(bank.senior, middle)
     expect withdrawn.json_at("reopened") == ids_of([two, three])
     expect withdrawn.text_at("review.withdrawal.reason") == "a mistake"
-    expect look_up(bank, one).text_at("status") == "trusted"
+    expect status_of(bank, one) == "trusted"
     expect look_up(bank, two_lightly).json_at("chain.0.review") == spare.body
     expect look_up(bank, three).int_at("unread_lines") == 10
     expect withdraw(bank.senior, middle).text_at("error") == "already_withdrawn"
@@ -468,7 +470,7 @@ test "a withdrawal shows when it was made, and the review keeps its own time" wi
     expect 2s <= gap < 2.1s
 
     wait(2s)
-    expect bank.cards.get("/reviews/{given.text_at("id")}").body == withdrawn.json_at("review")
+    expect bank.cards.get("/reviews/{id_of(given)}").body == withdrawn.json_at("review")
   })
 }
 
@@ -483,17 +485,17 @@ test "a release is blocked until its last finding is withdrawn" with scenarios {
     expect withdraw(bank.senior, first).json_at("reopened") == "[]"
     expect look_up(bank, light).json_at("finding") == second.body
     expect withdraw(bank.senior, second).json_at("reopened") == ids_of([deep])
-    expect look_up(bank, light).text_at("status") == "trusted"
+    expect status_of(bank, light) == "trusted"
   })
 }
 
 test "only its reviewer or the admin withdraws a review" with scenarios {
   with_server(() => {
     bank = open_bank()
-    mover = appoint(bank.boss, "max", `{"reviews_up_to":"deep"}`)
+    mover = appoint(bank.boss, "max", up_to(:deep))
     _ = ask(bank.cards, "1", "deep")
     finding = review(mover.client, "", "1", "deep", "finding")
-    _ = bank.boss.put("/people/{mover.id}/role", `{"team":"cards"}`)
+    _ = bank.boss.put("/people/{mover.id}/role", on_team("cards"))
     for other in [bank.senior, bank.junior, bank.cards, mover.client] {
       expect is_refused(withdraw(other, finding), 403, "not_yours")
     }
@@ -506,18 +508,18 @@ test "a reviewer who's been lowered can withdraw their deep pass, but not their 
     with scenarios {
   with_server(() => {
     bank = open_bank()
-    al = appoint(bank.boss, "al", up_to_deep)
+    al = appoint(bank.boss, "al", up_to(:deep))
     (curl, zlib) = (ask(bank.cards, "1", "deep", package: "curl"), ask(bank.loans, "2", "deep"))
     pass = review(al.client, "", "1", "deep", package: "curl")
     finding = review(al.client, "", "2", "deep", "finding")
 
     give_role(bank.boss, al, up_to(:light))
     expect is_refused(withdraw(al.client, finding), 403, "not_qualified")
-    expect look_up(bank, zlib).text_at("status") == "blocked"
+    expect status_of(bank, zlib) == "blocked"
     withdrawn = withdraw(al.client, pass)
     expect withdrawn.status() == 200 and withdrawn.json_at("reopened") == ids_of([curl])
 
-    give_role(bank.boss, al, up_to_deep)
+    give_role(bank.boss, al, up_to(:deep))
     unblocked = withdraw(al.client, finding)
     expect unblocked.status() == 200 and unblocked.json_at("reopened") == ids_of([zlib])
   })
@@ -536,7 +538,7 @@ test "a request that's repeated under its key doesn't say trusted after a findin
 
     finding = review(bank.senior, "", "1", "deep", "finding")
     again = ask(team, "1", "deep")
-    expect again.status() == 201 and again.text_at("id") == first.text_at("id")
+    expect again.status() == 201 and id_of(again) == id_of(first)
     expect again.text_at("status") == "blocked" and again.json_at("finding") == finding.body
   })
 }
@@ -544,7 +546,7 @@ test "a request that's repeated under its key doesn't say trusted after a findin
 test "a key is refused for another request, and once its sender has left the team" with scenarios {
   with_server(() => {
     boss = admin()
-    mover = appoint(boss, "max", `{"team":"cards"}`)
+    mover = appoint(boss, "max", on_team("cards"))
     team = mover.client.with_header("idempotency-key", "zlib-1")
     expect ask(team, "1", "deep").status() == 201
     expect ask(team, "2", "deep").text_at("error") == "key_reused"
@@ -557,11 +559,11 @@ test "a key is refused for another request, and once its sender has left the tea
 test "a request isn't repeated under its key once its sender is on another team" with scenarios {
   with_server(() => {
     bank = open_bank()
-    cy = appoint(bank.boss, "cy", `{"team":"loans"}`)
+    cy = appoint(bank.boss, "cy", on_team("loans"))
     keyed = cy.client.with_header("idempotency-key", "xz-1")
     expect ask(keyed, "1", "deep", package: "xz").status() == 201
 
-    give_role(bank.boss, cy, on_cards)
+    give_role(bank.boss, cy, on_team("cards"))
     expect is_refused(ask(keyed, "1", "deep", package: "xz"), 409, "already_done")
     expect column(bank, "/requests", "team") == ["loans"]
   })
@@ -570,7 +572,7 @@ test "a request isn't repeated under its key once its sender is on another team"
 test "a reviewer's writes aren't answered again after any change of their role" with scenarios {
   with_server(() => {
     bank = open_bank()
-    bo = appoint(bank.boss, "bo", up_to_deep)
+    bo = appoint(bank.boss, "bo", up_to(:deep))
     _ = ask(bank.cards, "1", "deep")
     reviewing = bo.client.with_header("idempotency-key", "review")
     withdrawing = bo.client.with_header("idempotency-key", "withdrawal")
@@ -578,7 +580,7 @@ test "a reviewer's writes aren't answered again after any change of their role" 
     expect review(reviewing, "", "1", "deep").body == given.body
     expect withdraw(withdrawing, given).status() == 200
 
-    match each(some(up_to(:light)), some(on_cards), none) {
+    match each(some(up_to(:light)), some(on_team("cards")), none) {
       some(role) => give_role(bank.boss, bo, role)
       none => expect bank.boss.delete("/people/{bo.id}/role").status() == 204
     }
@@ -587,7 +589,7 @@ test "a reviewer's writes aren't answered again after any change of their role" 
       expect is_refused(repeat, 409, "already_done")
     }
 
-    expect column(bank, "/reviews", "id") == [given.text_at("id")]
+    expect column(bank, "/reviews", "id") == [id_of(given)]
   })
 }
 
@@ -598,7 +600,7 @@ test "a repeat within seven days gets its first reply, and a later one is a new 
     asked = ask(bank.loans, "1", "deep")
     pass = review(bank.senior.with_header("idempotency-key", "k"), "", "1", "deep")
     expect withdraw(bank.boss, pass).status() == 200
-    give_role(bank.boss.with_header("idempotency-key", "r"), al, up_to_deep)
+    give_role(bank.boss.with_header("idempotency-key", "r"), al, up_to(:deep))
     expect bank.boss.delete("/people/{al.id}/role").status() == 204
 
     for (gap, restarts) in [(25h, false), (day * 7 - 26h, true)] {
@@ -606,16 +608,16 @@ test "a repeat within seven days gets its first reply, and a later one is a new 
       if restarts { start([]) }
       again = review(log_in("sen").client.with_header("idempotency-key", "k"), "", "1", "deep")
       expect again.status() == 201 and again.body == pass.body
-      give_role(admin().with_header("idempotency-key", "r"), al, up_to_deep)
+      give_role(admin().with_header("idempotency-key", "r"), al, up_to(:deep))
       expect column(bank, "/reviews", "id") == [id_of(pass)]
-      expect look_up(bank, asked).text_at("status") == "open"
+      expect status_of(bank, asked) == "open"
       expect is_refused(al.client.get("/requests"), 403, "no_role")
     }
 
     wait(25h)
     late = review(bank.senior.with_header("idempotency-key", "k"), "", "1", "deep")
     expect late.status() == 201 and id_of(late) != id_of(pass)
-    expect look_up(bank, asked).text_at("status") == "trusted"
+    expect status_of(bank, asked) == "trusted"
   })
 }
 
@@ -645,7 +647,7 @@ fn Desk.send(self, write: Write, key: Str) -> Reply {
     client => client.with_header("idempotency-key", key)
   ) else panic("there are three")
   match write {
-    :gives_role => boss.put("/people/{@al.id}/role", up_to_deep)
+    :gives_role => boss.put("/people/{@al.id}/role", up_to(:deep))
     :takes_role => boss.delete("/people/{@al.id}/role")
     :requests => ask(cards, "3", "deep")
     :cancels => cards.delete("/requests/{id_of(@asked)}")
@@ -673,7 +675,7 @@ test "every write's key lasts seven days, however often it's repeated meanwhile"
     for first in firsts { expect first.status() < 300 }
 
     // Any write that's done again now gets another reply, or undoes one of these.
-    give_role(desk.bank.boss, desk.al, on_cards)
+    give_role(desk.bank.boss, desk.al, on_team("cards"))
     _ = desk.bank.boss.put("/links", `{"package":"zlib","from":null,"to":"2","lines":6}`)
 
     var age = 0s
@@ -749,7 +751,7 @@ test "a request's reply is how it stands now, whatever has happened since its ke
           expect withdraw(bank.senior, given.remove(Int(choice) % given.size)).status() == 200
         }
         :cancel(release) => if latest.get(release) is some(asked) {
-          _ = bank.cards.delete("/requests/{asked.text_at("id")}")
+          _ = bank.cards.delete("/requests/{id_of(asked)}")
         }
         :restart => {
           kill()
@@ -810,8 +812,8 @@ test "the queue follows new sizes, findings and withdrawals" with scenarios {
 test "a shared link is offered until its last request is canceled" with scenarios {
   with_server(() => {
     bank = open_bank()
-    by_cards = "/requests/{ask(bank.cards, "1", "deep").text_at("id")}"
-    by_loans = "/requests/{ask(bank.loans, "1", "light").text_at("id")}"
+    by_cards = "/requests/{id_of(ask(bank.cards, "1", "deep"))}"
+    by_loans = "/requests/{id_of(ask(bank.loans, "1", "light"))}"
     for other in [bank.loans, bank.senior] { expect other.delete(by_cards).status() == 403 }
 
     expect bank.cards.delete(by_cards).status() == 204 and bank.cards.get(by_cards).status() == 404
@@ -823,29 +825,7 @@ test "a shared link is offered until its last request is canceled" with scenario
 
 // ## Fixes
 
-fn id_of(given: Reply) -> Text { given.text_at("id") }
-
-// A review that names these ids in its `fixes`. `from` is "" for a full review.
-fn fix(
-  reviewer: TestClient,
-  from: Str,
-  to: Str,
-  level: Str,
-  ids: [Text],
-  verdict: Str = "pass",
-  package: Str = "zlib",
-) -> Reply {
-  origin: Text? = if from.is_empty() { none } else { from }
-  body = json.object()
-    .put("package", package)
-    .put("from", origin)
-    .put("to", to)
-    .put("level", level)
-    .put("verdict", verdict)
-    .put("fixes", ids)
-    .put("note", "a {verdict}")
-  reviewer.post("/reviews", body.finish())
-}
+fn id_of(reply: Reply) -> Text { reply.text_at("id") }
 
 test "a review shows its fixes as they were sent" with scenarios {
   with_server(() => {
@@ -853,10 +833,10 @@ test "a review shows its fixes as they were sent" with scenarios {
     _ = ask(bank.cards, "1", "deep")
     _ = ask(bank.cards, "2", "deep", [("1", 10)])
     first = review(bank.senior, "", "1", "deep", "finding")
-    second = fix(bank.junior, "", "1", "light", [], "finding")
+    second = review(bank.junior, "", "1", "light", "finding", fixes: [])
     expect first.json_at("fixes") == "[]" and second.json_at("fixes") == "[]"
 
-    given = fix(bank.senior, "1", "2", "deep", [id_of(second), id_of(first)])
+    given = review(bank.senior, "1", "2", "deep", fixes: [id_of(second), id_of(first)])
     expect given.status() == 201 and given.json_at("fixes") == ids_of([second, first])
     expect withdraw(bank.senior, first).status() == 200
     kill()
@@ -889,13 +869,13 @@ test "a fix is refused for its form, its reviewer, its link, its findings and th
     with scenarios {
   with_server(() => {
     bank = open_bank()
-    al = appoint(bank.boss, "al", on_cards)
+    al = appoint(bank.boss, "al", on_team("cards"))
     for package in ["zlib", "curl"] {
       _ = ask(al.client, "1", "deep", [], package)
       _ = ask(al.client, "2", "deep", [("1", 10)], package)
     }
 
-    give_role(bank.boss, al, up_to_deep)
+    give_role(bank.boss, al, up_to(:deep))
     fault = id_of(review(bank.senior, "", "1", "deep", "finding"))
     withdrawn = review(bank.senior, "", "1", "light", "finding")
     _ = withdraw(bank.senior, withdrawn)
@@ -909,18 +889,27 @@ test "a fix is refused for its form, its reviewer, its link, its findings and th
     ]
     before = bank.boss.get("/reviews").body
 
-    expect fix(bank.junior, "0", "2", "deep", List.filled_by(21, i => "{i}")).status() == 400
-    expect fix(bank.junior, "0", "2", "deep", ["a", "b", "a"]).status() == 400
-    expect fix(bank.junior, "0", "2", "deep", ["a"], "finding").status() == 400
-    expect fix(bank.junior, "", "2", "deep", ["a"]).status() == 400
-    expect is_refused(fix(bank.junior, "0", "2", "deep", ["a"]), 403, "not_qualified")
-    expect is_refused(fix(al.client, "0", "2", "deep", ["a"]), 403, "own_request")
-    expect is_refused(fix(bank.senior, "0", "2", "deep", ["a"]), 409, "unknown_link")
+    expect review(bank.junior, "0", "2", "deep", fixes: List.filled_by(21, i => "{i}")).status()
+      == 400
+    expect review(bank.junior, "0", "2", "deep", fixes: ["a", "b", "a"]).status() == 400
+    expect review(bank.junior, "0", "2", "deep", "finding", fixes: ["a"]).status() == 400
+    expect review(bank.junior, "", "2", "deep", fixes: ["a"]).status() == 400
+    expect is_refused(review(bank.junior, "0", "2", "deep", fixes: ["a"]), 403, "not_qualified")
+    expect is_refused(review(al.client, "0", "2", "deep", fixes: ["a"]), 403, "own_request")
+    expect is_refused(review(bank.senior, "0", "2", "deep", fixes: ["a"]), 409, "unknown_link")
     for id in strangers {
-      expect is_refused(fix(bank.senior, "1", "2", "light", [fault, id]), 409, "unknown_finding")
+      expect is_refused(
+        review(bank.senior, "1", "2", "light", fixes: [fault, id]),
+        409,
+        "unknown_finding",
+      )
     }
 
-    expect is_refused(fix(bank.senior, "1", "2", "standard", [fault]), 409, "level_too_low")
+    expect is_refused(
+      review(bank.senior, "1", "2", "standard", fixes: [fault]),
+      409,
+      "level_too_low",
+    )
     expect bank.boss.get("/reviews").body == before
   })
 }
@@ -937,32 +926,26 @@ fn stands(reply: Reply, status: Str, unread_lines: Int) -> Bool {
   reply.text_at("status") == status and reply.int_at("unread_lines") == unread_lines
 }
 
-// Ann makes every request. Bo reviews up to deep, Sam up to standard and Lee up to light.
-data Staff { ann: TestClient, bo: TestClient, sam: TestClient, lee: TestClient }
-
-fn Staff.ask_zlib(
-  self,
+fn ask_zlib(
+  bank: Bank,
   release: Str,
   differences: [(Text, Int)],
   level: Str = "standard",
 ) -> Reply {
-  ask(@ann, release, level, differences, lines: 34_000)
+  ask(bank.cards, release, level, differences, lines: 34_000)
 }
-
-fn Staff.now(self, asked: Reply) -> Reply { @ann.get("/requests/{id_of(asked)}") }
-fn Staff.status(self, asked: Reply) -> Text { @now(asked).text_at("status") }
 
 // What the first two cases leave for the later ones.
 data Story { faulty: Reply, fixed: Reply, a: Reply, into_fault: Reply, by_sam: Reply, by_bo: Reply }
 
 // Cases 1 and 2.
-fn fix_a_finding(staff: Staff) -> Story {
-  Staff { bo, sam, lee, .. } = staff
-  _ = staff.ask_zlib("2.0", [])
+fn fix_a_finding(bank: Bank, sam: TestClient) -> Story {
+  (bo, lee) = (bank.senior, bank.junior)
+  _ = ask_zlib(bank, "2.0", [])
   _ = review(bo, "", "2.0", "deep")
-  faulty = staff.ask_zlib("2.1", [("2.0", 5000)])
+  faulty = ask_zlib(bank, "2.1", [("2.0", 5000)])
   a = review(bo, "2.0", "2.1", "deep", "finding")
-  fixed = staff.ask_zlib("2.2", [("2.1", 12)])
+  fixed = ask_zlib(bank, "2.2", [("2.1", 12)])
   missing: List<Text> = ["2.0>2.1 [] {ids_of([a])}", "2.1>2.2 {ids_of([a])} []"]
   expect stands(fixed, "open", 5012)
   expect links_at(fixed, "chain") == [">2.0 [] []", missing[0], missing[1]]
@@ -971,28 +954,28 @@ fn fix_a_finding(staff: Staff) -> Story {
   expect offers(sam) == ["2.0>2.1 5000 standard x1"] and offers(lee).is_empty()
 
   into_fault = review(sam, "2.0", "2.1", "standard")
-  expect is_refused(fix(sam, "2.1", "2.2", "standard", [id_of(a)]), 409, "level_too_low")
+  expect is_refused(review(sam, "2.1", "2.2", "standard", fixes: [id_of(a)]), 409, "level_too_low")
   by_sam = review(sam, "2.1", "2.2", "standard")
   expect by_sam.status() == 201 and by_sam.json_at("fixes") == "[]"
-  expect stands(staff.now(fixed), "open", 12)
-  expect staff.now(fixed).json_at("chain.2.review") == "null"
+  expect stands(look_up(bank, fixed), "open", 12)
+  expect look_up(bank, fixed).json_at("chain.2.review") == "null"
 
-  by_bo = fix(bo, "2.1", "2.2", "deep", [id_of(a)])
-  expect stands(staff.now(fixed), "trusted", 0)
-  expect staff.now(fixed).json_at("chain.2.review") == by_bo.body
-  expect staff.status(faulty) == "blocked" and staff.now(faulty).json_at("finding") == a.body
+  by_bo = review(bo, "2.1", "2.2", "deep", fixes: [id_of(a)])
+  expect stands(look_up(bank, fixed), "trusted", 0)
+  expect look_up(bank, fixed).json_at("chain.2.review") == by_bo.body
+  expect status_of(bank, faulty) == "blocked" and look_up(bank, faulty).json_at("finding") == a.body
   Story { faulty, fixed, a, into_fault, by_sam, by_bo }
 }
 
 // Case 3.
 fn send_bad_fixes(bo: TestClient, story: Story) {
   (a, before) = (id_of(story.a), bo.get("/reviews").body)
-  expect fix(bo, "2.1", "2.2", "deep", [a, a]).status() == 400
-  expect fix(bo, "", "2.2", "deep", [a]).status() == 400
-  expect fix(bo, "2.1", "2.2", "deep", [a], "finding").status() == 400
-  expect is_refused(fix(bo, "2.0", "2.1", "deep", [a]), 409, "unknown_finding")
+  expect review(bo, "2.1", "2.2", "deep", fixes: [a, a]).status() == 400
+  expect review(bo, "", "2.2", "deep", fixes: [a]).status() == 400
+  expect review(bo, "2.1", "2.2", "deep", "finding", fixes: [a]).status() == 400
+  expect is_refused(review(bo, "2.0", "2.1", "deep", fixes: [a]), 409, "unknown_finding")
   expect is_refused(
-    fix(bo, "2.1", "2.2", "deep", [id_of(story.into_fault)]),
+    review(bo, "2.1", "2.2", "deep", fixes: [id_of(story.into_fault)]),
     409,
     "unknown_finding",
   )
@@ -1000,47 +983,52 @@ fn send_bad_fixes(bo: TestClient, story: Story) {
 }
 
 // Case 4.
-fn find_a_second_fault(staff: Staff, story: Story) {
-  Staff { bo, lee, .. } = staff
+fn find_a_second_fault(bank: Bank, story: Story) {
+  (bo, lee) = (bank.senior, bank.junior)
   Story { fixed, a, .. } = story
   b = review(lee, "", "2.1", "light", "finding")
-  expect stands(staff.now(fixed), "open", 12)
-  expect staff.now(fixed).json_at("chain.2.must_fix") == ids_of([a, b])
-  expect fix(bo, "2.1", "2.2", "deep", [id_of(b)]).status() == 201 and staff.status(fixed) == "open"
-  both = fix(bo, "2.1", "2.2", "deep", [id_of(b), id_of(a)])
-  expect staff.status(fixed) == "trusted"
+  expect stands(look_up(bank, fixed), "open", 12)
+  expect look_up(bank, fixed).json_at("chain.2.must_fix") == ids_of([a, b])
+  expect review(bo, "2.1", "2.2", "deep", fixes: [id_of(b)]).status() == 201
+    and status_of(bank, fixed) == "open"
+  both = review(bo, "2.1", "2.2", "deep", fixes: [id_of(b), id_of(a)])
+  expect status_of(bank, fixed) == "trusted"
 
   expect withdraw(bo, both).json_at("reopened") == ids_of([fixed])
-  expect withdraw(lee, b).json_at("reopened") == "[]" and staff.status(fixed) == "trusted"
-  expect staff.now(fixed).json_at("chain.2.review") == story.by_bo.body
+  expect withdraw(lee, b).json_at("reopened") == "[]" and status_of(bank, fixed) == "trusted"
+  expect look_up(bank, fixed).json_at("chain.2.review") == story.by_bo.body
 }
 
 // Cases 5 and 6.
-fn fix_the_fixed_release(staff: Staff, story: Story) {
-  Staff { bo, sam, lee, .. } = staff
+fn fix_the_fixed_release(bank: Bank, sam: TestClient, story: Story) {
+  (bo, lee) = (bank.senior, bank.junior)
   c = review(sam, "", "2.2", "standard", "finding")
-  expect staff.status(story.fixed) == "blocked"
-  third = staff.ask_zlib("2.3", [("2.2", 40)], "light")
+  expect status_of(bank, story.fixed) == "blocked"
+  third = ask_zlib(bank, "2.3", [("2.2", 40)], "light")
   (just_a, just_c) = (ids_of([story.a]), ids_of([c]))
   expect stands(third, "open", 40)
   expect links_at(third, "chain")
     == [">2.0 [] []", "2.0>2.1 [] {just_a}", "2.1>2.2 {just_a} {just_c}", "2.2>2.3 {just_c} []"]
   expect offers(sam) == ["2.2>2.3 40 standard x1"] and offers(lee).is_empty()
-  _ = fix(sam, "2.2", "2.3", "standard", [id_of(c)])
-  expect staff.status(third) == "trusted"
+  _ = review(sam, "2.2", "2.3", "standard", fixes: [id_of(c)])
+  expect status_of(bank, third) == "trusted"
 
   expect withdraw(bo, story.a).json_at("reopened") == "[]"
-  expect [story.faulty, story.fixed, third].map(asked => staff.status(asked))
+  expect [story.faulty, story.fixed, third].map(asked => status_of(bank, asked))
     == ["trusted", "blocked", "trusted"]
-  expect links_at(staff.now(third), "chain")[2] == "2.1>2.2 [] {just_c}"
-  expect staff.now(third).json_at("chain.2.review") == story.by_sam.body
+  expect links_at(look_up(bank, third), "chain")[2] == "2.1>2.2 [] {just_c}"
+  expect look_up(bank, third).json_at("chain.2.review") == story.by_sam.body
   expect bo.get("/reviews/{id_of(story.by_bo)}").json_at("fixes") == just_a
-  expect is_refused(fix(bo, "2.1", "2.2", "deep", [id_of(story.a)]), 409, "unknown_finding")
+  expect is_refused(
+    review(bo, "2.1", "2.2", "deep", fixes: [id_of(story.a)]),
+    409,
+    "unknown_finding",
+  )
 }
 
 // Cases 7 and 8.
-fn fix_a_lasting_fault(staff: Staff) {
-  Staff { ann, bo, .. } = staff
+fn fix_a_lasting_fault(bank: Bank) {
+  (ann, bo) = (bank.cards, bank.senior)
   one = ask(ann, "1", "standard", [], "curl")
   _ = review(bo, "", "1", "deep", package: "curl")
   var findings = List.filled(1, review(bo, "", "1", "deep", "finding", "curl"))
@@ -1058,34 +1046,28 @@ fn fix_a_lasting_fault(staff: Staff) {
     findings.push(review(bo, "", "1", "deep", "finding", "curl"))
   }
 
-  expect stands(staff.now(three), "open", 14)
-  expect staff.now(three).json_at("chain.1.must_fix") == ids_of(findings)
+  expect stands(look_up(bank, three), "open", 14)
+  expect look_up(bank, three).json_at("chain.1.must_fix") == ids_of(findings)
   findings.push(review(bo, "", "1", "deep", "finding", "curl"))
-  expect links_at(staff.now(three), "chain") == [">3 [] []"]
+  expect links_at(look_up(bank, three), "chain") == [">3 [] []"]
   ids = findings.map(finding => id_of(finding))
-  expect fix(bo, "1", "3", "deep", ids, package: "curl").status() == 400
+  expect review(bo, "1", "3", "deep", package: "curl", fixes: ids).status() == 400
   expect withdraw(bo, findings[20]).json_at("reopened") == "[]"
-  expect fix(bo, "1", "3", "deep", ids[..20], package: "curl").status() == 201
-  expect [one, two, three].map(asked => staff.status(asked)) == ["blocked", "blocked", "trusted"]
+  expect review(bo, "1", "3", "deep", package: "curl", fixes: ids[..20]).status() == 201
+  expect [one, two, three].map(asked => status_of(bank, asked)) == ["blocked", "blocked", "trusted"]
 }
 
 test "later releases fix findings, which come and go" with scenarios {
   with_server(() => {
-    boss = admin()
-    staff = Staff {
-      ann: appoint(boss, "ann", on_cards).client,
-      bo: appoint(boss, "bo", up_to(:deep)).client,
-      sam: appoint(boss, "sam", up_to(:standard)).client,
-      lee: appoint(boss, "lee", up_to(:light)).client,
-    }
-
-    story = fix_a_finding(staff)
-    send_bad_fixes(staff.bo, story)
-    find_a_second_fault(staff, story)
+    bank = open_bank()
+    sam = appoint(bank.boss, "sam", up_to(:standard)).client
+    story = fix_a_finding(bank, sam)
+    send_bad_fixes(bank.senior, story)
+    find_a_second_fault(bank, story)
     kill()
     start([])
-    fix_the_fixed_release(staff, story)
-    fix_a_lasting_fault(staff)
+    fix_the_fixed_release(bank, sam, story)
+    fix_a_lasting_fault(bank)
   })
 }
 
@@ -1118,7 +1100,7 @@ test "a blocked team is told which release to use, as fixes come and go" with sc
     two = ask_yaml(cy, "2", [("1", 10)])
     expect review(bo, "1", "2", "deep", package: "yaml").status() == 201
     expect advises(look_up(bank, one), "blocked", none)
-    p = fix(bo, "1", "2", "deep", [id_of(a)], package: "yaml")
+    p = review(bo, "1", "2", "deep", package: "yaml", fixes: [id_of(a)])
     told = ann.get("/requests/{id_of(one)}")
     expect advises(told, "blocked", "2")
     expect told.json_at("finding") == a.body and told.json_at("chain") == "null"
@@ -1127,7 +1109,7 @@ test "a blocked team is told which release to use, as fixes come and go" with sc
 
     // Case 3.
     patch = ask_yaml(cy, "1.1", [("1", 4)])
-    q = fix(bo, "1", "1.1", "deep", [id_of(a)], package: "yaml")
+    q = review(bo, "1", "1.1", "deep", package: "yaml", fixes: [id_of(a)])
     expect advises(look_up(bank, one), "blocked", "2")
 
     // Case 4.
@@ -1150,7 +1132,7 @@ test "a blocked team is told which release to use, as fixes come and go" with sc
     // Case 6.
     expect withdraw(bo, q).json_at("reopened") == ids_of([patch])
     expect advises(look_up(bank, one), "blocked", none)
-    _ = fix(bo, "1", "2", "deep", [id_of(a)], package: "yaml")
+    _ = review(bo, "1", "2", "deep", package: "yaml", fixes: [id_of(a)])
     expect advises(look_up(bank, one), "blocked", "2")
 
     // Case 7.
@@ -1173,7 +1155,7 @@ test "a team isn't told to use a release that has a finding of its own" with sce
     fault = id_of(review(bank.senior, "", "1", "deep", "finding"))
     for release in ["2", "3"] {
       _ = ask(bank.loans, release, "standard", [("1", 10)])
-      _ = fix(bank.senior, "1", release, "deep", [fault])
+      _ = review(bank.senior, "1", release, "deep", fixes: [fault])
     }
 
     against_two = review(bank.junior, "", "2", "light", "finding")
@@ -1192,7 +1174,7 @@ test "a team isn't told to use a release until it has a chain at the request's l
     (light, deep) = (ask(bank.cards, "1", "light"), ask(bank.cards, "1", "deep"))
     _ = ask(bank.loans, "2", "light", [("1", 10)])
     fault = id_of(review(bank.junior, "", "1", "light", "finding"))
-    expect fix(bank.junior, "1", "2", "light", [fault]).status() == 201
+    expect review(bank.junior, "1", "2", "light", fixes: [fault]).status() == 201
 
     // Nobody has passed what the two releases share.
     expect advises(look_up(bank, light), "blocked", none)
@@ -1218,7 +1200,7 @@ test "the release to use goes by the finding that's shown" with scenarios {
     later = review(bank.senior, "", "1", "deep", "finding")
     _ = ask(bank.loans, "2", "deep", [("1", 10)])
     _ = review(bank.senior, "", "2", "deep")
-    _ = fix(bank.senior, "1", "2", "deep", [id_of(later)])
+    _ = review(bank.senior, "1", "2", "deep", fixes: [id_of(later)])
     expect advises(look_up(bank, asked), "blocked", none)
     _ = withdraw(bank.senior, shown)
     expect advises(look_up(bank, asked), "blocked", "2")
@@ -1248,18 +1230,18 @@ test "someone who joined a request can't pass its package, but can pass a teamma
     with scenarios {
   with_server(() => {
     bank = open_bank()
-    al = appoint(bank.boss, "al", on_cards)
+    al = appoint(bank.boss, "al", on_team("cards"))
     zlib = ask(bank.cards, "1", "deep")
     expect zlib.status() == 201 and ask(al.client, "1", "deep").status() == 200
     curl = ask(bank.cards, "1", "deep", package: "curl")
-    give_role(bank.boss, al, up_to_deep)
+    give_role(bank.boss, al, up_to(:deep))
 
     expect is_refused(review(al.client, "", "1", "deep"), 403, "own_request")
-    expect look_up(bank, zlib).text_at("status") == "open"
+    expect status_of(bank, zlib) == "open"
     expect paged_queue(al.client) == ["curl >1"]
     expect paged_queue(bank.senior) == ["curl >1", "zlib >1"]
     expect review(al.client, "", "1", "deep", package: "curl").status() == 201
-    expect look_up(bank, curl).text_at("status") == "trusted"
+    expect status_of(bank, curl) == "trusted"
   })
 }
 
@@ -1267,10 +1249,10 @@ test "an asker is barred from every link after a cancellation and a restart, but
     with scenarios {
   with_server(() => {
     bank = open_bank()
-    al = appoint(bank.boss, "al", on_cards)
+    al = appoint(bank.boss, "al", on_team("cards"))
     first = ask(al.client, "1", "deep")
-    give_role(bank.boss, al, up_to_deep)
-    expect bank.cards.delete("/requests/{first.text_at("id")}").status() == 204
+    give_role(bank.boss, al, up_to(:deep))
+    expect bank.cards.delete("/requests/{id_of(first)}").status() == 204
     kill()
     start([])
 
@@ -1281,18 +1263,18 @@ test "an asker is barred from every link after a cancellation and a restart, but
 
     expect paged_queue(al.client).is_empty()
     expect review(al.client, "", "2", "deep", "finding").status() == 201
-    expect look_up(bank, second).text_at("status") == "blocked"
+    expect status_of(bank, second) == "blocked"
   })
 }
 
 test "a refused request bars nobody, and takes no place in a page" with scenarios {
   with_server(() => {
     bank = open_bank()
-    ann = appoint(bank.boss, "ann", on_cards)
+    ann = appoint(bank.boss, "ann", on_team("cards"))
     for package in ["curl", "zlib"] { _ = ask(ann.client, "1", "deep", package: package) }
     _ = ask(bank.loans, "2", "deep", [("1.0", 40), ("1.1", 40)], "yaml")
     expect ask(ann.client, "2", "deep", [("1.0", 40), ("1.1", 41)], "yaml").status() == 409
-    give_role(bank.boss, ann, up_to_deep)
+    give_role(bank.boss, ann, up_to(:deep))
 
     expect paged_queue(ann.client, limit: 1) == ["yaml >2"]
     expect review(ann.client, "", "2", "deep", package: "yaml").status() == 201
@@ -1302,14 +1284,14 @@ test "a refused request bars nobody, and takes no place in a page" with scenario
 test "a pass that was given before asking still counts" with scenarios {
   with_server(() => {
     bank = open_bank()
-    al = appoint(bank.boss, "al", up_to_deep)
+    al = appoint(bank.boss, "al", up_to(:deep))
     _ = ask(bank.loans, "1", "deep")
     given = review(al.client, "", "1", "deep")
-    give_role(bank.boss, al, on_cards)
+    give_role(bank.boss, al, on_team("cards"))
     asked = ask(al.client, "1", "deep")
     expect asked.text_at("status") == "trusted" and asked.json_at("chain.0.review") == given.body
 
-    give_role(bank.boss, al, up_to_deep)
+    give_role(bank.boss, al, up_to(:deep))
     expect withdraw(al.client, given).status() == 200
   })
 }
@@ -1329,7 +1311,7 @@ type Deed =
 
 // They're offered all that's offered to someone who never asked, apart from their own packages.
 fn check_queue(bank: Bank, person: Person, asked: Set<Text>) {
-  give_role(bank.boss, person, up_to_deep)
+  give_role(bank.boss, person, up_to(:deep))
   due = paged_queue(bank.senior, 200).filter(offer => not asked.has(offer.cut(' ').0))
   for limit in [1, 3] { expect paged_queue(person.client, limit) == due }
 }
@@ -1350,7 +1332,7 @@ test "whatever has happened, just those who asked for a package can't pass it or
     for deed in deeds {
       match deed {
         :asks(who, package, release, level, is_size_wrong) => {
-          give_role(bank.boss, people[who], `{"team":"loans"}`)
+          give_role(bank.boss, people[who], on_team("loans"))
           lines = if is_size_wrong { 999 } else { 1000 }
           reply = ask(people[who].client, "{release}", level.name, [], package.name, lines)
           expect (reply.status() is 200 | 201) == not is_size_wrong
@@ -1449,7 +1431,7 @@ test "a whole release's size can be removed once nothing needs it" with scenario
     path = "/links?package=zlib&from=&to=1"
     expect bank.boss.delete(path).text_at("error") == "in_use"
 
-    expect bank.cards.delete("/requests/{asked.text_at("id")}").status() == 204
+    expect bank.cards.delete("/requests/{id_of(asked)}").status() == 204
     expect bank.boss.delete("/links?package=zlib&to=1").status() == 400
     expect bank.cards.delete(path).status() == 403 and bank.boss.delete(path).status() == 204
     expect bank.boss.get("/links?package=zlib").int_at("items.size") == 0
@@ -1497,7 +1479,7 @@ fn column(bank: Bank, list: Str, field: Str) -> List<Text> {
 test "a reviewer who loses their role is shut out, and their reviews can be found" with scenarios {
   with_server(() => {
     bank = open_bank()
-    leaver = appoint(bank.boss, "max", `{"reviews_up_to":"deep"}`)
+    leaver = appoint(bank.boss, "max", up_to(:deep))
     asked = ask(bank.cards, "1", "deep")
     _ = review(bank.junior, "", "1", "light")
     given = review(leaver.client, "", "1", "deep")
@@ -1508,7 +1490,7 @@ test "a reviewer who loses their role is shut out, and their reviews can be foun
     expect bank.boss.delete("/people/{leaver.id}/role").status() == 204
     expect review(leaver.client, "", "1", "light").status() == 403
     expect leaver.client.get("/reviews").status() == 403
-    expect look_up(bank, asked).text_at("status") == "trusted"
+    expect status_of(bank, asked) == "trusted"
 
     expect bank.boss.get("/reviews?reviewer=max").json_at("items") == "[{given.body}]"
     _ = withdraw(bank.boss, given)
@@ -1527,7 +1509,7 @@ test "a reviewer's work is found whatever the case of their name, which is shown
     with scenarios {
   with_server(() => {
     bank = open_bank()
-    bo = appoint(bank.boss, "Bo", up_to_deep)
+    bo = appoint(bank.boss, "Bo", up_to(:deep))
     _ = ask(bank.loans, "2", "deep")
     _ = review(bank.junior, "", "2", "light")
     given = review(bo.client, "", "2", "deep")
@@ -1563,15 +1545,15 @@ test "a name finds the reviews of just the account that it logs in to" with scen
     var given = Map<Text, Reply>()  // by account
     for at, (name, _) in spellings {
       joined = anonymous().post("/join", credentials(name))
-      person = Person { id: joined.text_at("id"), client: as_user("r{at}").with_login(joined) }
-      give_role(bank.boss, person, up_to_deep)
+      person = Person { id: id_of(joined), client: as_user("r{at}").with_login(joined) }
+      give_role(bank.boss, person, up_to(:deep))
       given[person.id] = review(person.client, "", "1", "deep")
     }
 
     for (name, others) in spellings {
       for typed in others + [name] {
         login = anonymous().post("/login", credentials(typed))
-        due = if login.status() == 200 { "[{given[login.text_at("id")].body}]" } else { "[]" }
+        due = if login.status() == 200 { "[{given[id_of(login)].body}]" } else { "[]" }
         for list in ["/reviews?", "/reviews?package=zlib&"] {
           expect bank.boss.get("{list}reviewer={typed.percent_encode()}").json_at("items") == due
         }
@@ -1619,7 +1601,7 @@ test "a replaced admin can't withdraw a finding, or do anything else that needs 
         former.put("/links", `{"package":"zlib","from":null,"to":"1","lines":5}`),
         former.get("/requests"),
         former.get("/people"),
-        former.put("/people/{boss.id}/role", up_to_deep),
+        former.put("/people/{boss.id}/role", up_to(:deep)),
       ] {
         expect reply.status() == 403
       }
@@ -1706,7 +1688,7 @@ test "a fix that races with a new finding and a withdrawal never leaves a releas
     first = review(bank.senior, "", "1", "deep", "finding")
     kept = review(bank.senior, "", "1", "light", "finding")
     replies = simulate(only: [], () => tasks.map_index(3, i => match i {
-      0 => fix(bank.senior, "1", "2", "deep", [id_of(first), id_of(kept)])
+      0 => review(bank.senior, "1", "2", "deep", fixes: [id_of(first), id_of(kept)])
       1 => review(bank.junior, "", "1", "light", "finding")
       else => withdraw(bank.senior, first)
     }))
@@ -1727,7 +1709,7 @@ test "an answer that races with a new finding and a withdrawal names a fix of th
     for at, release in ["2", "3"] {
       _ = ask(bank.loans, release, "deep", [("1", 10)])
       _ = review(bank.senior, "", release, "deep")
-      _ = fix(bank.senior, "1", release, "deep", [id_of(faults[at])])
+      _ = review(bank.senior, "1", release, "deep", fixes: [id_of(faults[at])])
     }
 
     replies = simulate(only: [], () => tasks.map_index(3, i => match i {
@@ -1751,11 +1733,11 @@ test "of a request and a pass that race with a change of role, at most one is ta
     with scenarios {
   with_server(() => {
     bank = open_bank()
-    al = appoint(bank.boss, "al", on_cards)
+    al = appoint(bank.boss, "al", on_team("cards"))
     _ = ask(bank.cards, "1", "deep")
     statuses = simulate(only: [], () => tasks.map_index(3, i => match i {
       0 => ask(al.client, "1", "deep").status()
-      1 => bank.boss.put("/people/{al.id}/role", up_to_deep).status()
+      1 => bank.boss.put("/people/{al.id}/role", up_to(:deep)).status()
       else => review(al.client, "", "1", "deep").status()
     }))
 
@@ -1768,7 +1750,7 @@ test "a request that races with the loss of its sender's role is taken, or leave
     with scenarios {
   with_server(() => {
     bank = open_bank()
-    ann = appoint(bank.boss, "ann", on_cards)
+    ann = appoint(bank.boss, "ann", on_team("cards"))
     (asked, _) = simulate(
       only: [],
       () => tasks.all(
@@ -1781,7 +1763,7 @@ test "a request that races with the loss of its sender's role is taken, or leave
     expect if is_taken { asked.body == look_up(bank, asked).body } else { asked.status() == 403 }
     expect column(bank, "/links?package=zlib", "to").size == if is_taken { 1 } else { 0 }
     _ = ask(bank.loans, "1", "deep")
-    give_role(bank.boss, ann, up_to_deep)
+    give_role(bank.boss, ann, up_to(:deep))
     expect review(ann.client, "", "1", "deep").status() == if is_taken { 403 } else { 201 }
   })
 }
@@ -1789,7 +1771,7 @@ test "a request that races with the loss of its sender's role is taken, or leave
 test "a request that races with a teammate's cancellation is taken and answered" with scenarios {
   with_server(() => {
     bank = open_bank()
-    al = appoint(bank.boss, "al", on_cards).client
+    al = appoint(bank.boss, "al", on_team("cards")).client
     _ = ask(bank.loans, "1", "deep", lines: 500)
     first = ask(al, "2", "deep")
     (again, canceled) = simulate(
@@ -1857,7 +1839,7 @@ test "whatever fails, a review is saved with all that follows from it, and only 
 
     saved = bank.boss.get("/reviews")
     for reply in replies {
-      if reply.end is :status(201) { expect saved.contains(reply.text_at("id")) }
+      if reply.end is :status(201) { expect saved.contains(id_of(reply)) }
     }
 
     trusted = bank.boss.get("/requests?status=trusted").int_at("items.size")
@@ -1871,10 +1853,10 @@ test "whatever fails, a review is saved with all that follows from it, and only 
 // One team and its reviewers, with a request in each status.
 fn set_up_customer(name: Str) -> Customer {
   boss = admin()
-  team = appoint(boss, "{name}_team", json.object().put("team", name).finish()).client
-  senior = appoint(boss, "{name}_senior", `{"reviews_up_to":"deep"}`).client
-  junior = appoint(boss, "{name}_junior", `{"reviews_up_to":"light"}`).client
-  leaver = appoint(boss, "{name}_leaver", `{"reviews_up_to":"deep"}`)
+  team = appoint(boss, "{name}_team", on_team(name)).client
+  senior = appoint(boss, "{name}_senior", up_to(:deep)).client
+  junior = appoint(boss, "{name}_junior", up_to(:light)).client
+  leaver = appoint(boss, "{name}_leaver", up_to(:deep))
   _ = boss.delete("/people/{leaver.id}/role")
 
   (first, second, third, fourth) = ("{name}1", "{name}2", "{name}3", "{name}4")
@@ -1882,12 +1864,12 @@ fn set_up_customer(name: Str) -> Customer {
   _ = ask(team, second, "light", [(first, 10)])
   _ = ask(team, third, "standard", [(first, 30), (second, 10)])
   _ = senior.delete("/links?package=zlib&from={first}&to={third}")
-  _ = team.delete("/requests/{ask(team, third, "deep").text_at("id")}")
+  _ = team.delete("/requests/{id_of(ask(team, third, "deep"))}")
   for level in ["standard", "deep"] { _ = review(senior, "", first, level) }
   _ = withdraw(junior, review(junior, first, second, "light"))
   findings = ["light", "deep"].map(level => id_of(review(senior, second, third, level, "finding")))
   _ = ask(team, fourth, "light", [(third, 5)])
-  _ = fix(senior, third, fourth, "deep", findings)
+  _ = review(senior, third, fourth, "deep", fixes: findings)
   _ = senior.put("/links", `{"package":"zlib","from":null,"lines":1000,"to":"` + first + `"}`)
   _ = senior.get("/links?package=zlib")
   Customer {
@@ -2112,16 +2094,16 @@ test "every route works on a package that's at its limits" with scenarios {
 
     difference = "package={long_name(0)}&from={long_name(last - 2)}&to={long_name(last - 1)}"
     expect bank.senior.delete("/links?{difference}").status() == 204
-    expect bank.loans.delete("/requests/{asked.text_at("id")}").status() == 204
+    expect bank.loans.delete("/requests/{id_of(asked)}").status() == 204
     for list in ["/requests?", "/reviews?", "/queue?", "/links?package={long_name(0)}&"] {
       expect bank.senior.get("{list}limit=200").int_at("items.size") == 200
     }
 
     // An asker's queue has to get past all of that package's offers.
-    al = appoint(bank.boss, "al", on_cards)
+    al = appoint(bank.boss, "al", on_team("cards"))
     expect ask(al.client, "1", "deep", package: long_name(0)).status() == 201
     expect ask(bank.loans, "1", "deep").status() == 201
-    give_role(bank.boss, al, up_to_deep)
+    give_role(bank.boss, al, up_to(:deep))
     expect paged_queue(al.client) == ["zlib >1"]
   })
 }
