@@ -9,29 +9,16 @@ import server/scenarios {
 import server/two_worlds
 import server/verbs { Verbs }
 import ./levels { Level }
+import ./scenes/helpers {
+  admin, advises, appoint, ask, Bank, column, Desk, give_role, id_of, ids_of, is_admin, is_refused,
+  is_refused_for, join, links_at, log_in, look_up, odd_names, offers, on_team, open_bank, open_desk,
+  paged_queue, Person, Release, review, stands, start_with_admin, status_of, up_to, withdraw, Write,
+}
 import ./state { long_name, longest_chain }
 
 const admin_settings: [Str] = ["ADMIN_NAME=boss", "ADMIN_PASSWORD=boss password"]
 
 fn with_server(scenario: fn()) { scenarios.run(main, settings: admin_settings, scenario) }
-
-data Person { id: Text, client: TestClient }
-
-fn log_in(name: Str) -> Person {
-  logged_in = anonymous().post("/login", "name={name}&password={name}+password", :form)
-  Person { id: id_of(logged_in), client: as_user(name).with_login(logged_in) }
-}
-
-fn admin() -> TestClient { log_in("boss").client }
-
-fn join(name: Str) -> Person {
-  joined = anonymous().post("/join", "name={name}&password={name}+password", :form)
-  Person { id: id_of(joined), client: as_user(name).with_login(joined) }
-}
-
-fn is_refused(reply: Reply, status: Int, code: Str) -> Bool {
-  reply.status() == status and reply.text_at("error") == code
-}
 
 // ## Roles
 
@@ -54,59 +41,7 @@ test "only the admin gives a role, and only to someone who has joined" with scen
   })
 }
 
-fn on_team(name: Str) -> Text { json.object().put("team", name).finish() }
-fn up_to(level: Level) -> Text { json.object().put("reviews_up_to", level).finish() }
-
-fn give_role(boss: TestClient, person: Person, role: Str) {
-  expect boss.put("/people/{person.id}/role", role).status() == 204
-}
-
-fn appoint(boss: TestClient, name: Str, role: Str) -> Person {
-  person = join(name)
-  give_role(boss, person, role)
-  person
-}
-
-// Two teams, and a reviewer for the lightest level and one for the deepest.
-data Bank {
-  boss: TestClient,
-  cards: TestClient,
-  loans: TestClient,
-  junior: TestClient,
-  senior: TestClient,
-}
-
-fn open_bank() -> Bank {
-  boss = admin()
-  Bank {
-    boss,
-    cards: appoint(boss, "cat", on_team("cards")).client,
-    loans: appoint(boss, "lou", on_team("loans")).client,
-    junior: appoint(boss, "jun", up_to(:light)).client,
-    senior: appoint(boss, "sen", up_to(:deep)).client,
-  }
-}
-
 // ## Requests
-
-data Difference is json.Json { from: Text, lines: Int }
-
-fn ask(
-  team: TestClient,
-  release: Str,
-  level: Str,
-  differences: [(Text, Int)] = [],
-  package: Str = "zlib",
-  lines: Int = 1000,
-) -> Reply {
-  body = json.object()
-    .put("package", package)
-    .put("release", release)
-    .put("level", level)
-    .put("lines", lines)
-    .put("differences", differences.map(((from, size)) => Difference { from, lines: size }))
-  team.post("/requests", body.finish())
-}
 
 test "a first request is for a full review, and survives a crash" with scenarios {
   with_server(() => {
@@ -180,9 +115,6 @@ test "a conflicting size is named" with scenarios {
   })
 }
 
-// Names that JSON escapes, that look like a message's placeholders, and that are as long as can be.
-const odd_names: List<Text> = [`"\<&`, `{from}{to}{0}%s`, "a".repeat(200), "b".repeat(200)]
-
 type OddName = Int where 0 <= it <= 3
 type Few = Int where 0 <= it <= 2
 
@@ -222,31 +154,6 @@ test "a refusal names the first size that differs, whatever the releases are cal
 }
 
 // ## Reviews
-
-// `from` is "" for a full review. The body has no `fixes` unless they're given.
-fn review(
-  reviewer: TestClient,
-  from: Str,
-  to: Str,
-  level: Str,
-  verdict: Str = "pass",
-  package: Str = "zlib",
-  fixes: List<Text>? = none,
-) -> Reply {
-  origin: Text? = if from.is_empty() { none } else { from }
-  var body = json.object()
-    .put("package", package)
-    .put("from", origin)
-    .put("to", to)
-    .put("level", level)
-    .put("verdict", verdict)
-    .put("note", "a {verdict}")
-  if fixes is some(ids) { body = body.put("fixes", ids) }
-  reviewer.post("/reviews", body.finish())
-}
-
-fn look_up(bank: Bank, asked: Reply) -> Reply { bank.boss.get("/requests/{id_of(asked)}") }
-fn status_of(bank: Bank, asked: Reply) -> Text { look_up(bank, asked).text_at("status") }
 
 test "a release is trusted through a difference from one that was read in full" with scenarios {
   with_server(() => {
@@ -351,11 +258,6 @@ test "requests are listed by team and by status, in pages" with scenarios {
   })
 }
 
-fn is_refused_for(reply: Reply, parameter: Str) -> Bool {
-  is_refused(reply, 400, "bad_request")
-    and json.parse(reply.body).at("message").text().contains("`{parameter}`")
-}
-
 test "a list refuses a filter that it doesn't have, and names it" with scenarios {
   with_server(() => {
     bank = open_bank()
@@ -426,13 +328,7 @@ test "a query is refused for just the parameters that its route doesn't take" (d
 
 // ## Withdrawals
 
-fn withdraw(client: TestClient, given: Reply) -> Reply {
-  client.post("/reviews/{id_of(given)}/withdrawal", `{"reason":"a mistake"}`)
-}
-
 fn time_at(reply: Reply, path: Str) -> Moment { json.decode<Moment>(reply.json_at(path)) }
-
-fn ids_of(replies: [Reply]) -> Text { json.encode(replies.map(reply => id_of(reply))) }
 
 test "a withdrawal reopens just the requests that are left without a chain" with scenarios {
   with_server(() => {
@@ -621,48 +517,6 @@ test "a repeat within seven days gets its first reply, and a later one is a new 
   })
 }
 
-// Every write but joining, logging in and logging out.
-type Write =
-  | gives_role
-  | takes_role
-  | requests
-  | cancels
-  | reviews
-  | withdraws
-  | corrects
-  | removes_link
-
-// A bank in which each write can be made. Al has just been given a role.
-data Desk { bank: Bank, al: Person, asked: Reply, given: Reply }
-
-fn open_desk() -> Desk {
-  bank = open_bank()
-  asked = ask(bank.cards, "2", "deep", [("1", 10)])
-  given = review(bank.senior, "", "2", "light")
-  Desk { bank, al: appoint(bank.boss, "al", up_to(:light)), asked, given }
-}
-
-fn Desk.send(self, write: Write, key: Str) -> Reply {
-  [boss, cards, senior] = [@bank.boss, @bank.cards, @bank.senior].map(
-    client => client.with_header("idempotency-key", key)
-  ) else panic("there are three")
-  match write {
-    :gives_role => boss.put("/people/{@al.id}/role", up_to(:deep))
-    :takes_role => boss.delete("/people/{@al.id}/role")
-    :requests => ask(cards, "3", "deep")
-    :cancels => cards.delete("/requests/{id_of(@asked)}")
-    :reviews => review(senior, "", "2", "deep")
-    :withdraws => withdraw(senior, @given)
-    :corrects => senior.put("/links", `{"package":"zlib","from":null,"to":"2","lines":5}`)
-    :removes_link => senior.delete("/links?package=zlib&from=1&to=2")
-  }
-}
-
-// All that's stored, as the lists show it.
-fn Desk.records(self) -> List<Text> {
-  ["/people", "/requests", "/reviews", "/links?package=zlib"].map(list => @bank.boss.get(list).body)
-}
-
 type Hours = Int where 0 <= it < 7 * 24
 
 test "every write's key lasts seven days, however often it's repeated meanwhile" (
@@ -705,8 +559,6 @@ test "a request's key doesn't keep a copy of its evidence" with scenarios {
     expect count_writes_containing("a pass") == before
   })
 }
-
-type Release = Int where 0 <= it <= 1
 
 // A `u8` picks one of the reviews that have been given.
 type Event =
@@ -764,14 +616,6 @@ test "a request's reply is how it stands now, whatever has happened since its ke
 
 // ## The queue
 
-// Each offer as "from>to lines level xrequests".
-fn offers(reviewer: TestClient) -> List<Text> {
-  json.parse(reviewer.get("/queue?limit=200").body).at("items").items().map(item => {
-    link = "{item.at("from").opt_text() else ""}>{item.at("to").text()}"
-    "{link} {item.at("lines").int()} {item.at("level").text()} x{item.at("requests").int()}"
-  })
-}
-
 test "requests share a link, which each reviewer is offered at the level that they can serve"
     with scenarios {
   with_server(() => {
@@ -824,8 +668,6 @@ test "a shared link is offered until its last request is canceled" with scenario
 }
 
 // ## Fixes
-
-fn id_of(reply: Reply) -> Text { reply.text_at("id") }
 
 test "a review shows its fixes as they were sent" with scenarios {
   with_server(() => {
@@ -912,18 +754,6 @@ test "a fix is refused for its form, its reviewer, its link, its findings and th
     )
     expect bank.boss.get("/reviews").body == before
   })
-}
-
-// Each link of a chain or a queue as "from>to must_fix known".
-fn links_at(reply: Reply, list: Str) -> List<Text> {
-  json.parse(reply.body).at(list).items().map(item => {
-    link = "{item.at("from").opt_text() else ""}>{item.at("to").text()}"
-    "{link} {item.at("must_fix").json()} {item.at("known").json()}"
-  })
-}
-
-fn stands(reply: Reply, status: Str, unread_lines: Int) -> Bool {
-  reply.text_at("status") == status and reply.int_at("unread_lines") == unread_lines
 }
 
 fn ask_zlib(
@@ -1073,11 +903,6 @@ test "later releases fix findings, which come and go" with scenarios {
 
 // ## The release to use instead
 
-// True if the answer has this status and this `use_instead`, which is sent even when it's null.
-fn advises(reply: Reply, status: Str, release: Text?) -> Bool {
-  reply.text_at("status") == status and reply.json_at("use_instead") == json.encode(release)
-}
-
 fn ask_yaml(team: TestClient, release: Str, differences: [(Text, Int)] = []) -> Reply {
   ask(team, release, "standard", differences, "yaml")
 }
@@ -1208,23 +1033,6 @@ test "the release to use goes by the finding that's shown" with scenarios {
 }
 
 // ## Someone who has asked, and is made a reviewer
-
-// Each offer as "package from>to". Every page but the last has to be full, and only an empty queue
-// has an empty page.
-fn paged_queue(reviewer: TestClient, limit: Int = 1) -> List<Text> {
-  var offered = List<Text>(), cursor = ""
-  loop {
-    page = json.parse(reviewer.get("/queue?limit={limit}&cursor={cursor}").body)
-    items = page.at("items").items().map(item => {
-      "{item.at("package").text()} {item.at("from").opt_text() else ""}>{item.at("to").text()}"
-    })
-
-    expect cursor.is_empty() or not items.is_empty()
-    offered.extend(items)
-    cursor = page.at("next").opt_text() else return offered
-    expect items.size == limit
-  }
-}
 
 test "someone who joined a request can't pass its package, but can pass a teammate's"
     with scenarios {
@@ -1466,14 +1274,6 @@ test "whatever was requested and reviewed, the admin can leave its package empty
   })
 }
 
-// One field of each item in a list, with "" for null.
-fn column(bank: Bank, list: Str, field: Str) -> List<Text> {
-  json.parse(bank.boss.get(list).body)
-    .at("items")
-    .items()
-    .map(item => item.at(field).opt_text() else "")
-}
-
 // ## A reviewer who leaves
 
 test "a reviewer who loses their role is shut out, and their reviews can be found" with scenarios {
@@ -1572,17 +1372,6 @@ test "people are listed in pages" with scenarios {
 }
 
 // ## Replacing the admin
-
-// With "", the server starts with no ADMIN_NAME.
-fn start_with_admin(name: Str) {
-  start(["ADMIN_NAME={name}", "ADMIN_PASSWORD={name.lower_ascii()} password"])
-}
-
-fn is_admin(client: TestClient) -> Bool {
-  status = client.get("/people").status()
-  expect status is 200 | 403
-  status == 200
-}
 
 test "a replaced admin can't withdraw a finding, or do anything else that needs the admin"
     with scenarios {
