@@ -765,10 +765,12 @@ fn ask_zlib(
   ask(bank.cards, release, level, differences, lines: 34_000)
 }
 
-// What the first two cases leave for the later ones.
+// One story is told in the next five parts, and this is what the first leaves for the others. Bo
+// reviews up to deep, Sam up to standard and Lee up to light.
 data Story { faulty: Reply, fixed: Reply, a: Reply, into_fault: Reply, by_sam: Reply, by_bo: Reply }
 
-// Cases 1 and 2.
+// A chain goes through a faulty release, and is complete only once a pass at the finding's level
+// fixes it.
 fn fix_a_finding(bank: Bank, sam: TestClient) -> Story {
   (bo, lee) = (bank.senior, bank.junior)
   _ = ask_zlib(bank, "2.0", [])
@@ -797,7 +799,7 @@ fn fix_a_finding(bank: Bank, sam: TestClient) -> Story {
   Story { faulty, fixed, a, into_fault, by_sam, by_bo }
 }
 
-// Case 3.
+// A fix that's malformed, or that names anything but a finding against its `from`, saves nothing.
 fn send_bad_fixes(bo: TestClient, story: Story) {
   (a, before) = (id_of(story.a), bo.get("/reviews").body)
   expect review(bo, "2.1", "2.2", "deep", fixes: [a, a]).status() == 400
@@ -812,7 +814,7 @@ fn send_bad_fixes(bo: TestClient, story: Story) {
   expect bo.get("/reviews").body == before
 }
 
-// Case 4.
+// One pass has to fix every finding, and an earlier fix counts again once the new finding goes.
 fn find_a_second_fault(bank: Bank, story: Story) {
   (bo, lee) = (bank.senior, bank.junior)
   Story { fixed, a, .. } = story
@@ -829,7 +831,7 @@ fn find_a_second_fault(bank: Bank, story: Story) {
   expect look_up(bank, fixed).json_at("chain.2.review") == story.by_bo.body
 }
 
-// Cases 5 and 6.
+// A chain goes through two faulty releases in a row, and a withdrawn finding needs no fix.
 fn fix_the_fixed_release(bank: Bank, sam: TestClient, story: Story) {
   (bo, lee) = (bank.senior, bank.junior)
   c = review(sam, "", "2.2", "standard", "finding")
@@ -856,7 +858,8 @@ fn fix_the_fixed_release(bank: Bank, sam: TestClient, story: Story) {
   )
 }
 
-// Cases 7 and 8.
+// A fault that lasts takes a difference from before it, and no chain goes through a release that
+// has more than 20 findings.
 fn fix_a_lasting_fault(bank: Bank) {
   (ann, bo) = (bank.cards, bank.senior)
   one = ask(ann, "1", "standard", [], "curl")
@@ -912,7 +915,7 @@ test "a blocked team is told which release to use, as fixes come and go" with sc
     bank = open_bank()
     (ann, cy, bo) = (bank.cards, bank.loans, bank.senior)
 
-    // Case 1.
+    // There's nothing to name for an open or a trusted request, or before there's a fix.
     with_key = ann.with_header("idempotency-key", "k1")
     one = ask_yaml(with_key, "1")
     expect advises(one, "open", none)
@@ -921,7 +924,7 @@ test "a blocked team is told which release to use, as fixes come and go" with sc
     a = review(bo, "", "1", "deep", "finding", "yaml")
     expect advises(look_up(bank, one), "blocked", none)
 
-    // Case 2.
+    // A pass only names its release if it lists the finding. That makes no request for the team.
     two = ask_yaml(cy, "2", [("1", 10)])
     expect review(bo, "1", "2", "deep", package: "yaml").status() == 201
     expect advises(look_up(bank, one), "blocked", none)
@@ -932,12 +935,12 @@ test "a blocked team is told which release to use, as fixes come and go" with sc
     expect advises(look_up(bank, two), "trusted", none)
     expect ann.get("/requests?team=cards").int_at("items.size") == 1
 
-    // Case 3.
+    // Of two fixes, the older is named.
     patch = ask_yaml(cy, "1.1", [("1", 4)])
     q = review(bo, "1", "1.1", "deep", package: "yaml", fixes: [id_of(a)])
     expect advises(look_up(bank, one), "blocked", "2")
 
-    // Case 4.
+    // It outlasts the fixed release's request and a restart. Any team is told, but no list has it.
     expect cy.delete("/requests/{id_of(two)}").status() == 204
     kill()
     start([])
@@ -948,25 +951,25 @@ test "a blocked team is told which release to use, as fixes come and go" with sc
     listed = ann.get("/requests")
     expect listed.int_at("items.size") == 3 and not listed.contains("use_instead")
 
-    // Case 5.
+    // Once that fix is withdrawn the next is named, even to a repeat under a key.
     expect withdraw(bo, p).json_at("reopened") == "[]"
     expect advises(look_up(bank, one), "blocked", "1.1")
     repeated = ask_yaml(with_key, "1")
     expect repeated.status() == 201 and advises(repeated, "blocked", "1.1")
 
-    // Case 6.
+    // With every fix withdrawn there's none, until a new one is given.
     expect withdraw(bo, q).json_at("reopened") == ids_of([patch])
     expect advises(look_up(bank, one), "blocked", none)
     _ = review(bo, "1", "2", "deep", package: "yaml", fixes: [id_of(a)])
     expect advises(look_up(bank, one), "blocked", "2")
 
-    // Case 7.
+    // A fix says nothing about another package.
     toml = ask(ann, "1", "standard", [], "toml")
     _ = review(bo, "", "1", "deep", "finding", "toml")
     expect advises(look_up(bank, toml), "blocked", none)
     expect advises(look_up(bank, one), "blocked", "2")
 
-    // Case 8.
+    // With the finding withdrawn, the requests are trusted and need no other release.
     expect withdraw(bo, a).json_at("reopened") == "[]"
     for asked in [one, same] { expect advises(look_up(bank, asked), "trusted", none) }
   })
@@ -1731,29 +1734,49 @@ fn save_old_offers(caller: http.SignedIn<Text>, request: http.Request) -> http.R
 }
 
 // Like an earlier build, this adds an admin and leaves the others as they are.
-fn serve_filling() -> u8 {
+fn serve_as_earlier_build() {
   with saved_state.Store = database.open() {
     members.add_admin_from_env("ADMIN_NAME", "ADMIN_PASSWORD", database, admin_role)
-    http.serve("127.0.0.1", 8090, http.Config { cpu: 60s }, sign_in, http.coded_errors, router => {
-      router.write("POST /fill/:first", fill)
+    http.serve("127.0.0.1", 8090, http.Config {}, sign_in, http.coded_errors, router => {
       router.write("POST /old-offers", save_old_offers)
     }, store: database.upkeep())
+  }
+}
+
+// This adds the rows of the largest package, a batch at a time.
+fn serve_as_loader() {
+  with saved_state.Store = database.open() {
+    http.serve("127.0.0.1", 8090, http.Config { cpu: 60s }, sign_in, http.coded_errors, router => {
+      router.write("POST /fill/:first", fill)
+    }, store: database.upkeep())
+  }
+}
+
+pub type Program = this_build | earlier_build | loader
+
+fn run_chosen_program() -> u8 {
+  match Program.from_name(Env.get("PROGRAM") else "") else :this_build {
+    :this_build => return main()
+    :earlier_build => serve_as_earlier_build() catch _ { return 1 }
+    :loader => serve_as_loader() catch _ { return 1 }
   }
 
   0
 }
 
-fn main_or_filling() -> u8 {
-  if Env.get("FILLING") == "yes" {
-    serve_filling() catch _ { 1 }
-  } else {
-    main()
-  }
+// Like `with_server`, for a scene that calls `switch_to`.
+pub fn with_stand_ins(scenario: fn()) {
+  scenarios.run(run_chosen_program, settings: admin_settings, scenario)
+}
+
+// Starts the program on the same data. It and the settings also apply to later starts.
+pub fn switch_to(program: Program, settings: List<Text> = []) {
+  start(settings + ["PROGRAM={program.name}"])
 }
 
 test "offers that went around a finding go through it after a start, and no status changes"
     with scenarios {
-  scenarios.run(main_or_filling, settings: admin_settings, () => {
+  with_stand_ins(() => {
     bank = open_bank()
     _ = ask(bank.cards, "1", "light")
     _ = ask(bank.cards, "2", "light", [("1", 50)])
@@ -1762,20 +1785,20 @@ test "offers that went around a finding go through it after a start, and no stat
     _ = review(bank.senior, "2", "3", "deep")
     _ = review(bank.senior, "1", "2", "standard", "finding")
     kill()
-    start(["FILLING=yes"])
+    switch_to(:earlier_build)
     expect bank.boss.post("/old-offers", "").status() == 204
 
     kill()
-    start(["FILLING=no"])
+    switch_to(:this_build)
     expect column(bank, "/requests", "status") == ["trusted", "blocked", "open"]
     expect offers(bank.senior) == ["1>2 50 light x1", "2>3 10 standard x1"]
   })
 }
 
 test "an earlier build's two admins both stay, until a start names one of them" with scenarios {
-  scenarios.run(main_or_filling, settings: admin_settings, () => {
-    start(["FILLING=yes", "ADMIN_NAME=chief", "ADMIN_PASSWORD=chief password"])
-    start(["FILLING=no", "ADMIN_NAME="])
+  with_stand_ins(() => {
+    switch_to(:earlier_build, ["ADMIN_NAME=chief", "ADMIN_PASSWORD=chief password"])
+    switch_to(:this_build, ["ADMIN_NAME="])
     (boss, chief) = (admin(), log_in("chief").client)
     expect is_admin(boss) and is_admin(chief)
 
@@ -1793,7 +1816,7 @@ test "whatever the starts have been, the last admin that one named is the only a
   starts: [(AdminName, Bool); 6],
 ) with scenarios {
   set_time_limit(120s)
-  scenarios.run(main_or_filling, settings: admin_settings, () => {
+  with_stand_ins(() => {
     var clients = Map<Text, TestClient>(), admins = Set<Text>()
     clients["ann"] = join("ann").client
     clients["boss"] = admin()
@@ -1801,16 +1824,15 @@ test "whatever the starts have been, the last admin that one named is the only a
     for (choice, is_earlier_build) in starts {
       kill()
       name = admin_names[choice].lower_ascii()
-      start([
+      switch_to(if is_earlier_build { :earlier_build } else { :this_build }, [
         "ADMIN_NAME={admin_names[choice]}",
         "ADMIN_PASSWORD={name} password",
-        if is_earlier_build { "FILLING=yes" } else { "FILLING=no" },
       ])
 
       is_new = not name.is_empty() and not clients.has(name)
       if is_new { admins.add(name) }
       if is_earlier_build {
-        start(["ADMIN_NAME=", "FILLING=no"])
+        switch_to(:this_build, ["ADMIN_NAME="])
       } else if admins.has(name) {
         admins = Set.of([name])
       }
@@ -1835,7 +1857,7 @@ test "whatever fails in a start, the new admin never serves beside the old one" 
 fn open_full_bank() -> Bank {
   bank = open_bank()
   kill()
-  start(["FILLING=yes"])
+  switch_to(:loader)
   for client in [bank.cards, bank.senior] {
     for first in 0..longest_chain by batch_size {
       expect client.post("/fill/{first}", "").status() == 204
@@ -1843,7 +1865,7 @@ fn open_full_bank() -> Bank {
   }
 
   kill()
-  start(["FILLING=no"])
+  switch_to(:this_build)
   bank
 }
 
@@ -1863,7 +1885,7 @@ fn review_long_link(bank: Bank, number: Int, verdict: Str) -> Reply {
 // A scene counts CPU time in steps, and here it's like a machine that's a few times slower.
 test "every route works on a package that's at its limits" with scenarios {
   set_time_limit(5m)
-  scenarios.run(main_or_filling, settings: admin_settings, () => {
+  with_stand_ins(() => {
     bank = open_full_bank()
     finding = review_long_link(bank, 1, "finding")
     expect finding.status() == 201 and withdraw(bank.senior, finding).status() == 200
