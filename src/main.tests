@@ -4,13 +4,13 @@ import tasks
 import server/access_test { Customer }
 import server/request_search
 import server/scenarios {
-  Reply, TestClient, anonymous, as_user, count_writes_containing, day, kill, start, wait,
+  Reply, TestClient, anonymous, count_writes_containing, day, kill, start, wait,
 }
 import server/two_worlds
 import server/verbs { Verbs }
 import ./levels { Level }
 import ./scenes/helpers {
-  admin, advises, appoint, ask, Bank, column, Desk, give_role, id_of, ids_of, is_admin, is_refused,
+  admin, advises, appoint, ask, Bank, column, give_role, id_of, ids_of, is_admin, is_refused,
   is_refused_for, join, links_at, log_in, look_up, odd_names, offers, on_team, open_bank, open_desk,
   paged_queue, Person, Release, review, stands, start_with_admin, status_of, up_to, withdraw, Write,
 }
@@ -18,7 +18,7 @@ import ./state { long_name, longest_chain }
 
 const admin_settings: [Str] = ["ADMIN_NAME=boss", "ADMIN_PASSWORD=boss password"]
 
-fn with_server(scenario: fn()) { scenarios.run(main, settings: admin_settings, scenario) }
+pub fn with_server(scenario: fn()) { scenarios.run(main, settings: admin_settings, scenario) }
 
 // ## Roles
 
@@ -41,222 +41,16 @@ test "only the admin gives a role, and only to someone who has joined" with scen
   })
 }
 
-// ## Requests
-
-test "a first request is for a full review, and survives a crash" with scenarios {
+test "people are listed in pages" with scenarios {
   with_server(() => {
-    bank = open_bank()
-    asked = ask(bank.cards, "1", "deep")
-    expect asked.status() == 201 and asked.text_at("status") == "open"
-    expect asked.text_at("team") == "cards" and asked.int_at("unread_lines") == 1000
-    expect asked.int_at("chain.size") == 1 and asked.json_at("chain.0.from") == "null"
-
-    kill()
-    start([])
-    expect bank.loans.get("/requests/{id_of(asked)}").body == asked.body
-    expect bank.loans.get("/requests/none").status() == 404
-  })
-}
-
-test "only a team requests, and only someone with a role reads" with scenarios {
-  with_server(() => {
-    (bank, stranger) = (open_bank(), join("eve").client)
-    for other in [bank.boss, bank.senior, stranger] {
-      expect ask(other, "1", "deep").status() == 403
-    }
-
-    path = "/requests/{id_of(ask(bank.cards, "1", "deep"))}"
-    expect bank.boss.get(path).status() == 200 and bank.junior.get(path).status() == 200
-    expect stranger.get(path).status() == 403 and anonymous().get(path).status() == 401
-  })
-}
-
-test "asking again keeps the team's request" with scenarios {
-  with_server(() => {
-    bank = open_bank()
-    id = id_of(ask(bank.cards, "2", "deep"))
-    again = ask(bank.cards, "2", "deep", [("1", 10)])
-    expect again.status() == 200 and id_of(again) == id
-    expect ask(bank.cards, "2", "light").status() == 201
-    expect ask(bank.loans, "2", "deep").status() == 201
-  })
-}
-
-test "a request with a bad or a conflicting size is refused whole" with scenarios {
-  with_server(() => {
-    bank = open_bank()
-    expect ask(bank.cards, "2", "deep", [("1", -1)]).status() == 400
-    expect ask(bank.cards, "2", "deep", [("2", 5)]).status() == 400
-    expect ask(bank.cards, "2", "deep", [("", 5)]).status() == 400
-    expect ask(bank.cards, "2", "deep", [("1", 5), ("1", 6)]).status() == 409
-    expect ask(bank.cards, "2", "deep", [("1", 10)]).status() == 201
-
-    refused = ask(bank.loans, "2", "deep", [("0", 7), ("1", 11)])
-    expect refused.status() == 409 and refused.text_at("error") == "size_differs"
-    expect refused.text_at("message").contains("recorded as 10 lines")
-    expect ask(bank.loans, "2", "deep", [("0", 8), ("1", 10)]).status() == 201
-  })
-}
-
-test "a conflicting size is named" with scenarios {
-  with_server(() => {
-    bank = open_bank()
-    expect ask(bank.loans, "2", "deep", [("1.0", 40), ("1.1", 40)], "yaml").status() == 201
-    for (lines, message) in [
-      (1000, "the difference from 1.1 to 2 is recorded as 40 lines, not 41"),
-      (999, "the whole of 2 is recorded as 1000 lines, not 999"),
-    ] {
-      refused = ask(bank.cards, "2", "deep", [("1.0", 40), ("1.1", 41)], "yaml", lines)
-      expect is_refused(refused, 409, "size_differs") and refused.text_at("message") == message
-    }
-
-    twice = ask(bank.cards, "2", "deep", [("1", 5), ("1", 6)])
-    expect twice.text_at("message") == "the difference from 1 to 2 is recorded as 5 lines, not 6"
-  })
-}
-
-type OddName = Int where 0 <= it <= 3
-type Few = Int where 0 <= it <= 2
-
-test "a refusal names the first size that differs, whatever the releases are called" (
-  asks: [(OddName, Few, [(OddName, Few); 3]); 30],
-) with scenarios {
-  set_time_limit(120s)
-  with_server(() => {
-    bank = open_bank()
-    var recorded = Map<Text, Int>()  // by how a message names the link
-    for (release, lines, drawn) in asks {
-      to = odd_names[release]
-      differences =
-        drawn.filter(each => each.0 != release).map(each => (odd_names[each.0], Int(each.1)))
-      var sizes: List<(Text, Int)> = [("the whole of {to}", lines)]
-      for (from, size) in differences { sizes.push(("the difference from {from} to {to}", size)) }
-
-      var known = copy recorded, complaints = List<Text>()
-      for (link, size) in sizes {
-        first = known.get_or_insert(link, size)
-        if first != size {
-          complaints.push("{link} is recorded as {first} lines, not {size}")
-        }
-      }
-
-      reply = ask(bank.cards, to, "deep", differences, lines: lines)
-      if complaints.first() is some(message) {
-        expect reply.status() == 409
-        expect json.parse(reply.body).at("message").text() == message
-        expect reply.text_at("error") == "size_differs"
-      } else {
-        expect reply.status() is 200 | 201
-        recorded = known
-      }
-    }
-  })
-}
-
-// ## Reviews
-
-test "a release is trusted through a difference from one that was read in full" with scenarios {
-  with_server(() => {
-    bank = open_bank()
-    _ = ask(bank.cards, "1", "deep")
-    full = review(bank.senior, "", "1", "deep")
-    expect full.status() == 201 and full.text_at("reviewer") == "sen"
-    expect bank.cards.get("/reviews/{id_of(full)}").body == full.body
-
-    asked = ask(bank.loans, "2", "standard", [("1", 30)])
-    expect asked.text_at("status") == "open" and asked.int_at("unread_lines") == 30
-    expect asked.json_at("chain.0.review") == full.body
-      and asked.json_at("chain.1.review") == "null"
-
-    expect review(bank.junior, "1", "2", "light").status() == 201
-    expect status_of(bank, asked) == "open"
-
-    last = review(bank.senior, "1", "2", "standard")
-    answer = look_up(bank, asked)
-    expect answer.text_at("status") == "trusted" and answer.int_at("unread_lines") == 0
-    expect answer.int_at("chain.size") == 2 and answer.json_at("chain.1.review") == last.body
-  })
-}
-
-test "a difference of no lines still needs a reviewer" with scenarios {
-  with_server(() => {
-    bank = open_bank()
-    _ = ask(bank.cards, "1", "deep")
-    _ = review(bank.senior, "", "1", "deep")
-    expect ask(bank.cards, "2", "deep", [("1", 0)]).text_at("status") == "open"
-  })
-}
-
-test "a finding blocks its release, and reopens one that was trusted through it" with scenarios {
-  with_server(() => {
-    bank = open_bank()
-    (first, second) = (ask(bank.cards, "1", "deep"), ask(bank.loans, "2", "deep", [("1", 30)]))
-    _ = review(bank.senior, "", "1", "deep")
-    _ = review(bank.senior, "1", "2", "deep")
-    finding = review(bank.junior, "", "1", "light", "finding")
-
-    blocked = look_up(bank, first)
-    expect blocked.text_at("status") == "blocked" and blocked.json_at("finding") == finding.body
-    expect blocked.json_at("chain") == "null"
-    reopened = look_up(bank, second)
-    expect reopened.text_at("status") == "open" and reopened.int_at("unread_lines") == 30
-    expect reopened.json_at("chain.0.known") == ids_of([finding])
-    expect reopened.json_at("chain.1.must_fix") == ids_of([finding])
-  })
-}
-
-test "one package's reviews say nothing about another's" with scenarios {
-  with_server(() => {
-    bank = open_bank()
-    _ = ask(bank.cards, "1", "deep")
-    _ = review(bank.senior, "", "1", "deep", each("pass", "finding"))
-    other = bank.cards.post("/requests", `{"package":"zli","release":"1","level":"deep","lines":5}`)
-    expect other.text_at("status") == "open" and other.int_at("unread_lines") == 5
-  })
-}
-
-test "a review needs a qualified reviewer, a known link and all its facts" with scenarios {
-  with_server(() => {
-    bank = open_bank()
-    asked = ask(bank.cards, "1", "standard")
-    for other in [bank.junior, bank.cards, bank.boss] {
-      expect review(other, "", "1", "standard").status() == 403
-    }
-
-    expect review(bank.senior, "0", "1", "deep").text_at("error") == "unknown_link"
-    no_from = `{"package":"zlib","to":"1","level":"deep","verdict":"pass"}`
-    no_note = `{"package":"zlib","from":null,"to":"1","level":"deep","verdict":"finding"}`
-    for body in [no_from, no_note] { expect bank.senior.post("/reviews", body).status() == 400 }
-    expect look_up(bank, asked).body == asked.body
+    boss = open_bank().boss
+    first = boss.get("/people?limit=3")
+    rest = boss.get("/people?limit=3&cursor={first.text_at("next")}")
+    expect first.int_at("items.size") == 3 and rest.int_at("items.size") == 2
   })
 }
 
 // ## Lists
-
-test "requests are listed by team and by status, in pages" with scenarios {
-  with_server(() => {
-    bank = open_bank()
-    for release in ["1", "2", "3"] { _ = ask(bank.cards, release, "deep") }
-    _ = ask(bank.loans, "1", "light")
-    _ = review(bank.senior, "", "1", "deep")
-    _ = review(bank.senior, "", "2", "deep", "finding")
-    for (query, count) in [
-      ("", 4),
-      ("team=cards", 3),
-      ("status=trusted", 2),
-      ("team=cards&status=blocked", 1),
-      ("team=loans&status=open", 0),
-    ] {
-      expect bank.loans.get("/requests?{query}").int_at("items.size") == count
-    }
-
-    first = bank.loans.get("/requests?limit=3")
-    rest = bank.loans.get("/requests?limit=3&cursor={first.text_at("next")}")
-    expect rest.int_at("items.size") == 1 and rest.text_at("items.0.team") == "loans"
-    expect rest.json_at("next") == "null"
-    expect join("eve").client.get("/requests").status() == 403
-  })
-}
 
 test "a list refuses a filter that it doesn't have, and names it" with scenarios {
   with_server(() => {
@@ -323,101 +117,6 @@ test "a query is refused for just the parameters that its route doesn't take" (d
     }
 
     expect column(bank, "/links?package=zlib", "from") == ["", "1"]
-  })
-}
-
-// ## Withdrawals
-
-fn time_at(reply: Reply, path: Str) -> Moment { json.decode<Moment>(reply.json_at(path)) }
-
-test "a withdrawal reopens just the requests that are left without a chain" with scenarios {
-  with_server(() => {
-    bank = open_bank()
-    one = ask(bank.cards, "1", "deep")
-    two = ask(bank.cards, "2", "deep", [("1", 10)])
-    two_lightly = ask(bank.loans, "2", "light")
-    three = ask(bank.loans, "3", "deep", [("2", 10)])
-    _ = ask(bank.loans, "4", "deep", [("3", 10)])  // This stays open, so it isn't reopened.
-    _ = review(bank.senior, "", "1", "deep")
-    middle = review(bank.senior, "1", "2", "deep")
-    spare = review(bank.junior, "", "2", "light")
-    _ = review(bank.senior, "2", "3", "deep")
-
-    withdrawn = withdraw(bank.senior, middle)
-    expect withdrawn.json_at("reopened") == ids_of([two, three])
-    expect withdrawn.text_at("review.withdrawal.reason") == "a mistake"
-    expect status_of(bank, one) == "trusted"
-    expect look_up(bank, two_lightly).json_at("chain.0.review") == spare.body
-    expect look_up(bank, three).int_at("unread_lines") == 10
-    expect withdraw(bank.senior, middle).text_at("error") == "already_withdrawn"
-  })
-}
-
-test "a withdrawal shows when it was made, and the review keeps its own time" with scenarios {
-  with_server(() => {
-    bank = open_bank()
-    _ = ask(bank.cards, "1", "deep")
-    given = review(bank.senior, "", "1", "deep")
-    expect given.is_time_near("reviewed_at", 0s)
-    wait(2s)
-    withdrawn = withdraw(bank.senior, given)
-    expect withdrawn.text_at("review.reviewed_at") == given.text_at("reviewed_at")
-    gap = time_at(withdrawn, "review.withdrawal.at") - time_at(given, "reviewed_at")
-    expect 2s <= gap < 2.1s
-
-    wait(2s)
-    expect bank.cards.get("/reviews/{id_of(given)}").body == withdrawn.json_at("review")
-  })
-}
-
-test "a release is blocked until its last finding is withdrawn" with scenarios {
-  with_server(() => {
-    bank = open_bank()
-    (light, deep) = (ask(bank.cards, "1", "light"), ask(bank.cards, "1", "deep"))
-    _ = review(bank.junior, "", "1", "light")
-    first = review(bank.senior, "", "1", "deep", "finding")
-    second = review(bank.senior, "", "1", "deep", "finding")
-
-    expect withdraw(bank.senior, first).json_at("reopened") == "[]"
-    expect look_up(bank, light).json_at("finding") == second.body
-    expect withdraw(bank.senior, second).json_at("reopened") == ids_of([deep])
-    expect status_of(bank, light) == "trusted"
-  })
-}
-
-test "only its reviewer or the admin withdraws a review" with scenarios {
-  with_server(() => {
-    bank = open_bank()
-    mover = appoint(bank.boss, "max", up_to(:deep))
-    _ = ask(bank.cards, "1", "deep")
-    finding = review(mover.client, "", "1", "deep", "finding")
-    _ = bank.boss.put("/people/{mover.id}/role", on_team("cards"))
-    for other in [bank.senior, bank.junior, bank.cards, mover.client] {
-      expect is_refused(withdraw(other, finding), 403, "not_yours")
-    }
-
-    expect withdraw(bank.boss, finding).text_at("review.withdrawal.by") == "boss"
-  })
-}
-
-test "a reviewer who's been lowered can withdraw their deep pass, but not their deep finding"
-    with scenarios {
-  with_server(() => {
-    bank = open_bank()
-    al = appoint(bank.boss, "al", up_to(:deep))
-    (curl, zlib) = (ask(bank.cards, "1", "deep", package: "curl"), ask(bank.loans, "2", "deep"))
-    pass = review(al.client, "", "1", "deep", package: "curl")
-    finding = review(al.client, "", "2", "deep", "finding")
-
-    give_role(bank.boss, al, up_to(:light))
-    expect is_refused(withdraw(al.client, finding), 403, "not_qualified")
-    expect status_of(bank, zlib) == "blocked"
-    withdrawn = withdraw(al.client, pass)
-    expect withdrawn.status() == 200 and withdrawn.json_at("reopened") == ids_of([curl])
-
-    give_role(bank.boss, al, up_to(:deep))
-    unblocked = withdraw(al.client, finding)
-    expect unblocked.status() == 200 and unblocked.json_at("reopened") == ids_of([zlib])
   })
 }
 
@@ -611,59 +310,6 @@ test "a request's reply is how it stands now, whatever has happened since its ke
         }
       }
     }
-  })
-}
-
-// ## The queue
-
-test "requests share a link, which each reviewer is offered at the level that they can serve"
-    with scenarios {
-  with_server(() => {
-    bank = open_bank()
-    _ = ask(bank.cards, "1", "light")
-    _ = review(bank.senior, "", "1", "deep")
-    _ = ask(bank.cards, "2", "light", [("1", 10)])
-    _ = ask(bank.loans, "3", "standard", [("1", 90), ("2", 20)])
-    expect offers(bank.senior) == ["1>2 10 standard x2", "2>3 20 standard x1"]
-    expect offers(bank.junior) == ["1>2 10 light x1"]
-
-    _ = review(bank.junior, "1", "2", "light")
-    expect offers(bank.senior) == ["1>2 10 standard x1", "2>3 20 standard x1"]
-    expect offers(bank.junior).is_empty()
-    expect bank.cards.get("/queue").status() == 403
-  })
-}
-
-test "the queue follows new sizes, findings and withdrawals" with scenarios {
-  with_server(() => {
-    bank = open_bank()
-    _ = ask(bank.cards, "1", "deep")
-    _ = ask(bank.cards, "2", "deep")
-    full = review(bank.senior, "", "1", "deep")
-    expect offers(bank.senior) == [">2 1000 deep x1"]
-    _ = ask(bank.loans, "2", "deep", [("1", 10)])
-    expect offers(bank.senior) == ["1>2 10 deep x2"]
-
-    finding = review(bank.senior, "1", "2", "deep", "finding")
-    expect offers(bank.senior).is_empty()
-    _ = withdraw(bank.senior, finding)
-    expect offers(bank.senior) == ["1>2 10 deep x2"]
-    _ = withdraw(bank.senior, full)
-    expect offers(bank.senior) == [">1 1000 deep x1", ">2 1000 deep x2"]
-  })
-}
-
-test "a shared link is offered until its last request is canceled" with scenarios {
-  with_server(() => {
-    bank = open_bank()
-    by_cards = "/requests/{id_of(ask(bank.cards, "1", "deep"))}"
-    by_loans = "/requests/{id_of(ask(bank.loans, "1", "light"))}"
-    for other in [bank.loans, bank.senior] { expect other.delete(by_cards).status() == 403 }
-
-    expect bank.cards.delete(by_cards).status() == 204 and bank.cards.get(by_cards).status() == 404
-    expect offers(bank.senior) == [">1 1000 light x1"]
-    expect bank.boss.delete(by_loans).status() == 204
-    expect offers(bank.senior).is_empty()
   })
 }
 
@@ -1274,103 +920,6 @@ test "whatever was requested and reviewed, the admin can leave its package empty
     }
 
     expect column(bank, links, "to").is_empty()
-  })
-}
-
-// ## A reviewer who leaves
-
-test "a reviewer who loses their role is shut out, and their reviews can be found" with scenarios {
-  with_server(() => {
-    bank = open_bank()
-    leaver = appoint(bank.boss, "max", up_to(:deep))
-    asked = ask(bank.cards, "1", "deep")
-    _ = review(bank.junior, "", "1", "light")
-    given = review(leaver.client, "", "1", "deep")
-    person = json.object().put("id", leaver.id).put("name", "max").finish().trim_suffix("}")
-    expect bank.boss.get("/people").body.contains(person + `,"team":null,"reviews_up_to":"deep"}`)
-    expect bank.senior.get("/people").status() == 403
-
-    expect bank.boss.delete("/people/{leaver.id}/role").status() == 204
-    expect review(leaver.client, "", "1", "light").status() == 403
-    expect leaver.client.get("/reviews").status() == 403
-    expect status_of(bank, asked) == "trusted"
-
-    expect bank.boss.get("/reviews?reviewer=max").json_at("items") == "[{given.body}]"
-    _ = withdraw(bank.boss, given)
-    for (query, count) in [
-      ("", 2),
-      ("package=zlib", 2),
-      ("package=zlib&reviewer=max", 1),
-      ("package=z", 0),
-    ] {
-      expect bank.cards.get("/reviews?{query}").int_at("items.size") == count
-    }
-  })
-}
-
-test "a reviewer's work is found whatever the case of their name, which is shown as it was given"
-    with scenarios {
-  with_server(() => {
-    bank = open_bank()
-    bo = appoint(bank.boss, "Bo", up_to(:deep))
-    _ = ask(bank.loans, "2", "deep")
-    _ = review(bank.junior, "", "2", "light")
-    given = review(bo.client, "", "2", "deep")
-    expect given.text_at("reviewer") == "Bo"
-    for query in ["reviewer=Bo", "reviewer=bo", "package=zlib&reviewer=BO"] {
-      expect bank.boss.get("/reviews?{query}").json_at("items") == "[{given.body}]"
-    }
-
-    expect bank.boss.get("/reviews?reviewer=b").body == `{"items":[],"next":null}`
-  })
-}
-
-// Each name, with spellings that logging in may or may not take for it.
-const spellings: List<(Text, List<Text>)> = [
-  ("Bo", ["bO", " bo ", "b", "bob", "B\u{43e}", " "]),
-  ("B\u{43e}", ["b\u{41e}", "bo"]),  // with a Cyrillic o
-  ("Di@Bank.example", ["di@bank.example", "di"]),
-  ("Émile", ["émile", "E\u{301}MILE", "emile"]),
-  ("Straße", ["STRA\u{1e9e}E", "strasse"]),
-  ("İpek", ["İPEK", "ipek", "i\u{307}pek"]),
-  ("ΟΔΟΣ", ["οδος", "οδοσ"]),
-  ("Kim Lee", ["kim lee", "kim  lee", "\u{212a}im lee"]),
-]
-
-fn credentials(name: Str) -> Text {
-  json.object().put("name", name).put("password", "a shared password").finish()
-}
-
-test "a name finds the reviews of just the account that it logs in to" with scenarios {
-  with_server(() => {
-    bank = open_bank()
-    _ = ask(bank.cards, "1", "deep")
-    var given = Map<Text, Reply>()  // by account
-    for at, (name, _) in spellings {
-      joined = anonymous().post("/join", credentials(name))
-      person = Person { id: id_of(joined), client: as_user("r{at}").with_login(joined) }
-      give_role(bank.boss, person, up_to(:deep))
-      given[person.id] = review(person.client, "", "1", "deep")
-    }
-
-    for (name, others) in spellings {
-      for typed in others + [name] {
-        login = anonymous().post("/login", credentials(typed))
-        due = if login.status() == 200 { "[{given[id_of(login)].body}]" } else { "[]" }
-        for list in ["/reviews?", "/reviews?package=zlib&"] {
-          expect bank.boss.get("{list}reviewer={typed.percent_encode()}").json_at("items") == due
-        }
-      }
-    }
-  })
-}
-
-test "people are listed in pages" with scenarios {
-  with_server(() => {
-    boss = open_bank().boss
-    first = boss.get("/people?limit=3")
-    rest = boss.get("/people?limit=3&cursor={first.text_at("next")}")
-    expect first.int_at("items.size") == 3 and rest.int_at("items.size") == 2
   })
 }
 
