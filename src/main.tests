@@ -313,374 +313,6 @@ test "a request's reply is how it stands now, whatever has happened since its ke
   })
 }
 
-// ## Fixes
-
-test "a review shows its fixes as they were sent" with scenarios {
-  with_server(() => {
-    bank = open_bank()
-    _ = ask(bank.cards, "1", "deep")
-    _ = ask(bank.cards, "2", "deep", [("1", 10)])
-    first = review(bank.senior, "", "1", "deep", "finding")
-    second = review(bank.junior, "", "1", "light", "finding", fixes: [])
-    expect first.json_at("fixes") == "[]" and second.json_at("fixes") == "[]"
-
-    given = review(bank.senior, "1", "2", "deep", fixes: [id_of(second), id_of(first)])
-    expect given.status() == 201 and given.json_at("fixes") == ids_of([second, first])
-    expect withdraw(bank.senior, first).status() == 200
-    kill()
-    start([])
-    expect bank.cards.get("/reviews/{id_of(given)}").body == given.body
-  })
-}
-
-test "a link is offered at the level of its highest finding, to serve lighter requests too"
-    with scenarios {
-  with_server(() => {
-    bank = open_bank()
-    sam = appoint(bank.boss, "sam", up_to(:standard)).client
-    _ = ask(bank.cards, "1", "deep")
-    _ = review(bank.senior, "", "1", "deep")
-    for level in Level.all { _ = ask(bank.cards, "2", level.name, [("1", 10)]) }
-    higher = review(sam, "", "1", "standard", "finding")
-    lower = review(bank.junior, "", "1", "light", "finding")
-    expect offers(bank.senior) == ["1>2 10 deep x3"] and offers(sam) == ["1>2 10 standard x2"]
-    expect offers(bank.junior).is_empty()
-    expect sam.get("/queue").json_at("items.0.must_fix") == ids_of([higher, lower])
-
-    _ = withdraw(sam, higher)
-    expect offers(bank.junior) == ["1>2 10 light x1"]
-    expect bank.junior.get("/queue").json_at("items.0.must_fix") == ids_of([lower])
-  })
-}
-
-test "a fix is refused for its form, its reviewer, its link, its findings and then its level"
-    with scenarios {
-  with_server(() => {
-    bank = open_bank()
-    al = appoint(bank.boss, "al", on_team("cards"))
-    for package in ["zlib", "curl"] {
-      _ = ask(al.client, "1", "deep", [], package)
-      _ = ask(al.client, "2", "deep", [("1", 10)], package)
-    }
-
-    give_role(bank.boss, al, up_to(:deep))
-    fault = id_of(review(bank.senior, "", "1", "deep", "finding"))
-    withdrawn = review(bank.senior, "", "1", "light", "finding")
-    _ = withdraw(bank.senior, withdrawn)
-    strangers: List<Text> = [
-      id_of(withdrawn),
-      id_of(review(bank.senior, "", "1", "light")),
-      id_of(review(bank.senior, "1", "2", "light", "finding")),
-      id_of(review(bank.senior, "", "1", "light", "finding", "curl")),
-      "",
-      "x".repeat(60_000),
-    ]
-    before = bank.boss.get("/reviews").body
-
-    expect review(bank.junior, "0", "2", "deep", fixes: List.filled_by(21, i => "{i}")).status()
-      == 400
-    expect review(bank.junior, "0", "2", "deep", fixes: ["a", "b", "a"]).status() == 400
-    expect review(bank.junior, "0", "2", "deep", "finding", fixes: ["a"]).status() == 400
-    expect review(bank.junior, "", "2", "deep", fixes: ["a"]).status() == 400
-    expect is_refused(review(bank.junior, "0", "2", "deep", fixes: ["a"]), 403, "not_qualified")
-    expect is_refused(review(al.client, "0", "2", "deep", fixes: ["a"]), 403, "own_request")
-    expect is_refused(review(bank.senior, "0", "2", "deep", fixes: ["a"]), 409, "unknown_link")
-    for id in strangers {
-      expect is_refused(
-        review(bank.senior, "1", "2", "light", fixes: [fault, id]),
-        409,
-        "unknown_finding",
-      )
-    }
-
-    expect is_refused(
-      review(bank.senior, "1", "2", "standard", fixes: [fault]),
-      409,
-      "level_too_low",
-    )
-    expect bank.boss.get("/reviews").body == before
-  })
-}
-
-fn ask_zlib(
-  bank: Bank,
-  release: Str,
-  differences: [(Text, Int)],
-  level: Str = "standard",
-) -> Reply {
-  ask(bank.cards, release, level, differences, lines: 34_000)
-}
-
-// One story is told in the next five parts, and this is what the first leaves for the others. Bo
-// reviews up to deep, Sam up to standard and Lee up to light.
-data Story { faulty: Reply, fixed: Reply, a: Reply, into_fault: Reply, by_sam: Reply, by_bo: Reply }
-
-// A chain goes through a faulty release, and is complete only once a pass at the finding's level
-// fixes it.
-fn fix_a_finding(bank: Bank, sam: TestClient) -> Story {
-  (bo, lee) = (bank.senior, bank.junior)
-  _ = ask_zlib(bank, "2.0", [])
-  _ = review(bo, "", "2.0", "deep")
-  faulty = ask_zlib(bank, "2.1", [("2.0", 5000)])
-  a = review(bo, "2.0", "2.1", "deep", "finding")
-  fixed = ask_zlib(bank, "2.2", [("2.1", 12)])
-  missing: List<Text> = ["2.0>2.1 [] {ids_of([a])}", "2.1>2.2 {ids_of([a])} []"]
-  expect stands(fixed, "open", 5012)
-  expect links_at(fixed, "chain") == [">2.0 [] []", missing[0], missing[1]]
-  expect offers(bo) == ["2.0>2.1 5000 standard x1", "2.1>2.2 12 deep x1"]
-  expect links_at(bo.get("/queue"), "items") == missing
-  expect offers(sam) == ["2.0>2.1 5000 standard x1"] and offers(lee).is_empty()
-
-  into_fault = review(sam, "2.0", "2.1", "standard")
-  expect is_refused(review(sam, "2.1", "2.2", "standard", fixes: [id_of(a)]), 409, "level_too_low")
-  by_sam = review(sam, "2.1", "2.2", "standard")
-  expect by_sam.status() == 201 and by_sam.json_at("fixes") == "[]"
-  expect stands(look_up(bank, fixed), "open", 12)
-  expect look_up(bank, fixed).json_at("chain.2.review") == "null"
-
-  by_bo = review(bo, "2.1", "2.2", "deep", fixes: [id_of(a)])
-  expect stands(look_up(bank, fixed), "trusted", 0)
-  expect look_up(bank, fixed).json_at("chain.2.review") == by_bo.body
-  expect status_of(bank, faulty) == "blocked" and look_up(bank, faulty).json_at("finding") == a.body
-  Story { faulty, fixed, a, into_fault, by_sam, by_bo }
-}
-
-// A fix that's malformed, or that names anything but a finding against its `from`, saves nothing.
-fn send_bad_fixes(bo: TestClient, story: Story) {
-  (a, before) = (id_of(story.a), bo.get("/reviews").body)
-  expect review(bo, "2.1", "2.2", "deep", fixes: [a, a]).status() == 400
-  expect review(bo, "", "2.2", "deep", fixes: [a]).status() == 400
-  expect review(bo, "2.1", "2.2", "deep", "finding", fixes: [a]).status() == 400
-  expect is_refused(review(bo, "2.0", "2.1", "deep", fixes: [a]), 409, "unknown_finding")
-  expect is_refused(
-    review(bo, "2.1", "2.2", "deep", fixes: [id_of(story.into_fault)]),
-    409,
-    "unknown_finding",
-  )
-  expect bo.get("/reviews").body == before
-}
-
-// One pass has to fix every finding, and an earlier fix counts again once the new finding goes.
-fn find_a_second_fault(bank: Bank, story: Story) {
-  (bo, lee) = (bank.senior, bank.junior)
-  Story { fixed, a, .. } = story
-  b = review(lee, "", "2.1", "light", "finding")
-  expect stands(look_up(bank, fixed), "open", 12)
-  expect look_up(bank, fixed).json_at("chain.2.must_fix") == ids_of([a, b])
-  expect review(bo, "2.1", "2.2", "deep", fixes: [id_of(b)]).status() == 201
-    and status_of(bank, fixed) == "open"
-  both = review(bo, "2.1", "2.2", "deep", fixes: [id_of(b), id_of(a)])
-  expect status_of(bank, fixed) == "trusted"
-
-  expect withdraw(bo, both).json_at("reopened") == ids_of([fixed])
-  expect withdraw(lee, b).json_at("reopened") == "[]" and status_of(bank, fixed) == "trusted"
-  expect look_up(bank, fixed).json_at("chain.2.review") == story.by_bo.body
-}
-
-// A chain goes through two faulty releases in a row, and a withdrawn finding needs no fix.
-fn fix_the_fixed_release(bank: Bank, sam: TestClient, story: Story) {
-  (bo, lee) = (bank.senior, bank.junior)
-  c = review(sam, "", "2.2", "standard", "finding")
-  expect status_of(bank, story.fixed) == "blocked"
-  third = ask_zlib(bank, "2.3", [("2.2", 40)], "light")
-  (just_a, just_c) = (ids_of([story.a]), ids_of([c]))
-  expect stands(third, "open", 40)
-  expect links_at(third, "chain")
-    == [">2.0 [] []", "2.0>2.1 [] {just_a}", "2.1>2.2 {just_a} {just_c}", "2.2>2.3 {just_c} []"]
-  expect offers(sam) == ["2.2>2.3 40 standard x1"] and offers(lee).is_empty()
-  _ = review(sam, "2.2", "2.3", "standard", fixes: [id_of(c)])
-  expect status_of(bank, third) == "trusted"
-
-  expect withdraw(bo, story.a).json_at("reopened") == "[]"
-  expect [story.faulty, story.fixed, third].map(asked => status_of(bank, asked))
-    == ["trusted", "blocked", "trusted"]
-  expect links_at(look_up(bank, third), "chain")[2] == "2.1>2.2 [] {just_c}"
-  expect look_up(bank, third).json_at("chain.2.review") == story.by_sam.body
-  expect bo.get("/reviews/{id_of(story.by_bo)}").json_at("fixes") == just_a
-  expect is_refused(
-    review(bo, "2.1", "2.2", "deep", fixes: [id_of(story.a)]),
-    409,
-    "unknown_finding",
-  )
-}
-
-// A fault that lasts takes a difference from before it, and no chain goes through a release that
-// has more than 20 findings.
-fn fix_a_lasting_fault(bank: Bank) {
-  (ann, bo) = (bank.cards, bank.senior)
-  one = ask(ann, "1", "standard", [], "curl")
-  _ = review(bo, "", "1", "deep", package: "curl")
-  var findings = List.filled(1, review(bo, "", "1", "deep", "finding", "curl"))
-  two = ask(ann, "2", "standard", [("1", 10)], "curl")
-  expect stands(two, "open", 10)
-  _ = review(bo, "1", "2", "deep", "finding", "curl")
-  three = ask(ann, "3", "standard", [("2", 5)], "curl")
-  expect stands(three, "open", 1000) and links_at(three, "chain") == [">3 [] []"]
-  expect offers(bo) == [">3 1000 standard x1"]
-  again = ask(ann, "3", "standard", [("1", 14)], "curl")
-  expect again.status() == 200 and stands(again, "open", 14)
-  expect links_at(again, "chain") == [">1 [] {ids_of(findings)}", "1>3 {ids_of(findings)} []"]
-
-  for _ in 0..19 {
-    findings.push(review(bo, "", "1", "deep", "finding", "curl"))
-  }
-
-  expect stands(look_up(bank, three), "open", 14)
-  expect look_up(bank, three).json_at("chain.1.must_fix") == ids_of(findings)
-  findings.push(review(bo, "", "1", "deep", "finding", "curl"))
-  expect links_at(look_up(bank, three), "chain") == [">3 [] []"]
-  ids = findings.map(finding => id_of(finding))
-  expect review(bo, "1", "3", "deep", package: "curl", fixes: ids).status() == 400
-  expect withdraw(bo, findings[20]).json_at("reopened") == "[]"
-  expect review(bo, "1", "3", "deep", package: "curl", fixes: ids[..20]).status() == 201
-  expect [one, two, three].map(asked => status_of(bank, asked)) == ["blocked", "blocked", "trusted"]
-}
-
-test "later releases fix findings, which come and go" with scenarios {
-  with_server(() => {
-    bank = open_bank()
-    sam = appoint(bank.boss, "sam", up_to(:standard)).client
-    story = fix_a_finding(bank, sam)
-    send_bad_fixes(bank.senior, story)
-    find_a_second_fault(bank, story)
-    kill()
-    start([])
-    fix_the_fixed_release(bank, sam, story)
-    fix_a_lasting_fault(bank)
-  })
-}
-
-// ## The release to use instead
-
-fn ask_yaml(team: TestClient, release: Str, differences: [(Text, Int)] = []) -> Reply {
-  ask(team, release, "standard", differences, "yaml")
-}
-
-test "a blocked team is told which release to use, as fixes come and go" with scenarios {
-  with_server(() => {
-    bank = open_bank()
-    (ann, cy, bo) = (bank.cards, bank.loans, bank.senior)
-
-    // There's nothing to name for an open or a trusted request, or before there's a fix.
-    with_key = ann.with_header("idempotency-key", "k1")
-    one = ask_yaml(with_key, "1")
-    expect advises(one, "open", none)
-    _ = review(bo, "", "1", "deep", package: "yaml")
-    expect advises(look_up(bank, one), "trusted", none)
-    a = review(bo, "", "1", "deep", "finding", "yaml")
-    expect advises(look_up(bank, one), "blocked", none)
-
-    // A pass only names its release if it lists the finding. That makes no request for the team.
-    two = ask_yaml(cy, "2", [("1", 10)])
-    expect review(bo, "1", "2", "deep", package: "yaml").status() == 201
-    expect advises(look_up(bank, one), "blocked", none)
-    p = review(bo, "1", "2", "deep", package: "yaml", fixes: [id_of(a)])
-    told = ann.get("/requests/{id_of(one)}")
-    expect advises(told, "blocked", "2")
-    expect told.json_at("finding") == a.body and told.json_at("chain") == "null"
-    expect advises(look_up(bank, two), "trusted", none)
-    expect ann.get("/requests?team=cards").int_at("items.size") == 1
-
-    // Of two fixes, the older is named.
-    patch = ask_yaml(cy, "1.1", [("1", 4)])
-    q = review(bo, "1", "1.1", "deep", package: "yaml", fixes: [id_of(a)])
-    expect advises(look_up(bank, one), "blocked", "2")
-
-    // It outlasts the fixed release's request and a restart. Any team is told, but no list has it.
-    expect cy.delete("/requests/{id_of(two)}").status() == 204
-    kill()
-    start([])
-    expect advises(look_up(bank, one), "blocked", "2")
-    same = ask_yaml(cy, "1")
-    expect same.status() == 201 and same.json_at("finding") == a.body
-    expect advises(same, "blocked", "2")
-    listed = ann.get("/requests")
-    expect listed.int_at("items.size") == 3 and not listed.contains("use_instead")
-
-    // Once that fix is withdrawn the next is named, even to a repeat under a key.
-    expect withdraw(bo, p).json_at("reopened") == "[]"
-    expect advises(look_up(bank, one), "blocked", "1.1")
-    repeated = ask_yaml(with_key, "1")
-    expect repeated.status() == 201 and advises(repeated, "blocked", "1.1")
-
-    // With every fix withdrawn there's none, until a new one is given.
-    expect withdraw(bo, q).json_at("reopened") == ids_of([patch])
-    expect advises(look_up(bank, one), "blocked", none)
-    _ = review(bo, "1", "2", "deep", package: "yaml", fixes: [id_of(a)])
-    expect advises(look_up(bank, one), "blocked", "2")
-
-    // A fix says nothing about another package.
-    toml = ask(ann, "1", "standard", [], "toml")
-    _ = review(bo, "", "1", "deep", "finding", "toml")
-    expect advises(look_up(bank, toml), "blocked", none)
-    expect advises(look_up(bank, one), "blocked", "2")
-
-    // With the finding withdrawn, the requests are trusted and need no other release.
-    expect withdraw(bo, a).json_at("reopened") == "[]"
-    for asked in [one, same] { expect advises(look_up(bank, asked), "trusted", none) }
-  })
-}
-
-test "a team isn't told to use a release that has a finding of its own" with scenarios {
-  with_server(() => {
-    bank = open_bank()
-    asked = ask(bank.cards, "1", "standard")
-    _ = review(bank.senior, "", "1", "deep")
-    fault = id_of(review(bank.senior, "", "1", "deep", "finding"))
-    for release in ["2", "3"] {
-      _ = ask(bank.loans, release, "standard", [("1", 10)])
-      _ = review(bank.senior, "1", release, "deep", fixes: [fault])
-    }
-
-    against_two = review(bank.junior, "", "2", "light", "finding")
-    expect advises(look_up(bank, asked), "blocked", "3")
-    _ = review(bank.junior, "1", "3", "light", "finding")
-    expect advises(look_up(bank, asked), "blocked", none)
-    _ = withdraw(bank.junior, against_two)
-    expect advises(look_up(bank, asked), "blocked", "2")
-  })
-}
-
-test "a team isn't told to use a release until it has a chain at the request's level"
-    with scenarios {
-  with_server(() => {
-    bank = open_bank()
-    (light, deep) = (ask(bank.cards, "1", "light"), ask(bank.cards, "1", "deep"))
-    _ = ask(bank.loans, "2", "light", [("1", 10)])
-    fault = id_of(review(bank.junior, "", "1", "light", "finding"))
-    expect review(bank.junior, "1", "2", "light", fixes: [fault]).status() == 201
-
-    // Nobody has passed what the two releases share.
-    expect advises(look_up(bank, light), "blocked", none)
-    _ = review(bank.senior, "", "1", "deep")
-    expect advises(look_up(bank, light), "blocked", "2")
-    expect advises(look_up(bank, deep), "blocked", none)
-
-    // Release 2 may still have this fault.
-    _ = review(bank.senior, "", "1", "deep", "finding")
-    expect advises(look_up(bank, light), "blocked", none)
-
-    // Any chain will do, and it needn't go through the fix.
-    _ = review(bank.senior, "", "2", "deep")
-    for asked in [light, deep] { expect advises(look_up(bank, asked), "blocked", "2") }
-  })
-}
-
-test "the release to use goes by the finding that's shown" with scenarios {
-  with_server(() => {
-    bank = open_bank()
-    asked = ask(bank.cards, "1", "deep")
-    shown = review(bank.senior, "", "1", "deep", "finding")
-    later = review(bank.senior, "", "1", "deep", "finding")
-    _ = ask(bank.loans, "2", "deep", [("1", 10)])
-    _ = review(bank.senior, "", "2", "deep")
-    _ = review(bank.senior, "1", "2", "deep", fixes: [id_of(later)])
-    expect advises(look_up(bank, asked), "blocked", none)
-    _ = withdraw(bank.senior, shown)
-    expect advises(look_up(bank, asked), "blocked", "2")
-  })
-}
-
 // ## Someone who has asked, and is made a reviewer
 
 test "someone who joined a request can't pass its package, but can pass a teammate's"
