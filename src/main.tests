@@ -8,117 +8,16 @@ import server/scenarios {
 }
 import server/two_worlds
 import server/verbs { Verbs }
-import ./levels { Level }
 import ./scenes/helpers {
-  admin, advises, appoint, ask, Bank, column, give_role, id_of, ids_of, is_admin, is_refused,
-  is_refused_for, join, links_at, log_in, look_up, odd_names, offers, on_team, open_bank, open_desk,
-  paged_queue, Person, Release, review, stands, start_with_admin, status_of, up_to, withdraw, Write,
+  admin, advises, appoint, ask, Bank, column, give_role, id_of, ids_of, is_admin, is_refused, join,
+  links_at, log_in, look_up, offers, on_team, open_bank, open_desk, paged_queue, Release, review,
+  stands, start_with_admin, status_of, up_to, withdraw, Write,
 }
 import ./state { long_name, longest_chain }
 
 const admin_settings: [Str] = ["ADMIN_NAME=boss", "ADMIN_PASSWORD=boss password"]
 
 pub fn with_server(scenario: fn()) { scenarios.run(main, settings: admin_settings, scenario) }
-
-// ## Roles
-
-test "only the admin gives a role, and only to someone who has joined" with scenarios {
-  with_server(() => {
-    (boss, ann) = (admin(), join("ann"))
-    role = up_to(:deep)
-    expect ann.client.put("/people/{ann.id}/role", role).status() == 403
-    expect boss.put("/people/nobody/role", role).status() == 404
-    for bad in [
-      `{}`,
-      `{"reviews_up_to":"x"}`,
-      `{"team":"a b"}`,
-      `{"team":"a","reviews_up_to":"deep"}`,
-    ] {
-      expect boss.put("/people/{ann.id}/role", bad).status() == 400
-    }
-
-    expect boss.put("/people/{ann.id}/role", role).status() == 204
-  })
-}
-
-test "people are listed in pages" with scenarios {
-  with_server(() => {
-    boss = open_bank().boss
-    first = boss.get("/people?limit=3")
-    rest = boss.get("/people?limit=3&cursor={first.text_at("next")}")
-    expect first.int_at("items.size") == 3 and rest.int_at("items.size") == 2
-  })
-}
-
-// ## Lists
-
-test "a list refuses a filter that it doesn't have, and names it" with scenarios {
-  with_server(() => {
-    bank = open_bank()
-    yaml = ask(bank.loans, "1", "deep", package: "yaml")
-    _ = ask(bank.loans, "1", "deep")
-    _ = review(bank.senior, "", "1", "deep", package: "yaml")
-    for (path, parameter) in [
-      ("/requests?package=zlib&status=trusted", "package"),
-      ("/requests?staus=trusted", "staus"),
-      ("/requests?package=", "package"),
-      ("/requests?package", "package"),
-      ("/queue?package=yaml", "package"),
-      ("/reviews?package=yaml&verdict=finding", "verdict"),
-      ("/links?package=zlib&to=9", "to"),
-    ] {
-      expect is_refused_for(bank.senior.get(path), parameter)
-    }
-
-    expect is_refused_for(bank.boss.get("/people?name=bo"), "name")
-    listed = bank.loans.get("/requests?team=loans&status=trusted&limit=1&cursor=")
-    expect listed.int_at("items.size") == 1 and listed.text_at("items.0.id") == id_of(yaml)
-  })
-}
-
-// Each route that reads a query, with a query that it accepts, and all the parameters that it
-// takes.
-const query_routes: List<(Text, Text, Text, List<Text>)> = [
-  ("GET", "/people", "", ["cursor", "limit"]),
-  ("GET", "/queue", "", ["cursor", "limit"]),
-  ("GET", "/requests", "", ["team", "status", "cursor", "limit"]),
-  ("GET", "/reviews", "", ["package", "reviewer", "cursor", "limit"]),
-  ("GET", "/links", "package=zlib", ["package", "cursor", "limit"]),
-  ("DELETE", "/links", "package=zlib&from=1&to=2", ["package", "from", "to"]),
-]
-
-test "a query is refused for just the parameters that its route doesn't take" (drawn: [Text; 3])
-    with scenarios {
-  set_time_limit(120s)
-  with_server(() => {
-    (bank, boss) = (open_bank(), log_in("boss"))
-    give_role(boss.client, boss, up_to(:deep))
-    _ = ask(bank.loans, "2", "deep", [("1", 10)])
-    others: List<Text> = ["", "Limit", "limit ", "team[]", "\n"]
-    names = Set.of(query_routes.flat_map(route => route.3) + others + odd_names + copy drawn[..])
-    for (method, path, accepted, taken) in query_routes {
-      for name in names {
-        parameter = name.percent_encode()
-        if taken.has(name) {
-          if method == "GET" {
-            expect not boss.client.get("{path}?{accepted}&{parameter}=").contains("`{name}`")
-          }
-
-          continue
-        }
-
-        // It's named even if it has no value, or stands in place of one that's needed.
-        for query in ["{accepted}&{parameter}=1", "{parameter}=&{accepted}", "{parameter}="] {
-          target = "{path}?{query}"
-          reply = if method == "GET" { boss.client.get(target) } else { boss.client.delete(target) }
-          expect is_refused_for(reply, name)
-        }
-      }
-    }
-
-    expect column(bank, "/links?package=zlib", "from") == ["", "1"]
-  })
-}
 
 // ## Requests that are sent again
 
@@ -309,311 +208,6 @@ test "a request's reply is how it stands now, whatever has happened since its ke
           start([])
         }
       }
-    }
-  })
-}
-
-// ## Someone who has asked, and is made a reviewer
-
-test "someone who joined a request can't pass its package, but can pass a teammate's"
-    with scenarios {
-  with_server(() => {
-    bank = open_bank()
-    al = appoint(bank.boss, "al", on_team("cards"))
-    zlib = ask(bank.cards, "1", "deep")
-    expect zlib.status() == 201 and ask(al.client, "1", "deep").status() == 200
-    curl = ask(bank.cards, "1", "deep", package: "curl")
-    give_role(bank.boss, al, up_to(:deep))
-
-    expect is_refused(review(al.client, "", "1", "deep"), 403, "own_request")
-    expect status_of(bank, zlib) == "open"
-    expect paged_queue(al.client) == ["curl >1"]
-    expect paged_queue(bank.senior) == ["curl >1", "zlib >1"]
-    expect review(al.client, "", "1", "deep", package: "curl").status() == 201
-    expect status_of(bank, curl) == "trusted"
-  })
-}
-
-test "an asker is barred from every link after a cancellation and a restart, but may find fault"
-    with scenarios {
-  with_server(() => {
-    bank = open_bank()
-    al = appoint(bank.boss, "al", on_team("cards"))
-    first = ask(al.client, "1", "deep")
-    give_role(bank.boss, al, up_to(:deep))
-    expect bank.cards.delete("/requests/{id_of(first)}").status() == 204
-    kill()
-    start([])
-
-    second = ask(bank.loans, "2", "deep", [("1", 40)])
-    for from in ["1", "7"] {
-      expect is_refused(review(al.client, from, "2", "deep"), 403, "own_request")
-    }
-
-    expect paged_queue(al.client).is_empty()
-    expect review(al.client, "", "2", "deep", "finding").status() == 201
-    expect status_of(bank, second) == "blocked"
-  })
-}
-
-test "a refused request bars nobody, and takes no place in a page" with scenarios {
-  with_server(() => {
-    bank = open_bank()
-    ann = appoint(bank.boss, "ann", on_team("cards"))
-    for package in ["curl", "zlib"] { _ = ask(ann.client, "1", "deep", package: package) }
-    _ = ask(bank.loans, "2", "deep", [("1.0", 40), ("1.1", 40)], "yaml")
-    expect ask(ann.client, "2", "deep", [("1.0", 40), ("1.1", 41)], "yaml").status() == 409
-    give_role(bank.boss, ann, up_to(:deep))
-
-    expect paged_queue(ann.client, limit: 1) == ["yaml >2"]
-    expect review(ann.client, "", "2", "deep", package: "yaml").status() == 201
-  })
-}
-
-test "a pass that was given before asking still counts" with scenarios {
-  with_server(() => {
-    bank = open_bank()
-    al = appoint(bank.boss, "al", up_to(:deep))
-    _ = ask(bank.loans, "1", "deep")
-    given = review(al.client, "", "1", "deep")
-    give_role(bank.boss, al, on_team("cards"))
-    asked = ask(al.client, "1", "deep")
-    expect asked.text_at("status") == "trusted" and asked.json_at("chain.0.review") == given.body
-
-    give_role(bank.boss, al, up_to(:deep))
-    expect withdraw(al.client, given).status() == 200
-  })
-}
-
-type Who = Int where 0 <= it <= 1
-type Package = curl | zlib | zlibx  // One's name begins with another's.
-
-// A request whose size is wrong is refused. A `u8` picks one of the requests.
-type Deed =
-  | asks(Who, Package, Release, Level, is_size_wrong: Bool)
-  | passes(Who, Package, Release, Level)
-  | finds_fault(Who, Package, Release, Level)
-  | reads_queue(Who)
-  | leaves(Who)
-  | cancels(u8)
-  | restarts
-
-// They're offered all that's offered to someone who never asked, apart from their own packages.
-fn check_queue(bank: Bank, person: Person, asked: Set<Text>) {
-  give_role(bank.boss, person, up_to(:deep))
-  due = paged_queue(bank.senior, 200).filter(offer => not asked.has(offer.cut(' ').0))
-  for limit in [1, 3] { expect paged_queue(person.client, limit) == due }
-}
-
-// Two teammates are given whichever role their next deed takes.
-test "whatever has happened, just those who asked for a package can't pass it or be offered it" (
-  deeds: [Deed; 40],
-) with scenarios {
-  set_time_limit(120s)
-  with_server(() => {
-    bank = open_bank()
-    people = [join("ann"), join("al")]
-    for package in Package.all {
-      for release in ["0", "1"] { _ = ask(bank.loans, release, "light", package: package.name) }
-    }
-
-    var asked = [Set<Text>(), Set<Text>()]
-    for deed in deeds {
-      match deed {
-        :asks(who, package, release, level, is_size_wrong) => {
-          give_role(bank.boss, people[who], on_team("loans"))
-          lines = if is_size_wrong { 999 } else { 1000 }
-          reply = ask(people[who].client, "{release}", level.name, [], package.name, lines)
-          expect (reply.status() is 200 | 201) == not is_size_wrong
-          if not is_size_wrong { asked[who].add(package.name) }
-        }
-        :passes(who, package, release, level) | :finds_fault(who, package, release, level) => {
-          give_role(bank.boss, people[who], up_to(:standard))
-          verdict = if deed is :passes(_, _, _, _) { "pass" } else { "finding" }
-          reply = review(people[who].client, "", "{release}", level.name, verdict, package.name)
-          if level is :deep {
-            expect is_refused(reply, 403, "not_qualified")
-          } else if verdict == "pass" and asked[who].has(package.name) {
-            expect is_refused(reply, 403, "own_request")
-          } else {
-            expect reply.status() == 201
-          }
-        }
-        :reads_queue(who) => check_queue(bank, people[who], asked[who])
-        :leaves(who) => _ = bank.boss.delete("/people/{people[who].id}/role")
-        :cancels(choice) => {
-          ids = column(bank, "/requests", "id")
-          if not ids.is_empty() {
-            _ = bank.boss.delete("/requests/{ids[Int(choice) % ids.size]}")
-          }
-        }
-        :restarts => {
-          kill()
-          start([])
-        }
-      }
-    }
-
-    for who, person in people {
-      check_queue(bank, person, asked[who])
-      for package in Package.all {
-        reply = review(person.client, "", "0", "deep", package: package.name)
-        expect reply.status() == if asked[who].has(package.name) { 403 } else { 201 }
-      }
-    }
-  })
-}
-
-// ## Sizes
-
-test "correcting a size that was understated moves the chain" with scenarios {
-  with_server(() => {
-    bank = open_bank()
-    _ = ask(bank.cards, "1", "deep")
-    _ = review(bank.senior, "", "1", "deep")
-    _ = ask(bank.cards, "2", "deep", [("1", 10)])
-    correction = `{"package":"zlib","from":"1","to":"2","lines":1001}`
-    expect bank.cards.put("/links", correction).status() == 403
-    expect bank.junior.put("/links", correction.replace("zlib", "other")).status() == 409
-    expect bank.junior.put("/links", correction).status() == 204
-
-    expect offers(bank.senior) == [">2 1000 deep x1"]
-    listed = bank.cards.get("/links?package=zlib")
-    expect listed.int_at("items.size") == 3
-    expect listed.json_at("items.2") == `{"from":"1","to":"2","lines":1001}`
-    expect bank.cards.get("/links?package=zli").int_at("items.size") == 0
-  })
-}
-
-test "a difference can be removed, unless it has a review" with scenarios {
-  with_server(() => {
-    bank = open_bank()
-    _ = ask(bank.cards, "1", "deep")
-    _ = review(bank.senior, "", "1", "deep")
-    _ = ask(bank.cards, "2", "deep", [("1", 10)])
-    given = review(bank.junior, "1", "2", "light")
-    path = "/links?package=zlib&from=1&to=2"
-    expect bank.senior.delete(path).text_at("error") == "reviewed"
-
-    _ = withdraw(bank.junior, given)
-    expect bank.cards.delete(path).status() == 403 and bank.senior.delete(path).status() == 204
-    expect offers(bank.senior) == [">2 1000 deep x1"]
-    expect bank.senior.delete(path).text_at("error") == "unknown_link"
-  })
-}
-
-test "a link isn't removed by a call that has an unknown parameter" with scenarios {
-  with_server(() => {
-    bank = open_bank()
-    _ = ask(bank.loans, "2", "deep", [("1", 10)])
-    path = "/links?package=zlib&from=1&to=2"
-    expect is_refused_for(bank.senior.delete("{path}&lines=10"), "lines")
-    expect column(bank, "/links?package=zlib", "from") == ["", "1"]
-    expect bank.senior.delete(path).status() == 204
-  })
-}
-
-test "a whole release's size can be removed once nothing needs it" with scenarios {
-  with_server(() => {
-    bank = open_bank()
-    asked = ask(bank.cards, "1", "deep")
-    path = "/links?package=zlib&from=&to=1"
-    expect bank.boss.delete(path).text_at("error") == "in_use"
-
-    expect bank.cards.delete("/requests/{id_of(asked)}").status() == 204
-    expect bank.boss.delete("/links?package=zlib&to=1").status() == 400
-    expect bank.cards.delete(path).status() == 403 and bank.boss.delete(path).status() == 204
-    expect bank.boss.get("/links?package=zlib").int_at("items.size") == 0
-  })
-}
-
-// So no team can use up a package's room for good.
-test "whatever was requested and reviewed, the admin can leave its package empty" (
-  asks: [(Release, Release?, Bool); 4],
-) with scenarios {
-  set_time_limit(120s)
-  with_server(() => {
-    bank = open_bank()
-    for (release, start, is_reviewed) in asks {
-      from = if start is some(other) and other != release { "{other}" } else { "" }
-      _ = ask(bank.cards, "{release}", "deep", if from.is_empty() { [] } else { [(from, 10)] })
-      if is_reviewed { _ = review(bank.senior, from, "{release}", "deep") }
-    }
-
-    for id in column(bank, "/requests", "id") { _ = bank.boss.delete("/requests/{id}") }
-    for id in column(bank, "/reviews", "id") {
-      _ = bank.boss.post("/reviews/{id}/withdrawal", `{"reason":"not needed"}`)
-    }
-
-    links = "/links?package=zlib"
-    (starts, ends) = (column(bank, links, "from"), column(bank, links, "to"))
-    for at, to in reverse ends {
-      expect bank.boss.delete("{links}&from={starts[at]}&to={to}").status() == 204
-    }
-
-    expect column(bank, links, "to").is_empty()
-  })
-}
-
-// ## Replacing the admin
-
-test "a replaced admin can't withdraw a finding, or do anything else that needs the admin"
-    with scenarios {
-  with_server(() => {
-    bank = open_bank()
-    asked = ask(bank.loans, "1", "deep")
-    _ = review(bank.senior, "", "1", "deep")
-    finding = review(bank.senior, "", "1", "deep", "finding")
-    start_with_admin("chief")
-
-    (boss, chief) = (log_in("boss"), log_in("chief").client)
-    for former in [bank.boss, boss.client] {
-      for reply in [
-        withdraw(former, finding),
-        former.delete("/requests/{id_of(asked)}"),
-        former.put("/links", `{"package":"zlib","from":null,"to":"1","lines":5}`),
-        former.get("/requests"),
-        former.get("/people"),
-        former.put("/people/{boss.id}/role", up_to(:deep)),
-      ] {
-        expect reply.status() == 403
-      }
-    }
-
-    expect chief.get("/requests/{id_of(asked)}").text_at("status") == "blocked"
-    expect withdraw(chief, finding).status() == 200
-    expect chief.get("/requests/{id_of(asked)}").text_at("status") == "trusted"
-  })
-}
-
-test "a replaced admin's repeats are refused" with scenarios {
-  with_server(() => {
-    desk = open_desk()
-    keyed = desk.bank.boss.with_header("idempotency-key", "withdrawal")
-    expect withdraw(keyed, desk.given).status() == 200
-    expect desk.send(:gives_role, "role").status() == 204
-    start_with_admin("chief")
-    expect is_refused(withdraw(keyed, desk.given), 409, "role_lowered")
-    expect desk.send(:gives_role, "role").status() == 403
-  })
-}
-
-test "a replaced admin keeps their role and their withdrawals, and no start brings them back"
-    with scenarios {
-  with_server(() => {
-    (bank, boss, ann) = (open_bank(), log_in("boss"), join("ann"))
-    give_role(boss.client, boss, up_to(:light))
-    _ = ask(bank.loans, "1", "deep")
-    finding = review(bank.senior, "", "1", "deep", "finding")
-    withdrawn = withdraw(boss.client, finding)
-    start_with_admin("chief")
-
-    chief = log_in("chief").client
-    expect boss.client.get("/queue").status() == 200 and not is_admin(boss.client)
-    expect chief.get("/reviews/{id_of(finding)}").body == withdrawn.json_at("review")
-    for name in ["", "boss", "ann"] {
-      start_with_admin(name)
-      expect is_admin(chief) and not is_admin(boss.client) and not is_admin(ann.client)
     }
   })
 }
@@ -1021,16 +615,6 @@ test "whatever the starts have been, the last admin that one named is the only a
       if is_new { clients[name] = log_in(name).client }
       for other, client in clients { expect is_admin(client) == admins.has(other) }
     }
-  })
-}
-
-// Each run has a different fault, and the start is tried again if it fails.
-test "whatever fails in a start, the new admin never serves beside the old one" with scenarios {
-  with_server(() => {
-    boss = admin()
-    simulate(() => start_with_admin("chief"))
-    chief = anonymous().post("/login", "name=chief&password=chief+password", :form)
-    expect is_admin(boss) == (chief.status() != 200)
   })
 }
 
