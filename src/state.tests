@@ -216,7 +216,8 @@ test "refreshing a package replaces offers that an earlier build saved, and need
   expect saved.offers.all().to_list() == [(link_key("zlib", whole), offer)]
 }
 
-// For src/main.tests. Before a finding could be fixed, this was all that was offered for zlib 3.
+// For the earlier build in src/main.tests. Before a finding could be fixed, this was all that was
+// offered for zlib 3.
 pub fn offer_the_way_around(edit state: State) {
   for key in state.offers.all().keys() { state.offers.remove(key) }
   offer = Offer { lines: 1000, needs: [Need { level: :light, requests: 1 }] }
@@ -266,7 +267,7 @@ test "a package that has 10,000 passes takes a finding, but no more passes until
   expect is_allowed(full, "jun", state => state.reviews.put("new", pass_by("jun", :light)))
 }
 
-// ## A package at its limits, for src/main.tests
+// ## A package at its limits, for the loader in src/main.tests
 
 // Its releases form one chain. Adding the rows by the routes would take hours, since each would
 // settle the package, so these leave that to the next change.
