@@ -1,9 +1,9 @@
-// Roles, and replacing the admin.
-import server/scenarios { anonymous }
+// Roles, tokens, and replacing the admin.
+import server/scenarios { anonymous, start }
 import /src/main { with_server }
 import ./helpers {
-  admin, ask, give_role, id_of, is_admin, is_refused, join, log_in, open_bank, open_desk, review,
-  start_with_admin, up_to, withdraw,
+  admin, appoint, ask, give_role, id_of, is_admin, is_refused, join, log_in, on_team, open_bank,
+  open_desk, review, start_with_admin, up_to, withdraw,
 }
 
 test "only the admin gives a role, and only to someone who has joined" with scenarios {
@@ -22,6 +22,15 @@ test "only the admin gives a role, and only to someone who has joined" with scen
     }
 
     expect boss.put("/people/{ann.id}/role", role).status() == 204
+  })
+}
+
+test "logging out ends just the token that it was sent with" with scenarios {
+  with_server(() => {
+    first = appoint(admin(), "ann", on_team("cards")).client
+    second = log_in("ann").client
+    expect first.post("/logout", "").status() == 204
+    expect first.get("/requests").status() == 401 and second.get("/requests").status() == 200
   })
 }
 
@@ -93,6 +102,18 @@ test "a replaced admin keeps their role and their withdrawals, and no start brin
     for name in ["", "boss", "ann"] {
       start_with_admin(name)
       expect is_admin(chief) and not is_admin(boss.client) and not is_admin(ann.client)
+    }
+  })
+}
+
+test "a start with too short a password, or a new one for the admin, changes no admin"
+    with scenarios {
+  with_server(() => {
+    for (name, password) in [("chief", "x"), ("boss", "another long password")] {
+      start(["ADMIN_NAME={name}", "ADMIN_PASSWORD={password}"])
+      given = "name={name}&password={password.percent_encode()}"
+      expect anonymous().post("/login", given, :form).status() == 401
+      expect is_admin(admin())
     }
   })
 }

@@ -138,14 +138,13 @@ pub fn review(
   reviewer.post("/reviews", body.finish())
 }
 
-pub fn withdraw(client: TestClient, given: Reply) -> Reply {
-  client.post("/reviews/{id_of(given)}/withdrawal", `{"reason":"a mistake"}`)
+pub fn withdraw(client: TestClient, given: Reply, reason: Str = "a mistake") -> Reply {
+  client.post("/reviews/{id_of(given)}/withdrawal", json.object().put("reason", reason).finish())
 }
 
 // ## Reads
 
 pub fn look_up(bank: Bank, asked: Reply) -> Reply { bank.boss.get("/requests/{id_of(asked)}") }
-
 pub fn status_of(bank: Bank, asked: Reply) -> Text { look_up(bank, asked).text_at("status") }
 
 // One field of each item in a list, with "" for null.

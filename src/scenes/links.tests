@@ -2,7 +2,8 @@
 import server/scenarios
 import /src/main { with_server }
 import ./helpers {
-  ask, column, id_of, is_refused_for, offers, open_bank, Release, review, withdraw,
+  ask, column, id_of, is_refused, is_refused_for, look_up, offers, open_bank, Release, review,
+  stands, withdraw,
 }
 
 test "correcting a size that was understated moves the chain" with scenarios {
@@ -21,6 +22,26 @@ test "correcting a size that was understated moves the chain" with scenarios {
     expect listed.int_at("items.size") == 3
     expect listed.json_at("items.2") == `{"from":"1","to":"2","lines":1001}`
     expect bank.cards.get("/links?package=zli").int_at("items.size") == 0
+  })
+}
+
+test "a corrected size keeps its pass, and binds later requests of just that package"
+    with scenarios {
+  with_server(() => {
+    bank = open_bank()
+    asked = ask(bank.cards, "2", "deep", [("1", 10)])
+    pass = review(bank.senior, "", "2", "deep")
+    correction = `{"package":"zlib","from":null,"to":"2","lines":90000}`
+    expect bank.junior.put("/links", correction).status() == 204
+
+    answer = look_up(bank, asked)
+    expect stands(answer, "trusted", 0) and answer.int_at("chain.size") == 1
+    expect answer.int_at("chain.0.lines") == 90_000
+      and answer.json_at("chain.0.review") == pass.body
+    expect is_refused(ask(bank.cards, "2", "deep"), 409, "size_differs")
+
+    other = ask(bank.cards, "2", "deep", package: "Zlib")
+    expect other.status() == 201 and stands(other, "open", 1000)
   })
 }
 

@@ -29,6 +29,52 @@ test "a list refuses a filter that it doesn't have, and names it" with scenarios
   })
 }
 
+test "the first unknown parameter is refused ahead of any other fault, and of the caller's role"
+    with scenarios {
+  with_server(() => {
+    team = open_bank().cards
+    refused = team.get("/requests?limit=0&b=1&a=1")
+    expect is_refused_for(refused, "b")
+    expect refused.text_at("message") == "this route doesn't take the parameter `b`"
+    expect is_refused_for(team.get("/queue?x=1"), "x") and team.get("/queue").status() == 403
+  })
+}
+
+test "an empty filter filters nothing, and a route that reads no query ignores one" with scenarios {
+  with_server(() => {
+    bank = open_bank()
+    asked = ask(bank.cards, "1", "deep")
+    expect bank.cards.get("/requests/{id_of(asked)}?x=1").body == asked.body
+    listed = bank.cards.get("/requests?team=&status=")
+    expect listed.int_at("items.size") == 1 and listed.text_at("items.0.id") == id_of(asked)
+  })
+}
+
+test "a page has 50 items, unless its limit is another from 1 to 200" with scenarios {
+  set_time_limit(120s)
+  with_server(() => {
+    (bank, boss) = (open_bank(), log_in("boss"))
+    give_role(boss.client, boss, up_to(:deep))
+    for number in 0..51 {
+      _ = ask(bank.cards, "{number}", "deep")
+      _ = review(bank.junior, "", "{number}", "light")
+    }
+
+    for list in ["/requests?", "/reviews?", "/queue?", "/links?package=zlib&"] {
+      for (query, count) in [("", 50), ("limit=1", 1), ("limit=200", 51)] {
+        expect boss.client.get("{list}{query}").int_at("items.size") == count
+      }
+
+      for limit in [0, 201] {
+        expect boss.client.get("{list}limit={limit}").status() == 400
+      }
+
+      next = boss.client.get(list).text_at("next")
+      expect boss.client.get("{list}cursor={next}").int_at("items.size") == 1
+    }
+  })
+}
+
 // Each route that reads a query, with a query that it accepts, and all the parameters that it
 // takes.
 const query_routes: List<(Text, Text, Text, List<Text>)> = [

@@ -59,6 +59,18 @@ test "a request with a bad or a conflicting size is refused whole" with scenario
   })
 }
 
+test "a request is taken at each of its limits, and refused just past it" with scenarios {
+  with_server(() => {
+    team = open_bank().cards
+    for (excess, status) in [(1, 400), (0, 201)] {
+      expect ask(team, "r".repeat(200 + excess), "deep").status() == status
+      expect ask(team, "1", "deep", lines: 1_000_000_000 + excess).status() == status
+      differences = List.filled_by(1000 + excess, number => ("old-{number}", 1))
+      expect ask(team, "2", "deep", differences).status() == status
+    }
+  })
+}
+
 test "a conflicting size is named" with scenarios {
   with_server(() => {
     bank = open_bank()

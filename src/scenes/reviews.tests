@@ -3,8 +3,8 @@ import json
 import server/scenarios { Reply, anonymous, as_user }
 import /src/main { with_server }
 import ./helpers {
-  appoint, ask, give_role, id_of, ids_of, look_up, open_bank, Person, review, status_of, up_to,
-  withdraw,
+  appoint, ask, give_role, id_of, ids_of, is_refused, look_up, open_bank, Person, review, status_of,
+  up_to, withdraw,
 }
 
 test "a release is trusted through a difference from one that was read in full" with scenarios {
@@ -80,6 +80,26 @@ test "a review needs a qualified reviewer, a known link and all its facts" with 
     no_note = `{"package":"zlib","from":null,"to":"1","level":"deep","verdict":"finding"}`
     for body in [no_from, no_note] { expect bank.senior.post("/reviews", body).status() == 400 }
     expect look_up(bank, asked).body == asked.body
+  })
+}
+
+test "a finding needs a link into its release, and not just one from it" with scenarios {
+  with_server(() => {
+    bank = open_bank()
+    _ = ask(bank.cards, "2", "deep", [("1", 10)])
+    expect is_refused(review(bank.senior, "", "1", "deep", "finding"), 409, "unknown_link")
+  })
+}
+
+test "a note's limit counts bytes, and not letters" with scenarios {
+  with_server(() => {
+    bank = open_bank()
+    _ = ask(bank.cards, "1", "deep")
+    pass = `{"package":"zlib","from":null,"to":"1","level":"deep","verdict":"pass","note":"NOTE"}`
+    for (letters, status) in [(2000, 201), (2001, 400)] {
+      body = pass.replace("NOTE", "é".repeat(letters))
+      expect bank.senior.post("/reviews", body).status() == status
+    }
   })
 }
 

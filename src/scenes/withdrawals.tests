@@ -49,6 +49,17 @@ test "a withdrawal shows when it was made, and the review keeps its own time" wi
   })
 }
 
+test "a withdrawal whose reason is only spaces is refused, and the review stands" with scenarios {
+  with_server(() => {
+    bank = open_bank()
+    asked = ask(bank.cards, "1", "deep")
+    given = review(bank.senior, "", "1", "deep")
+    expect withdraw(bank.senior, given, reason: "   ").status() == 400
+    expect bank.senior.get("/reviews/{id_of(given)}").body == given.body
+    expect status_of(bank, asked) == "trusted"
+  })
+}
+
 test "a release is blocked until its last finding is withdrawn" with scenarios {
   with_server(() => {
     bank = open_bank()
