@@ -7,7 +7,7 @@ import ./state { max_links, State }
 
 // A link takes up to 600 bytes, but costs more later. A change or an answer works out its whole
 // package, and a finding or a withdrawal can turn links into offers. With the longest names, the
-// two together took 3.3 KB a link. test/crowded.py checks that this much is enough.
+// two together took 3.3 KB a link. test/ways_to_fill_memory.py checks that this much is enough.
 const room_per_link = 4096
 
 // What's in use and the links' room have to fit in half of memory for a request to be taken. The

@@ -1,18 +1,19 @@
 #!/usr/bin/env python3
 """Fills two packages on the built server, and times each route on them.
 
-The first's releases form one long chain, which is requested at every level, so that withdrawing the first
-review reopens everything. A second package has as many fixes as its passes can name, and
-its chain goes through faulty releases. Each always has as many links as are allowed. With --full it has as many
-requests and reviews too, and the longest names and notes, which takes many minutes.
+The first's releases form one long chain, which is requested at every level, so that withdrawing the
+first review reopens everything. The second has as many fixes as its passes can name, and its chain
+goes through faulty releases. Each always has as many links as are allowed. With --full it has as
+many requests and reviews too, and the longest names and notes, which takes many minutes.
 """
 import sys
 
+from bank import LONGEST_NAME, LONGEST_NOTE, Bank
 from server import Server
 
 FULL = "--full" in sys.argv
 REQUESTS, REVIEWS = (10_000, 10_000) if FULL else (450, 200)
-NAME_SIZE, NOTE = (200, "n" * 4000) if FULL else (10, "a note")
+NAME_SIZE, NOTE = (LONGEST_NAME, LONGEST_NOTE) if FULL else (10, "a note")
 LINKS, DIFFERENCES, FIXES = 50_000, 1000, 20
 LEVELS = ["light", "standard", "deep"]
 PACKAGE = "p" * NAME_SIZE
@@ -22,138 +23,130 @@ def release(number):
     return str(number).rjust(NAME_SIZE, "0")
 
 
-def exercise(server):
-    call = server.call
-    boss, team, reviewer = server.open_bank()
+def before(number):
+    """The releases that come just before this one in a chain, which is none for the first."""
+    return [number - 1] if number else []
 
-    def ask(number, level, sizes, status, label=None):
-        body = {"package": PACKAGE, "release": release(number), "level": level, "lines": 10**9}
-        body["differences"] = [{"from": release(start), "lines": lines} for start, lines in sizes]
-        return call(team, "POST", "/requests", body, status, label)
 
-    def review(number, verdict, status=201, label=None):
-        body = {"package": PACKAGE, "to": release(number), "level": "deep", "verdict": verdict}
-        body |= {"from": release(number - 1) if number else None, "note": NOTE}
-        return call(reviewer, "POST", "/reviews", body, status, label)
+class OnePackage(Bank):
+    """Makes the calls about PACKAGE, whose releases are given by their numbers."""
 
-    def withdraw(given, label):
-        return call(boss, "POST", f"/reviews/{given['id']}/withdrawal", {"reason": NOTE}, 200, label)
+    def __init__(self, server):
+        super().__init__(server, lines=10**9, note=NOTE)
+
+    def ask_for(self, number, starts, level="deep", size=1, **options):
+        sizes = {release(start): size for start in starts}
+        return self.ask(PACKAGE, release(number), sizes, level, **options)
+
+    def judge(self, start, number, verdict, **options):
+        origin = None if start is None else release(start)
+        return self.review(PACKAGE, origin, release(number), verdict, **options)
+
+
+def exercise_long_chain(bank):
+    server = bank.server
 
     # The requests that are left over go on from the chain's end, and the first of them is faulty.
     length = (REQUESTS - 1) // 3
     for number in range(length):
         for level in LEVELS:
-            last = ask(number, level, [(number - 1, 1)] if number else [], 201)
+            last = bank.ask_for(number, before(number), level)
     for number in range(length, REQUESTS - 2 * length):
-        spare = ask(number, "deep", [(number - 1, 1)], 201)
+        spare = bank.ask_for(number, before(number))
     links = 2 * (REQUESTS - 2 * length) - 1
 
     for number in range(REVIEWS - 1):
-        review(1 + number % (length - 1), "pass")
-        review(length, "finding")
+        start = number % (length - 1)
+        bank.judge(start, start + 1, "pass")
+        bank.judge(length - 1, length, "finding")
 
     # Larger differences between the same releases, and then from unknown ones, up to the limit.
     for number in reversed(range(length)):
-        starts = [start for start in range(length + 400) if start not in (number, number - 1)]
-        sizes = [(start, 5000) for start in starts[: min(DIFFERENCES, LINKS - links)]]
-        if sizes:
-            links += len(sizes)
-            ask(number, "deep", sizes, 200, "the last sizes" if links == LINKS else None)
+        others = [start for start in range(length + 400) if start not in (number, number - 1)]
+        if starts := others[: min(DIFFERENCES, LINKS - links)]:
+            links += len(starts)
+            label = "the last sizes" if links == LINKS else None
+            bank.ask_for(number, starts, size=5000, status=200, label=label)
     assert links == LINKS
-    ask(1, "deep", [(10**6, 1)], 409)
+    bank.ask_for(1, [10**6], status=409)
 
-    full = review(0, "pass", label="the full review, which completes every chain")
-    finding = review(length // 2, "finding", label="a finding halfway along")
+    full = bank.judge(None, 0, "pass", label="the full review, which completes every chain")
+    finding = bank.judge(length // 2 - 1, length // 2, "finding", label="a finding halfway along")
     if FULL:
-        ask(10**6, "deep", [], 409)
-        review(1, "pass", 409)
-        review(1, "finding", 409)
-    assert withdraw(finding, "withdrawing the finding")["reopened"] == []
+        bank.ask_for(10**6, [], status=409)
+        bank.judge(0, 1, "pass", status=409)
+        bank.judge(0, 1, "finding", status=409)
+    assert bank.withdraw(finding, label="withdrawing the finding") == []
 
-    path = "/requests/" + last["id"]
-    evidence = call(team, "GET", path, label="the longest evidence")
+    evidence = bank.look_up(last, label="the longest evidence")
     assert evidence["status"] == "trusted" and len(evidence["chain"]) == length
-    assert len(withdraw(full, "withdrawing the full review")["reopened"]) >= 3 * length
+    assert len(bank.withdraw(full, label="withdrawing the full review")) >= 3 * length
     correction = {"package": PACKAGE, "from": None, "to": release(0), "lines": 7}
-    call(reviewer, "PUT", "/links", correction, 204, "a correction")
-    unread = f"/links?package={PACKAGE}&from={release(0)}&to={release(length - 1)}"
-    call(reviewer, "DELETE", unread, None, 204, "removing a difference")
-    call(team, "DELETE", "/requests/" + spare["id"], None, 204, "a cancellation")
+    server.call(bank.reviewer, "PUT", "/links", correction, 204, "a correction")
+    bank.remove_link(PACKAGE, release(0), release(length - 1), label="removing a difference")
+    bank.cancel(spare, label="a cancellation")
     for listing in ["/requests?status=open", "/reviews?", f"/links?package={PACKAGE}", "/queue?"]:
-        call(reviewer, "GET", listing + "&limit=200", label="GET " + listing.split("?")[0])
+        server.call(bank.reviewer, "GET", listing + "&limit=200", label="GET " + listing.split("?")[0])
 
     server.kill()
     server.start()
-    assert call(team, "GET", path, label="the same request after a kill")["unread_lines"] == 7
-    first_offer = call(reviewer, "GET", "/queue")["items"][0]
+    assert bank.look_up(last, label="the same request after a kill")["unread_lines"] == 7
+    first_offer = server.call(bank.reviewer, "GET", "/queue")["items"][0]
     assert first_offer["from"] is None and first_offer["requests"] >= 3 * length
 
 
-def exercise_fixes(server):
-    call = server.call
-    boss, team, reviewer = server.open_bank()
+def exercise_fixes(bank):
+    findings = {}  # by the release that they're against
 
-    def ask(number, starts, level="deep", status=201, label=None):
-        body = {"package": PACKAGE, "release": release(number), "level": level, "lines": 10**9}
-        body["differences"] = [{"from": release(start), "lines": 1} for start in starts]
-        return call(team, "POST", "/requests", body, status, label)
-
-    def review(start, number, verdict, label=None):
-        body = {"package": PACKAGE, "to": release(number), "level": "deep", "verdict": verdict}
-        body |= {"from": None if start is None else release(start), "note": NOTE}
-        body["fixes"] = findings.get(start, [])[::-1]
-        return call(reviewer, "POST", "/reviews", body, 201, label)["id"]
-
-    def withdraw(given, label):
-        path = f"/reviews/{given}/withdrawal"
-        return call(boss, "POST", path, {"reason": NOTE}, 200, label)["reopened"]
+    def fix(start, number, **options):
+        return bank.judge(start, number, "pass", fixes=findings[start][::-1], **options)
 
     # Each faulty release fixes the one before, and each sound one fixes all but the last of them.
     faulty = range(REVIEWS // FIXES - 1)
     sound = range(len(faulty), len(faulty) + FIXES - 1)
-    findings = {}
     for number in faulty:
-        ask(number, [number - 1] if number else [])
-        findings[number] = [review(None, number, "finding") for _ in range(FIXES)]
+        bank.ask_for(number, before(number))
+        findings[number] = [bank.judge(None, number, "finding") for _ in range(FIXES)]
     for number in faulty[1:]:
-        last_fix = review(number - 1, number, "pass")
+        last_fix = fix(number - 1, number)
     for number in sound:
         for level in LEVELS:
-            ask(number, faulty[:-1], level)
+            bank.ask_for(number, faulty[:-1], level)
         for start in faulty[:-1]:
-            review(start, number, "pass")
+            fix(start, number)
 
     # A release that's only reached through them all, and differences from unknown ones.
-    path = "/requests/" + ask(sound.stop, [faulty[-1]])["id"]
+    last = bank.ask_for(sound.stop, [faulty[-1]])
     links = 2 * len(faulty) - 1 + len(sound) * len(faulty) + 2
     for first in range(links, LINKS, DIFFERENCES):
-        ask(sound.stop, range(10**6 + first, 10**6 + min(first + DIFFERENCES, LINKS)), status=200)
-    body = {"package": PACKAGE, "release": "one-more", "level": "deep", "lines": 1}
-    call(team, "POST", "/requests", body, 409)
+        unknown = range(10**6 + first, 10**6 + min(first + DIFFERENCES, LINKS))
+        bank.ask_for(sound.stop, unknown, status=200)
+    bank.ask(PACKAGE, "one-more", lines=1, status=409)
 
     # No fix is trusted yet, so this answer looks at every pass.
-    blocked = ask(0, [], status=200, label="asking for a release with no trusted fix")
+    blocked = bank.ask_for(0, [], status=200, label="asking for a release with no trusted fix")
     assert blocked["status"] == "blocked" and blocked["use_instead"] is None
 
-    review(None, 0, "pass", "the full review, under every fix")
-    blocked = call(team, "GET", "/requests/" + blocked["id"], label="the release to use instead")
+    bank.judge(None, 0, "pass", label="the full review, under every fix")
+    blocked = bank.look_up(blocked, label="the release to use instead")
     assert blocked["use_instead"] == release(sound[0])
-    offers = call(reviewer, "GET", "/queue?limit=200", label="GET /queue with fixes")["items"]
-    assert [offer["must_fix"] for offer in offers] == [findings[faulty[-1]]]
-    review(faulty[-1], sound.stop, "pass", "a fix of 20 findings")
-    evidence = call(team, "GET", path, label="the evidence through every faulty release")
+    queue = bank.server.call(bank.reviewer, "GET", "/queue?limit=200", label="GET /queue with fixes")
+    [offer] = queue["items"]
+    assert offer["must_fix"] == [finding["id"] for finding in findings[faulty[-1]]]
+    fix(faulty[-1], sound.stop, label="a fix of 20 findings")
+    evidence = bank.look_up(last, label="the evidence through every faulty release")
     assert evidence["status"] == "trusted" and len(evidence["chain"]) == len(faulty) + 1
 
-    blocked = ask(faulty[-1], [], status=200, label="asking for a release that the newest pass fixes")
-    assert blocked["use_instead"] == release(sound.stop)
+    label = "asking for a release that the newest pass fixes"
+    assert bank.ask_for(faulty[-1], [], status=200, label=label)["use_instead"] == release(sound.stop)
 
-    extra = review(None, 0, "finding", "a 21st finding, which ends every chain")
-    assert call(team, "GET", path)["unread_lines"] == 10**9
-    assert withdraw(extra, "withdrawing the 21st finding") == []
-    assert withdraw(last_fix, "withdrawing a fix") == [evidence["id"]]
+    extra = bank.judge(None, 0, "finding", label="a 21st finding, which ends every chain")
+    assert bank.look_up(last)["unread_lines"] == 10**9
+    assert bank.withdraw(extra, label="withdrawing the 21st finding") == []
+    assert bank.withdraw(last_fix, label="withdrawing a fix") == [evidence["id"]]
 
 
 with Server() as server:
-    exercise(server)
+    exercise_long_chain(OnePackage(server))
 with Server(DATA="fixes") as server:
-    exercise_fixes(server)
+    exercise_fixes(OnePackage(server))

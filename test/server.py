@@ -41,29 +41,20 @@ class Server:
         self.process.kill()
         self.process.wait()
 
-    def send(self, token, method, path, body=None):
+    def call(self, token, method, path, body=None, status=200, label=None):
+        """Returns the reply's JSON. Its status has to be `status`, which may be a tuple of them.
+
+        With a label, this prints how long the call took.
+        """
+        began = time.monotonic()
         headers = {"content-type": "application/json"} if body else {}
         if token:
             headers["authorization"] = "Bearer " + token
         self.connection.request(method, path, body and json.dumps(body), headers)
         response = self.connection.getresponse()
-        return response.status, response.read()
-
-    def call(self, token, method, path, body=None, status=200, label=None):
-        began = time.monotonic()
-        got, reply = self.send(token, method, path, body)
+        got, reply = response.status, response.read()
         if label:
             print(f"{label}: {time.monotonic() - began:.3f} s, {len(reply)} bytes", flush=True)
-        assert got == status, (method, path[:40], got, reply[:200])
+        allowed = status if isinstance(status, tuple) else (status,)
+        assert got in allowed, (method, path[:40], got, reply[:200])
         return json.loads(reply) if reply else None
-
-    def appoint(self, boss, name, role):
-        joined = self.call(None, "POST", "/join", {"name": name, "password": PASSWORD})
-        self.call(boss, "PUT", f"/people/{joined['id']}/role", role, 204)
-        return joined["token"]
-
-    def open_bank(self):
-        """Returns the tokens of the admin, a team's member and a deep reviewer."""
-        boss = self.call(None, "POST", "/login", {"name": "boss", "password": PASSWORD})["token"]
-        team = self.appoint(boss, "cat", {"team": "cards"})
-        return boss, team, self.appoint(boss, "sen", {"reviews_up_to": "deep"})
