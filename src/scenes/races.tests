@@ -1,7 +1,7 @@
 // Calls that are made at the same time, or while the server or its disk fails. `simulate` runs each
 // scene many times. With `only: []`, just the order of the server's tasks changes.
 import tasks
-import server/scenarios { Reply }
+import server/scenarios { Reply, set_disk_fault }
 import /src/main { with_server }
 import ./helpers {
   advises, appoint, ask, Bank, column, give_role, id_of, ids_of, is_refused, links_at, log_in,
@@ -146,6 +146,31 @@ test "a request that races with a teammate's cancellation is taken and answered"
     expect (again.status() == 200) == (id_of(again) == id_of(first))
     expect stands(again, "open", 510)
     expect column(bank, "/links?package=zlib", "from") == ["", "", "1"]
+  })
+}
+
+// Once a slow disk has a backlog, the store saves the next writes together. If these two were, the
+// request would be gone before it could be answered, so the cancellation has to wait its turn.
+test "a request is answered even if its cancellation arrives while it's being saved"
+    with scenarios {
+  with_server(() => {
+    bank = open_bank()
+    al = appoint(bank.boss, "al", on_team("cards")).client
+    first = ask(al, "1", "deep")
+    set_disk_fault(:slow(1s))
+    backlog = 40
+    replies = tasks.map_index(backlog + 2, i => {
+      _ = tasks.sleep(10ms * i)
+      match i - backlog {
+        0 => ask(bank.cards, "1", "deep", [("0", 10)])
+        1 => al.delete("/requests/{id_of(first)}")
+        else => ask(bank.loans, "{i}", "deep", package: "curl")
+      }
+    })
+
+    (again, canceled) = (replies[backlog], replies[backlog + 1])
+    expect again.status() == 200 and id_of(again) == id_of(first)
+    expect canceled.status() == 204 and look_up(bank, first).status() == 404
   })
 }
 
