@@ -165,6 +165,6 @@ Only tested:
 - That a start replaces an earlier build's offers.
 - That the search ends and nothing panics, and races, crashes and disk failures.
 
-src/requests.tests compares answers, reopenings and each level's queue with a model that tries every chain, for one package and for two. src/scenes/largest.tests calls each route on a package with the longest chain. test/largest.py runs the built server on two large packages, one of them full of fixes, slow/largest.sh on the same at their limits, and test/ways_to_fill_memory.py and test/ways_to_take_trust_away.py with its memory full.
+src/answers.tests compares answers, reopenings and each level's queue with a model that tries every chain, for one package and for two. src/scenes/largest.tests calls each route on a package with the longest chain. test/largest.py runs the built server on two large packages, one of them full of fixes, slow/largest.sh on the same at their limits, and test/ways_to_fill_memory.py and test/ways_to_take_trust_away.py with its memory full.
 
 To read the code, start with src/dossier.stet, which states the rules, and src/chains.stet, the search. src/state.stet has the stored data, src/valid.stet what's always true of it, src/audit.stet the changes to it, and src/access.stet who may make them. The lemmas are in src/proofs/.

@@ -10,6 +10,7 @@ import server/members
 import server/rules
 import server/saved_state
 import ./accounts
+import ./answers
 import ./inputs
 import ./links
 import ./memory
@@ -20,7 +21,7 @@ import ./state { admin_role, database }
 
 // Only a read works out an answer. What a change returns is stored and sent to any repeat of its
 // request, by when the release may have a finding.
-claim before requests.answer(_, _) inside requests.read_answer { true }
+claim before answers.answer(_, _) inside answers.read_answer { true }
 
 // An idempotency key lasts a week. A caller may have the library's usual 100,000 for each day of
 // it.

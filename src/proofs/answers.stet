@@ -1,5 +1,5 @@
 // Ties the steps of an answer to the dossier, and the dossier to the stored reviews.
-part of requests
+part of answers
 
 proof fn complete_answer_is_evidence(told: Answer, found: Dossier, wanted: Wanted) {
   require told.follows(found, wanted)
