@@ -2,7 +2,6 @@
 import error
 import json { Json }
 import server/http { Request, Response, SignedIn }
-import server/slots
 import server/verbs { Verbs }
 import ./access
 import ./answers { Answer, Summary, summary }
@@ -13,6 +12,7 @@ import ./levels { Level }
 import ./memory
 import ./names { Name }
 import ./pages { Listed, PageSize }
+import ./release_lock
 import ./state { database, Wanted }
 
 pub fn add_routes(edit router: http.Router<Text>) {
@@ -57,16 +57,12 @@ fn NewRequest.sizes(self) -> List<(Link, Lines)> {
 // All that's stored for a repeat under an idempotency key. The answer is read afresh each time.
 data Submitted is Json { id: Text }
 
-// Requests and cancellations of one release take turns. So a request is still there just after it's
-// been saved, when `submit` takes the state to answer it from.
-fn holding_release<T: Owned>(package: Str, release: Str, change: fn() -> T fails error.Error) -> T {
-  slots.run_when_free("release {package} {release}", () => 1, 30s, change)
-    else fail error.new(503, "too many changes to this release's requests are waiting")
-}
-
 fn submit(caller: SignedIn<Text>, request: Request, new: NewRequest) -> Response {
-  (saved, just_after) =
-    holding_release(new.package, new.release, () => (save(caller, request, new), database.state()))
+  // The state is taken under the lock, so no cancellation has removed the request from it.
+  (saved, just_after) = release_lock.holding(new.package, new.release, () => {
+    (save_request(caller, request, new), database.state())
+  })
+
   body = saved.bytes()?.utf8() else panic("the change returns JSON")
   Submitted { id } = json.try_decode<Submitted>(body) else panic("the change returns an id")
 
@@ -81,7 +77,7 @@ fn submit(caller: SignedIn<Text>, request: Request, new: NewRequest) -> Response
   http.json_of(saved.status, told)
 }
 
-fn save(caller: SignedIn<Text>, request: Request, new: NewRequest) -> Response {
+fn save_request(caller: SignedIn<Text>, request: Request, new: NewRequest) -> Response {
   links_allowed = memory.links_allowed()
   database.write(request, caller, (state, tx) => {
     team = access.team(state, tx)
@@ -97,14 +93,19 @@ fn save(caller: SignedIn<Text>, request: Request, new: NewRequest) -> Response {
 }
 
 fn cancel(caller: SignedIn<Text>, request: Request, id: Str) -> Response {
-  wanted = database.state().requests.get(id)?.wanted
-  holding_release(wanted?.package else "", wanted?.release else "", () => {
-    database.write(request, caller, (state, tx) => {
-      access.permit_reading(state, caller)
-      access.permit_canceling(state, tx, error.found(state.requests.get(id)))
-      state.cancel(id)
-      http.empty(204)
-    })
+  // With no such request there's nothing to lock. The store still has to see the call, which may
+  // repeat a cancellation under its key.
+  wanted =
+    database.state().requests.get(id)?.wanted else return save_cancellation(caller, request, id)
+  release_lock.holding(wanted.package, wanted.release, () => save_cancellation(caller, request, id))
+}
+
+fn save_cancellation(caller: SignedIn<Text>, request: Request, id: Str) -> Response {
+  database.write(request, caller, (state, tx) => {
+    access.permit_reading(state, caller)
+    access.permit_canceling(state, tx, error.found(state.requests.get(id)))
+    state.cancel(id)
+    http.empty(204)
   })
 }
 
