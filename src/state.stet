@@ -1,5 +1,5 @@
 // The stored data, and the rules that every change to it follows.
-part audit, valid, proofs/offers, proofs/valid
+part audit, table_rules, valid, proofs/offers, proofs/valid
 
 import error
 import server/saved_state { Tx }
@@ -260,190 +260,19 @@ pub State is saved_state.Stored {
   // This runs after every change. If a rule is broken, nothing is saved.
   fn rules(before: State, after: State, edit tx: Tx) {
     // A new table won't compile until it's listed here.
-    State { roles, links, requests, reviews, offers: _, askers } = after
+    State { roles: _, links: _, requests: _, askers: _, reviews: _, offers: _ } = after
 
-    by_admin = roles.all_changes(before.roles, (_, _, _) => tx.role >= admin_role)
-    kept_by_admin = tx.keeps_rule("only the admin changes a role", by_admin)
-    proved require kept_by_admin
+    guard_roles(before, after, edit tx)
+    guard_links(before, after, edit tx)
+    guard_requests(before, after, edit tx)
+    guard_askers(before, after, edit tx)
+    guard_new_reviews(before, after, edit tx)
+    guard_withdrawals(before, after, edit tx)
 
-    needed_links_stay = links.all_changes(before.links, (key, _, lines) => {
-      lines is not none or not (after.is_reviewed(key) or after.is_needed_whole(key))
-    })
-
-    kept_needed_links_stay =
-      tx.keeps_rule("only a link that nothing needs is removed", needed_links_stay)
-    proved require kept_needed_links_stay
-
-    may_correct = before.is_qualified(tx.user_id, :light) or tx.role >= admin_role
-    kept_by_reviewer_or_admin = tx.keeps_rule(
-      "only a reviewer or the admin changes a size",
-      links.all_old_rows(before.links, _ => may_correct),
-    )
-    proved require kept_by_reviewer_or_admin
-
-    team = before.team_of(tx.user_id)
-    by_its_team = requests.all_new_values(
-      before.requests,
-      request => request.wanted,
-      wanted => team == wanted.team,
-    )
-    kept_by_its_team = tx.keeps_rule("a request is made by its own team", by_its_team)
-    proved require kept_by_its_team
-
-    asker_is_recorded = requests.all_new_values(
-      before.requests,
-      request => request.wanted,
-      wanted => after.has_asked(tx.user_id, wanted.package),
-    )
-    kept_asker_is_recorded =
-      tx.keeps_rule("whoever makes a request is recorded as an asker", asker_is_recorded)
-    proved require kept_asker_is_recorded
-
-    askers_stay = askers.all_changes(
-      before.askers,
-      ((member, _), _, now) => now is not none and member == tx.user_id,
-    )
-    kept_askers_stay =
-      tx.keeps_rule("only the caller is recorded as an asker, and for good", askers_stay)
-    proved require kept_askers_stay
-
-    only_status_changes = requests.all_changes(before.requests, (_, was, now) => match (was, now) {
-      (some(earlier), some(later)) => later == AuditRequest { ..earlier, status: later.status }
-      else => true
-    })
-
-    kept_only_status_changes =
-      tx.keeps_rule("nothing but its status changes in a request", only_status_changes)
-    proved require kept_only_status_changes
-
-    canceled_by_its_team = requests.all_changes(before.requests, (_, was, now) => {
-      now is not none or was?.wanted.team == team or tx.role >= admin_role
-    })
-
-    kept_canceled_by_its_team =
-      tx.keeps_rule("a request is canceled by its own team or the admin", canceled_by_its_team)
-    proved require kept_canceled_by_its_team
-
-    by_qualified = reviews.all_changes(before.reviews, (_, was, now) => match (was, now) {
-      (none, some(added)) =>
-        added.signed.member == tx.user_id and before.is_qualified(tx.user_id, added.judgment.level)
-      else => true
-    })
-
-    kept_by_qualified = tx.keeps_rule(
-      "a review is added by its reviewer, who is qualified for its level",
-      by_qualified,
-    )
-    proved require kept_by_qualified
-
-    not_by_asker = reviews.all_changes(before.reviews, (_, was, now) => match (was, now) {
-      (none, some(added)) => added.judgment.verdict is :finding
-        or not after.has_asked(added.signed.member, added.package)
-      else => true
-    })
-
-    kept_not_by_asker =
-      tx.keeps_rule("nobody passes a link of a package that they've asked for", not_by_asker)
-    proved require kept_not_by_asker
-
-    fixes_stand = reviews.all_changes(before.reviews, (_, was, now) => match (was, now) {
-      (none, some(added)) => added.judgment.fixes.all(id => {
-        before.finding_level(added.package, added.judgment.link.from, id) is some(needed)
-          and added.judgment.level.meets(needed)
-      })
-      else => true
-    })
-
-    kept_fixes_stand = tx.keeps_rule(
-      "a review fixes only standing findings against its `from`, up to its own level",
-      fixes_stand,
-    )
-    proved require kept_fixes_stand
-
-    only_withdrawn = reviews.all_changes(before.reviews, (_, was, now) => match (was, now) {
-      (none, _) => true
-      (some(_), none) => false
-      (some(standing), some(withdrawn)) => standing.withdrawal is none
-        and standing == Review { ..withdrawn, withdrawal: none }
-    })
-
-    kept_only_withdrawn =
-      tx.keeps_rule("a review is never removed or rewritten, but only withdrawn", only_withdrawn)
-    proved require kept_only_withdrawn
-
-    is_reviewer = before.is_qualified(tx.user_id, :light)
-    by_its_reviewer = reviews.all_old_rows(
-      before.reviews,
-      review => (is_reviewer and review.signed.member == tx.user_id) or tx.role >= admin_role,
-    )
-    kept_by_its_reviewer =
-      tx.keeps_rule("a review is withdrawn by its reviewer or the admin", by_its_reviewer)
-    proved require kept_by_its_reviewer
-
-    still_qualified = reviews.all_old_rows(
-      before.reviews,
-      review => review.judgment.verdict is :pass
-        or before.is_qualified(tx.user_id, review.judgment.level)
-        or tx.role >= admin_role,
-    )
-    kept_still_qualified =
-      tx.keeps_rule("withdrawing a finding takes its level, or the admin", still_qualified)
-    proved require kept_still_qualified
-
-    signed_by_caller = reviews.all_changes(before.reviews, (_, _, now) => {
-      if now is some(review) and review.withdrawal is some(withdrawal) {
-        withdrawal.signed.member == tx.user_id
-      } else {
-        true
-      }
-    })
-
-    kept_signed_by_caller =
-      tx.keeps_rule("a withdrawal is signed by whoever made it", signed_by_caller)
-    proved require kept_signed_by_caller
-
-    guard_limits(before, after, edit tx)
-
-    // Only the tests that break a rule on purpose skip this.
+    // This is all that guards the offers and the requests' statuses, which follow from the rest.
+    // Only the tests that break a rule on purpose skip it.
     if not tx.skips_proof {
       proved require if before.is_valid() { after.is_valid() }
     }
   }
-}
-
-// A request may break these, so each has a message, which is sent with a 409.
-fn guard_limits(before: State, after: State, edit tx: Tx) {
-  State { links, requests, reviews, .. } = after
-
-  links_fit = links.all_changes(
-    before.links,
-    ((package, _, _), _, _) => links.count_under(package) <= max_links,
-  )
-  tx.guard_rule(
-    "a package's links are limited",
-    links_fit,
-    message: "This package has too many links. Remove those that are no longer needed.",
-  )
-
-  requests_fit = requests.all_new_values(
-    before.requests,
-    request => request.wanted.package,
-    package => requests.count_by(it => it.package, package) <= max_requests,
-  )
-  tx.guard_rule(
-    "a package's requests are limited",
-    requests_fit,
-    message: "This package has too many requests. Cancel one that's no longer needed.",
-  )
-
-  reviews_fit = reviews.all_new_values(
-    before.reviews,
-    review => review.verdict_key(),
-    key => reviews.count_by(it => it.standing_verdict, key) <= max_reviews,
-  )
-  tx.guard_rule(
-    "a package's reviews are limited",
-    reviews_fit,
-    message: "This package has too many reviews. Withdraw one that's no longer needed.",
-  )
 }
