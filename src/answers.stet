@@ -67,7 +67,7 @@ pub Answer is Json { writes_null = true }
 
 // The answer as things stand once its turn has come, for a caller who may read it then.
 pub fn current(caller: SignedIn<Text>, request: Request, id: Str) -> Answer {
-  memory.in_turn(database.state().links_behind(id), () => {
+  memory.in_turn(database.state().count_links_in_package_of(id), () => {
     state = database.state()
     access.permit_reading(state, caller)
     read_answer(request, state, id)
@@ -77,7 +77,7 @@ pub fn current(caller: SignedIn<Text>, request: Request, id: Str) -> Answer {
 // The answer as things stood in this state, whatever has happened since to the request or to its
 // sender's role.
 pub fn as_of(state: Frozen<State>, request: Request, id: Str) -> Answer {
-  memory.in_turn(state.links_behind(id), () => read_answer(request, state, id))
+  memory.in_turn(state.count_links_in_package_of(id), () => read_answer(request, state, id))
 }
 
 // Working out a large package takes long, and a read of the store lets other requests run

@@ -69,7 +69,7 @@ fn main() {
   // Check the settings first, since opening the data may upgrade it, and that can't be undone.
   http_config.validate(host)
   with saved_state.Store = database.open(store_options) {
-    memory.check_room(database.state())
+    memory.check_room_to_start(database.state())
     accounts.appoint_admin()
     refresh_offers()
     cores.each(config.core_count(port), _ => {

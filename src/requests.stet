@@ -78,13 +78,10 @@ fn submit(caller: SignedIn<Text>, request: Request, new: NewRequest) -> Response
 }
 
 fn save_request(caller: SignedIn<Text>, request: Request, new: NewRequest) -> Response {
-  links_allowed = memory.links_allowed()
+  room = memory.measure_room()
   database.write(request, caller, (state, tx) => {
     team = access.team(state, tx)
-    if links_allowed is some(most) and state.links.size() + new.differences.size + 1 > most {
-      fail error.new(507, "requests have used their share of memory", code: "memory")
-    }
-
+    room.permit_links(state, added: new.differences.size + 1)  // with the whole release
     wanted = Wanted { team, package: new.package, release: new.release, level: new.level }
     is_new = state.request_for(wanted) is none
     id = state.submit(edit tx, wanted, new.sizes())

@@ -250,8 +250,8 @@ pub fn State.request_for(self, wanted: Wanted) -> Text? {
 }
 
 // How many links the request's package has, or 0 if there's no such request.
-pub fn State.links_behind(self, id: Str) -> Int {
-  @links.count_under(@requests.get(id)?.wanted.package else return 0)
+pub fn State.count_links_in_package_of(self, request_id: Str) -> Int {
+  @links.count_under(@requests.get(request_id)?.wanted.package else return 0)
 }
 
 pub State is saved_state.Stored {
