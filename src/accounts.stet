@@ -5,10 +5,10 @@ import server/http { Anyone, NoLimit, Request, Response, SignedIn, Staff }
 import server/members
 import server/rules
 import server/verbs { Verbs }
-import ./inputs
 import ./levels { Level }
 import ./names { Name }
 import ./pages { Listed, Paging }
+import ./queries
 import ./state { admin_role, database, Role }
 
 pub fn add_routes(edit router: http.Router<Text>) {
@@ -60,7 +60,7 @@ data PersonView { id: Text, name: Text, team: Name?, reviews_up_to: Level? }
 PersonView is Json { writes_null = true }
 
 fn list_people(_: Staff<Text>, request: Request, query: http.Later<Paging>) -> Listed<PersonView> {
-  paging = inputs.exact(request, query)
+  paging = queries.read_refusing_unknown(request, query)
   (state, page) = (database.state(), database.members().list(paging.cursor, paging.limit))
   people = page.items.map(member => PersonView {
     id: member.id,

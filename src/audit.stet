@@ -338,7 +338,7 @@ fn size_differs(link: Link, known: Lines, given: Lines) -> error.Error {
   }
 
   message = "{which} is recorded as {known} lines, not {given}"
-  inputs.quoting(error.conflict(code: "size_differs"), message)
+  refusals.quoting(error.conflict(code: "size_differs"), message)
 }
 
 fn State.add_request(edit self, edit tx: Tx, wanted: Wanted) -> Text {

@@ -5,9 +5,9 @@ import server/http { Request, Response, SignedIn }
 import server/verbs { Verbs }
 import ./access
 import ./chains { Lines, Link }
-import ./inputs
 import ./names { Name }
 import ./pages { Listed, PageSize }
+import ./queries
 import ./state { database, link_at }
 
 pub fn add_routes(edit router: http.Router<Text>) {
@@ -28,7 +28,7 @@ LinkView is Json { writes_null = true }
 data Filter is http.Query { package: Name, cursor: Text = "", limit: PageSize = 50 }
 
 fn list(caller: SignedIn<Text>, request: Request, query: http.Later<Filter>) -> Listed<LinkView> {
-  filter = inputs.exact(request, query)
+  filter = queries.read_refusing_unknown(request, query)
   database.read(request, state => {
     access.permit_reading(state, caller)
     rows = state.links.all().under(filter.package)
@@ -54,7 +54,7 @@ fn correct(caller: SignedIn<Text>, request: Request, new: Correction) -> Respons
 data Removal is http.Query { package: Name, from: Name??, to: Name }
 
 fn remove(caller: SignedIn<Text>, request: Request, query: http.Later<Removal>) -> Response {
-  removal = inputs.exact(request, query)
+  removal = queries.read_refusing_unknown(request, query)
   link = sent_link(removal.from, removal.to)
   database.write(request, caller, (state, tx) => {
     access.permit_correcting(state, tx)

@@ -11,10 +11,10 @@ import server/rules
 import server/saved_state
 import ./accounts
 import ./answers
-import ./inputs
 import ./links
 import ./memory
 import ./queue
+import ./refusals
 import ./requests
 import ./reviews
 import ./state { admin_role, database }
@@ -79,7 +79,7 @@ fn main() {
         http_config,
         sign_in,
         http.coded_errors,
-        router => router.with_errors(inputs.send_quoted, add_routes),
+        router => router.with_errors(refusals.send_quoted, add_routes),
         store: database.upkeep(),
       )
     })

@@ -8,10 +8,10 @@ import server/verbs { Verbs }
 import ./access
 import ./chains { Lines, Link }
 import ./dossier { Dossier, Judgment }
-import ./inputs
 import ./levels { Level }
 import ./names { Name }
 import ./pages { Listed, Paging }
+import ./queries
 import ./state {
   database, link_at, is_dossier_of, is_right_offer, is_waiting, requests_at, link_key, LinkKey,
   may_fix, Need, Offer, State,
@@ -141,7 +141,7 @@ pub fn page(state: State, member: Text, qualification: Level, paging: Paging) ->
 }
 
 fn list(caller: SignedIn<Text>, request: Request, query: http.Later<Paging>) -> Listed<OfferView> {
-  paging = inputs.exact(request, query)
+  paging = queries.read_refusing_unknown(request, query)
   database.read(
     request,
     state => page(state, caller.id, access.qualification(state, caller), paging),

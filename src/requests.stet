@@ -7,11 +7,11 @@ import ./access
 import ./answers { Answer, Summary, summary }
 import ./chains { Lines, Link }
 import ./dossier { Status }
-import ./inputs
 import ./levels { Level }
 import ./memory
 import ./names { Name }
 import ./pages { Listed, PageSize }
+import ./queries
 import ./release_lock
 import ./state { database, Wanted }
 
@@ -109,7 +109,7 @@ fn save_cancellation(caller: SignedIn<Text>, request: Request, id: Str) -> Respo
 data Filter is http.Query { team: Name?, status: Status?, cursor: Text = "", limit: PageSize = 50 }
 
 fn list(caller: SignedIn<Text>, request: Request, query: http.Later<Filter>) -> Listed<Summary> {
-  filter = inputs.exact(request, query)
+  filter = queries.read_refusing_unknown(request, query)
   database.read(request, state => {
     access.permit_reading(state, caller)
     key: (Text, Text) = (filter.team else "", filter.status?.name else "")

@@ -7,11 +7,11 @@ import server/verbs { Verbs }
 import ./access
 import ./chains { Link }
 import ./dossier { Dossier, Fixes, Judgment, Verdict }
-import ./inputs
 import ./levels { Level }
 import ./links
 import ./names { Name }
 import ./pages { Listed, PageSize }
+import ./queries
 import ./state { database, Note, Review, State, Withdrawal }
 
 pub fn add_routes(edit router: http.Router<Text>) {
@@ -120,7 +120,7 @@ data Filter is http.Query {
 }
 
 fn list(caller: SignedIn<Text>, request: Request, query: http.Later<Filter>) -> Listed<ReviewView> {
-  filter = inputs.exact(request, query)
+  filter = queries.read_refusing_unknown(request, query)
 
   // This finds the account that the name logs in to. `by_name` would miss one with an @ in it.
   reviewer = database.members().any_by_name(filter.reviewer)

@@ -6,9 +6,9 @@ import server/saved_state { Tx }
 import server/store
 import ./chains { Lines, Link }
 import ./dossier { Dossier, Judgment, Status, Survey }
-import ./inputs
 import ./levels { Level }
 import ./names { Name }
+import ./refusals
 
 // The member role that the server's settings give to the admin.
 pub const admin_role = 1
