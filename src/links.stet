@@ -1,12 +1,13 @@
 // The sizes that teams have supplied, and how a wrong one is corrected or removed.
 import error
+import format
 import json { Json }
 import server/http { Request, Response, SignedIn }
 import server/verbs { Verbs }
 import ./access
 import ./chains { Lines, Link }
 import ./names { Name }
-import ./pages { Listed, PageSize }
+import ./pages { Listed, Paging }
 import ./queries
 import ./state { database, link_at }
 
@@ -25,14 +26,15 @@ pub fn sent_link(from: Name??, to: Name) -> Link {
 data LinkView { from: Name?, to: Name, lines: Lines }
 LinkView is Json { writes_null = true }
 
-data Filter is http.Query { package: Name, cursor: Text = "", limit: PageSize = 50 }
+data Filter is http.Query { package: Name, paging: format.Flat<Paging> }
 
 fn list(caller: SignedIn<Text>, request: Request, query: http.Later<Filter>) -> Listed<LinkView> {
   filter = queries.read_refusing_unknown(request, query)
+  Paging { cursor, limit } = filter.paging.value
   database.read(request, state => {
     access.permit_reading(state, caller)
     rows = state.links.all().under(filter.package)
-    Listed.of(rows.page(filter.cursor, filter.limit, (key, lines) => {
+    Listed.of(rows.page(cursor, limit, (key, lines) => {
       Link { from, to } = link_at(key)
       LinkView { from, to, lines }
     }))

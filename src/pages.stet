@@ -3,8 +3,9 @@ import json { Json }
 import server/http
 import server/store
 
-pub type PageSize = Int where 1 <= it <= 200
+type PageSize = Int where 1 <= it <= 200
 
+// A list that has filters too takes these as a `format.Flat<Paging>` among them.
 pub data Paging { cursor: Text = "", limit: PageSize = 50 }
 pub Paging is http.Query
 

@@ -1,5 +1,6 @@
 // The routes by which a team requests a release, and learns where it stands.
 import error
+import format
 import json { Json }
 import server/http { Request, Response, SignedIn }
 import server/verbs { Verbs }
@@ -10,7 +11,7 @@ import ./dossier { Status }
 import ./levels { Level }
 import ./memory
 import ./names { Name }
-import ./pages { Listed, PageSize }
+import ./pages { Listed, Paging }
 import ./queries
 import ./release_lock
 import ./state { database, Wanted }
@@ -106,15 +107,16 @@ fn save_cancellation(caller: SignedIn<Text>, request: Request, id: Str) -> Respo
   })
 }
 
-data Filter is http.Query { team: Name?, status: Status?, cursor: Text = "", limit: PageSize = 50 }
+data Filter is http.Query { team: Name?, status: Status?, paging: format.Flat<Paging> }
 
 fn list(caller: SignedIn<Text>, request: Request, query: http.Later<Filter>) -> Listed<Summary> {
   filter = queries.read_refusing_unknown(request, query)
+  Paging { cursor, limit } = filter.paging.value
   database.read(request, state => {
     access.permit_reading(state, caller)
     key: (Text, Text) = (filter.team else "", filter.status?.name else "")
     rows = state.requests.all_with_key(it => it.listing, key)
-    Listed.of(rows.page(filter.cursor, filter.limit, (id, found) => summary(id, found)))
+    Listed.of(rows.page(cursor, limit, (id, found) => summary(id, found)))
   })
 }
 

@@ -1,6 +1,7 @@
 // The routes by which reviewers report what they've read. A finding or a withdrawal that's refused
 // leaves a release trusted, so those may use the small reserve of a store that's full.
 import error
+import format
 import json { Json }
 import server/http { Created, Reply, Request, Response, SignedIn }
 import server/verbs { Verbs }
@@ -10,7 +11,7 @@ import ./dossier { Dossier, Fixes, Judgment, Verdict }
 import ./levels { Level }
 import ./links
 import ./names { Name }
-import ./pages { Listed, PageSize }
+import ./pages { Listed, Paging }
 import ./queries
 import ./state { database, Note, Review, State, Withdrawal }
 
@@ -112,15 +113,11 @@ fn add(caller: SignedIn<Text>, request: Request, new: NewReview) -> Response {
   })
 }
 
-data Filter is http.Query {
-  package: Name?,
-  reviewer: Text = "",
-  cursor: Text = "",
-  limit: PageSize = 50,
-}
+data Filter is http.Query { package: Name?, reviewer: Text = "", paging: format.Flat<Paging> }
 
 fn list(caller: SignedIn<Text>, request: Request, query: http.Later<Filter>) -> Listed<ReviewView> {
   filter = queries.read_refusing_unknown(request, query)
+  Paging { cursor, limit } = filter.paging.value
 
   // This finds the account that the name logs in to. `by_name` would miss one with an @ in it.
   reviewer = database.members().any_by_name(filter.reviewer)
@@ -132,7 +129,7 @@ fn list(caller: SignedIn<Text>, request: Request, query: http.Later<Filter>) -> 
 
     key: (Text, Text) = (filter.package else "", reviewer?.id else "")
     rows = state.reviews.all_with_key(it => it.listing, key)
-    Listed.of(rows.page(filter.cursor, filter.limit, (id, _) => view(state, id)))
+    Listed.of(rows.page(cursor, limit, (id, _) => view(state, id)))
   })
 }
 
